@@ -1,0 +1,24 @@
+# Notes
+
+## Open questions about the spec
+1. **What is one defect?** The spec doesn't say. Here it's one oxygen that keeps a number of
+   hydrogens outside its allowance, however far outside. So a fully bonded oxygen that keeps 0 or 4
+   is one defect, like one that keeps 1 (OH⁻) or 3 (H₃O⁺). A bond with no hydrogen or two (a Bjerrum
+   defect) is never counted, since the spec puts exactly one on each bond.
+2. **What may a surface oxygen keep if the network doesn't say?** Here, whatever a whole water
+   molecule could, with its other hydrogens dangling: 1 or 2 with three bonds, 0 to 2 with two, and
+   0 or 1 with one. Where a dangling hydrogen points doesn't make another arrangement.
+3. **Can an oxygen have more than four bonds?** Here "fully bonded" means four, and a fifth is
+   refused as a mistake in the network.
+
+## Rules that must always hold
+1. The totals are exact. Every arrangement that keeps my pins and my defect allowance is counted
+   once, under its own number of defects, and nothing else is counted.
+2. Every arrangement puts exactly one hydrogen on each bond, including bonds that wrap around the
+   cell.
+3. A bond's two directional counts always sum to the total.
+4. A bond is reported as forced only when its opposite direction has a count of zero.
+5. An example never breaks one of my pins, and has just the defects that it says it has.
+6. Each number from 1 to the total names a different arrangement.
+
+## Other rules
