@@ -1,0 +1,44 @@
+// The command: it reads a network, and prints the report.
+import cli
+import io
+import system
+import ./network { Network }
+import ./network_file
+import ./report
+
+// Counts the ways that hydrogens can sit on a network of water molecules under the ice rules.
+data Options {
+  network: cli.FileOrDash,  // the network's file, or - for standard input
+}
+
+Options is cli.Cli { network as "NETWORK" }
+
+// Why a run stops, in words for the user.
+data Refusal { message: Text }
+
+fn read_network(file: cli.FileOrDash) -> Network {
+  bytes = io.reader_or_stdin(file.path()).read_all() catch e { fail Refusal { message: "{e}" } }
+  text = bytes.utf8() else fail Refusal { message: "the network isn't UTF-8 text" }
+  network_file.parse(text) catch e {
+    fail Refusal {
+      message: match e {
+        network_file.BadLine(line) => "line {line.number}: {line.problem.message()}"
+        network_file.NoBonds(_) => "the network has no bonds"
+      },
+    }
+  }
+}
+
+fn run(options: Options) {
+  network = read_network(options.network)
+  Console.print(report.summary(network).trim_end())
+}
+
+fn main() -> u8 {
+  options = cli.read<Options>("ice") catch e { return cli.report(e) }
+  run(options) catch refusal {
+    return io.report(2, "ice: {system.unquoted_line(refusal.message)}")
+  }
+
+  0
+}

@@ -1,0 +1,32 @@
+// These tests run the real main on a simulated machine.
+import server/scenarios { CommandResult, run_command }
+
+const ring = "bond a b\nbond b c\nbond c a 1 0 0\n"
+
+fn with_tool(scene: fn()) {
+  scenarios.run(main, autostart: false, files: [("ring", ring)], scene)
+}
+
+fn refused(message: Str) -> CommandResult {
+  CommandResult { exit_code: 2, stderr: "ice: {message}\n" }
+}
+
+test "the network comes from a file or from standard input" with scenarios {
+  with_tool(() => {
+    expect run_command("ring").stdout
+      .starts_with("Oxygens: 3 (3 on the surface)\nBonds: 3 (1 wrapping)\n")
+    expect run_command("-", input: ring) == run_command("ring")
+  })
+}
+
+test "a network that can't be read is refused, with the reason" with scenarios {
+  with_tool(() => {
+    expect run_command("x") == refused("\"x\": no such file or folder")
+    expect run_command("-", input: "") == refused("the network has no bonds")
+    expect run_command("-", input: "bond a a")
+      == refused("line 1: an oxygen can only bond to itself in another cell, so give a shift")
+
+    scenarios.write_file("binary", [u8(0xff)])
+    expect run_command("binary") == refused("the network isn't UTF-8 text")
+  })
+}

@@ -1,0 +1,46 @@
+// A network of oxygens and the bonds between them, and what the ice rules ask of each oxygen.
+
+// A fully bonded oxygen has this many bonds. One with fewer is on the surface.
+pub const full_bonds = 4
+
+// The end of a bond that its hydrogen is nearer. There's no case for neither or both.
+pub type End = first | second
+
+pub fn End.opposite(self) -> End {
+  if self is :first { :second } else { :first }
+}
+
+// How many cells away an oxygen's periodic image is, along each of the cell's three axes.
+pub data Shift { a: Int = 0, b: Int = 0, c: Int = 0 }
+
+pub fn Shift.is_zero(self) -> Bool { self == Shift {} }
+
+// `first` and `second` are positions in the network's oxygens, and `shift` says which image of the
+// second one is meant. In a small cell, a bond can join an oxygen to an image of itself.
+pub data Bond { first: Size, second: Size, shift: Shift = Shift {}, pin: End? = none }
+
+pub fn Bond.oxygen_at(self, end: End) -> Size {
+  if end is :first { @first } else { @second }
+}
+
+pub fn Bond.wraps(self) -> Bool { not @shift.is_zero() }
+
+// A number of an oxygen's bonds, or of the hydrogens on them.
+pub type UpToFour = Int where 0 <= it <= full_bonds
+
+// `allowance` lists, in rising order, how many hydrogens it may keep close without being a defect.
+// A bond to its own image counts as two of its bonds.
+pub data Oxygen { name: Text, bond_count: UpToFour, allowance: List<UpToFour> }
+
+pub fn Oxygen.is_on_surface(self) -> Bool { @bond_count < full_bonds }
+
+pub data Network { oxygens: List<Oxygen>, bonds: List<Bond> }
+
+// A water molecule keeps two hydrogens, and each bond that it lacks lets one of them dangle.
+pub table water_allowance(bond_count: UpToFour) -> List<UpToFour> {
+  0 => [0]
+  1 => [0, 1]
+  2 => [0, 1, 2]
+  3 => [1, 2]
+  4 => [2]
+}

@@ -1,0 +1,107 @@
+// Reads the text that describes a network. README.md gives the format.
+import ./network { Bond, End, Network, Oxygen, Shift, full_bonds, water_allowance }
+
+pub type Problem =
+  | unknown_keyword
+  | malformed_bond
+  | unprintable_name
+  | bond_to_itself
+  | repeated_bond
+  | too_many_bonds(Text)
+
+pub fn Problem.message(self) -> Text {
+  match self {
+    :unknown_keyword => "a line has to start with bond"
+    :malformed_bond => "expected two oxygens, and then three whole numbers if the bond wraps"
+    :unprintable_name => "an oxygen's name has a control character in it"
+    :bond_to_itself => "an oxygen can only bond to itself in another cell, so give a shift"
+    :repeated_bond =>
+      "this bond is already listed. If it's another that wraps around the cell, give its shift"
+    :too_many_bonds(name) => "{name} has more than four bonds"
+  }
+}
+
+pub data BadLine { number: Int, problem: Problem }
+pub data NoBonds {}
+
+// A bond as a line spells it, from one oxygen to an image of another.
+data Spelling { from: Text, to: Text, shift: Shift }
+
+// The same bond, as it's seen from its other end.
+fn Spelling.reversed(self) -> Spelling {
+  Spelling { from: @to, to: @from, shift: Shift { a: -@shift.a, b: -@shift.b, c: -@shift.c } }
+}
+
+fn parse_cells(word: Str) -> Int {
+  cells = word.to_int() else fail Problem.malformed_bond
+
+  // The lowest Int has no negative, which the bond's other end would need.
+  if cells == Int.min_value() { fail Problem.malformed_bond }
+  cells
+}
+
+fn parse_spelling(words: [Str]) -> Spelling {
+  shift = match words {
+    [_, _] => Shift {}
+    [_, _, a, b, c] => Shift { a: parse_cells(a), b: parse_cells(b), c: parse_cells(c) }
+    else => fail Problem.malformed_bond
+  }
+
+  Spelling { from: words[0], to: words[1], shift }
+}
+
+type Builder {
+  network: Network = Network { oxygens: [], bonds: [] },
+  oxygen_by_name: Map<Text, Size> = Map(),
+  // Each bond is here under both of its spellings, with the end that the spelling starts from.
+  bond_by_spelling: Map<Spelling, (Size, End)> = Map(),
+}
+
+// Gives the oxygen one more bond, adding it first if it's new, and returns its position.
+fn Builder.attach(edit self, name: Str) -> Size {
+  if name.chars.any(c => c.is_unsafe_to_print()) { fail Problem.unprintable_name }
+
+  position = @oxygen_by_name.get_or_insert(name, @network.oxygens.size)
+  if position == @network.oxygens.size {
+    @network.oxygens.push(Oxygen { name, bond_count: 0, allowance: [] })
+  }
+
+  edit oxygen = @network.oxygens[position]
+  if oxygen.bond_count == full_bonds { fail Problem.too_many_bonds(name) }
+  oxygen.bond_count += 1
+  oxygen.allowance = water_allowance(oxygen.bond_count)
+  position
+}
+
+fn Builder.add_bond(edit self, spelling: Spelling) {
+  if spelling.from == spelling.to and spelling.shift.is_zero() { fail Problem.bond_to_itself }
+
+  // A neighbor list names each bond from both ends, which would put two hydrogens on it.
+  if @bond_by_spelling.has(spelling) { fail Problem.repeated_bond }
+
+  first = @attach(spelling.from)
+  second = @attach(spelling.to)
+  @bond_by_spelling[spelling] = (@network.bonds.size, :first)
+  @bond_by_spelling[spelling.reversed()] = (@network.bonds.size, :second)
+  @network.bonds.push(Bond { first, second, shift: spelling.shift })
+}
+
+// Calls `handle` with the first word and the other words of each line that has any.
+fn each_statement(text: Str, handle: fn(Str, [Str]) fails Problem) {
+  for index, line in text.trim_prefix("\u{feff}").lines() {
+    words = line.cut('#').0.words().list()
+    if words.is_empty() { continue }
+    handle(words[0], words[1..]) catch problem { fail BadLine { number: index + 1, problem } }
+  }
+}
+
+pub fn parse(text: Str) -> Network {
+  var builder = Builder {}
+  each_statement(text, (keyword, words) => {
+    if keyword != "bond" { fail Problem.unknown_keyword }
+    builder.add_bond(parse_spelling(words))
+  })
+
+  if builder.network.bonds.is_empty() { fail NoBonds {} }
+  builder.network
+}

@@ -1,0 +1,43 @@
+test "oxygens come from the bonds, and comments and blank lines are skipped" {
+  parsed = parse("\u{feff}# a chain\r\n\r\nbond a b  # the first\r\n\tbond c b 0 -1 +2")
+  expect parsed.oxygens.map(oxygen => "{oxygen.name} {oxygen.allowance}")
+    == ["a [0, 1]", "b [0, 1, 2]", "c [0, 1]"]
+  expect parsed.bonds
+    == [Bond { first: 0, second: 1 }, Bond { first: 2, second: 1, shift: Shift { b: -1, c: 2 } }]
+}
+
+test "bonds to different images of one oxygen are different bonds" {
+  expect parse("bond a b\nbond a b 1 0 0\nbond b a 1 0 0").bonds.size == 3
+}
+
+test "a bond to an oxygen's own image is two of its four" {
+  expect parse("bond a a 1 0 0\nbond a a 0 1 0").oxygens
+    == [Oxygen { name: "a", bond_count: 4, allowance: [2] }]
+}
+
+test "a bond can't be listed twice, from either end" {
+  text = each(
+    "bond a b\nbond a b",
+    "bond a b\nbond b a 0 0 0",
+    "bond a b 1 0 -1\nbond b a -1 0 1",
+    "bond a a 1 0 0\nbond a a -1 0 0",
+  )
+  expect parse(text) fails BadLine { number: 2, problem: :repeated_bond }
+}
+
+test "a bond has two oxygens, and a whole shift or none" {
+  rest =
+    each("", "a", "a b c", "a b 1 0", "a b 1 0 x", "a b 1 0 0 0", "a b 0 0 -9223372036854775808")
+  expect parse("bond {rest}") fails BadLine { number: 1, problem: :malformed_bond }
+}
+
+expect parse("\nbind a b") fails BadLine { number: 2, problem: :unknown_keyword }
+expect parse("bond a a") fails BadLine { number: 1, problem: :bond_to_itself }
+expect parse("bond a \u{1b}b") fails BadLine { number: 1, problem: :unprintable_name }
+
+expect parse("bond a b\nbond a c\nbond a d\nbond a a 1 0 0") fails BadLine {
+  number: 4,
+  problem: :too_many_bonds("a"),
+}
+
+expect parse("# nothing\n") fails NoBonds {}
