@@ -22,3 +22,8 @@
 6. Each number from 1 to the total names a different arrangement.
 
 ## Other rules
+- The lines of a network can come in any order. Mistakes in bonds are reported before those in pins
+  and allowances, and only the first is reported.
+- These are refused: a network with no bonds, a bond that's listed twice (even from its other end),
+  a bond that's pinned both ways, a second allowance for one oxygen, an allowance for a fully bonded
+  oxygen or for more hydrogens than it has bonds, and a name with a control character in it.

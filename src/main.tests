@@ -13,8 +13,9 @@ fn refused(message: Str) -> CommandResult {
 
 test "the network comes from a file or from standard input" with scenarios {
   with_tool(() => {
-    expect run_command("ring").stdout
-      .starts_with("Oxygens: 3 (3 on the surface)\nBonds: 3 (1 wrapping)\n")
+    expect run_command("ring").stdout.starts_with(
+      "Oxygens: 3 (3 on the surface)\n  may keep 0 or 1 or 2: a b c\nBonds: 3 (1 wrapping, 0 pinned)\n"
+    )
     expect run_command("-", input: ring) == run_command("ring")
   })
 }

@@ -1,5 +1,5 @@
 // Reads the text that describes a network. README.md gives the format.
-import ./network { Bond, End, Network, Oxygen, Shift, full_bonds, water_allowance }
+import ./network { Bond, End, Network, Oxygen, Shift, UpToFour, full_bonds, water_allowance }
 
 pub type Problem =
   | unknown_keyword
@@ -8,16 +8,30 @@ pub type Problem =
   | bond_to_itself
   | repeated_bond
   | too_many_bonds(Text)
+  | no_such_bond
+  | opposite_pins
+  | no_such_oxygen(Text)
+  | malformed_allowance
+  | not_on_surface(Text)
+  | allowance_above_bonds(Text)
+  | repeated_allowance(Text)
 
 pub fn Problem.message(self) -> Text {
   match self {
-    :unknown_keyword => "a line has to start with bond"
+    :unknown_keyword => "a line has to start with bond, pin or allow"
     :malformed_bond => "expected two oxygens, and then three whole numbers if the bond wraps"
     :unprintable_name => "an oxygen's name has a control character in it"
     :bond_to_itself => "an oxygen can only bond to itself in another cell, so give a shift"
     :repeated_bond =>
       "this bond is already listed. If it's another that wraps around the cell, give its shift"
     :too_many_bonds(name) => "{name} has more than four bonds"
+    :no_such_bond => "there's no such bond to pin. If it wraps around the cell, give its shift"
+    :opposite_pins => "this bond is already pinned the other way"
+    :no_such_oxygen(name) => "{name} isn't in any bond"
+    :malformed_allowance => "expected an oxygen, and then each number of hydrogens that it may keep"
+    :not_on_surface(name) => "{name} is fully bonded, so it must keep exactly two"
+    :allowance_above_bonds(name) => "{name} can't keep more hydrogens than it has bonds"
+    :repeated_allowance(name) => "{name} already has an allowance"
   }
 }
 
@@ -55,6 +69,7 @@ type Builder {
   oxygen_by_name: Map<Text, Size> = Map(),
   // Each bond is here under both of its spellings, with the end that the spelling starts from.
   bond_by_spelling: Map<Spelling, (Size, End)> = Map(),
+  given_allowances: Set<Size> = Set(),
 }
 
 // Gives the oxygen one more bond, adding it first if it's new, and returns its position.
@@ -86,20 +101,59 @@ fn Builder.add_bond(edit self, spelling: Spelling) {
   @network.bonds.push(Bond { first, second, shift: spelling.shift })
 }
 
-// Calls `handle` with the first word and the other words of each line that has any.
-fn each_statement(text: Str, handle: fn(Str, [Str]) fails Problem) {
+// Pins the bond's hydrogen to the oxygen that the spelling starts from.
+fn Builder.add_pin(edit self, spelling: Spelling) {
+  (position, end) = @bond_by_spelling.get(spelling) else fail Problem.no_such_bond
+  edit bond = @network.bonds[position]
+  if bond.pin == end.opposite() { fail Problem.opposite_pins }
+  bond.pin = end
+}
+
+fn Builder.add_allowance(edit self, words: [Str]) {
+  if words.size < 2 { fail Problem.malformed_allowance }
+  name = words[0]
+  position = @oxygen_by_name.get(name) else fail Problem.no_such_oxygen(name)
+  edit oxygen = @network.oxygens[position]
+  if not oxygen.is_on_surface() { fail Problem.not_on_surface(name) }
+  if @given_allowances.has(position) { fail Problem.repeated_allowance(name) }
+
+  var allowance = List<UpToFour>()
+  for word in words[1..] {
+    kept = word.to_u64() else fail Problem.malformed_allowance
+    if kept > oxygen.bond_count { fail Problem.allowance_above_bonds(name) }
+    allowance.push_unique(Int(kept))
+  }
+
+  oxygen.allowance = allowance.sorted()
+  @given_allowances.add(position)
+}
+
+type Keyword = bond | pin | allow
+
+// Calls `handle` with the keyword and the other words of each line that has any.
+fn each_statement(text: Str, handle: fn(Keyword, [Str]) fails Problem) {
   for index, line in text.trim_prefix("\u{feff}").lines() {
     words = line.cut('#').0.words().list()
     if words.is_empty() { continue }
-    handle(words[0], words[1..]) catch problem { fail BadLine { number: index + 1, problem } }
+    number = index + 1
+    keyword = Keyword.from_name(words[0]) else fail BadLine { number, problem: :unknown_keyword }
+    handle(keyword, words[1..]) catch problem { fail BadLine { number, problem } }
   }
 }
 
 pub fn parse(text: Str) -> Network {
   var builder = Builder {}
   each_statement(text, (keyword, words) => {
-    if keyword != "bond" { fail Problem.unknown_keyword }
-    builder.add_bond(parse_spelling(words))
+    if keyword is :bond { builder.add_bond(parse_spelling(words)) }
+  })
+
+  // These are read once all the bonds are known, so that the lines can come in any order.
+  each_statement(text, (keyword, words) => {
+    match keyword {
+      :bond => {}
+      :pin => builder.add_pin(parse_spelling(words))
+      :allow => builder.add_allowance(words)
+    }
   })
 
   if builder.network.bonds.is_empty() { fail NoBonds {} }

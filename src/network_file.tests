@@ -41,3 +41,40 @@ expect parse("bond a b\nbond a c\nbond a d\nbond a a 1 0 0") fails BadLine {
 }
 
 expect parse("# nothing\n") fails NoBonds {}
+
+test "a pin puts the hydrogen near the oxygen that it names first" {
+  bonds = "bond a b\nbond a b 1 0 0\nbond a a 0 1 0\n"
+  (pin, expected) = each(
+    ("a b", "first - -"),
+    ("b a", "second - -"),
+    ("a b 1 0 0", "- first -"),
+    ("b a -1 0 0", "- second -"),
+    ("a a 0 1 0", "- - first"),
+    ("a a 0 -1 0", "- - second"),
+  )
+
+  // It can come before its bond, and be repeated.
+  parsed = parse("pin {pin}\n{bonds}pin {pin}")
+  expect parsed.bonds.map(bond => bond.pin?.name else "-").join(" ") == expected
+}
+
+expect parse("bond a b 1 0 0\npin a b") fails BadLine { number: 2, problem: :no_such_bond }
+expect parse("bond a b\npin a b\npin b a") fails BadLine { number: 3, problem: :opposite_pins }
+
+test "an allowance replaces the one that a water molecule has" {
+  parsed = parse("allow a 2 0 2\nbond a b\nbond a c")
+  expect parsed.oxygens[0].allowance == [0, 2] and parsed.oxygens[1].allowance == [0, 1]
+}
+
+test "an allowance is for a surface oxygen, is given once, and fits its bonds" {
+  star = "bond a b\nbond a c\nbond a d\nbond a e\nallow e 1\n"
+  (rest, problem) = each(
+    ("a 2", Problem.not_on_surface("a")),
+    ("e 0", Problem.repeated_allowance("e")),
+    ("b 0 2", Problem.allowance_above_bonds("b")),
+    ("z 1", Problem.no_such_oxygen("z")),
+    ("b", Problem.malformed_allowance),
+    ("b -1", Problem.malformed_allowance),
+  )
+  expect parse("{star}allow {rest}") fails BadLine { number: 6, problem }
+}

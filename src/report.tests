@@ -1,0 +1,17 @@
+import ./network_file
+
+test "the summary groups the surface oxygens by their allowances" {
+  star = network_file.parse("bond a b\nbond a c\nbond a d\nbond a e 0 0 1\nallow c 1\npin b a")
+  expect summary(star) == """
+    Oxygens: 5 (4 on the surface)
+      may keep 0 or 1: b d e
+      may keep 1: c
+    Bonds: 4 (1 wrapping, 1 pinned)
+
+    """
+}
+
+test "a long list goes on in an indented line" {
+  word = "x".repeat(48)
+  expect wrapped("ab", [word, word, "y"]) == "ab {word} {word}\n    y\n"
+}
