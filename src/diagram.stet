@@ -1,0 +1,84 @@
+// A layered decision diagram, and the counting of its paths.
+//
+// Each layer decides one bond. A node stands for all the ways to decide the earlier bonds that
+// leave the same choices for the later ones, and has an arc for each end that the hydrogen can be
+// nearer. So a path from a node of the first layer (a *root*) through every layer is one
+// arrangement.
+import ./count { Count }
+import ./network { End }
+
+// Where a node's two arcs lead in the next layer. A position that's past the end of that layer,
+// such as `dead_end`, means that there's no arc.
+pub data Node { first: u32, second: u32 }
+
+pub const dead_end: u32 = 0xffff_ffff
+
+pub fn Node.arc(self, end: End) -> u32 {
+  if end is :first { @first } else { @second }
+}
+
+pub type Layer = List<Node>
+
+// The number of paths that lead from this node to the finish, which is node 0 after the last layer.
+pub spec fn paths_from(layers: [Layer], depth: Int, at: Int) -> Int {
+  decreases layers.size - depth
+  claim result >= 0
+
+  if depth < 0 or depth >= layers.size {
+    return if at == 0 { 1 } else { 0 }
+  }
+
+  node = layers[depth].get(at) else return 0
+  paths_from(layers, depth + 1, node.first) + paths_from(layers, depth + 1, node.second)
+}
+
+// The count for a node, where a dead end has none.
+spec fn value_at(counts: [Count], at: Int) -> Int {
+  if 0 <= at < counts.size { counts[at].value() } else { 0 }
+}
+
+fn count_at(counts: [Count], at: Int) -> Count {
+  claim result.value() == value_at(counts, at)
+
+  if 0 <= at < counts.size { counts[at] } else { :small(0) }
+}
+
+spec fn are_path_counts(counts: [Count], layers: [Layer], depth: Int) -> Bool {
+  counts.size == (if 0 <= depth < layers.size { layers[depth].size } else { 1 })
+    and every at, count in counts { count.value() == paths_from(layers, depth, at) }
+}
+
+// `onward[depth][at]` is the number of paths from that node to the finish.
+pub type Diagram { pub readonly layers: List<Layer>, onward: List<List<Count>> }
+  claim @onward.size == @layers.size + 1
+  claim every depth, counts in @onward { are_path_counts(counts, @layers, depth) }
+
+// Works out a layer's counts from those of the layer after it.
+fn count_layer(layers: [Layer], depth: Size, next: [Count]) -> List<Count> {
+  proved require depth < layers.size and are_path_counts(next, layers, depth + 1)
+  claim are_path_counts(result, layers, depth)
+
+  layers[depth].map(node => count_at(next, node.first).plus(count_at(next, node.second)))
+}
+
+pub fn Diagram.new(take layers: List<Layer>) -> Diagram {
+  claim result.layers == old layers
+
+  var onward = List.filled(layers.size + 1, List<Count>())
+  onward[layers.size] = [:small(1)]
+  for depth in reverse 0..layers.size {
+    invariant onward.size == layers.size + 1
+    invariant every done in depth..=layers.size { are_path_counts(onward[done], layers, done) }
+
+    onward[depth] = count_layer(layers, depth, onward[depth + 1])
+  }
+
+  Diagram { layers, onward }
+}
+
+// The number of paths from each root.
+pub fn Diagram.root_counts(self) -> [Count] {
+  claim are_path_counts(result, @layers, 0)
+
+  @onward[0]
+}

@@ -1,0 +1,29 @@
+// Root 0 has the paths first-first, second-first and second-second. Root 1 has second-first, and
+// root 2 has an arc that leads nowhere.
+fn sample() -> Diagram {
+  Diagram([
+    [
+      Node { first: 0, second: 1 },
+      Node { first: dead_end, second: 0 },
+      Node { first: 2, second: dead_end },
+    ],
+    [
+      Node { first: 0, second: dead_end },
+      Node { first: 0, second: 0 },
+      Node { first: dead_end, second: dead_end },
+    ],
+  ])
+}
+
+// Has one root, from which every choice is open.
+fn free_choices(depth: Size) -> Diagram {
+  Diagram(List.filled_by(depth, _ => [Node { first: 0, second: 0 }]))
+}
+
+test "each root has its own number of paths" {
+  expect sample().root_counts() == [:small(3), :small(1), :small(0)]
+}
+
+test "a hundred free choices have 2^100 paths" {
+  expect free_choices(100).root_counts()[0].to_nat().decimal() == "1267650600228229401496703205376"
+}
