@@ -1,0 +1,64 @@
+// Numbers the different states of one layer of a sweep. A state is a fixed number of words, and all
+// of them share one list, since a Map would allocate memory for each of millions of keys.
+import splitmix
+
+const empty: u32 = 0xffff_ffff
+
+pub type States {
+  width: Size,
+  pub readonly size: Size = 0,
+  words: List<u64> = [],
+  // A hash table of the states' numbers, with linear probing. Its size is a power of two.
+  buckets: List<u32>,
+}
+
+// Makes room for up to `capacity` states of `width` words each.
+pub fn States.new(width: Size, capacity: Size) -> States {
+  States { width, buckets: List.filled(1 << (capacity + capacity / 4).bit_width(), empty) }
+}
+
+pub fn States.get(self, number: Size) -> [u64] { @words[number * @width..(number + 1) * @width] }
+
+fn hash(state: [u64]) -> u64 {
+  var mixed: u64 = 0
+  for word in state { mixed = splitmix.mix(mixed ^ word) }
+  mixed
+}
+
+// Returns the state's number, and gives it the next one if it's new.
+pub fn States.add(edit self, state: [u64]) -> u32 {
+  require state.size == @width
+
+  mask = @buckets.size - 1
+  var at = Int(hash(state) & u64(mask))
+  while @buckets[at] != empty {
+    if @get(@buckets[at]) == state { return @buckets[at] }
+    at = (at + 1) & mask
+  }
+
+  // One bucket has to stay empty, or a search could go on forever.
+  if @size == min(mask, Int(empty)) { panic("a layer has more states than it has room for") }
+  @buckets[at] = u32(@size)
+  @words.extend(state)
+  @size += 1
+  @buckets[at]
+}
+
+type Word = u64 where it < 4  // With so few, the same state often comes up again.
+
+test "states are numbered as a plain list would number them" (pairs: List<(Word, Word)>) {
+  var states = States(2, pairs.size), seen = List<(Word, Word)>()
+  for pair in pairs {
+    seen.push_unique(pair)
+    number = states.add([pair.0, pair.1])
+    expect seen.find(pair) == Int(number) and states.get(number) == [pair.0, pair.1]
+  }
+
+  expect states.size == seen.size
+}
+
+test "a table can be filled to its capacity" {
+  capacity = each(0..70)
+  var states = States(1, capacity)
+  for number in 0..capacity { expect states.add([u64(number)]) == number }
+}
