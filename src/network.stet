@@ -25,6 +25,10 @@ pub fn Bond.oxygen_at(self, end: End) -> Size {
 
 pub fn Bond.wraps(self) -> Bool { not @shift.is_zero() }
 
+// Whether it's still to be chosen which oxygen gets the hydrogen. A bond to an oxygen's own image
+// has two directions like any other, but gives that oxygen one hydrogen in both.
+pub fn Bond.is_free(self) -> Bool { @pin is none and @first != @second }
+
 // A number of an oxygen's bonds, or of the hydrogens on them.
 pub type UpToFour = Int where 0 <= it <= full_bonds
 

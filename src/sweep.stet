@@ -1,0 +1,162 @@
+// Sweeps across a network one bond at a time, and builds the diagram of its arrangements.
+//
+// An oxygen is *open* from its first free bond to its last. All that the undecided bonds need to
+// know about the decided ones is the outlook of each open oxygen, and how many defects are still to
+// come. That's a *state*, and ways of deciding the bonds that reach the same state share a node.
+//
+// A state's first word is the number of defects to come. Each of the others has 16 slots of four
+// bits, and a slot holds an open oxygen's outlook, or else 0.
+import ./diagram { Diagram, Layer, Node, dead_end }
+import ./network { End, Network }
+import ./states { States }
+
+// What an oxygen needs from its undecided bonds: bit k is set if k more hydrogens would leave it
+// within its allowance. Once one bond is decided, there are at most three left, so it fits a slot.
+type Outlook = u64
+
+const slot_bits = 4
+const slots_per_word = 16
+const slot_mask: u64 = 0xf
+
+// The outlook of an oxygen that accepts whatever its undecided bonds bring.
+fn anything(bonds_left: Int) -> Outlook { (u64(1) << (bonds_left + 1)) - 1 }
+
+// What deciding a bond does to one of its oxygens. `opening` is its outlook if it isn't open yet.
+data Touch { slot: Size, opening: Outlook?, bonds_left: Int }
+
+// Updates the oxygen's outlook, and returns the number of defects that this makes certain.
+fn Touch.apply(self, edit state: [u64], gets_hydrogen: Bool) -> u64 {
+  edit word = state[1 + @slot / slots_per_word]
+  offset = @slot % slots_per_word * slot_bits
+  before = @opening else ((word >> offset) & slot_mask)
+  outlook = (before >> Int(gets_hydrogen)) & anything(@bonds_left)
+
+  // A defect is counted as soon as it's certain, and after that the oxygen accepts anything.
+  is_defect = outlook == 0
+  stored = if @bonds_left == 0 { 0 } else if is_defect { anything(@bonds_left) } else { outlook }
+  word = (word & ~(slot_mask << offset)) | (stored << offset)
+  if is_defect { 1 } else { 0 }
+}
+
+// The deciding of one bond. Only a free bond touches its oxygens, since what any other gives them
+// is already in their opening outlooks. `known_defects` are those that no free bond has a say in.
+data Step { pin: End?, touches: (Touch, Touch)?, known_defects: u64 = 0 }
+
+// Moves the state on by this step. Returns false if the hydrogen can't be at this end.
+fn Step.apply(self, edit state: [u64], end: End) -> Bool {
+  if @pin == end.opposite() { return false }
+
+  var defects = @known_defects
+  if @touches is some((first, second)) {
+    defects += first.apply(edit state, end is :first)
+    defects += second.apply(edit state, end is :second)
+  }
+
+  if defects > state[0] { return false }
+  state[0] -= defects
+  true
+}
+
+// An oxygen as the planning of the steps sees it.
+data Progress { outlook: Outlook, bonds_left: Int = 0, slot: Size? = none }
+
+// Each oxygen's outlook before the sweep, with the hydrogens that it's sure to get.
+fn starting_progress(network: Network) -> List<Progress> {
+  var oxygens = network.oxygens.map(oxygen => {
+    Progress { outlook: oxygen.allowance.sum(kept => u64(1) << kept) }
+  })
+
+  for bond in network.bonds {
+    if bond.is_free() {
+      oxygens[bond.first].bonds_left += 1
+      oxygens[bond.second].bonds_left += 1
+    } else {
+      // Without a pin, both ends are the same oxygen.
+      oxygens[bond.oxygen_at(bond.pin else :first)].outlook >>= 1
+    }
+  }
+
+  oxygens
+}
+
+// Hands out slots, and uses one again once its oxygen has closed.
+data Slots { count: Size = 0, unused: List<Size> = [] }
+
+fn Slots.claim_one(edit self) -> Size {
+  if @unused.pop() is some(slot) { return slot }
+  @count += 1
+  @count - 1
+}
+
+// Plans the deciding of the oxygen's next bond.
+fn Progress.touch(edit self, edit slots: Slots) -> Touch {
+  opening: Outlook? = if @slot is none { @outlook } else { none }
+  slot = @slot else slots.claim_one()
+  @slot = slot
+  @bonds_left -= 1
+  if @bonds_left == 0 { slots.unused.push(slot) }
+  Touch { slot, opening, bonds_left: @bonds_left }
+}
+
+data Plan { steps: List<Step>, state_width: Size }
+
+fn plan(network: Network, order: [Size]) -> Plan {
+  var oxygens = starting_progress(network), slots = Slots {}, steps = List<Step>()
+  known_defects = oxygens.count(oxygen => oxygen.bonds_left == 0 and (oxygen.outlook & 1) == 0)
+  for position in order {
+    bond = network.bonds[position]
+    var step = Step { pin: bond.pin, touches: none }
+    if bond.is_free() {
+      step.touches = (oxygens[bond.first].touch(edit slots), oxygens[bond.second].touch(edit slots))
+    }
+
+    steps.push(step)
+  }
+
+  steps[0].known_defects = u64(known_defects)
+  Plan { steps, state_width: 1 + slots.count.ceil_div(slots_per_word) }
+}
+
+// Returns a node for each state, and adds the states that they lead to to `next`.
+fn build_layer(step: Step, states: States, edit next: States) -> Layer {
+  var layer = List<Node>(), state = List<u64>()
+  layer.reserve(states.size)
+  for number in 0..states.size {
+    var arcs = [dead_end; 2]
+    for end in End.all {
+      state.clear()
+      state.extend(states.get(number))
+      if step.apply(edit state, end) { arcs[Int(end)] = next.add(state) }
+    }
+
+    layer.push(Node { first: arcs[0], second: arcs[1] })
+  }
+
+  layer
+}
+
+// Builds the diagram whose layers decide the bonds at the positions in `order`, which has to name
+// each bond once. The paths from root d are the arrangements with exactly d defects.
+pub fn build(network: Network, order: [Size], max_defects: Size) -> Diagram {
+  require order.size == network.bonds.size, order.size > 0
+
+  Plan { steps, state_width } = plan(network, order)
+  finish = List.filled(state_width, u64(0))
+  var states = States(state_width, max_defects + 1), layers = List<Layer>()
+  for defects in 0..=max_defects {
+    var root = copy finish
+    root[0] = u64(defects)
+    _ = states.add(root)
+  }
+
+  for depth, step in steps {
+    var next = States(state_width, 2 * states.size + 1)
+
+    // Only node 0 counts after the last layer, so a path that still lacks a defect is left out.
+    if depth == steps.size - 1 { _ = next.add(finish) }
+    layers.push(build_layer(step, states, edit next))
+    states = next
+  }
+
+  Diagram(layers)
+}

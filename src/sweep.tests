@@ -1,0 +1,44 @@
+import random
+import ./count { Count }
+import ./model
+import ./network_file
+
+type Defects = Int where 0 <= it <= 8
+
+fn totals(text: Str, max_defects: Size) -> List<Count> {
+  parsed = network_file.parse(text)
+  copy build(parsed, List.filled_by(parsed.bonds.size, at => at), max_defects).root_counts()
+}
+
+test "the totals are the model's, in any order of the bonds" (seed: u64, max_defects: Defects) {
+  sample = model.random_network(seed)
+  var order: List<Size> = List.filled_by(sample.bonds.size, at => at), rng = random.new(seed)
+  rng.shuffle(edit order)
+
+  expected = model.arrangements(sample, max_defects)
+  counts = build(sample, order, max_defects).root_counts()
+  expect counts.size == max_defects + 1
+  for defects, count in counts {
+    expect count == :small(u64(expected.count(placing => placing.defects == defects)))
+  }
+}
+
+test "a bond to an oxygen's own image has two directions" {
+  expect totals("bond a a 1 0 0\nbond a a 0 1 0", 1) == [:small(4), :small(0)]
+}
+
+test "pins alone can make a defect" {
+  expect totals("bond a b\npin a b\nallow a 0", 2) == [:small(0), :small(1), :small(0)]
+}
+
+test "more oxygens can be open than one word holds" {
+  // Each of 40 chains has one arrangement, and two more with one defect. They're all opened
+  // before any is closed.
+  var text = ""
+  for chain in 0..40 {
+    text.add("bond a{chain} b{chain}\nallow a{chain} 1\nallow b{chain} 1\n")
+  }
+
+  for chain in 0..40 { text.add("bond b{chain} c{chain}\n") }
+  expect totals(text, 1) == [:small(1), :small(80)]
+}
