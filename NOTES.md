@@ -27,3 +27,5 @@
 - These are refused: a network with no bonds, a bond that's listed twice (even from its other end),
   a bond that's pinned both ways, a second allowance for one oxygen, an allowance for a fully bonded
   oxygen or for more hydrogens than it has bonds, and a name with a control character in it.
+- The defect allowance is 0 unless it's given. The totals have a row for each number of defects up
+  to the allowance, or to the number of oxygens if that's less.

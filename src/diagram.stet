@@ -4,6 +4,7 @@
 // leave the same choices for the later ones, and has an arc for each end that the hydrogen can be
 // nearer. So a path from a node of the first layer (a *root*) through every layer is one
 // arrangement.
+import big { Nat }
 import ./count { Count }
 import ./network { End }
 
@@ -81,4 +82,15 @@ pub fn Diagram.root_counts(self) -> [Count] {
   claim are_path_counts(result, @layers, 0)
 
   @onward[0]
+}
+
+// The number of paths from all the roots.
+pub spec fn Diagram.path_count(self) -> Int { @onward[0].sum(count => count.value()) }
+
+pub fn Diagram.total(self) -> Nat {
+  claim result.value() == @path_count()
+
+  var total = Nat.zero()
+  for count in @onward[0] { total = total.add(count.to_nat()) }
+  total
 }

@@ -22,6 +22,7 @@ fn free_choices(depth: Size) -> Diagram {
 
 test "each root has its own number of paths" {
   expect sample().root_counts() == [:small(3), :small(1), :small(0)]
+  expect sample().total() == Nat.from_u64(4)
 }
 
 test "a hundred free choices have 2^100 paths" {

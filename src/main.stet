@@ -2,6 +2,7 @@
 import cli
 import io
 import system
+import ./census { Census }
 import ./network { Network }
 import ./network_file
 import ./report
@@ -9,9 +10,10 @@ import ./report
 // Counts the ways that hydrogens can sit on a network of water molecules under the ice rules.
 data Options {
   network: cli.FileOrDash,  // the network's file, or - for standard input
+  defects: Size = 0,        // how many oxygens may be outside their allowances
 }
 
-Options is cli.Cli { network as "NETWORK" }
+Options is cli.Cli { network as "NETWORK", defects as "-d --defects N" }
 
 // Why a run stops, in words for the user.
 data Refusal { message: Text }
@@ -29,9 +31,13 @@ fn read_network(file: cli.FileOrDash) -> Network {
   }
 }
 
+fn print_part(text: Str) { Console.print(text.trim_suffix("\n")) }
+
 fn run(options: Options) {
-  network = read_network(options.network)
-  Console.print(report.summary(network).trim_end())
+  census = Census(read_network(options.network), options.defects)
+  print_part(report.summary(census.network))
+  Console.print("")
+  print_part(report.totals(census))
 }
 
 fn main() -> u8 {

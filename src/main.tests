@@ -31,3 +31,18 @@ test "a network that can't be read is refused, with the reason" with scenarios {
     expect run_command("binary") == refused("the network isn't UTF-8 text")
   })
 }
+
+test "the totals are listed by number of defects" with scenarios {
+  with_tool(() => {
+    expect run_command("- --defects 2", input: "{ring}allow a 1\nallow b 1\nallow c 1").stdout
+      .contains("""
+        defects  arrangements
+              0             2
+              1             0
+              2             6
+          total             8
+
+        """)
+    expect run_command("ring --defects -1").exit_code == 2
+  })
+}

@@ -1,4 +1,6 @@
 // Words the parts of the report.
+import unicode
+import ./census { Census }
 import ./network { Network }
 
 const line_width = 100
@@ -39,4 +41,11 @@ pub fn summary(network: Network) -> Text {
   "Oxygens: {network.oxygens.size} ({on_surface} on the surface)\n"
     + surface_allowances(network)
     + "Bonds: {network.bonds.size} ({wrapping} wrapping, {pinned} pinned)\n"
+}
+
+pub fn totals(census: Census) -> Text {
+  var rows: List<List<Text>> = [["defects", "arrangements"]]
+  for defects, total in census.totals_by_defects() { rows.push(["{defects}", total.decimal()]) }
+  rows.push(["total", census.total().decimal()])
+  unicode.format_table(rows, [:right, :right])
 }

@@ -1,0 +1,26 @@
+import ./network_file
+import ./shapes
+
+fn census_of(text: Str, defect_allowance: Size = 0) -> Census {
+  Census(network_file.parse(text), defect_allowance)
+}
+
+test "square ice on a torus has the published counts (OEIS A054759)" {
+  counts = List.filled_by(6, n => census_of(shapes.torus(n + 1)).total().decimal())
+  expect counts == ["4", "18", "148", "2970", "143224", "16448400"]
+}
+
+test "a pinned domain wall counts the alternating sign matrices (OEIS A005130)" {
+  counts = List.filled_by(7, n => census_of(shapes.domain_wall(n + 1)).total().decimal())
+  expect counts == ["1", "2", "7", "42", "429", "7436", "218348"]
+}
+
+test "the cages of 20 and 24 molecules have the counts that a plain search finds" {
+  expect census_of(shapes.barrel(5)).total().decimal() == "3600000"
+  expect census_of(shapes.barrel(6)).total().decimal() == "73041408"
+}
+
+test "with every defect allowed, each way to place the hydrogens is counted once" {
+  census = census_of(shapes.torus(3), 1_000_000_000_000)
+  expect census.totals_by_defects().size == 10 and census.total() == Nat.from_u64(1 << 18)
+}
