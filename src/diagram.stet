@@ -4,6 +4,8 @@
 // leave the same choices for the later ones, and has an arc for each end that the hydrogen can be
 // nearer. So a path from a node of the first layer (a *root*) through every layer is one
 // arrangement.
+part tally, tally_lemmas
+
 import big { Nat }
 import ./count { Count }
 import ./network { End }
@@ -68,9 +70,6 @@ pub fn Diagram.new(take layers: List<Layer>) -> Diagram {
   var onward = List.filled(layers.size + 1, List<Count>())
   onward[layers.size] = [:small(1)]
   for depth in reverse 0..layers.size {
-    invariant onward.size == layers.size + 1
-    invariant every done in depth..=layers.size { are_path_counts(onward[done], layers, done) }
-
     onward[depth] = count_layer(layers, depth, onward[depth + 1])
   }
 

@@ -28,3 +28,15 @@ test "each root has its own number of paths" {
 test "a hundred free choices have 2^100 paths" {
   expect free_choices(100).root_counts()[0].to_nat().decimal() == "1267650600228229401496703205376"
 }
+
+test "a tally counts the paths that choose each end, from all the roots" {
+  expect sample().tallies() == [
+    Tally { first: :small(1), second: :small(3) },
+    Tally { first: :small(3), second: :small(1) },
+  ]
+}
+
+test "tallies go on past 64 bits" {
+  half = Count.from_nat(Nat.from_u64(1).shl(99))
+  expect free_choices(100).tallies().all(tally => tally == Tally { first: half, second: half })
+}
