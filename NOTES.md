@@ -29,3 +29,6 @@
   oxygen or for more hydrogens than it has bonds, and a name with a control character in it.
 - The defect allowance is 0 unless it's given. The totals have a row for each number of defects up
   to the allowance, or to the number of oxygens if that's less.
+- A bond's counts cover every arrangement within the defect allowance, each with the same weight.
+- If there are no arrangements, the report says so after the totals and lists no bonds, so none is
+  called forced. That's an answer, and the exit code is 0.

@@ -1,3 +1,4 @@
+import ./model
 import ./network_file
 import ./shapes
 
@@ -23,4 +24,17 @@ test "the cages of 20 and 24 molecules have the counts that a plain search finds
 test "with every defect allowed, each way to place the hydrogens is counted once" {
   census = census_of(shapes.torus(3), 1_000_000_000_000)
   expect census.totals_by_defects().size == 10 and census.total() == Nat.from_u64(1 << 18)
+}
+
+type Defects = Int where 0 <= it <= 8
+
+test "each bond's two counts are the model's" (seed: u64, defect_allowance: Defects) {
+  sample = model.random_network(seed)
+  expected = model.arrangements(sample, defect_allowance)
+  census = Census(sample, defect_allowance)
+  expect census.total() == Nat.from_u64(u64(expected.size))
+  for position, tally in census.tallies() {
+    expect tally.first == :small(u64(expected.count(placing => placing.ends[position] is :first)))
+    expect tally.second == :small(u64(expected.count(placing => placing.ends[position] is :second)))
+  }
 }

@@ -31,13 +31,19 @@ fn read_network(file: cli.FileOrDash) -> Network {
   }
 }
 
-fn print_part(text: Str) { Console.print(text.trim_suffix("\n")) }
+// Prints a part of the report, after a blank line.
+fn print_part(text: Str) { Console.print("\n{text.trim_end()}") }
 
 fn run(options: Options) {
   census = Census(read_network(options.network), options.defects)
-  print_part(report.summary(census.network))
-  Console.print("")
+  Console.print(report.summary(census.network).trim_end())
   print_part(report.totals(census))
+  if census.total().is_zero() {
+    print_part("No arrangement fits these pins and allowances.")
+    return
+  }
+
+  print_part(report.bonds(census))
 }
 
 fn main() -> u8 {

@@ -46,3 +46,22 @@ test "the totals are listed by number of defects" with scenarios {
     expect run_command("ring --defects -1").exit_code == 2
   })
 }
+
+test "with no arrangements, no bond is called forced" with scenarios {
+  with_tool(() => {
+    expect run_command("-", input: "bond a b\nallow a 1\nallow b 1") == CommandResult {
+      stdout: """
+        Oxygens: 2 (2 on the surface)
+          may keep 1: a b
+        Bonds: 1 (0 wrapping, 0 pinned)
+
+        defects  arrangements
+              0             0
+          total             0
+
+        No arrangement fits these pins and allowances.
+
+        """,
+    }
+  })
+}

@@ -1,7 +1,9 @@
 // Words the parts of the report.
 import unicode
+import ./bias
 import ./census { Census }
-import ./network { Network }
+import ./diagram { Tally }
+import ./network { Bond, End, Network }
 
 const line_width = 100
 
@@ -48,4 +50,40 @@ pub fn totals(census: Census) -> Text {
   for defects, total in census.totals_by_defects() { rows.push(["{defects}", total.decimal()]) }
   rows.push(["total", census.total().decimal()])
   unicode.format_table(rows, [:right, :right])
+}
+
+// Writes a bond as its two oxygens with `link` between them, as in a--b or a->b[1,0,-1].
+fn bond_text(network: Network, bond: Bond, link: Str) -> Text {
+  shift = if bond.wraps() { "[{bond.shift.a},{bond.shift.b},{bond.shift.c}]" } else { "" }
+  "{network.oxygens[bond.first].name}{link}{network.oxygens[bond.second].name}{shift}"
+}
+
+// Points from the oxygen that keeps the hydrogen to the one that accepts the bond.
+table arrow(end: End) -> Str {
+  :first  => "->"
+  :second => "<-"
+}
+
+fn verdict(network: Network, bond: Bond, tally: Tally) -> Text {
+  claim if not result.is_empty() { tally.first.value() == 0 or tally.second.value() == 0 }
+
+  end = bias.forced_end(tally) else return ""
+  cause = if bond.pin is none { "forced" } else { "pinned" }
+  "{cause} {bond_text(network, bond, arrow(end))}"
+}
+
+pub fn bonds(census: Census) -> Text {
+  var rows: List<List<Text>> = [["bond", "near first", "near second", "bias"]]
+  for position, tally in census.tallies() {
+    bond = census.network.bonds[position]
+    rows.push([
+      bond_text(census.network, bond, "--"),
+      tally.first.to_nat().decimal(),
+      tally.second.to_nat().decimal(),
+      bias.text(tally),
+      verdict(census.network, bond, tally),
+    ])
+  }
+
+  unicode.format_table(rows, [:left, :right, :right, :right])
 }

@@ -15,3 +15,17 @@ test "a long list goes on in an indented line" {
   word = "x".repeat(48)
   expect wrapped("ab", [word, word, "y"]) == "ab {word} {word}\n    y\n"
 }
+
+test "a bond can be pinned, forced by the pin, or free" {
+  chain = network_file.parse(
+    "bond a b\nbond c b 0 1 0\nbond c d\nbond d e\npin a b\nallow b 1\nallow d 0 1"
+  )
+  expect bonds(Census(chain, 0)) == """
+    bond         near first  near second     bias
+    a--b                  3            0  +1.0000  pinned a->b
+    c--b[0,1,0]           0            3  -1.0000  forced c<-b[0,1,0]
+    c--d                  2            1  +0.3333
+    d--e                  1            2  -0.3333
+
+    """
+}

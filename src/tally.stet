@@ -7,10 +7,6 @@ part of diagram
 // How many arrangements have a bond's hydrogen nearer each of its ends.
 pub data Tally { first: Count, second: Count }
 
-pub fn Tally.near(self, end: End) -> read Count {
-  if end is :first { @first } else { @second }
-}
-
 // The number of paths from this node to the finish that choose `end` in the layer `target`.
 pub spec fn paths_choosing(layers: [Layer], depth: Int, at: Int, target: Int, end: End) -> Int {
   decreases layers.size - depth
