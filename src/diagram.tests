@@ -40,3 +40,19 @@ test "tallies go on past 64 bits" {
   half = Count.from_nat(Nat.from_u64(1).shl(99))
   expect free_choices(100).tallies().all(tally => tally == Tally { first: half, second: half })
 }
+
+test "the paths are ranked by their roots, and then by their choices" {
+  routes = List.filled_by(5, rank => sample().route(Nat.from_u64(u64(rank))))
+  expect routes == [
+    Route { root: 0, ends: [:first, :first] },
+    Route { root: 0, ends: [:second, :first] },
+    Route { root: 0, ends: [:second, :second] },
+    Route { root: 1, ends: [:second, :first] },
+    none,
+  ]
+}
+
+test "a rank can be past 64 bits" {
+  expect free_choices(100).route(Nat.from_u64(1).shl(99))?.ends
+    == [End.second] + List.filled(99, End.first)
+}
