@@ -1,22 +1,21 @@
 // All the arrangements of one network, and the answers to questions about them.
 import big { Nat }
+import ./arrangement { Arrangement }
 import ./diagram { Diagram, Tally }
 import ./network { Network }
+import ./order { Order }
 import ./sweep
 
-// `depths` says which layer of the diagram decides each of the network's bonds.
-pub type Census { pub readonly network: Network, diagram: Diagram, depths: List<Size> }
-  where depths.size == network.bonds.size and every depth in depths { depth < diagram.layers.size }
+pub type Census { pub readonly network: Network, order: Order, diagram: Diagram }
+  where order.positions.size == network.bonds.size and diagram.layers.size == network.bonds.size
 
 // Counts the arrangements that have at most `defect_allowance` defects.
 pub fn Census.new(take network: Network, defect_allowance: Size) -> Census {
-  order: List<Size> = List.filled_by(network.bonds.size, position => position)
+  order = Order(List.filled_by(network.bonds.size, position => position))
 
   // An oxygen is at most one defect, so a larger allowance changes nothing.
-  diagram = sweep.build(network, order, min(defect_allowance, network.oxygens.size))
-  var depths = List<Size>.filled(order.size, 0)
-  for depth, position in order { depths[position] = depth }
-  Census { network, diagram, depths }
+  diagram = sweep.build(network, order.positions, min(defect_allowance, network.oxygens.size))
+  Census { network, order, diagram }
 }
 
 // The number of arrangements with no defects, with one, and so on.
@@ -45,5 +44,30 @@ pub fn Census.tallies(self) -> List<Tally> {
     @diagram.choices_sum_to_total(depth)
   }
 
-  @depths.map(depth => by_depth[depth])
+  @order.depths.map(depth => by_depth[depth])
+}
+
+// An arrangement has just one number, so different numbers can't name the same one.
+pub spec fn Census.number_of(self, found: Arrangement) -> Int {
+  ends = @order.positions.map(position => found.ends.get(position) else :first)
+  @diagram.rank(found.defect_count, ends) + 1
+}
+
+// Returns the arrangement with this number, or none if there's no such number. They're numbered
+// from 1, and those with fewer defects come first.
+pub fn Census.arrangement(self, number: Nat) -> Arrangement? {
+  claim (result is not none) == (1 <= number.value() <= @size())
+  claim if result is some(found) { found.fits(@network) and @number_of(found) == number.value() }
+
+  route = try @diagram.route(try number.checked_sub(Nat.from_u64(1)))
+  found = Arrangement {
+    ends: @order.depths.map(depth => route.ends[depth]),
+    defect_count: route.root,
+  }
+
+  if not found.fits(@network) {
+    panic("the sweep counted an arrangement that breaks the rules")
+  }
+
+  found
 }

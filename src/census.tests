@@ -38,3 +38,30 @@ test "each bond's two counts are the model's" (seed: u64, defect_allowance: Defe
     expect tally.second == :small(u64(expected.count(placing => placing.ends[position] is :second)))
   }
 }
+
+test "the numbers name each of the model's arrangements once" (
+  seed: u64,
+  defect_allowance: Defects,
+) {
+  sample = model.random_network(seed)
+  expected = model.arrangements(sample, defect_allowance)
+  census = Census(sample, defect_allowance)
+  listed = List.filled_by(expected.size, rank => {
+    census.arrangement(Nat.from_u64(u64(rank + 1))) else panic("the number is within the total")
+  })
+
+  expect Set.of(listed.map(found => (found.ends, Int(found.defect_count))))
+    == Set.of(expected.map(placing => (placing.ends, placing.defects)))
+  expect listed.map(found => found.defect_count).is_sorted()
+  expect census.arrangement(Nat.zero()) is none
+  expect census.arrangement(Nat.from_u64(u64(expected.size + 1))) is none
+}
+
+test "a larger defect allowance leaves the numbers as they were" {
+  strict = census_of(shapes.torus(3))
+  loose = census_of(shapes.torus(3), 3)
+  for number in 1..=148 {
+    expect strict.arrangement(Nat.from_u64(u64(number)))
+      == loose.arrangement(Nat.from_u64(u64(number)))
+  }
+}

@@ -1,0 +1,68 @@
+// One placing of the hydrogens, and what the ice rules say about it. This works straight from the
+// network, so it can check what a sweep finds.
+import ./network { End, Network }
+
+// `ends` says which end of each bond its hydrogen is nearer, in the network's order.
+pub data Arrangement { ends: List<End>, defect_count: Size }
+
+// How many hydrogens an oxygen keeps close.
+pub spec fn kept_by(network: Network, ends: [End], oxygen: Int) -> Int {
+  range_list(0, ends.size).count(at => {
+    network.bonds.get(at) is some(bond)
+      and oxygen == if ends.get(at) == :first { bond.first } else { bond.second }
+  })
+}
+
+// An oxygen that keeps a number of hydrogens that's outside its allowance.
+pub data Defect { oxygen: Size, kept: Size }
+
+fn kept_counts(network: Network, ends: [End]) -> List<Size> {
+  require ends.size == network.bonds.size
+  claim result.size == network.oxygens.size
+  claim every oxygen, kept in result { kept == kept_by(network, ends, oxygen) }
+
+  var counts = List<Size>.filled(network.oxygens.size, 0)
+  for at, bond in network.bonds { counts[bond.oxygen_at(ends[at])] += 1 }
+  counts
+}
+
+pub spec fn is_defect(network: Network, ends: [End], oxygen: Int) -> Bool {
+  network.oxygens.get(oxygen) is some(found)
+    and every allowed in found.allowance { allowed != kept_by(network, ends, oxygen) }
+}
+
+pub spec fn defect_count(network: Network, ends: [End]) -> Int {
+  range_list(0, network.oxygens.size).count(oxygen => is_defect(network, ends, oxygen))
+}
+
+pub fn defects(network: Network, ends: [End]) -> List<Defect> {
+  require ends.size == network.bonds.size
+  claim result.size == defect_count(network, ends)
+  claim every defect in result {
+    is_defect(network, ends, defect.oxygen) and defect.kept == kept_by(network, ends, defect.oxygen)
+  }
+
+  var found = List<Defect>()
+  for oxygen, kept in kept_counts(network, ends) {
+    if network.oxygens[oxygen].allowance.all(allowed => allowed != kept) {
+      found.push(Defect { oxygen, kept })
+    }
+  }
+
+  found
+}
+
+// Whether it has one hydrogen on each bond, keeps every pin, and has as many defects as it says.
+pub fn Arrangement.fits(self, network: Network) -> Bool {
+  claim result
+    == (@ends.size == network.bonds.size
+      and (every at, bond in network.bonds { bond.pin is none or bond.pin == @ends[at] })
+      and @defect_count == defect_count(network, @ends))
+
+  if @ends.size != network.bonds.size { return false }
+  for at, bond in network.bonds {
+    if bond.pin == @ends[at].opposite() { return false }
+  }
+
+  defects(network, @ends).size == @defect_count
+}
