@@ -32,3 +32,5 @@
 - A bond's counts cover every arrangement within the defect allowance, each with the same weight.
 - If there are no arrangements, the report says so after the totals and lists no bonds, so none is
   called forced. That's an answer, and the exit code is 0.
+- `--show` with a number above the total is refused, and no report is printed. With `--examples` as
+  well, the spread examples come first.

@@ -1,8 +1,10 @@
 // The command: it reads a network, and prints the report.
+import big { Nat }
 import cli
 import io
 import system
 import ./census { Census }
+import ./examples
 import ./network { Network }
 import ./network_file
 import ./report
@@ -10,10 +12,19 @@ import ./report
 // Counts the ways that hydrogens can sit on a network of water molecules under the ice rules.
 data Options {
   network: cli.FileOrDash,  // the network's file, or - for standard input
-  defects: Size = 0,        // how many oxygens may be outside their allowances
+  defects: Size = 0,  // how many oxygens may be outside their allowances
+  examples: Size?,  // how many arrangements to show, evenly spread (3 unless there's a --show)
+  show: List<Text>,  // show the arrangement with this number
 }
 
-Options is cli.Cli { network as "NETWORK", defects as "-d --defects N" }
+Options is cli.Cli {
+  network as "NETWORK",
+  defects as "-d --defects N",
+  examples as "-e --examples N",
+  show as "-s --show NUMBER"
+}
+
+const default_examples = 3
 
 // Why a run stops, in words for the user.
 data Refusal { message: Text }
@@ -34,16 +45,37 @@ fn read_network(file: cli.FileOrDash) -> Network {
 // Prints a part of the report, after a blank line.
 fn print_part(text: Str) { Console.print("\n{text.trim_end()}") }
 
+fn parse_number(text: Str) -> Nat {
+  if Nat.parse_decimal(text, system.no_limit) is some(number) and not number.is_zero() {
+    return number
+  }
+
+  fail Refusal { message: "--show takes an arrangement's number, and they start at 1" }
+}
+
 fn run(options: Options) {
+  shown = options.show.map(text => parse_number(text))
   census = Census(read_network(options.network), options.defects)
+  total = census.total()
+  if shown.first_where(number => number.compare(total) > 0) is some(number) {
+    fail Refusal { message: "there's no arrangement {number}, since the total is {total}" }
+  }
+
   Console.print(report.summary(census.network).trim_end())
   print_part(report.totals(census))
-  if census.total().is_zero() {
+  if total.is_zero() {
     print_part("No arrangement fits these pins and allowances.")
     return
   }
 
   print_part(report.bonds(census))
+  size =
+    examples.count(options.examples else if shown.is_empty() { default_examples } else { 0 }, total)
+  for index in 0..size {
+    print_part(report.example(census, examples.number(index, size, total)))
+  }
+
+  for number in shown { print_part(report.example(census, number)) }
 }
 
 fn main() -> u8 {

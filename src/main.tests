@@ -65,3 +65,31 @@ test "with no arrangements, no bond is called forced" with scenarios {
     }
   })
 }
+
+// The numbers of the arrangements that a command shows.
+fn numbers_shown(arguments: Str) -> List<Text> {
+  report = run_command(arguments).stdout
+  report.lines()
+    .filter_map(line => line.strip_prefix("Arrangement "))
+    .map(rest => "{rest.cut(':').0}")
+}
+
+test "examples are spread over all the arrangements, or chosen by number" with scenarios {
+  with_tool(() => {
+    expect numbers_shown("ring") == ["1", "4", "8"]
+    expect numbers_shown("ring --examples 0").is_empty()
+    expect numbers_shown("ring --examples 1000000000000").size == 8
+    expect numbers_shown("ring --show 8 --show 2") == ["8", "2"]
+    expect numbers_shown("ring -s 5 -e 2") == ["1", "8", "5"]
+  })
+}
+
+test "a number that names no arrangement is refused" with scenarios {
+  with_tool(() => {
+    expect run_command("ring --show 9") == refused("there's no arrangement 9, since the total is 8")
+    for number in ["0", "x", "1.5"] {
+      expect run_command("ring --show {number}")
+        == refused("--show takes an arrangement's number, and they start at 1")
+    }
+  })
+}

@@ -1,19 +1,22 @@
 // Words the parts of the report.
+import big { Nat }
 import unicode
+import ./arrangement
 import ./bias
 import ./census { Census }
 import ./diagram { Tally }
 import ./network { Bond, End, Network }
 
 const line_width = 100
+const indent = "   "  // Each word brings one more space.
 
 // Joins the words with spaces, and goes on in an indented line whenever one is full.
 fn wrapped(start: Str, words: [Text]) -> Text {
   var text = "{start}", width = start.char_count()
   for word in words {
-    if width + 1 + word.char_count() > line_width {
-      text.add("\n   ")
-      width = 3
+    if width > indent.size and width + 1 + word.char_count() > line_width {
+      text.add("\n{indent}")
+      width = indent.size
     }
 
     text.add(" {word}")
@@ -86,4 +89,21 @@ pub fn bonds(census: Census) -> Text {
   }
 
   unicode.format_table(rows, [:left, :right, :right, :right])
+}
+
+// Shows the arrangement with this number, which has to be from 1 to the total.
+pub fn example(census: Census, number: Nat) -> Text {
+  found = census.arrangement(number) else panic("the number is within the total")
+  network = census.network
+  defects = arrangement.defects(network, found.ends)
+    .map(defect => { "{network.oxygens[defect.oxygen].name} keeps {defect.kept}" })
+
+  var heading = "Arrangement {number.decimal()}: {defects.size.with_noun("defect")}"
+  if not defects.is_empty() { heading.add(" ({defects.join(", ")})") }
+
+  directed = List.filled_by(
+    found.ends.size,
+    at => bond_text(network, network.bonds[at], arrow(found.ends[at])),
+  )
+  "{heading}\n{wrapped(indent, directed)}"
 }

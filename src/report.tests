@@ -14,6 +14,7 @@ test "the summary groups the surface oxygens by their allowances" {
 test "a long list goes on in an indented line" {
   word = "x".repeat(48)
   expect wrapped("ab", [word, word, "y"]) == "ab {word} {word}\n    y\n"
+  expect wrapped("list", [word, word, "y"]) == "list {word}\n    {word} y\n"
 }
 
 test "a bond can be pinned, forced by the pin, or free" {
@@ -28,4 +29,12 @@ test "a bond can be pinned, forced by the pin, or free" {
     d--e                  1            2  -0.3333
 
     """
+}
+
+test "an example names its defects, and gives each bond a direction" {
+  pair = network_file.parse("bond a b\nbond b b 0 0 1\npin b b 0 0 -1\nallow a 1\nallow b 1")
+  census = Census(pair, 2)
+  expect example(census, Nat.from_u64(1)) == "Arrangement 1: 0 defects\n    a->b b<-b[0,0,1]\n"
+  expect example(census, Nat.from_u64(2))
+    == "Arrangement 2: 2 defects (a keeps 0, b keeps 2)\n    a<-b b<-b[0,0,1]\n"
 }
