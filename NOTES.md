@@ -34,3 +34,5 @@
   called forced. That's an answer, and the exit code is 0.
 - `--show` with a number above the total is refused, and no report is printed. With `--examples` as
   well, the spread examples come first.
+- Arrangements with the same number of defects are numbered in the order of the sweep, which
+  depends only on the network's bonds and pins, as they're listed.

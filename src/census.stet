@@ -4,6 +4,7 @@ import ./arrangement { Arrangement }
 import ./diagram { Diagram, Tally }
 import ./network { Network }
 import ./order { Order }
+import ./ordering
 import ./sweep
 
 pub type Census { pub readonly network: Network, order: Order, diagram: Diagram }
@@ -11,7 +12,7 @@ pub type Census { pub readonly network: Network, order: Order, diagram: Diagram 
 
 // Counts the arrangements that have at most `defect_allowance` defects.
 pub fn Census.new(take network: Network, defect_allowance: Size) -> Census {
-  order = Order(List.filled_by(network.bonds.size, position => position))
+  order = ordering.choose(network)
 
   // An oxygen is at most one defect, so a larger allowance changes nothing.
   diagram = sweep.build(network, order.positions, min(defect_allowance, network.oxygens.size))
