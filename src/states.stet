@@ -5,7 +5,7 @@ import splitmix
 const empty: u32 = 0xffff_ffff
 
 pub type States {
-  width: Size,
+  pub readonly width: Size,
   pub readonly size: Size = 0,
   words: List<u64> = [],
   // A hash table of the states' numbers, with linear probing. Its size is a power of two.
@@ -25,12 +25,14 @@ fn hash(state: [u64]) -> u64 {
   mixed
 }
 
+fn States.home_bucket(self, state: [u64]) -> Int { Int(hash(state) & u64(@buckets.size - 1)) }
+
 // Returns the state's number, and gives it the next one if it's new.
 pub fn States.add(edit self, state: [u64]) -> u32 {
   require state.size == @width
 
   mask = @buckets.size - 1
-  var at = Int(hash(state) & u64(mask))
+  var at = @home_bucket(state)
   while @buckets[at] != empty {
     if @get(@buckets[at]) == state { return @buckets[at] }
     at = (at + 1) & mask
@@ -42,6 +44,13 @@ pub fn States.add(edit self, state: [u64]) -> u32 {
   @words.extend(state)
   @size += 1
   @buckets[at]
+}
+
+// Starts to load what `add` will read for each of these states, which lie end to end. A wide layer
+// doesn't fit in the cache, and this lets the waits for memory overlap.
+pub fn States.prefetch(self, batch: [u64]) {
+  for state in batch.chunks(@width) { @buckets.prefetch(@home_bucket(state)) }
+  for state in batch.chunks(@width) { @words.prefetch(Int(@buckets[@home_bucket(state)]) * @width) }
 }
 
 type Word = u64 where it < 4  // With so few, the same state often comes up again.

@@ -117,19 +117,32 @@ fn plan(network: Network, order: [Size]) -> Plan {
   Plan { steps, state_width: 1 + slots.count.ceil_div(slots_per_word) }
 }
 
+const batch_size = 64
+
 // Returns a node for each state, and adds the states that they lead to to `next`.
 fn build_layer(step: Step, states: States, edit next: States) -> Layer {
-  var layer = List<Node>(), state = List<u64>()
-  layer.reserve(states.size)
-  for number in 0..states.size {
-    var arcs = [dead_end; 2]
-    for end in End.all {
-      state.clear()
-      state.extend(states.get(number))
-      if step.apply(edit state, end) { arcs[Int(end)] = next.add(state) }
+  var layer = List.filled(states.size, Node { first: dead_end, second: dead_end })
+  var arcs = List<(Size, End)>(), reached = List<u64>()
+  for start in 0..states.size by batch_size {
+    arcs.clear()
+    reached.clear()
+    for number in start..min(start + batch_size, states.size) {
+      for end in End.all {
+        at = reached.size
+        for word in states.get(number) { reached.push(word) }
+        if step.apply(edit reached[at..], end) {
+          arcs.push((number, end))
+        } else {
+          reached.truncate(at)
+        }
+      }
     }
 
-    layer.push(Node { first: arcs[0], second: arcs[1] })
+    next.prefetch(reached)
+    for index, (number, end) in arcs {
+      target = next.add(reached[index * states.width..][..states.width])
+      if end is :first { layer[number].first = target } else { layer[number].second = target }
+    }
   }
 
   layer
