@@ -10,12 +10,18 @@ import ./sweep
 pub type Census { pub readonly network: Network, order: Order, diagram: Diagram }
   where order.positions.size == network.bonds.size and diagram.layers.size == network.bonds.size
 
-// Counts the arrangements that have at most `defect_allowance` defects.
-pub fn Census.new(take network: Network, defect_allowance: Size) -> Census {
+// Counts the arrangements that have at most `defect_allowance` defects. `on_layer` follows the
+// progress, as in `sweep.build`.
+pub fn Census.new(
+  take network: Network,
+  defect_allowance: Size,
+  on_layer: fn(Size, Size) = sweep.ignore_layer,
+) -> Census {
   order = ordering.choose(network)
 
   // An oxygen is at most one defect, so a larger allowance changes nothing.
-  diagram = sweep.build(network, order.positions, min(defect_allowance, network.oxygens.size))
+  diagram =
+    sweep.build(network, order.positions, min(defect_allowance, network.oxygens.size), on_layer)
   Census { network, order, diagram }
 }
 

@@ -5,6 +5,7 @@ import io
 import system
 import ./census { Census }
 import ./examples
+import ./memory_watch { MemoryWatch }
 import ./network { Network }
 import ./network_file
 import ./report
@@ -53,9 +54,19 @@ fn parse_number(text: Str) -> Nat {
   fail Refusal { message: "--show takes an arrangement's number, and they start at 1" }
 }
 
+fn take_census(take network: Network, defect_allowance: Size) -> Census {
+  bond_count = network.bonds.size
+  var watch = MemoryWatch {}
+  Census(network, defect_allowance, (decided, nodes) => {
+    if watch.add_layer(nodes) is some(gigabytes) {
+      Log.line("ice: the first {decided} of {bond_count} bonds need over {gigabytes} GB of memory")
+    }
+  })
+}
+
 fn run(options: Options) {
   shown = options.show.map(text => parse_number(text))
-  census = Census(read_network(options.network), options.defects)
+  census = take_census(read_network(options.network), options.defects)
   total = census.total()
   if shown.first_where(number => number.compare(total) > 0) is some(number) {
     fail Refusal { message: "there's no arrangement {number}, since the total is {total}" }

@@ -148,9 +148,17 @@ fn build_layer(step: Step, states: States, edit next: States) -> Layer {
   layer
 }
 
+pub fn ignore_layer(_decided: Size, _nodes: Size) {}
+
 // Builds the diagram whose layers decide the bonds at the positions in `order`, which has to name
 // each bond once. The paths from root d are the arrangements with exactly d defects.
-pub fn build(network: Network, order: [Size], max_defects: Size) -> Diagram {
+// After each layer, `on_layer` gets the number of bonds decided, and that of the layer's nodes.
+pub fn build(
+  network: Network,
+  order: [Size],
+  max_defects: Size,
+  on_layer: fn(Size, Size) = ignore_layer,
+) -> Diagram {
   require order.size == network.bonds.size, order.size > 0
 
   Plan { steps, state_width } = plan(network, order)
@@ -168,6 +176,7 @@ pub fn build(network: Network, order: [Size], max_defects: Size) -> Diagram {
     // Only node 0 counts after the last layer, so a path that still lacks a defect is left out.
     if depth == steps.size - 1 { _ = next.add(finish) }
     layers.push(build_layer(step, states, edit next))
+    on_layer(depth + 1, states.size)
     states = next
   }
 

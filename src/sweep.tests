@@ -42,3 +42,10 @@ test "more oxygens can be open than one word holds" {
   for chain in 0..40 { text.add("bond b{chain} c{chain}\n") }
   expect totals(text, 1) == [:small(1), :small(80)]
 }
+
+test "the progress is reported after each layer" {
+  var reports = List<(Int, Int)>()
+  ring = network_file.parse("bond a b\nbond b c\nbond c a\nallow a 1\nallow b 1\nallow c 1")
+  _ = build(ring, [0, 1, 2], 0, (decided, nodes) => reports.push((decided, nodes)))
+  expect reports == [(1, 1), (2, 2), (3, 2)]
+}
