@@ -1,5 +1,6 @@
 // These tests run the real main on a simulated machine.
 import server/scenarios { CommandResult, run_command }
+import ./model
 
 const ring = "bond a b\nbond b c\nbond c a 1 0 0\n"
 
@@ -91,5 +92,96 @@ test "a number that names no arrangement is refused" with scenarios {
       expect run_command("ring --show {number}")
         == refused("--show takes an arrangement's number, and they start at 1")
     }
+  })
+}
+
+// Writes a random network as a user would, and returns it with that text. An empty allowance can't
+// be written, and nor can an oxygen with no bonds, so those are changed to allow keeping none.
+fn written_network(seed: u64) -> (Network, Text) {
+  var sample = model.random_network(seed), text = ""
+  for edit oxygen in sample.oxygens {
+    if oxygen.allowance.is_empty() { oxygen.allowance = [0] }
+    if 0 < oxygen.bond_count < 4 {
+      text.add("allow {oxygen.name} {oxygen.allowance.map(kept => "{kept}").join(" ")}\n")
+    }
+  }
+
+  for bond in sample.bonds {
+    forward = "O{bond.first} O{bond.second} {bond.shift.a} 0 0"
+    text.add("bond {forward}\n")
+    if bond.pin == :first { text.add("pin {forward}\n") }
+    if bond.pin == :second {
+      text.add("pin O{bond.second} O{bond.first} {-bond.shift.a} 0 0\n")
+    }
+  }
+
+  (sample, text)
+}
+
+fn model_bond(sample: Network, position: Size, link: Str) -> Text {
+  bond = sample.bonds[position]
+  "O{bond.first}{link}O{bond.second}[{bond.shift.a},0,0]"
+}
+
+// A bond's row of the report, with single spaces.
+fn model_row(sample: Network, position: Size, expected: [model.Placing]) -> Text {
+  first = expected.count(placing => placing.ends[position] is :first)
+  second = expected.count(placing => placing.ends[position] is :second)
+  sign = if first > second { "+" } else if first < second { "-" } else { "" }
+  size = (first - second).abs() * 10_000 / expected.size
+  var row = "{model_bond(sample, position, "--")} {first} {second} "
+  row.add("{sign}{size / 10_000}.{(size % 10_000).zero_pad(4)}")
+
+  cause = if sample.bonds[position].pin is none { "forced" } else { "pinned" }
+  if second == 0 { row.add(" {cause} {model_bond(sample, position, "->")}") }
+  if first == 0 { row.add(" {cause} {model_bond(sample, position, "<-")}") }
+  row
+}
+
+type Defects = Int where 0 <= it <= 3
+
+test "the printed report agrees with the model" (seed: u64, defects: Defects) with scenarios {
+  (sample, text) = written_network(seed)
+  expected = model.arrangements(sample, defects)
+  with_tool(() => {
+    output = run_command("- --defects {defects} --examples 512", input: text)
+    expect output.exit_code == 0 and output.stderr == ""
+    parts = output.stdout.split_text("\n\n").list()
+    rows = output.stdout.lines().map(line => line.words().list().join(" "))
+
+    expect rows.has("total {expected.size}")
+    for count in 0..=min(defects, sample.oxygens.count(oxygen => oxygen.bond_count > 0)) {
+      expect rows.has("{count} {expected.count(placing => placing.defects == count)}")
+    }
+
+    if expected.is_empty() { return }
+    for position in 0..sample.bonds.size { expect rows.has(model_row(sample, position, expected)) }
+
+    shown = parts[3..].map(part => {
+      (heading, bonds) = part.cut('\n')
+      "{heading.words().list()[2]}: {(bonds else "").words().list().join(" ")}"
+    })
+
+    wanted = expected.map(placing => {
+      bonds = List.filled_by(sample.bonds.size, position => {
+        model_bond(sample, position, if placing.ends[position] is :first { "->" } else { "<-" })
+      })
+
+      "{placing.defects}: {bonds.join(" ")}"
+    })
+
+    expect shown.sorted() == wanted.sorted()
+  })
+}
+
+test "a damaged network is counted or refused, and never crashes" (position: u16, byte: u8?)
+    with scenarios {
+  var input = copy "bond a b # x\nbond b a 1 0 -1\nbond b b 0 1 0\npin b a\nallow a 0 2\n".bytes
+  index = Int(position) % input.size
+  if byte is some(new_byte) { input[index] = new_byte } else { input.truncate(index) }
+  with_tool(() => {
+    scenarios.write_file("damaged", input)
+    output = run_command("damaged --defects 1")
+    expect output.exit_code == if output.stdout.is_empty() { 2 } else { 0 }
   })
 }
