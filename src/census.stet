@@ -1,7 +1,7 @@
 // All the arrangements of one network, and the answers to questions about them.
 import big { Nat }
 import ./arrangement { Arrangement }
-import ./diagram { Diagram, Tally }
+import ./diagram { Diagram, Tally, paths_from }
 import ./network { Network }
 import ./order { Order }
 import ./ordering
@@ -27,6 +27,9 @@ pub fn Census.new(
 
 // The number of arrangements with no defects, with one, and so on.
 pub fn Census.totals_by_defects(self) -> List<Nat> {
+  claim result.sum(total => total.value()) == @size()
+  claim every defects, total in result { total.value() == paths_from(@diagram.layers, 0, defects) }
+
   @diagram.root_counts().map(count => count.to_nat())
 }
 
@@ -43,6 +46,9 @@ pub fn Census.total(self) -> Nat {
 pub fn Census.tallies(self) -> List<Tally> {
   claim result.size == @network.bonds.size
   claim every tally in result { tally.first.value() + tally.second.value() == @size() }
+  claim every position, tally in result {
+    tally.first.value() == @diagram.count_choosing(@order.depths[position], :first)
+  }
 
   by_depth = @diagram.tallies()
   prove every depth, tally in by_depth {
