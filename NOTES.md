@@ -36,5 +36,5 @@
   well, the spread examples come first.
 - Arrangements with the same number of defects are numbered in the order of the sweep, which
   depends only on the network's bonds and pins, as they're listed.
-- There's no limit on a network's size. Once a sweep needs 1 GB, and each time that doubles, a line
-  on standard error says so.
+- There's no limit on a network's size. Once a sweep's states need 1 GB, and each time that doubles,
+  a line on standard error says so. That's a lower bound, as it leaves out counts past 64 bits.

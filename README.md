@@ -1,6 +1,21 @@
 # ice
 
-Counts the ways that hydrogens can sit on a network of water molecules under the ice rules.
+Counts the ways that hydrogens can sit on a network of water molecules under the ice rules, with
+pinned bonds and permitted defects. It reports exact totals by number of defects, each bond's bias,
+and numbered example arrangements.
+
+    stet release -o out/ice
+    out/ice examples/dodecahedron.txt
+    out/ice examples/ice-ic-8.txt --defects 2 --show 91
+    (cat examples/dodecahedron.txt; echo 'pin a1 a2') | out/ice -
+
+| Option | Meaning |
+|-|-|
+| `-d`, `--defects N` | Allow up to N defects. A defect is an oxygen that keeps the wrong number of hydrogens close. The default is 0. |
+| `-e`, `--examples N` | Show N arrangements, spread evenly from the first to the last, or all of them if there are fewer. The default is 3, or 0 with `--show`. |
+| `-s`, `--show NUMBER` | Show the arrangement with this number. It can be repeated. |
+
+It exits with 0 after a report, and with 2 for a mistake in the options or the network.
 
 ## The network's file
 Each line is one statement, and `#` starts a comment. An oxygen's name is any word.
@@ -11,3 +26,85 @@ Each line is one statement, and `#` starts a comment. An oxygen's name is any wo
 | `bond A B 1 0 -1` | A bond that wraps: A is bonded to the image of B that's this many cells away along the three axes. B may be A itself. |
 | `pin A B` | The hydrogen on that bond is nearer A. For a bond that wraps, add B's shift as seen from A, so `pin B A -1 0 1` pins the one above the other way. |
 | `allow A 0 1` | A is a surface oxygen (it has fewer than four bonds), and may keep any of these numbers of its bonds' hydrogens close. Without this line, it may keep what a water molecule could if the rest dangle: 1 or 2 with three bonds, 0 to 2 with two, 0 or 1 with one. |
+
+An oxygen with four bonds must keep exactly two hydrogens close. This is examples/ring.txt:
+
+    # A ring of four molecules, with a fifth hanging from it.
+    bond a b
+    bond b c
+    bond c d
+    bond d a
+    bond a e
+
+    pin a e    # a donates to e
+    allow b 1  # b donates exactly one of its two bonds
+    allow c 1
+
+## The report
+`out/ice examples/ring.txt --defects 1 --examples 2` prints:
+
+    Oxygens: 5 (5 on the surface)
+      may keep 1 or 2: a
+      may keep 1: b c
+      may keep 0 or 1 or 2: d
+      may keep 0 or 1: e
+    Bonds: 5 (0 wrapping, 1 pinned)
+
+    defects  arrangements
+          0             3
+          1             7
+      total            10
+
+    bond  near first  near second     bias
+    a--b           4            6  -0.2000
+    b--c           5            5   0.0000
+    c--d           6            4  +0.2000
+    d--a           6            4  +0.2000
+    a--e          10            0  +1.0000  pinned a->e
+
+    Arrangement 1: 0 defects
+        a->b b->c c->d d->a a->e
+
+    Arrangement 10: 1 defect (b keeps 0)
+        a->b b<-c c<-d d->a a->e
+
+- An arrow points away from the oxygen that keeps the hydrogen. A bond that wraps has its shift after
+  it, as in `a->b[1,0,-1]`.
+- The bias is (near first − near second) / total, rounded toward zero, so it's ±1.0000 only if one
+  count is zero. Such a bond is marked `forced`, or `pinned` if you pinned it yourself.
+- Arrangements are numbered from 1, with the fewest defects first. The same file always gives the
+  same numbers, whatever the defect allowance. Arrangements that a symmetry relates are all counted.
+
+## How large a network can be
+The sweep decides one bond at a time, and its cost grows exponentially with the network's cross
+section, so length is cheap and thickness isn't. It finds its own order for the bonds.
+
+| Network | Time | Memory |
+|-|-|-|
+| Ice Ih, 48 molecules | 0.1 s | 15 MB |
+| The same, with up to 4 defects | 2 s | 210 MB |
+| Ice Ih, 64 molecules (examples/ice-ih-64.txt) | 1 s | 160 MB |
+| The same, with up to 2 defects | 20 s | 2.5 GB |
+| Ice Ic, 64 molecules | 40 s | 5.3 GB |
+| A pentagonal tube of 2,000 molecules | 0.3 s | 40 MB |
+
+The 96-molecule cell of ice Ih would need on the order of 100 GB, unless many of its bonds are pinned.
+
+## What's proved, and what's tested
+The sweep turns the network into a diagram with a path for each arrangement, and the report comes
+from counting those paths.
+
+**Proved,** for every diagram:
+- The totals and each bond's two counts are the exact numbers of paths, however large.
+- A bond's two counts sum to the total.
+- A direction is found to be forced exactly when its opposite's count is zero and its own isn't.
+- Each number from 1 to the total names a different path, and no other number names one.
+
+**Checked on every call:** before an example is shown, it's checked against the network itself. It has
+to have one hydrogen on each bond, keep every pin and have the defects that it's listed under. The
+check is proved to say just that.
+
+**Only tested:** that the diagram's paths are exactly the arrangements that the rules allow, and the
+reading of the file and the printing of the report. The tests compare the totals, the bond table and
+the full list of examples with a brute-force count on small random networks, which have pins, defects
+and wrapping bonds. They also check known counts for square ice, the cubic ice cell and two cages.
