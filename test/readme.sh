@@ -1,0 +1,29 @@
+#!/bin/sh
+# Runs the examples in README.md on the built program, $PROGRAM. It runs in an empty folder.
+set -eu
+top=$(dirname "$0")/..
+
+# Prints the indented block that follows the line of README.md that has this text.
+block_after() {
+  awk -v marker="$1" '
+    !found { found = index($0, marker); next }
+    /^$/ { if (started) blanks = blanks "\n"; next }
+    /^    / { printf "%s%s\n", blanks, substr($0, 5); blanks = ""; started = 1; next }
+    started { exit }
+  ' "$top/README.md"
+}
+
+mkdir out examples
+ln -s "$PROGRAM" out/ice
+cp "$top"/examples/*.txt examples
+
+block_after 'This is examples/ring.txt:' | diff - examples/ring.txt
+
+command='out/ice examples/ring.txt --defects 1 --examples 2'
+$command > report
+block_after "\`$command\` prints:" | diff - report
+
+# Each of the opening commands gives a report.
+block_after 'and numbered example arrangements.' | grep -v '^stet ' > commands
+sh -e commands > reports
+test "$(awk '$1 == "total" { print $2 }' reports | paste -sd ' ' -)" = '3600000 3210 1800000'
