@@ -1,0 +1,85 @@
+# Ice Ic, 8 molecules
+Arrangement 45: 0 defects
+    O1<-O5 O1<-O6[0,-1,-1] O1->O7[-1,0,-1] O1->O8[-1,-1,0] O2<-O5 O2->O6 O2->O7[-1,0,0]
+    O2<-O8[-1,0,0] O3->O5 O3->O6[0,-1,0] O3<-O7 O3<-O8[0,-1,0] O4->O5 O4<-O6[0,0,-1] O4<-O7[0,0,-1]
+    O4->O8
+
+Arrangement 91: 2 defects (O5 keeps 0, O4 keeps 4)
+    O1->O5 O1->O6[0,-1,-1] O1<-O7[-1,0,-1] O1<-O8[-1,-1,0] O2->O5 O2<-O6 O2->O7[-1,0,0]
+    O2<-O8[-1,0,0] O3->O5 O3<-O6[0,-1,0] O3<-O7 O3->O8[0,-1,0] O4->O5 O4->O6[0,0,-1] O4->O7[0,0,-1]
+    O4->O8
+
+Arrangement 2000: 2 defects (O7 keeps 1, O8 keeps 3)
+    O1<-O5 O1->O6[0,-1,-1] O1->O7[-1,0,-1] O1<-O8[-1,-1,0] O2->O5 O2<-O6 O2<-O7[-1,0,0]
+    O2->O8[-1,0,0] O3->O5 O3<-O6[0,-1,0] O3->O7 O3<-O8[0,-1,0] O4<-O5 O4->O6[0,0,-1] O4->O7[0,0,-1]
+    O4<-O8
+# Ice Ih, 64 molecules
+Arrangement 1: 0 defects
+    O1->O2 O1->O12[0,0,-1] O1<-O16[0,0,-1] O1<-O48[-1,0,-1] O2<-O3 O2->O7 O2->O39[-1,0,0] O3->O4
+    O3<-O6 O3<-O38[-1,0,0] O4<-O9 O4->O13 O4->O45[-1,0,0] O5->O6 O5<-O12[0,0,-1] O5->O32[0,0,-1]
+    O5<-O44[0,0,-1] O6->O23 O6<-O35 O7->O8 O7->O22[0,-1,0] O7<-O34 O8->O9 O8<-O29[0,-1,0] O8->O41
+    O9->O10 O9<-O40[-1,0,0] O10->O11 O10->O15 O10<-O47[-1,0,0] O11->O12 O11->O14 O11<-O46[-1,0,0]
+    O12->O37[-1,0,1] O13->O14 O13->O24 O13<-O36 O14->O31 O14->O43 O15->O16 O15->O30[0,-1,0] O15<-O42
+    O16<-O21[0,-1,1] O16->O33[0,0,1] O17->O18 O17->O28[0,0,-1] O17<-O32[0,0,-1] O17<-O64[-1,0,-1]
+    O18<-O19 O18->O23 O18->O55[-1,0,0] O19->O20 O19<-O22 O19<-O54[-1,0,0] O20->O25 O20->O29
+    O20<-O61[-1,0,0] O21->O22 O21<-O28[0,0,-1] O21<-O60[0,0,-1] O22->O51 O23->O24 O23->O50 O24->O25
+    O24->O57 O25->O26 O25->O56[-1,0,0] O26<-O27 O26->O31 O26->O63[-1,0,0] O27->O28 O27<-O30
+    O27<-O62[-1,0,0] O28->O53[-1,0,1] O29->O30 O29<-O52 O30->O59 O31->O32 O31->O58 O32->O49[0,0,1]
+    O33->O34 O33<-O44[0,0,-1] O33->O48[0,0,-1] O34->O35 O34<-O39 O35->O36 O35<-O38 O36<-O41 O36->O45
+    O37->O38 O37->O44[0,0,-1] O37<-O64[0,0,-1] O38<-O55 O39->O40 O39<-O54[0,-1,0] O40->O41
+    O40<-O61[0,-1,0] O41->O42 O42<-O43 O42->O47 O43->O44 O43<-O46 O45->O46 O45->O56 O46<-O63
+    O47<-O48 O47->O62[0,-1,0] O48<-O53[0,-1,1] O49<-O50 O49->O60[0,0,-1] O49->O64[0,0,-1] O50->O51
+    O50<-O55 O51->O52 O51->O54 O52<-O57 O52->O61 O53->O54 O53<-O60[0,0,-1] O55<-O56 O56->O57
+    O57->O58 O58->O59 O58->O63 O59->O60 O59->O62 O61<-O62 O63->O64
+
+Arrangement 1000000000000: 0 defects
+    O1->O2 O1->O12[0,0,-1] O1<-O16[0,0,-1] O1<-O48[-1,0,-1] O2<-O3 O2->O7 O2->O39[-1,0,0] O3<-O4
+    O3->O6 O3<-O38[-1,0,0] O4<-O9 O4<-O13 O4->O45[-1,0,0] O5->O6 O5<-O12[0,0,-1] O5<-O32[0,0,-1]
+    O5->O44[0,0,-1] O6->O23 O6->O35 O7->O8 O7<-O22[0,-1,0] O7->O34 O8->O9 O8->O29[0,-1,0] O8<-O41
+    O9<-O10 O9->O40[-1,0,0] O10<-O11 O10<-O15 O10->O47[-1,0,0] O11->O12 O11<-O14 O11<-O46[-1,0,0]
+    O12->O37[-1,0,1] O13->O14 O13<-O24 O13<-O36 O14<-O31 O14->O43 O15<-O16 O15->O30[0,-1,0] O15<-O42
+    O16<-O21[0,-1,1] O16<-O33[0,0,1] O17<-O18 O17<-O28[0,0,-1] O17->O32[0,0,-1] O17->O64[-1,0,-1]
+    O18->O19 O18<-O23 O18<-O55[-1,0,0] O19<-O20 O19->O22 O19->O54[-1,0,0] O20<-O25 O20<-O29
+    O20->O61[-1,0,0] O21->O22 O21<-O28[0,0,-1] O21<-O60[0,0,-1] O22->O51 O23->O24 O23<-O50 O24->O25
+    O24<-O57 O25->O26 O25<-O56[-1,0,0] O26->O27 O26->O31 O26<-O63[-1,0,0] O27->O28 O27->O30
+    O27<-O62[-1,0,0] O28<-O53[-1,0,1] O29<-O30 O29->O52 O30->O59 O31->O32 O31<-O58 O32->O49[0,0,1]
+    O33<-O34 O33<-O44[0,0,-1] O33->O48[0,0,-1] O34->O35 O34<-O39 O35->O36 O35->O38 O36<-O41 O36->O45
+    O37->O38 O37->O44[0,0,-1] O37<-O64[0,0,-1] O38->O55 O39->O40 O39<-O54[0,-1,0] O40->O41
+    O40->O61[0,-1,0] O41<-O42 O42<-O43 O42<-O47 O43<-O44 O43->O46 O45->O46 O45->O56 O46->O63
+    O47<-O48 O47->O62[0,-1,0] O48<-O53[0,-1,1] O49->O50 O49->O60[0,0,-1] O49<-O64[0,0,-1] O50<-O51
+    O50->O55 O51<-O52 O51->O54 O52->O57 O52<-O61 O53<-O54 O53<-O60[0,0,-1] O55->O56 O56->O57
+    O57->O58 O58<-O59 O58->O63 O59->O60 O59<-O62 O61->O62 O63->O64
+# The dodecahedron, with pins and allowances
+Arrangement 1: 0 defects
+    a1->a2 a2->a3 a3->a4 a4->a5 a5->a1 a1->b1 a2<-b2 a3<-b3 a4->b4 a5->b5 b1->c1 b2->c2 b3<-c3
+    b4->c4 b5->c5 c1->b2 c2->b3 c3<-b4 c4->b5 c5->b1 c1->d1 c2->d2 c3->d3 c4->d4 c5->d5 d1->d2
+    d2->d3 d3->d4 d4->d5 d5->d1
+
+Arrangement 3114978: 2 defects (d2 keeps 3, d4 keeps 0)
+    a1->a2 a2->a3 a3->a4 a4->a5 a5<-a1 a1<-b1 a2->b2 a3<-b3 a4<-b4 a5->b5 b1->c1 b2<-c2 b3<-c3
+    b4<-c4 b5->c5 c1->b2 c2<-b3 c3<-b4 c4<-b5 c5->b1 c1<-d1 c2<-d2 c3->d3 c4->d4 c5->d5 d1<-d2
+    d2->d3 d3->d4 d4<-d5 d5->d1
+
+Arrangement 6229956: 2 defects (b1 keeps 3, d2 keeps 0)
+    a1->a2 a2->a3 a3->a4 a4->a5 a5->a1 a1<-b1 a2<-b2 a3<-b3 a4->b4 a5<-b5 b1->c1 b2->c2 b3<-c3
+    b4<-c4 b5->c5 c1->b2 c2->b3 c3<-b4 c4->b5 c5<-b1 c1->d1 c2->d2 c3->d3 c4<-d4 c5->d5 d1->d2
+    d2<-d3 d3->d4 d4->d5 d5->d1
+
+Arrangement 9344934: 2 defects (d1 keeps 0, d5 keeps 3)
+    a1->a2 a2->a3 a3->a4 a4->a5 a5->a1 a1<-b1 a2->b2 a3<-b3 a4<-b4 a5<-b5 b1->c1 b2<-c2 b3<-c3
+    b4<-c4 b5<-c5 c1->b2 c2<-b3 c3->b4 c4<-b5 c5->b1 c1->d1 c2->d2 c3<-d3 c4<-d4 c5<-d5 d1<-d2
+    d2->d3 d3<-d4 d4<-d5 d5->d1
+
+Arrangement 12459912: 2 defects (a2 keeps 0, d1 keeps 2)
+    a1->a2 a2<-a3 a3<-a4 a4<-a5 a5<-a1 a1<-b1 a2<-b2 a3<-b3 a4<-b4 a5<-b5 b1<-c1 b2<-c2 b3<-c3
+    b4<-c4 b5<-c5 c1<-b2 c2<-b3 c3<-b4 c4<-b5 c5<-b1 c1<-d1 c2<-d2 c3<-d3 c4<-d4 c5<-d5 d1<-d2
+    d2<-d3 d3<-d4 d4<-d5 d5<-d1
+# Three pieces
+Arrangement 123456789: 0 defects
+    a->b b->c c->d d->a a->e O1->O5 O1<-O6[0,-1,-1] O1<-O7[-1,0,-1] O1->O8[-1,-1,0] O2<-O5 O2->O6
+    O2->O7[-1,0,0] O2<-O8[-1,0,0] O3<-O5 O3->O6[0,-1,0] O3->O7 O3<-O8[0,-1,0] O4->O5 O4<-O6[0,0,-1]
+    O4<-O7[0,0,-1] O4->O8 a1->a2 a2<-a3 a3<-a4 a4<-a5 a5<-a1 a1<-b1 a2->b2 a3<-b3 a4<-b4 a5<-b5
+    b1->c1 b2->c2 b3<-c3 b4<-c4 b5<-c5 c1->b2 c2<-b3 c3<-b4 c4<-b5 c5->b1 c1->d1 c2->d2 c3->d3
+    c4<-d4 c5<-d5 d1<-d2 d2<-d3 d3->d4 d4->d5 d5<-d1
+# The checksum for a tube of 600 molecules
+4099908887 98519
