@@ -25,7 +25,7 @@ awk 'BEGIN {
 "$PROGRAM" torus > out
 expect_total 2901094068042
 
-# This total is the program's own. But it can't depend on the order of the lines, and reversing
+# recount.py confirms this total. It can't depend on the order of the lines, and reversing
 # every bond of an arrangement gives another, so each of the 128 bonds has to split it evenly.
 "$PROGRAM" "$examples/ice-ih-64.txt" > out
 expect_total 1631289944754
