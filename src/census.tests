@@ -1,4 +1,6 @@
+import sim
 import ./model
+import ./network { End }
 import ./network_file
 import ./shapes
 
@@ -63,5 +65,29 @@ test "a larger defect allowance leaves the numbers as they were" {
   for number in 1..=148 {
     expect strict.arrangement(Nat.from_u64(u64(number)))
       == loose.arrangement(Nat.from_u64(u64(number)))
+  }
+}
+
+type FewDefects = Int where 0 <= it <= 3
+
+test "a large network's totals, and any bond's two counts, are the model's" (
+  seed: u64,
+  defect_allowance: FewDefects,
+) {
+  comb = model.random_comb(seed)
+  census = Census(comb, defect_allowance)
+  expect census.totals_by_defects() == model.totals(comb, defect_allowance)
+
+  // One direction's count is the total with the bond pinned that way.
+  position = Sim.below(comb.bonds.size)
+  tally = census.tallies()[position]
+  for (end, count) in [(End.first, tally.first), (End.second, tally.second)] {
+    var pinned = copy comb, expected = Nat.zero()
+    pinned.bonds[position].pin = end
+    if comb.bonds[position].pin != end.opposite() {
+      for total in model.totals(pinned, defect_allowance) { expected = expected.add(total) }
+    }
+
+    expect count.to_nat() == expected
   }
 }

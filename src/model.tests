@@ -1,5 +1,7 @@
-// Small random networks, and a slow model of the spec that tries every way to place the hydrogens.
-// The model calls none of the program's code.
+// Random networks, and two slow models of the spec: one that tries every way to place the
+// hydrogens, and one that only counts them, for larger networks. The models call none of the
+// program's code.
+import big { Nat }
 import random
 import ./network { Bond, End, Network, Oxygen, Shift }
 
@@ -56,4 +58,87 @@ pub fn arrangements(network: Network, max_defects: Int) -> List<Placing> {
   }
 
   found
+}
+
+// A network that's too large to try every placing on. Its first half is a spine of 20 to 120
+// oxygens, which only bond to their near neighbors. Each of those also has a tooth: an oxygen with
+// just that bond, which mostly has one allowed direction. It has pins and odd allowances, and at
+// least one arrangement with no defects.
+pub fn random_comb(seed: u64) -> Network {
+  var rng = random.new(seed), bonds = List<Bond>()
+  size = rng.between(20, 120)
+  var oxygens =
+    List.filled_by(2 * size, at => Oxygen { name: "O{at}", bond_count: 0, allowance: [] })
+  for first in 0..size {
+    for second in [size + first, first + 1, first + rng.below(4), first + rng.below(4)] {
+      room = if first == second { 2 } else { 3 }
+      if second != size + first and second >= size { continue }
+      if oxygens[first].bond_count > room or oxygens[second].bond_count >= room { continue }
+      oxygens[first].bond_count += 1
+      oxygens[second].bond_count += 1
+      bonds.push(Bond { first, second, shift: Shift { a: bonds.size + 1 } })
+    }
+  }
+
+  // The pins and the allowances are made to suit one placing.
+  var planted = List.filled(oxygens.size, 0)
+  for edit bond in bonds {
+    end: End = if rng.chance(0.5) { :first } else { :second }
+    planted[if end is :first { bond.first } else { bond.second }] += 1
+    if rng.chance(0.05) { bond.pin = end }
+  }
+
+  for position, edit oxygen in oxygens {
+    for kept in 0..=oxygen.bond_count {
+      if kept == planted[position] or (position < size and rng.chance(0.7)) {
+        oxygen.allowance.push(kept)
+      }
+    }
+  }
+
+  Network { oxygens, bonds }
+}
+
+// Some bonds' placings, as far as the rest can tell: the defects so far, and the hydrogens of each
+// oxygen that has bonds both among them and among the rest.
+data Partial { defects: Int, kept: List<(Size, Int)> }
+
+// The number of arrangements with no defects, with one, and so on. It takes the bonds as they're
+// listed, and only judges an oxygen after its last one. Every oxygen has to have a bond.
+pub fn totals(network: Network, max_defects: Int) -> List<Nat> {
+  var left = network.oxygens.map(oxygen => Int(oxygen.bond_count))
+  var ways = Map.of_pairs([(Partial { defects: 0, kept: [] }, Nat.from_u64(1))])
+  for bond in network.bonds {
+    left[bond.first] -= 1
+    left[bond.second] -= 1
+
+    var next = Map<Partial, Nat>()
+    for partial, count in ways {
+      for end in End.all {
+        if bond.pin is some(pin) and pin != end { continue }
+        var kept = Map.of_pairs(partial.kept)
+        var after = Partial { defects: partial.defects, kept: [] }
+        kept.get_or_insert(bond.first, 0) += Int(end is :first)
+        kept.get_or_insert(bond.second, 0) += Int(end is :second)
+        for oxygen, hydrogens in kept {
+          if left[oxygen] > 0 {
+            after.kept.push((oxygen, hydrogens))
+          } else if not network.oxygens[oxygen].allowance.any(allowed => allowed == hydrogens) {
+            after.defects += 1
+          }
+        }
+
+        if after.defects > max_defects { continue }
+        edit sum = next.get_or_insert(after, Nat.zero())
+        sum = sum.add(count)
+      }
+    }
+
+    ways = next
+  }
+
+  List.filled_by(
+    max_defects + 1,
+    defects => ways.get(Partial { defects, kept: [] }) else Nat.zero(),
+  )
 }

@@ -49,3 +49,25 @@ test "the progress is reported after each layer" {
   _ = build(ring, [0, 1, 2], 0, (decided, nodes) => reports.push((decided, nodes)))
   expect reports == [(1, 1), (2, 2), (3, 2)]
 }
+
+// Deciding all the teeth first leaves most of the spine open at once.
+fn teeth_first(comb: Network) -> List<Size> {
+  positions: List<Size> = List.filled_by(comb.bonds.size, at => at)
+  positions.sorted_by(position => comb.bonds[position].second < comb.oxygens.size / 2)
+}
+
+fn expect_totals_of_comb(comb: Network, max_defects: Size) {
+  counts = build(comb, teeth_first(comb), max_defects).root_counts().map(count => count.to_nat())
+  expect counts == model.totals(comb, max_defects)
+}
+
+test "the totals of a large network are the model's" (seed: u64, allows_defect: Bool) {
+  expect_totals_of_comb(model.random_comb(seed), Int(allows_defect))
+}
+
+test "a network can have both several words of slots and counts past 64 bits" {
+  comb = model.random_comb(1)
+  expect_totals_of_comb(comb, 1)
+  expect plan(comb, teeth_first(comb)).state_width > 3
+  expect model.totals(comb, 0)[0].bit_length() > 64
+}
