@@ -57,6 +57,10 @@ pub fn totals(census: Census) -> Text {
 
 // Writes a bond as its two oxygens with `link` between them, as in a--b or a->b[1,0,-1].
 fn bond_text(network: Network, bond: Bond, link: Str) -> Text {
+  claim result.starts_with(
+    "{network.oxygens[bond.first].name}{link}{network.oxygens[bond.second].name}"
+  )
+
   shift = if bond.wraps() { "[{bond.shift.a},{bond.shift.b},{bond.shift.c}]" } else { "" }
   "{network.oxygens[bond.first].name}{link}{network.oxygens[bond.second].name}{shift}"
 }
@@ -68,7 +72,18 @@ table arrow(end: End) -> Str {
 }
 
 fn verdict(network: Network, bond: Bond, tally: Tally) -> Text {
-  claim if not result.is_empty() { tally.first.value() == 0 or tally.second.value() == 0 }
+  // A bond is marked exactly when one count is zero and the other isn't.
+  claim result.is_empty() == ((tally.first.value() == 0) == (tally.second.value() == 0))
+
+  // The arrow points away from the end that has all the arrangements.
+  spec word = if bond.pin is none { "forced" } else { "pinned" }
+  claim if tally.first.value() > 0 and tally.second.value() == 0 {
+    result == "{word} {bond_text(network, bond, "->")}"
+  }
+
+  claim if tally.first.value() == 0 and tally.second.value() > 0 {
+    result == "{word} {bond_text(network, bond, "<-")}"
+  }
 
   end = bias.forced_end(tally) else return ""
   cause = if bond.pin is none { "forced" } else { "pinned" }
