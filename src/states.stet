@@ -11,13 +11,29 @@ pub type States {
   // A hash table of the states' numbers, with linear probing. Its size is a power of two.
   buckets: List<u32>,
 }
+  claim @size <= empty and @words.size == @size * @width
+  claim @buckets.size > 0
+  claim every bucket in @buckets { bucket == empty or bucket < @size }
+  // Nothing was in the first state's way, so a search for it ends at once.
+  claim @size == 0 or @buckets.get(home_bucket(@words[..@width], @buckets.size)) == 0
+
+// The state that has this number.
+pub spec fn States.state(self, number: Int) -> [u64] {
+  if 0 <= number < @size { @words[number * @width..(number + 1) * @width] } else { [] }
+}
 
 // Makes room for up to `capacity` states of `width` words each.
 pub fn States.new(width: Size, capacity: Size) -> States {
+  claim result.size == 0 and result.width == width
+
   States { width, buckets: List.filled(1 << (capacity + capacity / 4).bit_width(), empty) }
 }
 
-pub fn States.get(self, number: Size) -> [u64] { @words[number * @width..(number + 1) * @width] }
+pub fn States.get(self, number: Size) -> [u64] {
+  claim if number < @size { result == @state(number) and result.size == @width }
+
+  @words[number * @width..(number + 1) * @width]
+}
 
 fn hash(state: [u64]) -> u64 {
   var mixed: u64 = 0
@@ -25,21 +41,32 @@ fn hash(state: [u64]) -> u64 {
   mixed
 }
 
-fn States.home_bucket(self, state: [u64]) -> Int { Int(hash(state) & u64(@buckets.size - 1)) }
+fn home_bucket(state: [u64], bucket_count: Size) -> Int {
+  require bucket_count > 0
+  claim never panics
+
+  Int(hash(state) & u64(bucket_count - 1))
+}
 
 // Returns the state's number, and gives it the next one if it's new.
 pub fn States.add(edit self, state: [u64]) -> u32 {
   require state.size == @width
+  claim result < @size and @state(result) == state
+  claim @width == old @width and @size == max(old @size, Int(result) + 1) and result <= old @size
+  claim every number in 0..old @size { @state(number) == (old self).state(number) }
+
+  // The first state never gets a second number. Another that did would only cost time.
+  claim if old @size > 0 and state == (old self).state(0) { result == 0 }
 
   mask = @buckets.size - 1
-  var at = @home_bucket(state)
+  var at = home_bucket(state, @buckets.size)
   while @buckets[at] != empty {
     if @get(@buckets[at]) == state { return @buckets[at] }
     at = (at + 1) & mask
   }
 
   // One bucket has to stay empty, or a search could go on forever.
-  if @size == min(mask, Int(empty)) { panic("a layer has more states than it has room for") }
+  if @size >= min(mask, Int(empty)) { panic("a layer has more states than it has room for") }
   @buckets[at] = u32(@size)
   @words.extend(state)
   @size += 1
@@ -49,8 +76,10 @@ pub fn States.add(edit self, state: [u64]) -> u32 {
 // Starts to load what `add` will read for each of these states, which lie end to end. A wide layer
 // doesn't fit in the cache, and this lets the waits for memory overlap.
 pub fn States.prefetch(self, batch: [u64]) {
-  for state in batch.chunks(@width) { @buckets.prefetch(@home_bucket(state)) }
-  for state in batch.chunks(@width) { @words.prefetch(Int(@buckets[@home_bucket(state)]) * @width) }
+  for state in batch.chunks(@width) { @buckets.prefetch(home_bucket(state, @buckets.size)) }
+  for state in batch.chunks(@width) {
+    @words.prefetch(Int(@buckets[home_bucket(state, @buckets.size)]) * @width)
+  }
 }
 
 type Word = u64 where it < 4  // With so few, the same state often comes up again.
