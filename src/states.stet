@@ -17,9 +17,20 @@ pub type States {
   // Nothing was in the first state's way, so a search for it ends at once.
   claim @size == 0 or @buckets.get(home_bucket(@words[..@width], @buckets.size)) == 0
 
-// The state that has this number.
+// The state that has this number, or no words if there's none.
 pub spec fn States.state(self, number: Int) -> [u64] {
+  opaque
+
+  claim result.size == if 0 <= number < @size { @width } else { 0 }
+
   if 0 <= number < @size { @words[number * @width..(number + 1) * @width] } else { [] }
+}
+
+// Whether this has all the states that `earlier` has, with the same numbers.
+pub spec fn States.grew_from(self, earlier: States) -> Bool {
+  @width == earlier.width
+    and @size >= earlier.size
+    and every number in 0..earlier.size { @state(number) == earlier.state(number) }
 }
 
 // Makes room for up to `capacity` states of `width` words each.
@@ -52,8 +63,8 @@ fn home_bucket(state: [u64], bucket_count: Size) -> Int {
 pub fn States.add(edit self, state: [u64]) -> u32 {
   require state.size == @width
   claim result < @size and @state(result) == state
-  claim @width == old @width and @size == max(old @size, Int(result) + 1) and result <= old @size
-  claim every number in 0..old @size { @state(number) == (old self).state(number) }
+  claim @grew_from(old self)
+  claim @size == max(old @size, Int(result) + 1) and result <= old @size
 
   // The first state never gets a second number. Another that did would only cost time.
   claim if old @size > 0 and state == (old self).state(0) { result == 0 }

@@ -6,8 +6,10 @@
 //
 // A state's first word is the number of defects to come. Each of the others has 16 slots of four
 // bits, and a slot holds an open oxygen's outlook, or else 0.
+part sweep_model
+
 import ./diagram { Diagram, Layer, Node, dead_end }
-import ./network { End, Network }
+import ./network { End, Network, UpToFour }
 import ./states { States }
 
 // What an oxygen needs from its undecided bonds: bit k is set if k more hydrogens would leave it
@@ -19,13 +21,16 @@ const slots_per_word = 16
 const slot_mask: u64 = 0xf
 
 // The outlook of an oxygen that accepts whatever its undecided bonds bring.
-fn anything(bonds_left: Int) -> Outlook { (u64(1) << (bonds_left + 1)) - 1 }
+fn anything(bonds_left: UpToFour) -> Outlook { (u64(1) << (bonds_left + 1)) - 1 }
 
 // What deciding a bond does to one of its oxygens. `opening` is its outlook if it isn't open yet.
-data Touch { slot: Size, opening: Outlook?, bonds_left: Int }
+data Touch { slot: Size, opening: Outlook?, bonds_left: UpToFour } where bonds_left < 4
 
 // Updates the oxygen's outlook, and returns the number of defects that this makes certain.
 fn Touch.apply(self, edit state: [u64], gets_hydrogen: Bool) -> u64 {
+  claim state == @state_after(old state, gets_hydrogen)
+  claim result == Int(@outlook_after(old state, gets_hydrogen) == 0)
+
   edit word = state[1 + @slot / slots_per_word]
   offset = @slot % slots_per_word * slot_bits
   before = @opening else ((word >> offset) & slot_mask)
@@ -44,6 +49,9 @@ data Step { pin: End?, touches: (Touch, Touch)?, known_defects: u64 = 0 }
 
 // Moves the state on by this step. Returns false if the hydrogen can't be at this end.
 fn Step.apply(self, edit state: [u64], end: End) -> Bool {
+  proved require state.size > 0
+  claim @state_after(old state, end) == if result { state } else { [] }
+
   if @pin == end.opposite() { return false }
 
   var defects = @known_defects
@@ -119,30 +127,99 @@ fn plan(network: Network, order: [Size]) -> Plan {
 
 const batch_size = 64
 
-// Returns a node for each state, and adds the states that they lead to to `next`.
-fn build_layer(step: Step, states: States, edit next: States) -> Layer {
-  var layer = List.filled(states.size, Node { first: dead_end, second: dead_end })
-  var arcs = List<(Size, End)>(), reached = List<u64>()
-  for start in 0..states.size by batch_size {
-    arcs.clear()
-    reached.clear()
-    for number in start..min(start + batch_size, states.size) {
-      for end in End.all {
-        at = reached.size
-        for word in states.get(number) { reached.push(word) }
-        if step.apply(edit reached[at..], end) {
-          arcs.push((number, end))
-        } else {
-          reached.truncate(at)
-        }
+// Takes the step from each of these states, to each end. `arcs` gets the ways that aren't ruled
+// out, and `reached` the states that they lead to, end to end.
+inline fn take_step(
+  step: Step,
+  states: States,
+  start: Size,
+  stop: Size,
+  edit arcs: List<(Size, End)>,
+  edit reached: List<u64>,
+) {
+  proved require stop <= states.size and states.width > 0
+  claim are_reached(step, states, arcs, reached)
+  claim every number in start..stop { is_listed(step, states, arcs, number) }
+
+  arcs.clear()
+  reached.clear()
+  for number in start..stop {
+    invariant are_reached(step, states, arcs, reached)
+    invariant every done in start..number { is_listed(step, states, arcs, done) }
+
+    for index, end in End.all {
+      invariant are_reached(step, states, arcs, reached)
+      invariant every done in start..number { is_listed(step, states, arcs, done) }
+      invariant every tried in End.all[..index] {
+        arcs.has((number, tried)) or step.state_after(states.state(number), tried).is_empty()
+      }
+
+      at = reached.size
+      for word in states.get(number) { reached.push(word) }
+      if step.apply(edit reached[at..], end) {
+        arcs.push((number, end))
+      } else {
+        reached.truncate(at)
+      }
+    }
+  }
+}
+
+// Numbers the states that were reached, and points the arcs at them.
+inline fn link(
+  step: Step,
+  states: States,
+  arcs: [(Size, End)],
+  reached: [u64],
+  edit layer: Layer,
+  edit next: States,
+) {
+  proved require are_reached(step, states, arcs, reached)
+    and has_true_arcs(step, states, layer, next)
+  claim has_true_arcs(step, states, layer, next) and next.grew_from(old next)
+  claim every number: Size, end: End {
+    if number < layer.size
+        and (arcs.has((number, end)) or (old layer)[number].arc(end) != dead_end) {
+      layer[number].arc(end) != dead_end
+    }
+  }
+
+  next.prefetch(reached)
+  for index, (number, end) in arcs {
+    invariant has_true_arcs(step, states, layer, next) and next.grew_from(old next)
+    invariant every n: Size, e: End {
+      if n < layer.size and (arcs[..index].has((n, e)) or (old layer)[n].arc(e) != dead_end) {
+        layer[n].arc(e) != dead_end
       }
     }
 
-    next.prefetch(reached)
-    for index, (number, end) in arcs {
-      target = next.add(reached[index * states.width..][..states.width])
-      if end is :first { layer[number].first = target } else { layer[number].second = target }
+    target = next.add(reached[index * states.width..][..states.width])
+    if end is :first { layer[number].first = target } else { layer[number].second = target }
+  }
+}
+
+// Returns a node for each state, and adds the states that they lead to to `next`.
+fn build_layer(step: Step, states: States, edit next: States) -> Layer {
+  proved require states.width > 0
+  claim result.size == states.size and next.grew_from(old next)
+  claim every number, node in result {
+    every end: End {
+      next.state(node.arc(end)) == step.state_after(states.state(number), end)
     }
+  }
+
+  var layer = List.filled(states.size, Node { first: dead_end, second: dead_end })
+  var arcs = List<(Size, End)>(), reached = List<u64>()
+  for start in 0..states.size by batch_size {
+    invariant has_true_arcs(step, states, layer, next) and next.grew_from(old next)
+    invariant every number in 0..min(start, states.size) {
+      every end: End {
+        layer[number].arc(end) != dead_end or step.state_after(states.state(number), end).is_empty()
+      }
+    }
+
+    take_step(step, states, start, min(start + batch_size, states.size), edit arcs, edit reached)
+    link(step, states, arcs, reached, edit layer, edit next)
   }
 
   layer
