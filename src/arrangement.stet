@@ -35,6 +35,17 @@ pub spec fn defect_count(network: Network, ends: [End]) -> Int {
   range_list(0, network.oxygens.size).count(oxygen => is_defect(network, ends, oxygen))
 }
 
+// Whether these ends put one hydrogen on each bond, and keep every pin.
+pub spec fn keeps_pins(network: Network, ends: [End]) -> Bool {
+  ends.size == network.bonds.size
+    and every at, bond in network.bonds { bond.pin is none or bond.pin == ends[at] }
+}
+
+// Whether these ends are an arrangement with exactly this many defects.
+pub spec fn is_arrangement(network: Network, ends: [End], count: Int) -> Bool {
+  keeps_pins(network, ends) and defect_count(network, ends) == count
+}
+
 pub fn defects(network: Network, ends: [End]) -> List<Defect> {
   require ends.size == network.bonds.size
   claim result.size == defect_count(network, ends)
@@ -54,10 +65,7 @@ pub fn defects(network: Network, ends: [End]) -> List<Defect> {
 
 // Whether it has one hydrogen on each bond, keeps every pin, and has as many defects as it says.
 pub fn Arrangement.fits(self, network: Network) -> Bool {
-  claim result
-    == (@ends.size == network.bonds.size
-      and (every at, bond in network.bonds { bond.pin is none or bond.pin == @ends[at] })
-      and @defect_count == defect_count(network, @ends))
+  claim result == is_arrangement(network, @ends, @defect_count)
 
   if @ends.size != network.bonds.size { return false }
   for at, bond in network.bonds {

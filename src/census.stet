@@ -20,8 +20,7 @@ pub fn Census.new(
   order = ordering.choose(network)
 
   // An oxygen is at most one defect, so a larger allowance changes nothing.
-  diagram =
-    sweep.build(network, order.positions, min(defect_allowance, network.oxygens.size), on_layer)
+  diagram = sweep.build(network, order, min(defect_allowance, network.oxygens.size), on_layer)
   Census { network, order, diagram }
 }
 
@@ -62,8 +61,7 @@ pub fn Census.tallies(self) -> List<Tally> {
 
 // An arrangement has just one number, so different numbers can't name the same one.
 pub spec fn Census.number_of(self, found: Arrangement) -> Int {
-  ends = @order.positions.map(position => found.ends.get(position) else :first)
-  @diagram.rank(found.defect_count, ends) + 1
+  @diagram.rank(found.defect_count, @order.choices(found.ends)) + 1
 }
 
 // Returns the arrangement with this number, or none if there's no such number. They're numbered

@@ -1,11 +1,20 @@
 // The order in which a sweep decides the bonds.
+import ./network { End }
 
 // `positions[depth]` is the position of the bond that's decided at that depth, and `depths` is the
 // inverse. So each bond is decided exactly once.
 pub data Order { positions: List<Size>, depths: List<Size> }
   where positions.size == depths.size,
     every depth in depths { depth < positions.size },
-    every depth, position in positions { depths.get(position) == depth }
+    every depth, position in positions { depths.get(position) == depth },
+    every position, depth in depths { positions.get(depth) == position }
+
+// The ends of a placing, in the order that they're decided.
+pub spec fn Order.choices(self, ends: [End]) -> [End] {
+  claim result.size == @positions.size
+
+  @positions.map(position => ends.get(position) else :first)
+}
 
 pub fn Order.new(take positions: List<Size>) -> Order {
   var depths = List<Size>.filled(positions.size, 0)

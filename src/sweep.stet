@@ -6,10 +6,11 @@
 //
 // A state's first word is the number of defects to come. Each of the others has 16 slots of four
 // bits, and a slot holds an open oxygen's outlook, or else 0.
-part sweep_model
+part sweep_model, touch_lemmas
 
 import ./diagram { Diagram, Layer, Node, dead_end }
 import ./network { End, Network, UpToFour }
+import ./order { Order }
 import ./states { States }
 
 // What an oxygen needs from its undecided bonds: bit k is set if k more hydrogens would leave it
@@ -66,15 +67,29 @@ fn Step.apply(self, edit state: [u64], end: End) -> Bool {
 }
 
 // An oxygen as the planning of the steps sees it.
-data Progress { outlook: Outlook, bonds_left: Int = 0, slot: Size? = none }
+data Progress { outlook: Outlook, bonds_left: UpToFour = 0, slot: Size? = none }
+
+fn outlook_for(allowance: [UpToFour]) -> Outlook {
+  claim result == outlook_of(allowance, 0)
+
+  var outlook: Outlook = 0
+  for at, kept in allowance {
+    invariant outlook == outlook_of(allowance[..at], 0)
+
+    outlook |= u64(1) << kept
+  }
+
+  outlook
+}
 
 // Each oxygen's outlook before the sweep, with the hydrogens that it's sure to get.
 fn starting_progress(network: Network) -> List<Progress> {
-  var oxygens = network.oxygens.map(oxygen => {
-    Progress { outlook: oxygen.allowance.sum(kept => u64(1) << kept) }
-  })
+  claim is_start(network, network.bonds.size, result)
 
-  for bond in network.bonds {
+  var oxygens = network.oxygens.map(oxygen => Progress { outlook: outlook_for(oxygen.allowance) })
+  for position, bond in network.bonds {
+    invariant is_start(network, position, oxygens)
+
     if bond.is_free() {
       oxygens[bond.first].bonds_left += 1
       oxygens[bond.second].bonds_left += 1
@@ -96,32 +111,38 @@ fn Slots.claim_one(edit self) -> Size {
   @count - 1
 }
 
-// Plans the deciding of the oxygen's next bond.
-fn Progress.touch(edit self, edit slots: Slots) -> Touch {
-  opening: Outlook? = if @slot is none { @outlook } else { none }
-  slot = @slot else slots.claim_one()
-  @slot = slot
-  @bonds_left -= 1
-  if @bonds_left == 0 { slots.unused.push(slot) }
-  Touch { slot, opening, bonds_left: @bonds_left }
+// Plans the deciding of the next bond of the oxygen at this position.
+fn touch(edit oxygens: List<Progress>, at: Size, edit slots: Slots) -> Touch {
+  proved require slots.suit(oxygens)
+  claim slots.suit(oxygens) and slots.count >= old slots.count and result.slot < slots.count
+  claim result.joins(old oxygens, oxygens, at)
+
+  edit oxygen = oxygens[at]
+  opening: Outlook? = if oxygen.slot is none { oxygen.outlook } else { none }
+  slot = oxygen.slot else slots.claim_one()
+  oxygen.slot = slot
+  oxygen.bonds_left -= 1
+  if oxygen.bonds_left == 0 { slots.unused.push(slot) }
+  Touch { slot, opening, bonds_left: oxygen.bonds_left }
 }
 
 data Plan { steps: List<Step>, state_width: Size }
 
-fn plan(network: Network, order: [Size]) -> Plan {
+fn plan(network: Network, order: Order) -> Plan {
   var oxygens = starting_progress(network), slots = Slots {}, steps = List<Step>()
   known_defects = oxygens.count(oxygen => oxygen.bonds_left == 0 and (oxygen.outlook & 1) == 0)
-  for position in order {
+  for depth, position in order.positions {
     bond = network.bonds[position]
     var step = Step { pin: bond.pin, touches: none }
+    if depth == 0 { step.known_defects = u64(known_defects) }
     if bond.is_free() {
-      step.touches = (oxygens[bond.first].touch(edit slots), oxygens[bond.second].touch(edit slots))
+      first = touch(edit oxygens, bond.first, edit slots)
+      step.touches = (first, touch(edit oxygens, bond.second, edit slots))
     }
 
     steps.push(step)
   }
 
-  steps[0].known_defects = u64(known_defects)
   Plan { steps, state_width: 1 + slots.count.ceil_div(slots_per_word) }
 }
 
@@ -227,16 +248,16 @@ fn build_layer(step: Step, states: States, edit next: States) -> Layer {
 
 pub fn ignore_layer(_decided: Size, _nodes: Size) {}
 
-// Builds the diagram whose layers decide the bonds at the positions in `order`, which has to name
-// each bond once. The paths from root d are the arrangements with exactly d defects.
+// Builds the diagram whose layers decide the bonds in this order. The paths from root d are the
+// arrangements with exactly d defects.
 // After each layer, `on_layer` gets the number of bonds decided, and that of the layer's nodes.
 pub fn build(
   network: Network,
-  order: [Size],
+  order: Order,
   max_defects: Size,
   on_layer: fn(Size, Size) = ignore_layer,
 ) -> Diagram {
-  require order.size == network.bonds.size, order.size > 0
+  require order.positions.size == network.bonds.size, network.bonds.size > 0
 
   Plan { steps, state_width } = plan(network, order)
   finish = List.filled(state_width, u64(0))

@@ -7,7 +7,7 @@ type Defects = Int where 0 <= it <= 8
 
 fn totals(text: Str, max_defects: Size) -> List<Count> {
   parsed = network_file.parse(text)
-  copy build(parsed, List.filled_by(parsed.bonds.size, at => at), max_defects).root_counts()
+  copy build(parsed, Order(List.filled_by(parsed.bonds.size, at => at)), max_defects).root_counts()
 }
 
 test "the totals are the model's, in any order of the bonds" (seed: u64, max_defects: Defects) {
@@ -16,7 +16,7 @@ test "the totals are the model's, in any order of the bonds" (seed: u64, max_def
   rng.shuffle(edit order)
 
   expected = model.arrangements(sample, max_defects)
-  counts = build(sample, order, max_defects).root_counts()
+  counts = build(sample, Order(order), max_defects).root_counts()
   expect counts.size == max_defects + 1
   for defects, count in counts {
     expect count == :small(u64(expected.count(placing => placing.defects == defects)))
@@ -46,14 +46,14 @@ test "more oxygens can be open than one word holds" {
 test "the progress is reported after each layer" {
   var reports = List<(Int, Int)>()
   ring = network_file.parse("bond a b\nbond b c\nbond c a\nallow a 1\nallow b 1\nallow c 1")
-  _ = build(ring, [0, 1, 2], 0, (decided, nodes) => reports.push((decided, nodes)))
+  _ = build(ring, Order([0, 1, 2]), 0, (decided, nodes) => reports.push((decided, nodes)))
   expect reports == [(1, 1), (2, 2), (3, 2)]
 }
 
 // Deciding all the teeth first leaves most of the spine open at once.
-fn teeth_first(comb: Network) -> List<Size> {
+fn teeth_first(comb: Network) -> Order {
   positions: List<Size> = List.filled_by(comb.bonds.size, at => at)
-  positions.sorted_by(position => comb.bonds[position].second < comb.oxygens.size / 2)
+  Order(positions.sorted_by(position => comb.bonds[position].second < comb.oxygens.size / 2))
 }
 
 fn expect_totals_of_comb(comb: Network, max_defects: Size) {

@@ -2,10 +2,21 @@
 // stands for a way of deciding the bonds that has been ruled out.
 part of sweep
 
+spec fn slot_of_word(word: u64, slot: Int) -> Outlook {
+  require 0 <= slot < slots_per_word
+
+  (word >> (slot * slot_bits)) & slot_mask
+}
+
+spec fn word_with_slot(word: u64, slot: Int, outlook: Outlook) -> u64 {
+  require 0 <= slot < slots_per_word
+
+  (word & ~(slot_mask <<% (slot * slot_bits))) | (outlook <<% (slot * slot_bits))
+}
+
 // What the slot holds.
 spec fn slot_in(state: [u64], slot: Size) -> Outlook {
-  word = state.get(1 + slot / slots_per_word) else 0
-  (word >> (slot % slots_per_word * slot_bits)) & slot_mask
+  slot_of_word(state.get(1 + slot / slots_per_word) else 0, slot % slots_per_word)
 }
 
 spec fn with_slot(state: [u64], slot: Size, outlook: Outlook) -> [u64] {
@@ -13,8 +24,12 @@ spec fn with_slot(state: [u64], slot: Size, outlook: Outlook) -> [u64] {
 
   at = 1 + slot / slots_per_word
   word = state.get(at) else return state
-  offset = slot % slots_per_word * slot_bits
-  state.with_item_at(at, (word & ~(slot_mask <<% offset)) | (outlook <<% offset))
+  state.with_item_at(at, word_with_slot(word, slot % slots_per_word, outlook))
+}
+
+// What an oxygen with this outlook has in its slot.
+spec fn slot_value(outlook: Outlook, bonds_left: UpToFour) -> Outlook {
+  if bonds_left == 0 { 0 } else if outlook == 0 { anything(bonds_left) } else { outlook }
 }
 
 // The oxygen's outlook after the touch, which is 0 if it has just become certain to be a defect.
@@ -26,9 +41,7 @@ spec fn Touch.outlook_after(self, state: [u64], gets_hydrogen: Bool) -> Outlook 
 spec fn Touch.state_after(self, state: [u64], gets_hydrogen: Bool) -> [u64] {
   claim result.size == state.size
 
-  outlook = @outlook_after(state, gets_hydrogen)
-  stored = if @bonds_left == 0 { 0 } else if outlook == 0 { anything(@bonds_left) } else { outlook }
-  with_slot(state, @slot, stored)
+  with_slot(state, @slot, slot_value(@outlook_after(state, gets_hydrogen), @bonds_left))
 }
 
 // The state with this many fewer defects to come.
