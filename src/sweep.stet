@@ -6,10 +6,11 @@
 //
 // A state's first word is the number of defects to come. Each of the others has 16 slots of four
 // bits, and a slot holds an open oxygen's outlook, or else 0.
-part sweep_model, touch_lemmas
+part sweep_model, touch_lemmas, plan_lemmas
 
+import ./arrangement { defect_count, is_arrangement, is_defect, keeps_pins, kept_by }
 import ./diagram { Diagram, Layer, Node, dead_end }
-import ./network { End, Network, UpToFour }
+import ./network { Bond, End, Network, UpToFour }
 import ./order { Order }
 import ./states { States }
 
@@ -38,10 +39,10 @@ fn Touch.apply(self, edit state: [u64], gets_hydrogen: Bool) -> u64 {
   outlook = (before >> Int(gets_hydrogen)) & anything(@bonds_left)
 
   // A defect is counted as soon as it's certain, and after that the oxygen accepts anything.
-  is_defect = outlook == 0
-  stored = if @bonds_left == 0 { 0 } else if is_defect { anything(@bonds_left) } else { outlook }
+  is_certain = outlook == 0
+  stored = if @bonds_left == 0 { 0 } else if is_certain { anything(@bonds_left) } else { outlook }
   word = (word & ~(slot_mask << offset)) | (stored << offset)
-  if is_defect { 1 } else { 0 }
+  if is_certain { 1 } else { 0 }
 }
 
 // The deciding of one bond. Only a free bond touches its oxygens, since what any other gives them
@@ -129,18 +130,76 @@ fn touch(edit oxygens: List<Progress>, at: Size, edit slots: Slots) -> Touch {
 data Plan { steps: List<Step>, state_width: Size }
 
 fn plan(network: Network, order: Order) -> Plan {
+  proved require order.positions.size == network.bonds.size and network.bonds.size > 0
+  claim result.steps.size == network.bonds.size and result.state_width > 0
+
+  // From a root, the steps lead to the finish for each arrangement with its number of defects, and
+  // for no other way to place the hydrogens.
+  claim every trial: Trial {
+    if trial.ends.size == network.bonds.size
+        and trial.root.size == result.state_width
+        and is_blank(trial.root) {
+      is_finish(state_after(result.steps, trial.root, order.choices(trial.ends)))
+        == is_arrangement(network, trial.ends, trial.root[0])
+    }
+  }
+
   var oxygens = starting_progress(network), slots = Slots {}, steps = List<Step>()
   known_defects = oxygens.count(oxygen => oxygen.bonds_left == 0 and (oxygen.outlook & 1) == 0)
+  spec start = oxygens
+  proof all_bonds_are_left(network, order, oxygens)
+  prove every trial: Trial {
+    if trial.suits(network, 0) {
+      trial.is_on_track(network, order, start, trial.root, 0)
+        and known_defects == counted_defects(start, needs_at(network, order, trial.ends, 0))
+    }
+  } by {
+    trial_starts_on_track(network, order, start, trial)
+  }
+
   for depth, position in order.positions {
+    invariant steps.size == depth and (depth > 0 or oxygens == start)
+    invariant slots.suit(oxygens) and are_left(network, order, oxygens, 2 * depth)
+    invariant every at, step in steps { step.pin == network.bonds[order.positions[at]].pin }
+    invariant every trial: Trial {
+      if trial.suits(network, slots.count) { trial.follows(network, order, steps, oxygens) }
+    }
+
+    spec before = oxygens
+    spec var between = oxygens
     bond = network.bonds[position]
     var step = Step { pin: bond.pin, touches: none }
     if depth == 0 { step.known_defects = u64(known_defects) }
     if bond.is_free() {
       first = touch(edit oxygens, bond.first, edit slots)
+      spec between = oxygens
       step.touches = (first, touch(edit oxygens, bond.second, edit slots))
     }
 
+    proof step_takes_its_bond(network, order, depth, step, before, between, oxygens)
+    prove every trial: Trial {
+      if trial.suits(network, slots.count) {
+        trial.follows(network, order, steps + [step], oxygens)
+      }
+    } by {
+      state = state_after(steps, trial.root, order.choices(trial.ends))
+      step_keeps_track(
+        network, order, depth, step, before, between, oxygens, slots.count, trial, state,
+      )
+    }
+
     steps.push(step)
+  }
+
+  prove every trial: Trial {
+    if trial.ends.size == network.bonds.size
+        and is_blank(trial.root)
+        and slots.count <= (trial.root.size - 1) * slots_per_word {
+      is_finish(state_after(steps, trial.root, order.choices(trial.ends)))
+        == is_arrangement(network, trial.ends, trial.root[0])
+    }
+  } by {
+    steps_decide_trial(network, order, steps, oxygens, trial)
   }
 
   Plan { steps, state_width: 1 + slots.count.ceil_div(slots_per_word) }

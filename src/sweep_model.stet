@@ -15,7 +15,8 @@ spec fn word_with_slot(word: u64, slot: Int, outlook: Outlook) -> u64 {
 }
 
 // What the slot holds.
-spec fn slot_in(state: [u64], slot: Size) -> Outlook {
+spec fn slot_in(state: [u64], slot: Int) -> Outlook {
+  if slot < 0 { return 0 }
   slot_of_word(state.get(1 + slot / slots_per_word) else 0, slot % slots_per_word)
 }
 
@@ -53,7 +54,7 @@ spec fn spend(state: [u64], defects: Int) -> [u64] {
 spec fn Step.state_after(self, state: [u64], end: End) -> [u64] {
   opaque
 
-  claim result.is_empty() or result.size == state.size
+  claim result.is_empty() or (result.size == state.size and @pin != end.opposite())
 
   if @pin == end.opposite() { return [] }
   (first, second) = @touches else return spend(state, @known_defects)
@@ -62,6 +63,22 @@ spec fn Step.state_after(self, state: [u64], end: End) -> [u64] {
     + Int(second.outlook_after(between, end is :second) == 0)
   spend(second.state_after(between, end is :second), @known_defects + defects)
 }
+
+// The state that these steps lead to, if each takes the end that `choices` has for it.
+spec fn state_after(steps: [Step], root: [u64], choices: [End]) -> [u64] {
+  claim result.is_empty() or result.size == root.size
+
+  last = steps.last() else return root
+  depth = steps.size - 1
+  last.state_after(state_after(steps[..depth], root, choices), choices.get(depth) else :first)
+}
+
+// Whether it's a state with no open oxygen, as a root's is.
+spec fn is_blank(state: [u64]) -> Bool {
+  state.size > 0 and every at in 1..state.size { state[at] == 0 }
+}
+
+spec fn is_finish(state: [u64]) -> Bool { is_blank(state) and state[0] == 0 }
 
 // Whether `reached` holds the states that the arcs lead to, end to end.
 spec fn are_reached(step: Step, states: States, arcs: [(Size, End)], reached: [u64]) -> Bool {

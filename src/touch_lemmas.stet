@@ -23,6 +23,7 @@ proof fn hydrogen_shifts_outlook(allowance: [UpToFour], kept: Int) {
   require kept >= 0
 
   about outlook_of(allowance, kept)
+
   claim outlook_of(allowance, kept + 1) == outlook_of(allowance, kept) >> 1
 }
 
@@ -94,7 +95,7 @@ spec fn Touch.joins(self, before: [Progress], after: [Progress], at: Int) -> Boo
 spec fn tracks(state: [u64], oxygens: [Progress], needs: [Outlook]) -> Bool {
   needs.size == oxygens.size
     and (every at, oxygen in oxygens { oxygen.is_tracked(state, needs[at]) })
-    and every slot: Size {
+    and every slot in 0..state.size * slots_per_word {
       slot_in(state, slot) == 0 or any oxygen in oxygens { oxygen.open_slot() == slot }
     }
 }
@@ -125,8 +126,8 @@ proof fn slots_of_a_word_are_apart(word: u64, slot: Int, outlook: Outlook, other
   }
 }
 
-proof fn slots_are_apart(state: [u64], slot: Size, outlook: Outlook, other: Size) {
-  require 1 + slot / slots_per_word < state.size and outlook <= slot_mask
+proof fn slots_are_apart(state: [u64], slot: Size, outlook: Outlook, other: Int) {
+  require 1 + slot / slots_per_word < state.size and outlook <= slot_mask and other >= 0
   claim slot_in(with_slot(state, slot, outlook), other)
     == if other == slot { outlook } else { slot_in(state, other) }
 
@@ -155,7 +156,7 @@ proof fn touch_updates_outlook(
   claim Int(exact == 0) == Int(before.is_counted(need)) + Int(outlook == 0)
 }
 
-pub proof fn touch_keeps_track(
+proof fn touch_keeps_track(
   touch: Touch,
   before: [Progress],
   after: [Progress],
@@ -175,7 +176,7 @@ pub proof fn touch_keeps_track(
 
   touch_updates_outlook(touch, before[at], state, needs[at], gets_hydrogen)
   stored = slot_value(touch.outlook_after(state, gets_hydrogen), touch.bonds_left)
-  prove every slot: Size {
+  prove every slot in 0..state.size * slots_per_word {
     slot_in(later, slot) == if slot == touch.slot { stored } else { slot_in(state, slot) }
   } by {
     slots_are_apart(state, touch.slot, stored, slot)
