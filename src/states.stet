@@ -26,10 +26,12 @@ pub spec fn States.state(self, number: Int) -> [u64] {
   if 0 <= number < @size { @words[number * @width..(number + 1) * @width] } else { [] }
 }
 
-// Whether this has all the states that `earlier` has, with the same numbers.
+// Whether this has all the states that `earlier` has, with the same numbers, and hasn't given the
+// first of them a second number. Another state that got two would only cost time.
 pub spec fn States.grew_from(self, earlier: States) -> Bool {
   @width == earlier.width
     and @size >= earlier.size
+    and (every number in max(earlier.size, 1)..@size { @state(number) != @state(0) })
     and every number in 0..earlier.size { @state(number) == earlier.state(number) }
 }
 
@@ -66,12 +68,11 @@ pub fn States.add(edit self, state: [u64]) -> u32 {
   claim @grew_from(old self)
   claim @size == max(old @size, Int(result) + 1) and result <= old @size
 
-  // The first state never gets a second number. Another that did would only cost time.
-  claim if old @size > 0 and state == (old self).state(0) { result == 0 }
-
   mask = @buckets.size - 1
   var at = home_bucket(state, @buckets.size)
   while @buckets[at] != empty {
+    invariant if @size > 0 and state == @words[..@width] { @buckets.get(at) == 0 }
+
     if @get(@buckets[at]) == state { return @buckets[at] }
     at = (at + 1) & mask
   }

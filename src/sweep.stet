@@ -6,10 +6,11 @@
 //
 // A state's first word is the number of defects to come. Each of the others has 16 slots of four
 // bits, and a slot holds an open oxygen's outlook, or else 0.
-part sweep_model, touch_lemmas, plan_lemmas
+part sweep_model, touch_lemmas, plan_lemmas, build_lemmas
 
 import ./arrangement { defect_count, is_arrangement, is_defect, keeps_pins, kept_by }
-import ./diagram { Diagram, Layer, Node, dead_end }
+import ./diagram { Diagram, Layer, Node, dead_end, node_after }
+import ./exact { Placing, is_exact }
 import ./network { Bond, End, Network, UpToFour }
 import ./order { Order }
 import ./states { States }
@@ -317,24 +318,61 @@ pub fn build(
   on_layer: fn(Size, Size) = ignore_layer,
 ) -> Diagram {
   require order.positions.size == network.bonds.size, network.bonds.size > 0
+  claim is_exact(result.layers, network, order, max_defects)
 
   Plan { steps, state_width } = plan(network, order)
   finish = List.filled(state_width, u64(0))
   var states = States(state_width, max_defects + 1), layers = List<Layer>()
-  for defects in 0..=max_defects {
+  for defects in 0..max_defects + 1 {
+    invariant states.size == defects and states.width == state_width
+    invariant every number in 0..defects { states.state(number) == root_state(state_width, number) }
+
     var root = copy finish
     root[0] = u64(defects)
+    prove root == root_state(state_width, defects)
     _ = states.add(root)
   }
 
   for depth, step in steps {
+    invariant layers.size == depth and states.width == state_width
+    invariant max_defects + 1 == if depth == 0 { states.size } else { layers[0].size }
+    invariant every walk: Walk {
+      walk.root > max_defects or walk.agrees(layers, steps, states)
+    }
+
+    invariant if depth == steps.size {
+      states.state(0) == finish
+        and every number in 1..states.size { states.state(number) != finish }
+    }
+
     var next = States(state_width, 2 * states.size + 1)
 
     // Only node 0 counts after the last layer, so a path that still lacks a defect is left out.
     if depth == steps.size - 1 { _ = next.add(finish) }
-    layers.push(build_layer(step, states, edit next))
+    layer = build_layer(step, states, edit next)
+    prove every walk: Walk {
+      if walk.root <= max_defects { walk.agrees(layers + [layer], steps, next) }
+    } by {
+      layer_extends_walk(walk, layers, layer, steps, states, next)
+    }
+
+    layers.push(layer)
     on_layer(depth + 1, states.size)
     states = next
+  }
+
+  prove every placing: Placing {
+    every root in 0..max_defects + 1 {
+      if placing.ends.size == network.bonds.size {
+        (node_after(layers, root, order.choices(placing.ends)) == 0)
+          == is_arrangement(network, placing.ends, root)
+      }
+    }
+  } by {
+    trial = Trial { ends: placing.ends, root: root_state(state_width, root) }
+    prove is_finish(state_after(steps, trial.root, order.choices(trial.ends)))
+      == is_arrangement(network, trial.ends, trial.root[0])
+    path_is_arrangement(network, order, layers, steps, states, root, placing.ends)
   }
 
   Diagram(layers)

@@ -1,0 +1,24 @@
+// What it means for a diagram to be exact for a network.
+import ./arrangement { is_arrangement }
+import ./diagram { Layer, node_after }
+import ./network { End, Network }
+import ./order { Order }
+
+// A way to put one hydrogen on each bond, if it's as long as the network's bonds.
+pub spec data Placing { ends: List<End> }
+
+// Whether the paths from root d are the network's arrangements with d defects: each one of those,
+// and nothing else. There's a root for each d up to `max_defects`.
+pub spec fn is_exact(layers: [Layer], network: Network, order: Order, max_defects: Int) -> Bool {
+  layers.size == network.bonds.size
+    and order.positions.size == network.bonds.size
+    and layers.first() is some(roots)
+    and roots.size == max_defects + 1
+    and every placing: Placing {
+      every root in 0..roots.size {
+        placing.ends.size != network.bonds.size
+          or (node_after(layers, root, order.choices(placing.ends)) == 0)
+            == is_arrangement(network, placing.ends, root)
+      }
+    }
+}
