@@ -32,6 +32,8 @@ pub spec fn is_defect(network: Network, ends: [End], oxygen: Int) -> Bool {
 }
 
 pub spec fn defect_count(network: Network, ends: [End]) -> Int {
+  claim 0 <= result <= network.oxygens.size
+
   range_list(0, network.oxygens.size).count(oxygen => is_defect(network, ends, oxygen))
 }
 

@@ -2,13 +2,20 @@
 import big { Nat }
 import ./arrangement { Arrangement }
 import ./diagram { Diagram, Tally, paths_from }
-import ./network { Network }
+import ./exact { is_exact }
+import ./network { End, Network }
 import ./order { Order }
 import ./ordering
+import ./placings { count_allowed, count_near, count_with_defects }
 import ./sweep
 
-pub type Census { pub readonly network: Network, order: Order, diagram: Diagram }
-  where order.positions.size == network.bonds.size and diagram.layers.size == network.bonds.size
+pub type Census {
+  pub readonly network: Network,
+  pub readonly defect_allowance: Size,
+  order: Order,
+  diagram: Diagram,
+} where order.positions.size == network.bonds.size and diagram.layers.size == network.bonds.size
+  claim is_exact(@diagram.layers, @network, @order, min(@defect_allowance, @network.oxygens.size))
 
 // Counts the arrangements that have at most `defect_allowance` defects. `on_layer` follows the
 // progress, as in `sweep.build`.
@@ -17,27 +24,66 @@ pub fn Census.new(
   defect_allowance: Size,
   on_layer: fn(Size, Size) = sweep.ignore_layer,
 ) -> Census {
+  claim result.network == old network and result.defect_allowance == defect_allowance
+
   order = ordering.choose(network)
 
   // An oxygen is at most one defect, so a larger allowance changes nothing.
   diagram = sweep.build(network, order, min(defect_allowance, network.oxygens.size), on_layer)
-  Census { network, order, diagram }
+  Census { network, defect_allowance, order, diagram }
 }
 
 // The number of arrangements with no defects, with one, and so on.
 pub fn Census.totals_by_defects(self) -> List<Nat> {
   claim result.sum(total => total.value()) == @size()
-  claim every defects, total in result { total.value() == paths_from(@diagram.layers, 0, defects) }
+  claim result.size == @max_defects() + 1
+  claim every defects, total in result { total.value() == count_with_defects(@network, defects) }
+
+  proof @size_is_path_count()
+  prove every defects in 0..@max_defects() + 1 {
+    paths_from(@diagram.layers, 0, defects) == count_with_defects(@network, defects)
+  } by {
+    exact.root_counts_are_exact(@diagram.layers, @network, @order, @max_defects(), defects)
+  }
 
   @diagram.root_counts().map(count => count.to_nat())
 }
 
-// The number of arrangements.
-pub spec fn Census.size(self) -> Int { @diagram.path_count() }
+// The number of arrangements that keep the pins and the defect allowance.
+pub spec fn Census.size(self) -> Int { count_allowed(@network, @defect_allowance) }
+
+// The most defects that one of them could have.
+pub spec fn Census.max_defects(self) -> Int { min(@defect_allowance, @network.oxygens.size) }
+
+proof fn Census.size_is_path_count(self) {
+  claim @size() == @diagram.path_count()
+
+  @diagram.counts_are_paths(@max_defects() + 1)
+  exact.root_sums_are_exact(@diagram.layers, @network, @order, @max_defects(), @max_defects() + 1)
+  placings.allowance_is_capped(@network, @defect_allowance)
+}
+
+proof fn Census.near_is_path_count(self, position: Size, end: End) {
+  require position < @network.bonds.size
+  claim count_near(@network, @defect_allowance, position, end)
+    == @diagram.count_choosing(@order.depths[position], end)
+
+  exact.tallies_are_exact(
+    @diagram.layers,
+    @network,
+    @order,
+    @max_defects(),
+    @max_defects() + 1,
+    position,
+    end,
+  )
+  placings.allowance_is_capped(@network, @defect_allowance)
+}
 
 pub fn Census.total(self) -> Nat {
   claim result.value() == @size()
 
+  proof @size_is_path_count()
   @diagram.total()
 }
 
@@ -46,7 +92,17 @@ pub fn Census.tallies(self) -> List<Tally> {
   claim result.size == @network.bonds.size
   claim every tally in result { tally.first.value() + tally.second.value() == @size() }
   claim every position, tally in result {
-    tally.first.value() == @diagram.count_choosing(@order.depths[position], :first)
+    tally.first.value() == count_near(@network, @defect_allowance, position, :first)
+      and tally.second.value() == count_near(@network, @defect_allowance, position, :second)
+  }
+
+  proof @size_is_path_count()
+  prove every position, depth in @order.depths {
+    every end: End {
+      count_near(@network, @defect_allowance, position, end) == @diagram.count_choosing(depth, end)
+    }
+  } by {
+    @near_is_path_count(position, end)
   }
 
   by_depth = @diagram.tallies()
@@ -70,6 +126,7 @@ pub fn Census.arrangement(self, number: Nat) -> Arrangement? {
   claim (result is not none) == (1 <= number.value() <= @size())
   claim if result is some(found) { found.fits(@network) and @number_of(found) == number.value() }
 
+  proof @size_is_path_count()
   route = try @diagram.route(try number.checked_sub(Nat.from_u64(1)))
   found = Arrangement {
     ends: @order.depths.map(depth => route.ends[depth]),

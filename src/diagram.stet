@@ -83,6 +83,16 @@ pub fn Diagram.root_counts(self) -> [Count] {
   @onward[0]
 }
 
+pub proof fn Diagram.counts_are_paths(self, size: Int) {
+  require @layers.size > 0 and 0 <= size <= @layers[0].size
+  claim @paths_of_roots(size) == range_list(0, size).sum(root => paths_from(@layers, 0, root))
+}
+
+// The number of paths from the first `size` roots.
+pub spec fn Diagram.paths_of_roots(self, size: Int) -> Int {
+  @onward[0].first_items(max(size, 0)).sum(count => count.value())
+}
+
 // The number of paths from all the roots.
 pub spec fn Diagram.path_count(self) -> Int { @onward[0].sum(count => count.value()) }
 

@@ -1,8 +1,13 @@
 // What it means for a diagram to be exact for a network.
+part exact_lemmas
+
 import ./arrangement { is_arrangement }
-import ./diagram { Layer, node_after }
+import ./diagram { Layer, node_after, paths_choosing, paths_from, root_paths_choosing }
 import ./network { End, Network }
 import ./order { Order }
+import ./placings {
+  count_allowed, count_near, count_with_defects, each_placing_is_listed_once, is_allowed, placings,
+}
 
 // A way to put one hydrogen on each bond, if it's as long as the network's bonds.
 pub spec data Placing { ends: List<End> }

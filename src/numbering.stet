@@ -26,8 +26,7 @@ pub spec fn paths_before(layers: [Layer], root: Int, ends: [End]) -> Int {
 
 // The number of paths that come before this one.
 pub spec fn Diagram.rank(self, root: Int, ends: [End]) -> Int {
-  @onward[0].first_items(max(root, 0)).sum(count => count.value())
-    + paths_before(@layers, root, ends)
+  @paths_of_roots(root) + paths_before(@layers, root, ends)
 }
 
 // Returns the choices of the root's path that has `rank` of its others before it.

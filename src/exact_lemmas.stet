@@ -1,0 +1,240 @@
+// Why counting the paths of an exact diagram counts the network's arrangements.
+part of exact
+
+// Whether it's an arrangement with `root` defects, for which the sweep first makes these choices.
+spec fn goes_by(network: Network, order: Order, ends: [End], root: Int, start: [End]) -> Bool {
+  is_arrangement(network, ends, root) and start.is_prefix_of(order.choices(ends))
+}
+
+spec fn count_going_by(network: Network, order: Order, root: Int, start: [End]) -> Int {
+  placings(network.bonds.size).count(ends => goes_by(network, order, ends, root, start))
+}
+
+proof fn next_choice_splits(network: Network, order: Order, ends: [End], root: Int, start: [End]) {
+  require start.size < order.positions.size
+
+  spec next = order.choices(ends)[start.size]
+  claim every end: End {
+    goes_by(network, order, ends, root, start + [end])
+      == (goes_by(network, order, ends, root, start) and next == end)
+  }
+}
+
+proof fn counts_add_up<T: Exact>(
+  items: [T],
+  whole: fn(T) -> Bool,
+  some_of: fn(T) -> Bool,
+  rest: fn(T) -> Bool,
+) {
+  require every item in items { Int(whole(item)) == Int(some_of(item)) + Int(rest(item)) }
+  claim items.count(whole) == items.count(some_of) + items.count(rest)
+}
+
+proof fn whole_path_is_one_placing(
+  layers: [Layer],
+  network: Network,
+  order: Order,
+  max_defects: Int,
+  root: Int,
+  choices: [End],
+) {
+  require is_exact(layers, network, order, max_defects),
+    0 <= root <= max_defects,
+    choices.size == layers.size
+  claim count_going_by(network, order, root, choices) == Int(node_after(layers, root, choices) == 0)
+
+  placing = Placing { ends: order.depths.map(depth => choices[depth]) }
+  prove order.choices(placing.ends) == choices
+  is_path = node_after(layers, root, choices) == 0
+  prove is_path == is_arrangement(network, placing.ends, root)
+  prove every ends in placings(layers.size) {
+    goes_by(network, order, ends, root, choices) == (is_path and ends == placing.ends)
+  } by {
+    order.choices_differ(ends, placing.ends)
+  }
+
+  each_placing_is_listed_once(placing.ends)
+}
+
+proof fn paths_from_are_arrangements(
+  layers: [Layer],
+  network: Network,
+  order: Order,
+  max_defects: Int,
+  root: Int,
+  start: [End],
+) {
+  require is_exact(layers, network, order, max_defects),
+    0 <= root <= max_defects,
+    start.size <= layers.size
+  decreases layers.size - start.size
+  claim paths_from(layers, start.size, node_after(layers, root, start))
+    == count_going_by(network, order, root, start)
+
+  if start.size == layers.size {
+    whole_path_is_one_placing(layers, network, order, max_defects, root, start)
+    return
+  }
+
+  paths_from_are_arrangements(layers, network, order, max_defects, root, start + [:first])
+  paths_from_are_arrangements(layers, network, order, max_defects, root, start + [:second])
+  prove every ends in placings(layers.size) {
+    Int(goes_by(network, order, ends, root, start))
+      == Int(goes_by(network, order, ends, root, start + [:first]))
+        + Int(goes_by(network, order, ends, root, start + [:second]))
+  } by {
+    next_choice_splits(network, order, ends, root, start)
+  }
+
+  counts_add_up(
+    placings(layers.size),
+    ends => goes_by(network, order, ends, root, start),
+    ends => goes_by(network, order, ends, root, start + [:first]),
+    ends => goes_by(network, order, ends, root, start + [:second]),
+  )
+}
+
+pub proof fn root_counts_are_exact(
+  layers: [Layer],
+  network: Network,
+  order: Order,
+  max_defects: Int,
+  root: Int,
+) {
+  require is_exact(layers, network, order, max_defects), 0 <= root <= max_defects
+  claim paths_from(layers, 0, root) == count_with_defects(network, root)
+
+  paths_from_are_arrangements(layers, network, order, max_defects, root, [])
+}
+
+// The first `size` roots have all the arrangements with fewer defects than that.
+pub proof fn root_sums_are_exact(
+  layers: [Layer],
+  network: Network,
+  order: Order,
+  max_defects: Int,
+  size: Int,
+) {
+  require is_exact(layers, network, order, max_defects), 0 <= size <= max_defects + 1
+  decreases size
+  claim range_list(0, size).sum(root => paths_from(layers, 0, root))
+    == count_allowed(network, size - 1)
+
+  if size == 0 { return }
+  root_sums_are_exact(layers, network, order, max_defects, size - 1)
+  root_counts_are_exact(layers, network, order, max_defects, size - 1)
+  counts_add_up(
+    placings(layers.size),
+    ends => is_allowed(network, ends, size - 1),
+    ends => is_allowed(network, ends, size - 2),
+    ends => is_arrangement(network, ends, size - 1),
+  )
+}
+
+spec fn count_going_by_near(
+  network: Network,
+  order: Order,
+  root: Int,
+  start: [End],
+  position: Int,
+  end: End,
+) -> Int {
+  placings(network.bonds.size)
+    .count(ends => goes_by(network, order, ends, root, start) and ends.get(position) == end)
+}
+
+proof fn paths_choosing_are_arrangements(
+  layers: [Layer],
+  network: Network,
+  order: Order,
+  max_defects: Int,
+  root: Int,
+  start: [End],
+  position: Size,
+  end: End,
+) {
+  require is_exact(layers, network, order, max_defects), 0 <= root <= max_defects
+  require position < layers.size, start.size <= order.depths[position]
+  decreases layers.size - start.size
+  claim paths_choosing(
+    layers,
+    start.size,
+    node_after(layers, root, start),
+    order.depths[position],
+    end,
+  ) == count_going_by_near(network, order, root, start, position, end)
+
+  if start.size == order.depths[position] {
+    paths_from_are_arrangements(layers, network, order, max_defects, root, start + [end])
+    prove every ends in placings(layers.size) {
+      goes_by(network, order, ends, root, start + [end])
+        == (goes_by(network, order, ends, root, start) and ends.get(position) == end)
+    } by {
+      next_choice_splits(network, order, ends, root, start)
+    }
+
+    return
+  }
+
+  paths_choosing_are_arrangements(
+    layers,
+    network,
+    order,
+    max_defects,
+    root,
+    start + [:first],
+    position,
+    end,
+  )
+  paths_choosing_are_arrangements(
+    layers,
+    network,
+    order,
+    max_defects,
+    root,
+    start + [:second],
+    position,
+    end,
+  )
+  prove every ends in placings(layers.size) {
+    Int(goes_by(network, order, ends, root, start))
+      == Int(goes_by(network, order, ends, root, start + [:first]))
+        + Int(goes_by(network, order, ends, root, start + [:second]))
+  } by {
+    next_choice_splits(network, order, ends, root, start)
+  }
+
+  counts_add_up(
+    placings(layers.size),
+    ends => goes_by(network, order, ends, root, start) and ends.get(position) == end,
+    ends => goes_by(network, order, ends, root, start + [:first]) and ends.get(position) == end,
+    ends => goes_by(network, order, ends, root, start + [:second]) and ends.get(position) == end,
+  )
+}
+
+pub proof fn tallies_are_exact(
+  layers: [Layer],
+  network: Network,
+  order: Order,
+  max_defects: Int,
+  size: Int,
+  position: Size,
+  end: End,
+) {
+  require is_exact(layers, network, order, max_defects),
+    0 <= size <= max_defects + 1,
+    position < layers.size
+  decreases size
+  claim root_paths_choosing(layers, size, order.depths[position], end)
+    == count_near(network, size - 1, position, end)
+
+  if size == 0 { return }
+  tallies_are_exact(layers, network, order, max_defects, size - 1, position, end)
+  paths_choosing_are_arrangements(layers, network, order, max_defects, size - 1, [], position, end)
+  counts_add_up(
+    placings(layers.size),
+    ends => is_allowed(network, ends, size - 1) and ends.get(position) == end,
+    ends => is_allowed(network, ends, size - 2) and ends.get(position) == end,
+    ends => goes_by(network, order, ends, size - 1, []) and ends.get(position) == end,
+  )
+}

@@ -1,0 +1,57 @@
+// The numbers that a report has to give, defined by trying every way to place the hydrogens. These
+// are for claims, and never run.
+import ./arrangement { defect_count, is_arrangement, keeps_pins }
+import ./network { End, Network }
+
+// Every way to put one hydrogen on each of this many bonds.
+pub spec fn placings(bond_count: Int) -> [List<End>] {
+  decreases bond_count
+  claim every ends in result { ends.size == max(bond_count, 0) }
+
+  if bond_count <= 0 { return [[]] }
+  shorter = placings(bond_count - 1)
+  shorter.map(ends => ends + [:first]) + shorter.map(ends => ends + [:second])
+}
+
+pub proof fn each_placing_is_listed_once(placing: [End]) {
+  decreases placing.size
+  claim placings(placing.size).count(ends => ends == placing) == 1
+
+  if placing.size == 0 { return }
+  start = placing[..placing.size - 1]
+  each_placing_is_listed_once(start)
+  prove every ends in placings(start.size) {
+    every end: End {
+      (ends + [end] == placing) == (ends == start and end == placing[start.size])
+    }
+  }
+}
+
+// Whether these ends keep the pins and the defect allowance.
+pub spec fn is_allowed(network: Network, ends: [End], defect_allowance: Int) -> Bool {
+  keeps_pins(network, ends) and defect_count(network, ends) <= defect_allowance
+}
+
+pub spec fn count_with_defects(network: Network, defects: Int) -> Int {
+  placings(network.bonds.size).count(ends => is_arrangement(network, ends, defects))
+}
+
+pub spec fn count_allowed(network: Network, defect_allowance: Int) -> Int {
+  placings(network.bonds.size).count(ends => is_allowed(network, ends, defect_allowance))
+}
+
+// How many of those have the hydrogen of the bond at this position nearer this end.
+pub spec fn count_near(network: Network, defect_allowance: Int, position: Int, end: End) -> Int {
+  placings(network.bonds.size)
+    .count(ends => is_allowed(network, ends, defect_allowance) and ends.get(position) == end)
+}
+
+// An oxygen is at most one defect, so a larger allowance than their number changes nothing.
+pub proof fn allowance_is_capped(network: Network, defect_allowance: Int) {
+  spec capped = min(defect_allowance, network.oxygens.size)
+  claim count_allowed(network, capped) == count_allowed(network, defect_allowance)
+  claim every position: Size, end: End {
+    count_near(network, capped, position, end)
+      == count_near(network, defect_allowance, position, end)
+  }
+}
