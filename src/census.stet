@@ -1,18 +1,19 @@
 // All the arrangements of one network, and the answers to questions about them.
 import big { Nat }
-import ./arrangement { Arrangement }
+import ./arrangement { Arrangement, is_arrangement }
 import ./diagram { Diagram, Tally, paths_from }
 import ./exact { is_exact }
 import ./network { End, Network }
 import ./order { Order }
 import ./ordering
-import ./placings { count_allowed, count_near, count_with_defects }
+import ./placings { count_allowed, count_near, count_with_defects, is_allowed }
+import ./ranking
 import ./sweep
 
 pub type Census {
   pub readonly network: Network,
   pub readonly defect_allowance: Size,
-  order: Order,
+  pub readonly order: Order,
   diagram: Diagram,
 } where order.positions.size == network.bonds.size and diagram.layers.size == network.bonds.size
   claim is_exact(@diagram.layers, @network, @order, min(@defect_allowance, @network.oxygens.size))
@@ -25,6 +26,7 @@ pub fn Census.new(
   on_layer: fn(Size, Size) = sweep.ignore_layer,
 ) -> Census {
   claim result.network == old network and result.defect_allowance == defect_allowance
+  claim result.order == ordering.choose(old network)
 
   order = ordering.choose(network)
 
@@ -116,15 +118,17 @@ pub fn Census.tallies(self) -> List<Tally> {
 }
 
 // An arrangement has just one number, so different numbers can't name the same one.
-pub spec fn Census.number_of(self, found: Arrangement) -> Int {
-  @diagram.rank(found.defect_count, @order.choices(found.ends)) + 1
-}
+pub spec fn Census.number_of(self, ends: [End]) -> Int { ranking.number_of(@network, @order, ends) }
 
 // Returns the arrangement with this number, or none if there's no such number. They're numbered
 // from 1, and those with fewer defects come first.
 pub fn Census.arrangement(self, number: Nat) -> Arrangement? {
   claim (result is not none) == (1 <= number.value() <= @size())
-  claim if result is some(found) { found.fits(@network) and @number_of(found) == number.value() }
+  claim if result is some(found) {
+    is_arrangement(@network, found.ends, found.defect_count)
+      and found.defect_count <= @defect_allowance
+      and @number_of(found.ends) == number.value()
+  }
 
   proof @size_is_path_count()
   route = try @diagram.route(try number.checked_sub(Nat.from_u64(1)))
@@ -133,9 +137,47 @@ pub fn Census.arrangement(self, number: Nat) -> Arrangement? {
     defect_count: route.root,
   }
 
+  prove @order.choices(found.ends) == route.ends
+  proof exact.ranks_are_exact(
+    @diagram.layers,
+    @network,
+    @order,
+    @max_defects(),
+    route.root,
+    found.ends,
+  )
+  proof @diagram.counts_are_paths(route.root)
+
+  // So the check below never fails. It costs little, and doesn't rest on the sweep's proof.
+  prove is_arrangement(@network, found.ends, found.defect_count)
   if not found.fits(@network) {
     panic("the sweep counted an arrangement that breaks the rules")
   }
 
   found
+}
+
+// No arrangement that keeps the pins and the defect allowance is missing: its number finds it.
+pub proof fn Census.lists_each_arrangement(self, ends: [End], number: Nat) {
+  require is_allowed(@network, ends, @defect_allowance) and number.value() == @number_of(ends)
+  claim if @arrangement(number) returns answer { answer is some(found) and found.ends == ends }
+
+  ranking.allowed_come_first(@network, @order, ends, @defect_allowance)
+  prove 1 <= number.value() <= @size()
+  if @arrangement(number) is some(found) {
+    ranking.numbers_differ(@network, @order, found.ends, ends)
+  }
+}
+
+// A number names the same arrangement of a network, whatever the defect allowance. The orders are
+// the same too, since `Census.new` chooses one from the network alone.
+pub proof fn numbers_ignore_the_allowance(a: Census, b: Census, number: Nat) {
+  require identical(a.network, b.network) and identical(a.order, b.order)
+  claim if a.arrangement(number) returns some(x) and b.arrangement(number) returns some(y) {
+    x == y
+  }
+
+  if a.arrangement(number) is some(x) and b.arrangement(number) is some(y) {
+    ranking.numbers_differ(a.network, a.order, x.ends, y.ends)
+  }
 }

@@ -1,4 +1,5 @@
 import sim
+import ./examples
 import ./model
 import ./network { End }
 import ./network_file
@@ -90,4 +91,30 @@ test "a large network's totals, and any bond's two counts, are the model's" (
 
     expect count.to_nat() == expected
   }
+}
+
+test "with pins and a surface too, a larger allowance leaves the numbers as they were" (
+  seed: u64,
+  few: FewDefects,
+  more: FewDefects,
+) {
+  sample = if seed % 2 == 0 { model.random_network(seed) } else { model.random_comb(seed) }
+  (strict, loose) = (Census(sample, few), Census(sample, few + more))
+  size = examples.count(10, strict.total())
+  for index in 0..size {
+    number = examples.number(index, size, strict.total())
+    expect strict.arrangement(number) is some(found) and loose.arrangement(number) == found
+  }
+}
+
+// NOTES.md says that only the bonds and the pins decide the order.
+test "the oxygens' names and allowances don't change the order of the sweep" (seed: u64) {
+  comb = model.random_comb(seed)
+  var other = copy comb
+  for position, edit oxygen in other.oxygens {
+    oxygen.name = "{comb.oxygens.size - position}"
+    oxygen.allowance = [Sim.below(2)]
+  }
+
+  expect ordering.choose(other) == ordering.choose(comb)
 }

@@ -2,12 +2,15 @@
 part exact_lemmas
 
 import ./arrangement { is_arrangement }
-import ./diagram { Layer, node_after, paths_choosing, paths_from, root_paths_choosing }
+import ./diagram {
+  Layer, node_after, paths_before, paths_choosing, paths_from, root_paths_choosing,
+}
 import ./network { End, Network }
 import ./order { Order }
 import ./placings {
   count_allowed, count_near, count_with_defects, each_placing_is_listed_once, is_allowed, placings,
 }
+import ./ranking { is_earlier }
 
 // A way to put one hydrogen on each bond, if it's as long as the network's bonds.
 pub spec data Placing { ends: List<End> }

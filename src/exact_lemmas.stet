@@ -238,3 +238,73 @@ pub proof fn tallies_are_exact(
     ends => goes_by(network, order, ends, size - 1, []) and ends.get(position) == end,
   )
 }
+
+spec fn goes_before(network: Network, order: Order, ends: [End], root: Int, start: [End]) -> Bool {
+  is_arrangement(network, ends, root) and is_earlier(order.choices(ends), start)
+}
+
+proof fn paths_before_are_arrangements(
+  layers: [Layer],
+  network: Network,
+  order: Order,
+  max_defects: Int,
+  root: Int,
+  start: [End],
+) {
+  require is_exact(layers, network, order, max_defects),
+    0 <= root <= max_defects,
+    start.size <= layers.size
+  decreases start.size
+  claim paths_before(layers, root, start)
+    == placings(layers.size).count(ends => goes_before(network, order, ends, root, start))
+
+  last = start.last() else return
+  shorter = start[..start.size - 1]
+  paths_before_are_arrangements(layers, network, order, max_defects, root, shorter)
+  if last is :first { return }
+  paths_from_are_arrangements(layers, network, order, max_defects, root, shorter + [:first])
+  prove every ends in placings(layers.size) {
+    not (goes_before(network, order, ends, root, shorter)
+      and goes_by(network, order, ends, root, shorter + [:first]))
+  } by {
+    ranking.earlier_is_no_extension(order.choices(ends), shorter)
+  }
+
+  counts_add_up(
+    placings(layers.size),
+    ends => goes_before(network, order, ends, root, start),
+    ends => goes_before(network, order, ends, root, shorter),
+    ends => goes_by(network, order, ends, root, shorter + [:first]),
+  )
+}
+
+// The path that these ends choose is an arrangement, and its rank gives that arrangement's number.
+pub proof fn ranks_are_exact(
+  layers: [Layer],
+  network: Network,
+  order: Order,
+  max_defects: Int,
+  root: Int,
+  ends: [End],
+) {
+  require is_exact(layers, network, order, max_defects),
+    0 <= root <= max_defects,
+    ends.size == layers.size
+  require node_after(layers, root, order.choices(ends)) == 0
+  claim is_arrangement(network, ends, root)
+  claim range_list(0, root).sum(each => paths_from(layers, 0, each))
+      + paths_before(layers, root, order.choices(ends))
+      + 1
+    == ranking.number_of(network, order, ends)
+
+  prove is_arrangement(network, Placing { ends }.ends, root)
+
+  root_sums_are_exact(layers, network, order, max_defects, root)
+  paths_before_are_arrangements(layers, network, order, max_defects, root, order.choices(ends))
+  counts_add_up(
+    placings(layers.size),
+    other => ranking.comes_before(network, order, other, ends),
+    other => is_allowed(network, other, root - 1),
+    other => goes_before(network, order, other, root, order.choices(ends)),
+  )
+}

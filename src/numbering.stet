@@ -62,6 +62,10 @@ pub fn Diagram.route(self, rank: Nat) -> Route? {
     route.ends.size == @layers.size and @rank(route.root, route.ends) == rank.value()
   }
 
+  claim if result is some(route) and @layers.size > 0 {
+    route.root < @layers[0].size and node_after(@layers, route.root, route.ends) == 0
+  }
+
   var left = copy rank
   for root, count in @onward[0] {
     invariant left.value() + @onward[0][..root].sum(each => each.value()) == rank.value()

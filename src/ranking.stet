@@ -1,0 +1,126 @@
+// The number that each arrangement has. It's defined from the network and the order of its bonds
+// alone, so no defect allowance can change it.
+import ./arrangement { defect_count, keeps_pins }
+import ./network { End, Network }
+import ./order { Order }
+import ./placings { count_allowed, each_placing_is_listed_once, is_allowed, placings }
+
+// Whether `a` takes the first end, where it first differs from `b`.
+pub spec fn is_earlier(a: [End], b: [End]) -> Bool {
+  last = b.last() else return false
+  start = b[..b.size - 1]
+  is_earlier(a, start) or (last is :second and (start + [:first]).is_prefix_of(a))
+}
+
+// Arrangements are in order of their defects, and then of their choices.
+pub spec fn comes_before(network: Network, order: Order, a: [End], b: [End]) -> Bool {
+  keeps_pins(network, a)
+    and (defect_count(network, a) < defect_count(network, b)
+      or (defect_count(network, a) == defect_count(network, b)
+        and is_earlier(order.choices(a), order.choices(b))))
+}
+
+pub spec fn number_of(network: Network, order: Order, ends: [End]) -> Int {
+  1 + placings(network.bonds.size).count(other => comes_before(network, order, other, ends))
+}
+
+pub proof fn earlier_is_no_extension(a: [End], b: [End]) {
+  decreases b.size
+  claim not (is_earlier(a, b) and b.is_prefix_of(a))
+
+  if b.size > 0 { earlier_is_no_extension(a, b[..b.size - 1]) }
+}
+
+// Only as much of `a` matters as `b` is long.
+proof fn earlier_by_last_choice(a: [End], b: [End], size: Int) {
+  require 0 <= size < a.size, size < b.size
+  claim is_earlier(a, b[..size + 1])
+    == (is_earlier(a, b[..size])
+      or (a[..size] == b[..size] and a[size] is :first and b[size] is :second))
+  claim (a[..size + 1] == b[..size + 1]) == (a[..size] == b[..size] and a[size] == b[size])
+}
+
+proof fn one_is_earlier(a: [End], b: [End], size: Int) {
+  require 0 <= size <= a.size, size <= b.size
+  decreases size
+  claim Int(is_earlier(a, b[..size])) + Int(is_earlier(b, a[..size])) + Int(a[..size] == b[..size])
+    == 1
+
+  if size == 0 { return }
+  one_is_earlier(a, b, size - 1)
+  earlier_by_last_choice(a, b, size - 1)
+  earlier_by_last_choice(b, a, size - 1)
+}
+
+proof fn earlier_is_transitive(a: [End], b: [End], c: [End], size: Int) {
+  require 0 <= size <= a.size, size <= b.size, size <= c.size
+  decreases size
+  claim if is_earlier(b, c[..size]) and (is_earlier(a, b[..size]) or a[..size] == b[..size]) {
+    is_earlier(a, c[..size])
+  }
+
+  if size == 0 { return }
+  earlier_is_transitive(a, b, c, size - 1)
+  earlier_by_last_choice(a, b, size - 1)
+  earlier_by_last_choice(b, c, size - 1)
+  earlier_by_last_choice(a, c, size - 1)
+}
+
+proof fn count_is_smaller(ends: [End], fewer: fn([End]) -> Bool, more: fn([End]) -> Bool) {
+  require every other in placings(ends.size) {
+    Int(fewer(other)) + Int(other == ends) <= Int(more(other))
+  }
+
+  claim placings(ends.size).count(other => fewer(other))
+    < placings(ends.size).count(other => more(other))
+
+  each_placing_is_listed_once(ends)
+}
+
+proof fn numbers_rise(network: Network, order: Order, a: [End], b: [End]) {
+  require comes_before(network, order, a, b)
+  claim number_of(network, order, a) < number_of(network, order, b)
+
+  size = order.positions.size
+  one_is_earlier(order.choices(a), order.choices(a), size)
+  prove every other in placings(a.size) {
+    if comes_before(network, order, other, a) { comes_before(network, order, other, b) }
+  } by {
+    earlier_is_transitive(order.choices(other), order.choices(a), order.choices(b), size)
+  }
+
+  count_is_smaller(
+    a,
+    other => comes_before(network, order, other, a),
+    other => comes_before(network, order, other, b),
+  )
+}
+
+// No two arrangements have the same number.
+pub proof fn numbers_differ(network: Network, order: Order, a: [End], b: [End]) {
+  require order.positions.size == network.bonds.size, keeps_pins(network, a), keeps_pins(network, b)
+  claim (number_of(network, order, a) == number_of(network, order, b)) == (a == b)
+
+  order.choices_differ(a, b)
+  one_is_earlier(order.choices(a), order.choices(b), order.positions.size)
+  if comes_before(network, order, a, b) { numbers_rise(network, order, a, b) }
+  if comes_before(network, order, b, a) { numbers_rise(network, order, b, a) }
+}
+
+// The arrangements within an allowance have the lowest numbers.
+pub proof fn allowed_come_first(
+  network: Network,
+  order: Order,
+  ends: [End],
+  defect_allowance: Int,
+) {
+  require is_allowed(network, ends, defect_allowance)
+  claim 1 <= number_of(network, order, ends) <= count_allowed(network, defect_allowance)
+
+  one_is_earlier(order.choices(ends), order.choices(ends), order.positions.size)
+  count_is_smaller(
+    ends,
+    other => comes_before(network, order, other, ends),
+    other => is_allowed(network, other, defect_allowance),
+  )
+}
