@@ -40,6 +40,21 @@ pub fn Oxygen.is_on_surface(self) -> Bool { @bond_count < full_bonds }
 
 pub data Network { oxygens: List<Oxygen>, bonds: List<Bond> }
 
+// How many ends of these bonds are at this oxygen.
+pub spec fn ends_at(bonds: [Bond], oxygen: Int) -> Int {
+  bonds.sum(bond => Int(bond.first == oxygen) + Int(bond.second == oxygen))
+}
+
+// Whether each oxygen has the bonds that it says it has, and must keep exactly two hydrogens if
+// that's four.
+pub spec fn Network.has_ice_rule(self) -> Bool {
+  (every bond in @bonds { bond.first < @oxygens.size and bond.second < @oxygens.size })
+    and every at, oxygen in @oxygens {
+      oxygen.bond_count == ends_at(@bonds, at)
+        and (oxygen.bond_count < 4 or oxygen.allowance == [2])
+    }
+}
+
 // A water molecule keeps two hydrogens, and each bond that it lacks lets one of them dangle.
 pub table water_allowance(bond_count: UpToFour) -> List<UpToFour> {
   0 => [0]
@@ -47,4 +62,9 @@ pub table water_allowance(bond_count: UpToFour) -> List<UpToFour> {
   2 => [0, 1, 2]
   3 => [1, 2]
   4 => [2]
+}
+
+// It may keep a number of its bonds' hydrogens just if the rest of its two can dangle.
+claim every bond_count: UpToFour, kept: UpToFour {
+  water_allowance(bond_count).has(kept) == (kept <= bond_count and 0 <= 2 - kept <= 4 - bond_count)
 }

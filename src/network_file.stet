@@ -74,6 +74,18 @@ type Builder {
 
 // Gives the oxygen one more bond, adding it first if it's new, and returns its position.
 fn Builder.attach(edit self, name: Str) -> Size {
+  claim @network.bonds == old @network.bonds
+  claim if succeeds {
+    result <= old @network.oxygens.size
+      and @network.oxygens.size == max(old @network.oxygens.size, result + 1)
+      and @network.oxygens[result].bond_count
+        == 1 + ((old @network.oxygens).get(result)?.bond_count else 0)
+      and @network.oxygens[result].allowance == water_allowance(@network.oxygens[result].bond_count)
+      and every at, oxygen in old @network.oxygens {
+        at == result or @network.oxygens[at] == oxygen
+      }
+  }
+
   if name.chars.any(c => c.is_unsafe_to_print()) { fail Problem.unprintable_name }
 
   position = @oxygen_by_name.get_or_insert(name, @network.oxygens.size)
@@ -89,6 +101,8 @@ fn Builder.attach(edit self, name: Str) -> Size {
 }
 
 fn Builder.add_bond(edit self, spelling: Spelling) {
+  claim if succeeds and (old @network).has_ice_rule() { @network.has_ice_rule() }
+
   if spelling.from == spelling.to and spelling.shift.is_zero() { fail Problem.bond_to_itself }
 
   // A neighbor list names each bond from both ends, which would put two hydrogens on it.
@@ -103,6 +117,8 @@ fn Builder.add_bond(edit self, spelling: Spelling) {
 
 // Pins the bond's hydrogen to the oxygen that the spelling starts from.
 fn Builder.add_pin(edit self, spelling: Spelling) {
+  claim if succeeds and (old @network).has_ice_rule() { @network.has_ice_rule() }
+
   (position, end) = @bond_by_spelling.get(spelling) else fail Problem.no_such_bond
   edit bond = @network.bonds[position]
   if bond.pin == end.opposite() { fail Problem.opposite_pins }
@@ -110,6 +126,8 @@ fn Builder.add_pin(edit self, spelling: Spelling) {
 }
 
 fn Builder.add_allowance(edit self, words: [Str]) {
+  claim if succeeds and (old @network).has_ice_rule() { @network.has_ice_rule() }
+
   if words.size < 2 { fail Problem.malformed_allowance }
   name = words[0]
   position = @oxygen_by_name.get(name) else fail Problem.no_such_oxygen(name)
@@ -142,13 +160,19 @@ fn each_statement(text: Str, handle: fn(Keyword, [Str]) fails Problem) {
 }
 
 pub fn parse(text: Str) -> Network {
+  claim if succeeds { result.has_ice_rule() and result.bonds.size > 0 }
+
   var builder = Builder {}
   each_statement(text, (keyword, words) => {
+    invariant builder.network.has_ice_rule()
+
     if keyword is :bond { builder.add_bond(parse_spelling(words)) }
   })
 
   // These are read once all the bonds are known, so that the lines can come in any order.
   each_statement(text, (keyword, words) => {
+    invariant builder.network.has_ice_rule()
+
     match keyword {
       :bond => {}
       :pin => builder.add_pin(parse_spelling(words))
