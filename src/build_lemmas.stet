@@ -19,15 +19,6 @@ spec fn Walk.agrees(self, layers: [Layer], steps: [Step], states: States) -> Boo
       == state_after(steps[..layers.size], root_state(states.width, @root), @choices)
 }
 
-proof fn later_layer_is_ignored(layers: [Layer], layer: Layer, root: Int, choices: [End]) {
-  require choices.size <= layers.size
-  claim node_after(layers + [layer], root, choices) == node_after(layers, root, choices)
-
-  if choices.size > 0 {
-    later_layer_is_ignored(layers, layer, root, choices[..choices.size - 1])
-  }
-}
-
 proof fn layer_extends_walk(
   walk: Walk,
   layers: [Layer],
@@ -45,10 +36,6 @@ proof fn layer_extends_walk(
   }
 
   claim walk.agrees(layers + [layer], steps, next)
-
-  if walk.choices.size > layers.size {
-    later_layer_is_ignored(layers, layer, walk.root, walk.choices[..layers.size])
-  }
 }
 
 proof fn path_is_arrangement(
@@ -70,7 +57,4 @@ proof fn path_is_arrangement(
     == is_arrangement(network, ends, root)
 
   claim (node_after(layers, root, choices) == 0) == is_arrangement(network, ends, root)
-
-  state = states.state(node_after(layers, root, choices))
-  prove if is_finish(state) { state == states.state(0) }
 }

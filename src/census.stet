@@ -163,7 +163,6 @@ pub proof fn Census.lists_each_arrangement(self, ends: [End], number: Nat) {
   claim if @arrangement(number) returns answer { answer is some(found) and found.ends == ends }
 
   ranking.allowed_come_first(@network, @order, ends, @defect_allowance)
-  prove 1 <= number.value() <= @size()
   if @arrangement(number) is some(found) {
     ranking.numbers_differ(@network, @order, found.ends, ends)
   }

@@ -46,11 +46,8 @@ proof fn whole_path_is_one_placing(
   placing = Placing { ends: order.depths.map(depth => choices[depth]) }
   prove order.choices(placing.ends) == choices
   is_path = node_after(layers, root, choices) == 0
-  prove is_path == is_arrangement(network, placing.ends, root)
   prove every ends in placings(layers.size) {
     goes_by(network, order, ends, root, choices) == (is_path and ends == placing.ends)
-  } by {
-    order.choices_differ(ends, placing.ends)
   }
 
   each_placing_is_listed_once(placing.ends)
@@ -78,13 +75,6 @@ proof fn paths_from_are_arrangements(
 
   paths_from_are_arrangements(layers, network, order, max_defects, root, start + [:first])
   paths_from_are_arrangements(layers, network, order, max_defects, root, start + [:second])
-  prove every ends in placings(layers.size) {
-    Int(goes_by(network, order, ends, root, start))
-      == Int(goes_by(network, order, ends, root, start + [:first]))
-        + Int(goes_by(network, order, ends, root, start + [:second]))
-  } by {
-    next_choice_splits(network, order, ends, root, start)
-  }
 
   counts_add_up(
     placings(layers.size),
@@ -296,8 +286,6 @@ pub proof fn ranks_are_exact(
       + paths_before(layers, root, order.choices(ends))
       + 1
     == ranking.number_of(network, order, ends)
-
-  prove is_arrangement(network, Placing { ends }.ends, root)
 
   root_sums_are_exact(layers, network, order, max_defects, root)
   paths_before_are_arrangements(layers, network, order, max_defects, root, order.choices(ends))

@@ -164,15 +164,11 @@ pub fn parse(text: Str) -> Network {
 
   var builder = Builder {}
   each_statement(text, (keyword, words) => {
-    invariant builder.network.has_ice_rule()
-
     if keyword is :bond { builder.add_bond(parse_spelling(words)) }
   })
 
   // These are read once all the bonds are known, so that the lines can come in any order.
   each_statement(text, (keyword, words) => {
-    invariant builder.network.has_ice_rule()
-
     match keyword {
       :bond => {}
       :pin => builder.add_pin(parse_spelling(words))

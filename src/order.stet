@@ -25,8 +25,4 @@ pub fn Order.new(take positions: List<Size>) -> Order {
 pub proof fn Order.choices_differ(self, a: [End], b: [End]) {
   require a.size == b.size == @positions.size
   claim (@choices(a) == @choices(b)) == (a == b)
-
-  prove every position, depth in @depths {
-    @choices(a)[depth] == a[position] and @choices(b)[depth] == b[position]
-  }
 }

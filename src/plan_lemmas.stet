@@ -136,13 +136,6 @@ proof fn turn_takes_one_bond(
   claim bonds_left_at(network, order, oxygen, turn + 1)
     == bonds_left_at(network, order, oxygen, turn)
       - Int(bond.is_free() and bond.oxygen_at(end) == oxygen)
-
-  count_differs_at(
-    range_list(0, network.bonds.size),
-    position,
-    each => is_waiting(network, order, each, oxygen, turn),
-    each => is_waiting(network, order, each, oxygen, turn + 1),
-  )
 }
 
 proof fn turn_gives_one_hydrogen(
@@ -192,10 +185,6 @@ proof fn turn_shifts_one_need(
     later[oxygen] == needs[oxygen] >> Int(bond.is_free() and oxygen == at and ends[position] == end)
   } by {
     turn_gives_one_hydrogen(network, order, ends, position, end, oxygen)
-    hydrogen_shifts_outlook(
-      network.oxygens[oxygen].allowance,
-      kept_at(network, order, ends, oxygen, turn),
-    )
   }
 }
 
@@ -327,15 +316,6 @@ proof fn spending_keeps_track(state: [u64], oxygens: [Progress], needs: [Outlook
 
   spec later = spend(state, defects)
   claim later.is_empty() or tracks(later, oxygens, needs)
-
-  prove every slot in 0..later.size * slots_per_word {
-    slot_in(later, slot) == slot_in(state, slot)
-  }
-}
-
-proof fn word_of_empty_slots_is_zero(word: u64) {
-  require every slot in 0..16 { slot_of_word(word, slot) == 0 }
-  claim word == 0
 }
 
 proof fn trial_ends_on_track(
@@ -361,8 +341,6 @@ proof fn trial_ends_on_track(
     prove every slot in 0..16 { slot_of_word(state[at], slot) == 0 } by {
       prove slot_in(state, (at - 1) * 16 + slot) == 0
     }
-
-    word_of_empty_slots_is_zero(state[at])
   }
 }
 
@@ -395,9 +373,5 @@ proof fn steps_decide_trial(
     trial_ends_on_track(network, order, oxygens, trial, state)
   } else {
     broken_pin_rules_out(steps, trial.root, choices)
-    prove every position, bond in network.bonds {
-      steps[order.depths[position]].pin == bond.pin
-        and choices[order.depths[position]] == trial.ends[position]
-    }
   }
 }

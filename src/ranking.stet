@@ -31,15 +31,6 @@ pub proof fn earlier_is_no_extension(a: [End], b: [End]) {
   if b.size > 0 { earlier_is_no_extension(a, b[..b.size - 1]) }
 }
 
-// Only as much of `a` matters as `b` is long.
-proof fn earlier_by_last_choice(a: [End], b: [End], size: Int) {
-  require 0 <= size < a.size, size < b.size
-  claim is_earlier(a, b[..size + 1])
-    == (is_earlier(a, b[..size])
-      or (a[..size] == b[..size] and a[size] is :first and b[size] is :second))
-  claim (a[..size + 1] == b[..size + 1]) == (a[..size] == b[..size] and a[size] == b[size])
-}
-
 proof fn one_is_earlier(a: [End], b: [End], size: Int) {
   require 0 <= size <= a.size, size <= b.size
   decreases size
@@ -48,8 +39,6 @@ proof fn one_is_earlier(a: [End], b: [End], size: Int) {
 
   if size == 0 { return }
   one_is_earlier(a, b, size - 1)
-  earlier_by_last_choice(a, b, size - 1)
-  earlier_by_last_choice(b, a, size - 1)
 }
 
 proof fn earlier_is_transitive(a: [End], b: [End], c: [End], size: Int) {
@@ -61,9 +50,6 @@ proof fn earlier_is_transitive(a: [End], b: [End], c: [End], size: Int) {
 
   if size == 0 { return }
   earlier_is_transitive(a, b, c, size - 1)
-  earlier_by_last_choice(a, b, size - 1)
-  earlier_by_last_choice(b, c, size - 1)
-  earlier_by_last_choice(a, c, size - 1)
 }
 
 proof fn count_is_smaller(ends: [End], fewer: fn([End]) -> Bool, more: fn([End]) -> Bool) {
@@ -117,7 +103,6 @@ pub proof fn allowed_come_first(
   require is_allowed(network, ends, defect_allowance)
   claim 1 <= number_of(network, order, ends) <= count_allowed(network, defect_allowance)
 
-  one_is_earlier(order.choices(ends), order.choices(ends), order.positions.size)
   count_is_smaller(
     ends,
     other => comes_before(network, order, other, ends),

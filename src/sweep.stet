@@ -160,8 +160,11 @@ fn plan(network: Network, order: Order) -> Plan {
 
   for depth, position in order.positions {
     invariant steps.size == depth and (depth > 0 or oxygens == start)
+
+    // Open oxygens have slots of their own, and each knows how many bonds it has left.
     invariant slots.suit(oxygens) and are_left(network, order, oxygens, 2 * depth)
-    invariant every at, step in steps { step.pin == network.bonds[order.positions[at]].pin }
+
+    // Each way to place the hydrogens has reached the state that's right for it.
     invariant every trial: Trial {
       if trial.suits(network, slots.count) { trial.follows(network, order, steps, oxygens) }
     }
@@ -208,6 +211,30 @@ fn plan(network: Network, order: Order) -> Plan {
 
 const batch_size = 64
 
+// Takes the step from one state to one end, and keeps where it leads unless that's ruled out.
+inline fn try_end(
+  step: Step,
+  states: States,
+  number: Size,
+  end: End,
+  edit arcs: List<(Size, End)>,
+  edit reached: List<u64>,
+) {
+  proved require number < states.size and states.width > 0
+  proved require are_reached(step, states, arcs, reached)
+  claim are_reached(step, states, arcs, reached)
+  claim arcs
+    == if step.state_after(states.state(number), end).is_empty() {
+      old arcs
+    } else {
+      old arcs + [(number, end)]
+    }
+
+  at = reached.size
+  for word in states.get(number) { reached.push(word) }
+  if step.apply(edit reached[at..], end) { arcs.push((number, end)) } else { reached.truncate(at) }
+}
+
 // Takes the step from each of these states, to each end. `arcs` gets the ways that aren't ruled
 // out, and `reached` the states that they lead to, end to end.
 inline fn take_step(
@@ -226,23 +253,8 @@ inline fn take_step(
   reached.clear()
   for number in start..stop {
     invariant are_reached(step, states, arcs, reached)
-    invariant every done in start..number { is_listed(step, states, arcs, done) }
 
-    for index, end in End.all {
-      invariant are_reached(step, states, arcs, reached)
-      invariant every done in start..number { is_listed(step, states, arcs, done) }
-      invariant every tried in End.all[..index] {
-        arcs.has((number, tried)) or step.state_after(states.state(number), tried).is_empty()
-      }
-
-      at = reached.size
-      for word in states.get(number) { reached.push(word) }
-      if step.apply(edit reached[at..], end) {
-        arcs.push((number, end))
-      } else {
-        reached.truncate(at)
-      }
-    }
+    for end in End.all { try_end(step, states, number, end, edit arcs, edit reached) }
   }
 }
 
@@ -267,7 +279,6 @@ inline fn link(
 
   next.prefetch(reached)
   for index, (number, end) in arcs {
-    invariant has_true_arcs(step, states, layer, next) and next.grew_from(old next)
     invariant every n: Size, e: End {
       if n < layer.size and (arcs[..index].has((n, e)) or (old layer)[n].arc(e) != dead_end) {
         layer[n].arc(e) != dead_end
@@ -292,6 +303,7 @@ fn build_layer(step: Step, states: States, edit next: States) -> Layer {
   var layer = List.filled(states.size, Node { first: dead_end, second: dead_end })
   var arcs = List<(Size, End)>(), reached = List<u64>()
   for start in 0..states.size by batch_size {
+    // The arcs so far are right, and the earlier batches lack only those that are ruled out.
     invariant has_true_arcs(step, states, layer, next) and next.grew_from(old next)
     invariant every number in 0..min(start, states.size) {
       every end: End {

@@ -121,9 +121,7 @@ spec fn counted_defects(oxygens: [Progress], needs: [Outlook]) -> Int {
 proof fn slots_of_a_word_are_apart(word: u64, slot: Int, outlook: Outlook, other: Int) {
   require 0 <= slot < slots_per_word, 0 <= other < slots_per_word, outlook <= slot_mask
   claim slot_of_word(word_with_slot(word, slot, outlook), other)
-      == if other == slot { outlook } else { slot_of_word(word, other) } by {
-    cases slot
-  }
+    == if other == slot { outlook } else { slot_of_word(word, other) }
 }
 
 proof fn slots_are_apart(state: [u64], slot: Size, outlook: Outlook, other: Int) {
