@@ -20,6 +20,8 @@
 4. A bond is reported as forced only when its opposite direction has a count of zero.
 5. An example never breaks one of my pins, and has just the defects that it says it has.
 6. Each number from 1 to the total names a different arrangement.
+7. For the same file, a number that I've written down goes on naming the same arrangement, whatever
+   the defect allowance, and in later versions too.
 
 ## Other rules
 - The lines of a network can come in any order. Mistakes in bonds are reported before those in pins

@@ -91,20 +91,44 @@ section, so length is cheap and thickness isn't. It finds its own order for the 
 The 96-molecule cell of ice Ih would need on the order of 100 GB, unless many of its bonds are pinned.
 
 ## What's proved, and what's tested
-The sweep turns the network into a diagram with a path for each arrangement, and the report comes
-from counting those paths.
+The proofs start from the network as it was read from the file, and end at the numbers and
+arrangements that are handed to the printing. They compare those with a count that tries every way
+to put one hydrogen on each bond. To see what they mean, read src/arrangement.stet for the rules,
+src/placings.stet and src/ranking.stet for the counts and the numbering, and src/census.stet for the
+claims.
 
-**Proved,** for every diagram:
-- The totals and each bond's two counts are the exact numbers of paths, however large.
-- A bond's two counts sum to the total.
-- A direction is found to be forced exactly when its opposite's count is zero and its own isn't.
-- Each number from 1 to the total names a different path, and no other number names one.
+**Proved,** for every network, of any size:
+- The totals are exact. Each arrangement that keeps the pins and the defect allowance is counted
+  once, under its own number of defects, and nothing else is counted.
+- Each of a bond's two counts is exactly the number of those arrangements that have its hydrogen at
+  that end, and the two sum to the total.
+- A bond's mark, `forced` or `pinned`, is there exactly when one count is zero and the other isn't.
+  Its arrow points away from the end that has all the arrangements.
+- Each number from 1 to the total names a different one of those arrangements, none is left out, and
+  no other number names one. So an example has one hydrogen on each bond, keeps every pin and has
+  the defects that it's listed under.
+- Arrangements with fewer defects come first, and a number names the same arrangement whatever the
+  defect allowance.
+- In a network that has been read, an oxygen with four bonds must keep exactly two hydrogens.
 
-**Checked on every call:** before an example is shown, it's checked against the network itself. It has
-to have one hydrogen on each bond, keep every pin and have the defects that it's listed under. The
-check is proved to say just that.
+The proofs are about the runs that finish. They don't say that a network fits in time or memory, or
+that the program never stops with an error of its own.
 
-**Only tested:** that the diagram's paths are exactly the arrangements that the rules allow, and the
-reading of the file and the printing of the report. The tests compare the totals, the bond table and
-the full list of examples with a brute-force count on small random networks, which have pins, defects
-and wrapping bonds. They also check known counts for square ice, the cubic ice cell and two cages.
+**Checked on every call:** the sweep's order has each bond exactly once. And before an example is
+shown, it's checked against the network again, though the proof says that it will pass.
+
+**Only tested:**
+- Reading the file: which bonds, pins and surface allowances its lines mean, and what's refused.
+- The options, and printing the report: putting each count and mark in its row, the bias, and the
+  text of an example. The tests compare the report with a brute-force count on small random networks,
+  which have pins, defects and wrapping bonds. They also run the examples on this page.
+- That a later version keeps the arrangements' numbers. They follow the sweep's order, and
+  test/numbering.sh holds some of them fixed for five networks.
+
+The counts are tested too, in case the proofs' rules were misstated. They're compared with:
+- known counts for square ice, the cubic ice cell and two cages
+- a plain count of random networks with up to 240 oxygens, whose counts go past 64 bits
+- an independent program, test/recount.py, on the 64-molecule cell of ice Ih, and with pins and
+  defects on that cell, a slab of it and a tube
+
+To run it all, use `stet prove --thorough` and `stet test --thorough --scripts`, which needs Python 3.

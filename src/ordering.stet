@@ -144,7 +144,8 @@ fn finishing_order(neighbors: Neighbors) -> List<Size> {
   best.finished
 }
 
-// The same network always gets the same order, and so the same numbers for its arrangements.
+// The same network always gets the same order, and so the same numbers for its arrangements. So a
+// change to the search would renumber those that users have written down (test/numbering.sh).
 pub fn choose(network: Network) -> Order {
   var turns = List.filled(network.oxygens.size, 0)
   for turn, oxygen in finishing_order(neighbors_in(network)) { turns[oxygen] = turn }
