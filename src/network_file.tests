@@ -78,3 +78,13 @@ test "an allowance is for a surface oxygen, is given once, and fits its bonds" {
   )
   expect parse("{star}allow {rest}") fails BadLine { number: 6, problem }
 }
+
+test "a character that can't be seen doesn't make another oxygen, or hide a shift" {
+  line = each("bond a b\u{a0}", "bond a b\u{200b}", "bond a b\u{a0}1\u{a0}0\u{a0}0")
+  expect parse("bond b c\nbond c a\n{line}") fails BadLine { number: 3, .. }
+}
+
+test "a comment doesn't swallow what looks like the next line" {
+  line_break = each("\r", "\u{2028}")
+  expect parse("bond a b\n# the pins{line_break}pin a b") fails BadLine { number: 2, .. }
+}
