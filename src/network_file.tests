@@ -1,3 +1,5 @@
+import unicode
+
 test "oxygens come from the bonds, and comments and blank lines are skipped" {
   parsed = parse("\u{feff}# a chain\r\n\r\nbond a b  # the first\r\n\tbond c b 0 -1 +2")
   expect parsed.oxygens.map(oxygen => "{oxygen.name} {oxygen.allowance}")
@@ -87,4 +89,37 @@ test "a character that can't be seen doesn't make another oxygen, or hide a shif
 test "a comment doesn't swallow what looks like the next line" {
   line_break = each("\r", "\u{2028}")
   expect parse("bond a b\n# the pins{line_break}pin a b") fails BadLine { number: 2, .. }
+}
+
+// Each character that an editor shows as something plainer, with what it's shown as. Of a long run
+// of code points that show as nothing, this has just the two ends.
+fn look_alikes() -> List<(Char, Text)> {
+  var found = List<(Char, Text)>()
+  for (property, look) in [("White_Space", " "), ("Cc", ""), ("Default_Ignorable_Code_Point", "")] {
+    ranges = unicode.property_ranges(property) else panic("Unicode has this property")
+    for range in ranges.chunks(2) {
+      for code in range[0]..=range[1] {
+        c = Char.of(u32(code)) else panic("it's no surrogate")
+        if range[0] + 40 < code < range[1] or found.any(known => known.0 == c) { continue }
+        found.push((c, if code is 0xa..=0xd | 0x85 | 0x2028 | 0x2029 { "\n" } else { look }))
+      }
+    }
+  }
+
+  found
+}
+
+fn network_in(text: Str) -> Network? {
+  parse(text) catch _ { none }
+}
+
+test "a file is read as it looks, or else refused" {
+  text = "bond a b # note\nbond b a 1 0 -1\n# pin a b\npin b a\nallow a 0 2\n"
+  for (c, look) in look_alikes() {
+    for at in 0..=text.size {
+      if network_in("{text[..at]}{c}{text[at..]}") is some(read) {
+        expect network_in("{text[..at]}{look}{text[at..]}") == read
+      }
+    }
+  }
 }
