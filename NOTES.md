@@ -24,11 +24,14 @@
    the defect allowance, and in later versions too.
 
 ## Other rules
-- The lines of a network can come in any order. Mistakes in bonds are reported before those in pins
-  and allowances, and only the first is reported.
+- The lines of a network can come in any order. Only the first mistake is reported, and pins and
+  allowances are looked at once the rest is right.
 - These are refused: a network with no bonds, a bond that's listed twice (even from its other end),
-  a bond that's pinned both ways, a second allowance for one oxygen, an allowance for a fully bonded
-  oxygen or for more hydrogens than it has bonds, and a name with a control character in it.
+  a bond that's pinned both ways, a second allowance for one oxygen, and an allowance for a fully
+  bonded oxygen or for more hydrogens than it has bonds.
+- A line that may not be what it looks like is refused, and the message names the character. That's
+  one with a control character, an invisible one or an unusual space outside its comment, or with a
+  line break other than LF or CR LF in the middle of it, even in a comment.
 - The defect allowance is 0 unless it's given. The totals have a row for each number of defects up
   to the allowance, or to the number of oxygens if that's less.
 - A bond's counts cover every arrangement within the defect allowance, each with the same weight.

@@ -27,6 +27,8 @@ test "a network that can't be read is refused, with the reason" with scenarios {
     expect run_command("-", input: "") == refused("the network has no bonds")
     expect run_command("-", input: "bond a a")
       == refused("line 1: an oxygen can only bond to itself in another cell, so give a shift")
+    expect run_command("-", input: "bond a b\u{a0}")
+      == refused("line 1: there's a hidden character, U+00A0. Use plain spaces and newlines")
 
     scenarios.write_file("binary", [u8(0xff)])
     expect run_command("binary") == refused("the network isn't UTF-8 text")

@@ -1,10 +1,11 @@
 // Reads the text that describes a network. README.md gives the format.
+import unicode
 import ./network { Bond, End, Network, Oxygen, Shift, UpToFour, full_bonds, water_allowance }
 
 pub type Problem =
+  | hidden_character(Char)
   | unknown_keyword
   | malformed_bond
-  | unprintable_name
   | bond_to_itself
   | repeated_bond
   | too_many_bonds(Text)
@@ -18,9 +19,10 @@ pub type Problem =
 
 pub fn Problem.message(self) -> Text {
   match self {
+    :hidden_character(c) =>
+      "there's a hidden character, U+{Int(c).hex(4).upper_ascii()}. Use plain spaces and newlines"
     :unknown_keyword => "a line has to start with bond, pin or allow"
     :malformed_bond => "expected two oxygens, and then three whole numbers if the bond wraps"
-    :unprintable_name => "an oxygen's name has a control character in it"
     :bond_to_itself => "an oxygen can only bond to itself in another cell, so give a shift"
     :repeated_bond =>
       "this bond is already listed. If it's another that wraps around the cell, give its shift"
@@ -86,8 +88,6 @@ fn Builder.attach(edit self, name: Str) -> Size {
       }
   }
 
-  if name.chars.any(c => c.is_unsafe_to_print()) { fail Problem.unprintable_name }
-
   position = @oxygen_by_name.get_or_insert(name, @network.oxygens.size)
   if position == @network.oxygens.size {
     @network.oxygens.push(Oxygen { name, bond_count: 0, allowance: [] })
@@ -146,14 +146,38 @@ fn Builder.add_allowance(edit self, words: [Str]) {
   @given_allowances.add(position)
 }
 
+// An editor may start a new line at one of these, though the reader doesn't.
+fn looks_like_newline(c: Char) -> Bool { c is '\u{b}'..='\r' | '\u{85}' | '\u{2028}' | '\u{2029}' }
+
+// Whether it would be part of a word, though it looks like a space or like nothing.
+fn hides_in_word(c: Char) -> Bool {
+  c is not ' ' | '\t'
+    and (c.is_space() or c.is_unsafe_to_print() or unicode.is_default_ignorable(c))
+}
+
+// The words before the line's comment. It's refused if they might not be the ones that are seen.
+fn words_in(line: Str) -> List<Str> {
+  trimmed = line.trim()
+  statement = trimmed.cut('#').0
+  for c in trimmed.chars {
+    if looks_like_newline(c) { fail Problem.hidden_character(c) }
+  }
+
+  for c in statement.chars {
+    if hides_in_word(c) { fail Problem.hidden_character(c) }
+  }
+
+  statement.words().list()
+}
+
 type Keyword = bond | pin | allow
 
 // Calls `handle` with the keyword and the other words of each line that has any.
 fn each_statement(text: Str, handle: fn(Keyword, [Str]) fails Problem) {
   for index, line in text.trim_prefix("\u{feff}").lines() {
-    words = line.cut('#').0.words().list()
-    if words.is_empty() { continue }
     number = index + 1
+    words = words_in(line) catch problem { fail BadLine { number, problem } }
+    if words.is_empty() { continue }
     keyword = Keyword.from_name(words[0]) else fail BadLine { number, problem: :unknown_keyword }
     handle(keyword, words[1..]) catch problem { fail BadLine { number, problem } }
   }

@@ -35,7 +35,7 @@ test "a bond has two oxygens, and a whole shift or none" {
 
 expect parse("\nbind a b") fails BadLine { number: 2, problem: :unknown_keyword }
 expect parse("bond a a") fails BadLine { number: 1, problem: :bond_to_itself }
-expect parse("bond a \u{1b}b") fails BadLine { number: 1, problem: :unprintable_name }
+expect parse("bond a \u{1b}b") fails BadLine { number: 1, problem: :hidden_character('\u{1b}') }
 
 expect parse("bond a b\nbond a c\nbond a d\nbond a a 1 0 0") fails BadLine {
   number: 4,
@@ -122,4 +122,9 @@ test "a file is read as it looks, or else refused" {
       }
     }
   }
+}
+
+test "names needn't be ASCII, and a comment can have any space" {
+  parsed = parse("\u{c}bond Ö1 水 # 2.76\u{a0}Å\u{200b}\r\r\n")
+  expect parsed.oxygens.map(oxygen => oxygen.name) == ["Ö1", "水"]
 }
