@@ -118,3 +118,8 @@ test "the oxygens' names and allowances don't change the order of the sweep" (se
 
   expect ordering.choose(other) == ordering.choose(comb)
 }
+
+test "a long cell of ice Ih is counted without its layers growing with its length" {
+  cell = network_file.parse(shapes.ice_ih([8, 1, 2]))
+  _ = Census(cell, 0, on_layer: (_, nodes) => { expect nodes < 200_000 })
+}

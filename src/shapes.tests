@@ -43,3 +43,29 @@ pub fn barrel(n: Int) -> Text {
 
   text
 }
+
+// The bonds of the orthorhombic cell of ice Ih, as two of its 8 oxygens and the second one's shift.
+const ih_bonds: List<(Int, Int, [Int; 3])> = [
+  (0, 1, [0, 0, 0]), (0, 5, [0, 0, -1]), (0, 7, [-1, 0, -1]), (0, 7, [0, 0, -1]),
+  (1, 4, [0, 0, 0]), (1, 6, [-1, 0, 0]), (1, 6, [0, 0, 0]), (2, 3, [0, 0, 0]),
+  (2, 5, [0, 0, -1]), (2, 5, [1, 0, -1]), (2, 7, [0, 1, -1]), (3, 4, [0, 0, 0]),
+  (3, 4, [1, 0, 0]), (3, 6, [0, 1, 0]), (4, 5, [0, 0, 0]), (6, 7, [0, 0, 0]),
+]
+
+// A block of ice Ih that has this many cells along each axis, and wraps along the axes that say so.
+// An oxygen's name is its cell and its place there, as in 2.0.1.7.
+pub fn ice_ih(cells: [Int; 3], wraps: [Bool; 3] = [true, true, true]) -> Text {
+  var text = ""
+  for at in 0..cells[0] * cells[1] * cells[2] {
+    from = [at % cells[0], at / cells[0] % cells[1], at / cells[0] / cells[1]]
+    for (first, second, step) in ih_bonds {
+      to = List.filled_by(3, axis => (from[axis] + step[axis]).floor_mod(cells[axis]))
+      shift = List.filled_by(3, axis => (from[axis] + step[axis]).floor_div(cells[axis]))
+      if [0, 1, 2].any(axis => shift[axis] != 0 and not wraps[axis]) { continue }
+      text.add("bond {from[0]}.{from[1]}.{from[2]}.{first} {to[0]}.{to[1]}.{to[2]}.{second}")
+      text.add(" {shift[0]} {shift[1]} {shift[2]}\n")
+    }
+  }
+
+  text
+}
