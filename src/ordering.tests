@@ -38,3 +38,48 @@ test "separate pieces are swept one after another" {
   rings = List.filled_by(20, at => "bond a{at} b{at}\nbond b{at} c{at}\nbond c{at} a{at}")
   expect most_open(shuffled(rings.join("\n"), 1)) == 2
 }
+
+// The log2 of the most states that a layer can have, for a network without pins or defects.
+fn widest_layer(sample: Network, positions: [Size]) -> F64 {
+  var decided = List.filled(sample.oxygens.size, 0), bits = 0.0, most = 0.0
+  for position in positions {
+    bond = sample.bonds[position]
+    if bond.first == bond.second { continue }
+    for oxygen in [bond.first, bond.second] {
+      bonds = sample.oxygens[oxygen].bond_count
+      bits -= F64(1 + min(decided[oxygen], bonds - decided[oxygen])).log2()
+      decided[oxygen] += 1
+      bits += F64(1 + min(decided[oxygen], bonds - decided[oxygen])).log2()
+    }
+
+    if bits > most { most = bits }
+  }
+
+  most
+}
+
+// Goes along one axis of a block of ice, and finishes each cell's oxygens before the next one's.
+fn slice_by_slice(block: Network, axis: Int) -> List<Size> {
+  slices = block.oxygens.map(oxygen => {
+    oxygen.name.split('.').list()[axis].to_int() else panic("a name starts with its cell")
+  })
+
+  positions: List<Size> = List.filled_by(block.bonds.size, position => position)
+  positions.sorted_by(position => {
+    bond = block.bonds[position]
+    min((slices[bond.first], bond.first), (slices[bond.second], bond.second))
+  })
+}
+
+type Length = Int where 8 <= it <= 12
+
+test "a long block is swept no wider than slice by slice" (length: Length, seed: u64) {
+  (axis, thick_axis) = (each(0..3), each(0..3))
+  var cells = [1, 1, 1], wraps = [true, true, true]
+  cells[thick_axis] = 2
+  cells[axis] = length
+  wraps[axis] = each(true, false)
+  block = shuffled(shapes.ice_ih(cells, wraps), seed)
+  expect widest_layer(block, choose(block).positions)
+    <= widest_layer(block, slice_by_slice(block, axis))
+}
