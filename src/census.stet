@@ -6,17 +6,28 @@ import ./exact { is_exact }
 import ./network { End, Network }
 import ./order { Order }
 import ./ordering
+import ./pinning
 import ./placings { count_allowed, count_near, count_with_defects, is_allowed }
 import ./ranking
 import ./sweep
 
+// `order` numbers the arrangements. The diagram is in `sweep_order`, which changes no answer.
 pub type Census {
   pub readonly network: Network,
   pub readonly defect_allowance: Size,
   pub readonly order: Order,
+  sweep_order: Order,
   diagram: Diagram,
-} where order.positions.size == network.bonds.size and diagram.layers.size == network.bonds.size
-  claim is_exact(@diagram.layers, @network, @order, min(@defect_allowance, @network.oxygens.size))
+}
+  where order.positions.size == network.bonds.size,
+    sweep_order.positions.size == network.bonds.size,
+    diagram.layers.size == network.bonds.size
+  claim is_exact(
+    @diagram.layers,
+    @network,
+    @sweep_order,
+    min(@defect_allowance, @network.oxygens.size),
+  )
 
 // Counts the arrangements that have at most `defect_allowance` defects. `on_layer` follows the
 // progress, as in `sweep.build`.
@@ -29,10 +40,22 @@ pub fn Census.new(
   claim result.order == ordering.choose(old network)
 
   order = ordering.choose(network)
+  Census.with_orders(network, defect_allowance, order, order, on_layer)
+}
+
+fn Census.with_orders(
+  take network: Network,
+  defect_allowance: Size,
+  take order: Order,
+  take sweep_order: Order,
+  on_layer: fn(Size, Size),
+) -> Census {
+  claim result.network == old network and result.defect_allowance == defect_allowance
+  claim result.order == old order
 
   // An oxygen is at most one defect, so a larger allowance changes nothing.
-  diagram = sweep.build(network, order, min(defect_allowance, network.oxygens.size), on_layer)
-  Census { network, defect_allowance, order, diagram }
+  diagram = sweep.build(network, sweep_order, min(defect_allowance, network.oxygens.size), on_layer)
+  Census { network, defect_allowance, order, sweep_order, diagram }
 }
 
 // The number of arrangements with no defects, with one, and so on.
@@ -45,7 +68,7 @@ pub fn Census.totals_by_defects(self) -> List<Nat> {
   prove every defects in 0..@max_defects() + 1 {
     paths_from(@diagram.layers, 0, defects) == count_with_defects(@network, defects)
   } by {
-    exact.root_counts_are_exact(@diagram.layers, @network, @order, @max_defects(), defects)
+    exact.root_counts_are_exact(@diagram.layers, @network, @sweep_order, @max_defects(), defects)
   }
 
   @diagram.root_counts().map(count => count.to_nat())
@@ -61,19 +84,25 @@ proof fn Census.size_is_path_count(self) {
   claim @size() == @diagram.path_count()
 
   @diagram.counts_are_paths(@max_defects() + 1)
-  exact.root_sums_are_exact(@diagram.layers, @network, @order, @max_defects(), @max_defects() + 1)
+  exact.root_sums_are_exact(
+    @diagram.layers,
+    @network,
+    @sweep_order,
+    @max_defects(),
+    @max_defects() + 1,
+  )
   placings.allowance_is_capped(@network, @defect_allowance)
 }
 
 proof fn Census.near_is_path_count(self, position: Size, end: End) {
   require position < @network.bonds.size
   claim count_near(@network, @defect_allowance, position, end)
-    == @diagram.count_choosing(@order.depths[position], end)
+    == @diagram.count_choosing(@sweep_order.depths[position], end)
 
   exact.tallies_are_exact(
     @diagram.layers,
     @network,
-    @order,
+    @sweep_order,
     @max_defects(),
     @max_defects() + 1,
     position,
@@ -99,7 +128,7 @@ pub fn Census.tallies(self) -> List<Tally> {
   }
 
   proof @size_is_path_count()
-  prove every position, depth in @order.depths {
+  prove every position, depth in @sweep_order.depths {
     every end: End {
       count_near(@network, @defect_allowance, position, end) == @diagram.count_choosing(depth, end)
     }
@@ -114,11 +143,54 @@ pub fn Census.tallies(self) -> List<Tally> {
     @diagram.choices_sum_to_total(depth)
   }
 
-  @order.depths.map(depth => by_depth[depth])
+  @sweep_order.depths.map(depth => by_depth[depth])
 }
 
 // An arrangement has just one number, so different numbers can't name the same one.
 pub spec fn Census.number_of(self, ends: [End]) -> Int { ranking.number_of(@network, @order, ends) }
+
+// Whether this is the arrangement that has `rank` others before it, or none if there aren't so
+// many.
+spec fn Census.has_rank(self, answer: Arrangement?, rank: Int) -> Bool {
+  found = answer else return rank >= @size()
+  rank < @size()
+    and is_arrangement(@network, found.ends, found.defect_count)
+    and found.defect_count <= @defect_allowance
+    and @number_of(found.ends) == rank + 1
+}
+
+fn Census.find_in_diagram(self, rank: Nat) -> Arrangement? {
+  proved require @sweep_order == @order
+  claim @has_rank(result, rank.value())
+
+  proof @size_is_path_count()
+  route = try @diagram.route(rank)
+  ends = @order.depths.map(depth => route.ends[depth])
+  prove @order.choices(ends) == route.ends
+  proof exact.ranks_are_exact(@diagram.layers, @network, @order, @max_defects(), route.root, ends)
+  proof @diagram.counts_are_paths(route.root)
+  Arrangement { ends, defect_count: route.root }
+}
+
+fn Census.find_by_pinning(self, rank: Nat) -> Arrangement? {
+  claim @has_rank(result, rank.value())
+
+  var left = copy rank
+  for defects, total in @totals_by_defects() {
+    invariant count_allowed(@network, defects - 1) + left.value() == rank.value()
+
+    proof exact.allowance_adds_a_row(@network, defects)
+    left = left.checked_sub(total) else {
+      ends = pinning.find(@network, @order, @sweep_order, defects, left)
+      proof exact.number_is_rank(@network, @order, defects, ends)
+      proof ranking.allowed_come_first(@network, @order, ends, @defect_allowance)
+      return Arrangement { ends, defect_count: defects }
+    }
+  }
+
+  proof placings.allowance_is_capped(@network, @defect_allowance)
+  none
+}
 
 // Returns the arrangement with this number, or none if there's no such number. They're numbered
 // from 1, and those with fewer defects come first.
@@ -130,23 +202,8 @@ pub fn Census.arrangement(self, number: Nat) -> Arrangement? {
       and @number_of(found.ends) == number.value()
   }
 
-  proof @size_is_path_count()
-  route = try @diagram.route(try number.checked_sub(Nat.from_u64(1)))
-  found = Arrangement {
-    ends: @order.depths.map(depth => route.ends[depth]),
-    defect_count: route.root,
-  }
-
-  prove @order.choices(found.ends) == route.ends
-  proof exact.ranks_are_exact(
-    @diagram.layers,
-    @network,
-    @order,
-    @max_defects(),
-    route.root,
-    found.ends,
-  )
-  proof @diagram.counts_are_paths(route.root)
+  rank = try number.checked_sub(Nat.from_u64(1))
+  found = try if @sweep_order == @order { @find_in_diagram(rank) } else { @find_by_pinning(rank) }
 
   // So the check below never fails. It costs little, and doesn't rest on the sweep's proof.
   prove is_arrangement(@network, found.ends, found.defect_count)

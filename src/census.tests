@@ -1,3 +1,4 @@
+import random
 import sim
 import ./examples
 import ./model
@@ -117,6 +118,24 @@ test "the oxygens' names and allowances don't change the order of the sweep" (se
   }
 
   expect ordering.choose(other) == ordering.choose(comb)
+}
+
+test "the order of the sweep changes no count and no number" (
+  seed: u64,
+  defect_allowance: Defects,
+) {
+  sample = model.random_network(seed)
+  usual = Census(sample, defect_allowance)
+  var positions = copy usual.order.positions, rng = random.new(seed)
+  rng.shuffle(edit positions)
+  other =
+    Census.with_orders(sample, defect_allowance, usual.order, Order(positions), sweep.ignore_layer)
+
+  expect other.totals_by_defects() == usual.totals_by_defects()
+  expect other.tallies() == usual.tallies()
+  for number in 0..=(usual.total().to_u64() else panic("it has at most 9 bonds")) + 1 {
+    expect other.arrangement(Nat.from_u64(number)) == usual.arrangement(Nat.from_u64(number))
+  }
 }
 
 test "a long cell of ice Ih is counted without its layers growing with its length" {

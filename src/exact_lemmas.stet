@@ -2,15 +2,23 @@
 part of exact
 
 // Whether it's an arrangement with `root` defects, for which the sweep first makes these choices.
-spec fn goes_by(network: Network, order: Order, ends: [End], root: Int, start: [End]) -> Bool {
+pub spec fn goes_by(network: Network, order: Order, ends: [End], root: Int, start: [End]) -> Bool {
   is_arrangement(network, ends, root) and start.is_prefix_of(order.choices(ends))
 }
 
-spec fn count_going_by(network: Network, order: Order, root: Int, start: [End]) -> Int {
+pub spec fn count_going_by(network: Network, order: Order, root: Int, start: [End]) -> Int {
   placings(network.bonds.size).count(ends => goes_by(network, order, ends, root, start))
 }
 
-proof fn next_choice_splits(network: Network, order: Order, ends: [End], root: Int, start: [End]) {
+spec fn goes_before(network: Network, order: Order, ends: [End], root: Int, start: [End]) -> Bool {
+  is_arrangement(network, ends, root) and is_earlier(order.choices(ends), start)
+}
+
+pub spec fn count_going_before(network: Network, order: Order, root: Int, start: [End]) -> Int {
+  placings(network.bonds.size).count(ends => goes_before(network, order, ends, root, start))
+}
+
+pub proof fn next_choice_splits(network: Network, order: Order, ends: [End], root: Int, start: [End]) {
   require start.size < order.positions.size
 
   spec next = order.choices(ends)[start.size]
@@ -30,6 +38,86 @@ proof fn counts_add_up<T: Exact>(
   claim items.count(whole) == items.count(some_of) + items.count(rest)
 }
 
+// The next choice splits the arrangements in two, and those that take the first end come first.
+pub proof fn next_choice_counts(network: Network, order: Order, root: Int, start: [End]) {
+  require start.size < order.positions.size
+
+  spec firsts = count_going_by(network, order, root, start + [:first])
+  spec before = count_going_before(network, order, root, start)
+  claim count_going_by(network, order, root, start)
+    == firsts + count_going_by(network, order, root, start + [:second])
+  claim count_going_before(network, order, root, start + [:first]) == before
+  claim count_going_before(network, order, root, start + [:second]) == before + firsts
+
+  counts_add_up(
+    placings(network.bonds.size),
+    ends => goes_by(network, order, ends, root, start),
+    ends => goes_by(network, order, ends, root, start + [:first]),
+    ends => goes_by(network, order, ends, root, start + [:second]),
+  )
+  prove every ends in placings(network.bonds.size) {
+    not (goes_before(network, order, ends, root, start)
+      and goes_by(network, order, ends, root, start + [:first]))
+  } by {
+    ranking.earlier_is_no_extension(order.choices(ends), start)
+  }
+
+  counts_add_up(
+    placings(network.bonds.size),
+    ends => goes_before(network, order, ends, root, start + [:second]),
+    ends => goes_before(network, order, ends, root, start),
+    ends => goes_by(network, order, ends, root, start + [:first]),
+  )
+}
+
+pub proof fn all_choices_are_one_placing(
+  network: Network,
+  order: Order,
+  root: Int,
+  placing: [End],
+) {
+  require placing.size == order.positions.size == network.bonds.size
+  claim count_going_by(network, order, root, order.choices(placing))
+    == Int(is_arrangement(network, placing, root))
+
+  prove every ends in placings(placing.size) {
+    goes_by(network, order, ends, root, order.choices(placing))
+      == (is_arrangement(network, placing, root) and ends == placing)
+  } by {
+    order.choices_differ(ends, placing)
+  }
+
+  each_placing_is_listed_once(placing)
+}
+
+pub proof fn allowance_adds_a_row(network: Network, defects: Int) {
+  claim count_allowed(network, defects)
+    == count_allowed(network, defects - 1) + count_with_defects(network, defects)
+
+  counts_add_up(
+    placings(network.bonds.size),
+    ends => is_allowed(network, ends, defects),
+    ends => is_allowed(network, ends, defects - 1),
+    ends => is_arrangement(network, ends, defects),
+  )
+}
+
+// An arrangement comes after those with fewer defects, and those with as many and earlier choices.
+pub proof fn number_is_rank(network: Network, order: Order, root: Int, ends: [End]) {
+  require is_arrangement(network, ends, root)
+  claim ranking.number_of(network, order, ends)
+    == count_allowed(network, root - 1)
+      + count_going_before(network, order, root, order.choices(ends))
+      + 1
+
+  counts_add_up(
+    placings(network.bonds.size),
+    other => ranking.comes_before(network, order, other, ends),
+    other => is_allowed(network, other, root - 1),
+    other => goes_before(network, order, other, root, order.choices(ends)),
+  )
+}
+
 proof fn whole_path_is_one_placing(
   layers: [Layer],
   network: Network,
@@ -45,12 +133,7 @@ proof fn whole_path_is_one_placing(
 
   placing = Placing { ends: order.depths.map(depth => choices[depth]) }
   prove order.choices(placing.ends) == choices
-  is_path = node_after(layers, root, choices) == 0
-  prove every ends in placings(layers.size) {
-    goes_by(network, order, ends, root, choices) == (is_path and ends == placing.ends)
-  }
-
-  each_placing_is_listed_once(placing.ends)
+  all_choices_are_one_placing(network, order, root, placing.ends)
 }
 
 proof fn paths_from_are_arrangements(
@@ -75,13 +158,7 @@ proof fn paths_from_are_arrangements(
 
   paths_from_are_arrangements(layers, network, order, max_defects, root, start + [:first])
   paths_from_are_arrangements(layers, network, order, max_defects, root, start + [:second])
-
-  counts_add_up(
-    placings(layers.size),
-    ends => goes_by(network, order, ends, root, start),
-    ends => goes_by(network, order, ends, root, start + [:first]),
-    ends => goes_by(network, order, ends, root, start + [:second]),
-  )
+  next_choice_counts(network, order, root, start)
 }
 
 pub proof fn root_counts_are_exact(
@@ -113,12 +190,7 @@ pub proof fn root_sums_are_exact(
   if size == 0 { return }
   root_sums_are_exact(layers, network, order, max_defects, size - 1)
   root_counts_are_exact(layers, network, order, max_defects, size - 1)
-  counts_add_up(
-    placings(layers.size),
-    ends => is_allowed(network, ends, size - 1),
-    ends => is_allowed(network, ends, size - 2),
-    ends => is_arrangement(network, ends, size - 1),
-  )
+  allowance_adds_a_row(network, size - 1)
 }
 
 spec fn count_going_by_near(
@@ -229,10 +301,6 @@ pub proof fn tallies_are_exact(
   )
 }
 
-spec fn goes_before(network: Network, order: Order, ends: [End], root: Int, start: [End]) -> Bool {
-  is_arrangement(network, ends, root) and is_earlier(order.choices(ends), start)
-}
-
 proof fn paths_before_are_arrangements(
   layers: [Layer],
   network: Network,
@@ -245,27 +313,14 @@ proof fn paths_before_are_arrangements(
     0 <= root <= max_defects,
     start.size <= layers.size
   decreases start.size
-  claim paths_before(layers, root, start)
-    == placings(layers.size).count(ends => goes_before(network, order, ends, root, start))
+  claim paths_before(layers, root, start) == count_going_before(network, order, root, start)
 
   last = start.last() else return
   shorter = start[..start.size - 1]
   paths_before_are_arrangements(layers, network, order, max_defects, root, shorter)
-  if last is :first { return }
   paths_from_are_arrangements(layers, network, order, max_defects, root, shorter + [:first])
-  prove every ends in placings(layers.size) {
-    not (goes_before(network, order, ends, root, shorter)
-      and goes_by(network, order, ends, root, shorter + [:first]))
-  } by {
-    ranking.earlier_is_no_extension(order.choices(ends), shorter)
-  }
-
-  counts_add_up(
-    placings(layers.size),
-    ends => goes_before(network, order, ends, root, start),
-    ends => goes_before(network, order, ends, root, shorter),
-    ends => goes_by(network, order, ends, root, shorter + [:first]),
-  )
+  next_choice_counts(network, order, root, shorter)
+  prove start == shorter + [last]
 }
 
 // The path that these ends choose is an arrangement, and its rank gives that arrangement's number.
@@ -289,10 +344,5 @@ pub proof fn ranks_are_exact(
 
   root_sums_are_exact(layers, network, order, max_defects, root)
   paths_before_are_arrangements(layers, network, order, max_defects, root, order.choices(ends))
-  counts_add_up(
-    placings(layers.size),
-    other => ranking.comes_before(network, order, other, ends),
-    other => is_allowed(network, other, root - 1),
-    other => goes_before(network, order, other, root, order.choices(ends)),
-  )
+  number_is_rank(network, order, root, ends)
 }
