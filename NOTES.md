@@ -39,7 +39,7 @@
   called forced. That's an answer, and the exit code is 0.
 - `--show` with a number above the total is refused, and no report is printed. With `--examples` as
   well, the spread examples come first.
-- Arrangements with the same number of defects are numbered in the order of the sweep, which
-  depends only on the network's bonds and pins, as they're listed.
+- Arrangements with the same number of defects are numbered in an order that depends only on the
+  network's bonds and pins, as they're listed. The sweep may take another, which changes no answer.
 - There's no limit on a network's size. Once a sweep's states need 1 GB, and each time that doubles,
   a line on standard error says so. That's a lower bound, as it leaves out counts past 64 bits.

@@ -29,18 +29,21 @@ pub type Census {
     min(@defect_allowance, @network.oxygens.size),
   )
 
-// Counts the arrangements that have at most `defect_allowance` defects. `on_layer` follows the
-// progress, as in `sweep.build`.
+// Counts the arrangements that have at most `defect_allowance` defects. `lookups` is how many will
+// be asked for by number, which only affects the speed. `on_layer` follows the progress, as in
+// `sweep.build`.
 pub fn Census.new(
   take network: Network,
   defect_allowance: Size,
+  lookups: Int = 0,
   on_layer: fn(Size, Size) = sweep.ignore_layer,
 ) -> Census {
   claim result.network == old network and result.defect_allowance == defect_allowance
-  claim result.order == ordering.choose(old network)
+  claim result.order == ordering.for_numbering(old network)
 
-  order = ordering.choose(network)
-  Census.with_orders(network, defect_allowance, order, order, on_layer)
+  order = ordering.for_numbering(network)
+  sweep_order = ordering.for_sweep(network, order, lookups)
+  Census.with_orders(network, defect_allowance, order, sweep_order, on_layer)
 }
 
 fn Census.with_orders(

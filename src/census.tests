@@ -109,7 +109,7 @@ test "with pins and a surface too, a larger allowance leaves the numbers as they
 }
 
 // NOTES.md says that only the bonds and the pins decide the order.
-test "the oxygens' names and allowances don't change the order of the sweep" (seed: u64) {
+test "the oxygens' names and allowances don't change the numbering's order" (seed: u64) {
   comb = model.random_comb(seed)
   var other = copy comb
   for position, edit oxygen in other.oxygens {
@@ -117,7 +117,7 @@ test "the oxygens' names and allowances don't change the order of the sweep" (se
     oxygen.allowance = [Sim.below(2)]
   }
 
-  expect ordering.choose(other) == ordering.choose(comb)
+  expect ordering.for_numbering(other) == ordering.for_numbering(comb)
 }
 
 test "the order of the sweep changes no count and no number" (

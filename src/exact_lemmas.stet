@@ -18,7 +18,13 @@ pub spec fn count_going_before(network: Network, order: Order, root: Int, start:
   placings(network.bonds.size).count(ends => goes_before(network, order, ends, root, start))
 }
 
-pub proof fn next_choice_splits(network: Network, order: Order, ends: [End], root: Int, start: [End]) {
+pub proof fn next_choice_splits(
+  network: Network,
+  order: Order,
+  ends: [End],
+  root: Int,
+  start: [End],
+) {
   require start.size < order.positions.size
 
   spec next = order.choices(ends)[start.size]

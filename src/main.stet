@@ -54,10 +54,10 @@ fn parse_number(text: Str) -> Nat {
   fail Refusal { message: "--show takes an arrangement's number, and they start at 1" }
 }
 
-fn take_census(take network: Network, defect_allowance: Size) -> Census {
+fn take_census(take network: Network, defect_allowance: Size, lookups: Int) -> Census {
   bond_count = network.bonds.size
   var watch = MemoryWatch {}
-  Census(network, defect_allowance, (decided, nodes) => {
+  Census(network, defect_allowance, lookups, (decided, nodes) => {
     if watch.add_layer(nodes) is some(gigabytes) {
       Log.line("ice: the first {decided} of {bond_count} bonds need over {gigabytes} GB of memory")
     }
@@ -66,7 +66,8 @@ fn take_census(take network: Network, defect_allowance: Size) -> Census {
 
 fn run(options: Options) {
   shown = options.show.map(text => parse_number(text))
-  census = take_census(read_network(options.network), options.defects)
+  wanted = options.examples else if shown.is_empty() { default_examples } else { 0 }
+  census = take_census(read_network(options.network), options.defects, wanted + shown.size)
   total = census.total()
   if shown.first_where(number => number.compare(total) > 0) is some(number) {
     fail Refusal { message: "there's no arrangement {number}, since the total is {total}" }
@@ -80,8 +81,10 @@ fn run(options: Options) {
   }
 
   print_part(report.bonds(census))
-  size =
-    examples.count(options.examples else if shown.is_empty() { default_examples } else { 0 }, total)
+
+  // The examples can take much longer than the counts, which shouldn't wait for them in a pipe.
+  _ = Stdout.flush()
+  size = examples.count(wanted, total)
   for index in 0..size {
     print_part(report.example(census, examples.number(index, size, total)))
   }

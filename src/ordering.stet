@@ -21,20 +21,21 @@ fn neighbors_in(network: Network) -> Neighbors {
   neighbors
 }
 
-// The oxygens that free bonds connect to `start`, with the farthest last.
-fn piece_around(neighbors: Neighbors, start: Size) -> List<Size> {
-  var piece: List<Size> = [start], seen = Set.of([start]), at = 0
-  while at < piece.size {
-    for neighbor, _ in neighbors[piece[at]] {
-      if seen.has(neighbor) { continue }
-      seen.add(neighbor)
-      piece.push(neighbor)
+// The oxygens that free bonds connect to `start`, and how many bonds away each is, nearest first.
+fn distances_from(neighbors: Neighbors, start: Size) -> Map<Size, Int> {
+  var queue: List<(Size, Int)> = [(start, 0)], distances = Map.of_pairs(queue), at = 0
+  while at < queue.size {
+    (oxygen, distance) = queue[at]
+    for neighbor, _ in neighbors[oxygen] {
+      if distances.has(neighbor) { continue }
+      distances[neighbor] = distance + 1
+      queue.push((neighbor, distance + 1))
     }
 
     at += 1
   }
 
-  piece
+  distances
 }
 
 // How many of an oxygen's free bonds are decided, and how many are left.
@@ -51,6 +52,10 @@ fn Standing.width(self) -> Int {
     1 => 12
     else => 19
   }
+}
+
+fn starting_standings(neighbors: Neighbors) -> List<Standing> {
+  neighbors.map(shared => Standing { left: u8(shared.values().sum()) })
 }
 
 // The start of an order. Two that have finished the same oxygens have the same `fingerprint`.
@@ -97,11 +102,29 @@ fn Draft.after(self, neighbors: Neighbors, move: Move) -> Draft {
   }
 }
 
-// Extends the drafts in every way, and keeps the narrowest, with the best first.
-fn next_beam(neighbors: Neighbors, beam: [Draft], beam_size: Size) -> List<Draft> {
+// Keeps a search's front together: the oxygen that it finishes can be at most `lead` bonds farther
+// from the start than the nearest open one. Left to itself, it may run a thin strip along a long
+// cell, since each step of that is narrower than going across, and end up with the whole strip
+// open.
+data Leash { lead: Size, distances: Map<Size, Int> }
+
+fn Leash.reachable(self, open: [Size]) -> List<Size> {
+  nearest = open.map(oxygen => @distance_to(oxygen)).min() else return []
+  open.filter(oxygen => @distance_to(oxygen) <= nearest + @lead)
+}
+
+fn Leash.distance_to(self, oxygen: Size) -> Int {
+  @distances.get(oxygen) else panic("an open oxygen is in the piece that's being swept")
+}
+
+// Extends the drafts in every way that the leash allows, and keeps the narrowest, with the best
+// first.
+fn next_beam(neighbors: Neighbors, beam: [Draft], beam_size: Size, leash: Leash?) -> List<Draft> {
   var moves = List<Move>()
   for parent, draft in beam {
-    for oxygen in draft.open { moves.push(draft.consider(neighbors, parent, oxygen)) }
+    for oxygen in leash?.reachable(draft.open) else draft.open {
+      moves.push(draft.consider(neighbors, parent, oxygen))
+    }
   }
 
   moves.sort_by(move => (move.width, move.total_width))
@@ -123,19 +146,20 @@ fn beam_size_for(oxygen_count: Size) -> Size {
 }
 
 // The order in which to finish the oxygens, one connected piece after another.
-fn finishing_order(neighbors: Neighbors) -> List<Size> {
-  standings = neighbors.map(shared => Standing { left: u8(shared.values().sum()) })
-  var best = Draft { standings, open: [] }
+fn finishing_order(neighbors: Neighbors, lead: Size?) -> List<Size> {
+  var best = Draft { standings: starting_standings(neighbors), open: [] }
   for oxygen in 0..neighbors.size {
     if best.standings[oxygen].is_finished { continue }
 
     // Starting far out sweeps a long piece from one end, and not from its middle in both
     // directions.
-    piece = piece_around(neighbors, oxygen)
-    best.open = [piece[piece.size - 1]]
+    piece = distances_from(neighbors, oxygen).keys()
+    start = piece[piece.size - 1]
+    leash = lead.map(bonds => Leash { lead: bonds, distances: distances_from(neighbors, start) })
+    best.open = [start]
     var beam: List<Draft> = [best]
     for _ in piece {
-      beam = next_beam(neighbors, beam, beam_size_for(neighbors.size))
+      beam = next_beam(neighbors, beam, beam_size_for(neighbors.size), leash)
     }
 
     best = beam.swap_remove(0)
@@ -144,11 +168,9 @@ fn finishing_order(neighbors: Neighbors) -> List<Size> {
   best.finished
 }
 
-// The same network always gets the same order, and so the same numbers for its arrangements. So a
-// change to the search would renumber those that users have written down (test/numbering.sh).
-pub fn choose(network: Network) -> Order {
+fn search(network: Network, lead: Size?) -> Order {
   var turns = List.filled(network.oxygens.size, 0)
-  for turn, oxygen in finishing_order(neighbors_in(network)) { turns[oxygen] = turn }
+  for turn, oxygen in finishing_order(neighbors_in(network), lead) { turns[oxygen] = turn }
 
   // The bonds that aren't free come first, while there are hardly any states.
   var positions: List<Size> = List.filled_by(network.bonds.size, position => position)
@@ -159,4 +181,48 @@ pub fn choose(network: Network) -> Order {
   })
 
   Order(positions)
+}
+
+// The order that numbers the arrangements. It depends on the network alone, and a change to it
+// would renumber those that users have written down (test/numbering.sh).
+pub fn for_numbering(network: Network) -> Order { search(network, lead: none) }
+
+// About the most nodes that a sweep in this order can have, if there are no defects.
+fn cost(network: Network, order: Order) -> F64 {
+  var standings = starting_standings(neighbors_in(network)), width = 0, nodes = 0.0
+  for position in order.positions {
+    bond = network.bonds[position]
+    if bond.is_free() {
+      for oxygen in [bond.first, bond.second] {
+        edit standing = standings[oxygen]
+        width += standing.after(1).width() - standing.width()
+        standing = standing.after(1)
+      }
+    }
+
+    nodes += (F64(width) / 12.0).exp2()
+  }
+
+  nodes
+}
+
+// A sweep that costs less than this takes no longer than searching for a better one.
+const negligible_cost = 4_000_000.0
+
+// The order to sweep in, if `lookups` arrangements will then be asked for by number. This can
+// change from one version to the next, since no answer depends on it.
+pub fn for_sweep(network: Network, numbering: Order, lookups: Int) -> Order {
+  var best = copy numbering, best_cost = cost(network, numbering)
+  if best_cost < negligible_cost { return best }
+
+  // In any other order, a lookup takes a sweep for each bond. They shrink so fast that it's about
+  // as much as a whole sweep for every 16.
+  sweeps = 1.0 + F64(lookups) * F64(network.bonds.size) / 16.0
+  for lead in [1, 2] {
+    order = search(network, lead)
+    order_cost = sweeps * cost(network, order)
+    if order_cost < best_cost { (best, best_cost) = (order, order_cost) }
+  }
+
+  best
 }

@@ -11,7 +11,7 @@ fn shuffled(text: Str, seed: u64) -> Network {
 // The most oxygens that have both decided and undecided bonds at any point in the chosen order.
 fn most_open(sample: Network) -> Int {
   var decided = List.filled(sample.oxygens.size, 0), open = 0, most = 0
-  for position in choose(sample).positions {
+  for position in for_numbering(sample).positions {
     for oxygen in [sample.bonds[position].first, sample.bonds[position].second] {
       if decided[oxygen] == 0 { open += 1 }
       decided[oxygen] += 1
@@ -71,15 +71,21 @@ fn slice_by_slice(block: Network, axis: Int) -> List<Size> {
   })
 }
 
+type Axis = Int where 0 <= it <= 2
 type Length = Int where 8 <= it <= 12
 
-test "a long block is swept no wider than slice by slice" (length: Length, seed: u64) {
-  (axis, thick_axis) = (each(0..3), each(0..3))
+test "a long block is swept no wider than slice by slice" (
+  axis: Axis,
+  length: Length,
+  thick_axis: Axis,
+  is_ring: Bool,
+  seed: u64,
+) {
   var cells = [1, 1, 1], wraps = [true, true, true]
   cells[thick_axis] = 2
   cells[axis] = length
-  wraps[axis] = each(true, false)
+  wraps[axis] = is_ring
   block = shuffled(shapes.ice_ih(cells, wraps), seed)
-  expect widest_layer(block, choose(block).positions)
+  expect widest_layer(block, for_sweep(block, for_numbering(block), 0).positions)
     <= widest_layer(block, slice_by_slice(block, axis))
 }

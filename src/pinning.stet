@@ -24,20 +24,17 @@ spec fn has_pins(pinned: Network, network: Network, order: Order, start: [End]) 
     }
 }
 
-proof fn pins_choose(
-  pinned: Network,
-  network: Network,
-  order: Order,
-  defects: Int,
-  start: [End],
-) {
+proof fn pins_choose(pinned: Network, network: Network, order: Order, defects: Int, start: [End]) {
   require has_pins(pinned, network, order, start)
   claim count_with_defects(pinned, defects) == count_going_by(network, order, defects, start)
 
   prove every ends in placings(network.bonds.size) {
     is_arrangement(pinned, ends, defects) == goes_by(network, order, ends, defects, start)
   } by {
-    prove every oxygen: Int { kept_by(pinned, ends, oxygen) == kept_by(network, ends, oxygen) }
+    prove every oxygen: Int {
+      kept_by(pinned, ends, oxygen) == kept_by(network, ends, oxygen)
+    }
+
     prove defect_count(pinned, ends) == defect_count(network, ends)
   }
 }
@@ -54,7 +51,7 @@ fn count(network: Network, sweep_order: Order, defects: Size) -> Nat {
 }
 
 // Of the arrangements with this many defects, returns the one that has `rank` others before it in
-// `order`. It takes a sweep for each bond that isn't pinned, and each is cheaper than the last.
+// `order`. It takes a sweep for each bond that isn't pinned, though they shrink as the pins grow.
 pub fn find(
   network: Network,
   order: Order,
@@ -97,7 +94,13 @@ pub fn find(
   ends
 }
 
-proof fn pin_leaves_no_choice(network: Network, order: Order, defects: Int, start: [End], end: End) {
+proof fn pin_leaves_no_choice(
+  network: Network,
+  order: Order,
+  defects: Int,
+  start: [End],
+  end: End,
+) {
   require start.size < order.positions.size == network.bonds.size
   require network.bonds[order.positions[start.size]].pin == end
   claim count_going_by(network, order, defects, start + [end.opposite()]) == 0

@@ -46,10 +46,22 @@ pub fn barrel(n: Int) -> Text {
 
 // The bonds of the orthorhombic cell of ice Ih, as two of its 8 oxygens and the second one's shift.
 const ih_bonds: List<(Int, Int, [Int; 3])> = [
-  (0, 1, [0, 0, 0]), (0, 5, [0, 0, -1]), (0, 7, [-1, 0, -1]), (0, 7, [0, 0, -1]),
-  (1, 4, [0, 0, 0]), (1, 6, [-1, 0, 0]), (1, 6, [0, 0, 0]), (2, 3, [0, 0, 0]),
-  (2, 5, [0, 0, -1]), (2, 5, [1, 0, -1]), (2, 7, [0, 1, -1]), (3, 4, [0, 0, 0]),
-  (3, 4, [1, 0, 0]), (3, 6, [0, 1, 0]), (4, 5, [0, 0, 0]), (6, 7, [0, 0, 0]),
+  (0, 1, [0, 0, 0]),
+  (0, 5, [0, 0, -1]),
+  (0, 7, [-1, 0, -1]),
+  (0, 7, [0, 0, -1]),
+  (1, 4, [0, 0, 0]),
+  (1, 6, [-1, 0, 0]),
+  (1, 6, [0, 0, 0]),
+  (2, 3, [0, 0, 0]),
+  (2, 5, [0, 0, -1]),
+  (2, 5, [1, 0, -1]),
+  (2, 7, [0, 1, -1]),
+  (3, 4, [0, 0, 0]),
+  (3, 4, [1, 0, 0]),
+  (3, 6, [0, 1, 0]),
+  (4, 5, [0, 0, 0]),
+  (6, 7, [0, 0, 0]),
 ]
 
 // A block of ice Ih that has this many cells along each axis, and wraps along the axes that say so.

@@ -2,7 +2,7 @@
 # Holds the numbers of arrangements fixed, since a user may have written them down. It runs the
 # built program, $PROGRAM, in an empty folder.
 #
-# The numbers follow the order of the sweep. So if this fails after a change to src/ordering.stet,
+# The numbers follow `ordering.for_numbering`. So if this fails after a change to src/ordering.stet,
 # that change has renumbered every user's arrangements. numbering.txt is the first version's output.
 set -eu
 here=$(dirname "$0")
@@ -43,6 +43,10 @@ tube() {
   echo '# The checksum for a tube of 600 molecules'
   tube 120 | examples_of --examples 7 > tube
   cksum < tube
+
+  # This one is swept in another order than the one that numbers it.
+  echo '# Ice Ih, 80 molecules'
+  examples_of --show 1000000000000000 < "$examples/ice-ih-80.txt"
 } > shown
 
 diff "$here/numbering.txt" shown

@@ -83,3 +83,25 @@ Arrangement 123456789: 0 defects
     c4<-d4 c5<-d5 d1<-d2 d2<-d3 d3->d4 d4->d5 d5<-d1
 # The checksum for a tube of 600 molecules
 4099908887 98519
+# Ice Ih, 80 molecules
+Arrangement 1000000000000000: 0 defects
+    O1->O2 O1<-O14[0,0,-1] O1->O80[-1,0,-1] O1<-O16[0,0,-1] O2<-O5 O2->O71[-1,0,0] O2->O7 O3->O4
+    O3<-O14[0,0,-1] O3->O30[0,0,-1] O3<-O16[0,1,-1] O4->O5 O4<-O21 O4->O7[0,1,0] O5->O68[-1,0,0]
+    O5<-O6 O6->O9 O6<-O75[-1,0,0] O6<-O11 O7->O18 O7->O8 O8<-O9 O8->O25 O8->O11[0,-1,0] O9<-O10
+    O9->O72[-1,0,0] O10->O13 O10<-O79[-1,0,0] O10<-O15 O11->O12 O11<-O22 O12<-O13 O12->O29
+    O12->O15[0,1,0] O13<-O76[-1,0,0] O13->O14 O14<-O67[-1,0,1] O15<-O26 O15->O16 O16<-O17[0,0,1]
+    O17<-O18 O17->O30[0,0,-1] O17<-O32[0,0,-1] O18->O21 O18<-O23 O19<-O20 O19<-O30[0,0,-1]
+    O19->O46[0,0,-1] O19->O32[0,1,-1] O20<-O21 O20<-O37 O20->O23[0,1,0] O21<-O22 O22<-O25 O22<-O27
+    O23<-O34 O23->O24 O24->O25 O24<-O41 O24->O27[0,-1,0] O25->O26 O26<-O29 O26->O31 O27<-O28
+    O27->O38 O28<-O29 O28->O45 O28<-O31[0,1,0] O29<-O30 O31<-O42 O31->O32 O32->O33[0,0,1] O33->O34
+    O33->O46[0,0,-1] O33<-O48[0,0,-1] O34->O37 O34<-O39 O35->O36 O35<-O46[0,0,-1] O35->O62[0,0,-1]
+    O35<-O48[0,1,-1] O36<-O37 O36->O53 O36->O39[0,1,0] O37<-O38 O38->O41 O38<-O43 O39->O50 O39<-O40
+    O40<-O41 O40<-O57 O40->O43[0,-1,0] O41<-O42 O42<-O45 O42<-O47 O43->O44 O43<-O54 O44<-O45
+    O44->O61 O44->O47[0,1,0] O45<-O46 O47<-O58 O47->O48 O48<-O49[0,0,1] O49<-O50 O49<-O62[0,0,-1]
+    O49->O64[0,0,-1] O50<-O53 O50->O55 O51->O52 O51->O62[0,0,-1] O51<-O78[0,0,-1] O51<-O64[0,1,-1]
+    O52->O53 O52->O69 O52<-O55[0,1,0] O53->O54 O54->O57 O54<-O59 O55->O66 O55<-O56 O56<-O57 O56->O73
+    O56<-O59[0,-1,0] O57<-O58 O58<-O61 O58<-O63 O59<-O60 O59<-O70 O60<-O61 O60<-O77 O60->O63[0,1,0]
+    O61<-O62 O63->O74 O63<-O64 O64<-O65[0,0,1] O65<-O66 O65->O78[0,0,-1] O65<-O80[0,0,-1] O66->O69
+    O66<-O71 O67<-O68 O67<-O78[0,0,-1] O67->O80[0,1,-1] O68<-O69 O68->O71[0,1,0] O69->O70 O70<-O73
+    O70->O75 O71->O72 O72->O73 O72->O75[0,-1,0] O73->O74 O74->O77 O74->O79 O75->O76 O76->O77
+    O76<-O79[0,1,0] O77->O78 O79<-O80

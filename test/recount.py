@@ -142,6 +142,9 @@ lines = [line for line in lines if line.split()[3:4] in ([], ["0"])]
 slab = "\n".join(lines) + "\nallow O1 1\nallow O2 0 3\nallow O48 2\n"
 compare("A slab", slab + pins_for(lines[::13]), 3, [50])
 
+# This is swept in another order than the one that numbers its arrangements.
+compare("A long cell", (EXAMPLES / "ice-ih-80.txt").read_text(), 0, [])
+
 # This has counts past 64 bits.
 lines = [f"bond {at} {at // 4 * 4 + (at + 1) % 4} {at % 4 // 3} 0 0" for at in range(120)]
 lines += [f"bond {at} {at + 4}" for at in range(116)]
