@@ -18,13 +18,7 @@ pub spec fn count_going_before(network: Network, order: Order, root: Int, start:
   placings(network.bonds.size).count(ends => goes_before(network, order, ends, root, start))
 }
 
-pub proof fn next_choice_splits(
-  network: Network,
-  order: Order,
-  ends: [End],
-  root: Int,
-  start: [End],
-) {
+proof fn next_choice_splits(network: Network, order: Order, ends: [End], root: Int, start: [End]) {
   require start.size < order.positions.size
 
   spec next = order.choices(ends)[start.size]
@@ -89,8 +83,6 @@ pub proof fn all_choices_are_one_placing(
   prove every ends in placings(placing.size) {
     goes_by(network, order, ends, root, order.choices(placing))
       == (is_arrangement(network, placing, root) and ends == placing)
-  } by {
-    order.choices_differ(ends, placing)
   }
 
   each_placing_is_listed_once(placing)
@@ -99,13 +91,6 @@ pub proof fn all_choices_are_one_placing(
 pub proof fn allowance_adds_a_row(network: Network, defects: Int) {
   claim count_allowed(network, defects)
     == count_allowed(network, defects - 1) + count_with_defects(network, defects)
-
-  counts_add_up(
-    placings(network.bonds.size),
-    ends => is_allowed(network, ends, defects),
-    ends => is_allowed(network, ends, defects - 1),
-    ends => is_arrangement(network, ends, defects),
-  )
 }
 
 // An arrangement comes after those with fewer defects, and those with as many and earlier choices.

@@ -104,10 +104,4 @@ proof fn pin_leaves_no_choice(
   require start.size < order.positions.size == network.bonds.size
   require network.bonds[order.positions[start.size]].pin == end
   claim count_going_by(network, order, defects, start + [end.opposite()]) == 0
-
-  prove every ends in placings(network.bonds.size) {
-    not goes_by(network, order, ends, defects, start + [end.opposite()])
-  } by {
-    exact.next_choice_splits(network, order, ends, defects, start)
-  }
 }
