@@ -18,7 +18,8 @@ and numbered example arrangements.
 It exits with 0 after a report, and with 2 for a mistake in the options or the network.
 
 ## The network's file
-Each line is one statement, and `#` starts a comment. An oxygen's name is any word.
+Each line is one statement, and `#` starts a comment, even in the middle of a word. An oxygen's name
+is any word. A misspelled name makes a new oxygen, so check the surface that the report lists.
 
 | Line | Meaning |
 |-|-|
@@ -77,7 +78,8 @@ An oxygen with four bonds must keep exactly two hydrogens close. This is example
 
 ## How large a network can be
 The sweep decides one bond at a time, and its cost grows exponentially with the network's cross
-section, so length is cheap and thickness isn't. It finds its own order for the bonds.
+section, so length is cheap and thickness isn't. Wrapping along the length doubles the cross
+section. It finds its own order for the bonds.
 
 | Network | Time | Memory |
 |-|-|-|
@@ -85,10 +87,17 @@ section, so length is cheap and thickness isn't. It finds its own order for the 
 | The same, with up to 4 defects | 2 s | 210 MB |
 | Ice Ih, 64 molecules (examples/ice-ih-64.txt) | 1 s | 160 MB |
 | The same, with up to 2 defects | 20 s | 2.5 GB |
+| Ice Ih, 80 molecules in 5 × 1 × 2 cells (examples/ice-ih-80.txt) | 0.5 s, and 3 s for each example | 130 MB |
+| Ice Ih, 160 molecules in 10 × 1 × 2 cells | 2 s, and 18 s for each example | 460 MB |
 | Ice Ic, 64 molecules | 40 s | 5.3 GB |
 | A pentagonal tube of 2,000 molecules | 0.3 s | 40 MB |
 
-The 96-molecule cell of ice Ih would need on the order of 100 GB, unless many of its bonds are pinned.
+The shape matters more than the size. Ice Ih with 96 molecules takes 2 s as 2 × 2 × 3 cells, but as
+3 × 2 × 2 it would need on the order of 100 GB, unless many of its bonds are pinned.
+
+In some long cells, such as the two in the table, each example takes longer than all the counts. The
+counts are printed first, and `--examples 0` stops there. Asking for many examples of such a cell
+can take far more memory too.
 
 ## What's proved, and what's tested
 The proofs start from the network as it was read from the file, and end at the numbers and
@@ -108,13 +117,13 @@ claims.
   no other number names one. So an example has one hydrogen on each bond, keeps every pin and has
   the defects that it's listed under.
 - Arrangements with fewer defects come first, and a number names the same arrangement whatever the
-  defect allowance.
+  defect allowance, and whichever order the sweep takes.
 - In a network that has been read, an oxygen with four bonds must keep exactly two hydrogens.
 
 The proofs are about the runs that finish. They don't say that a network fits in time or memory, or
 that the program never stops with an error of its own.
 
-**Checked on every call:** the sweep's order has each bond exactly once. And before an example is
+**Checked on every call:** an order has each bond exactly once. And before an example is
 shown, it's checked against the network again, though the proof says that it will pass.
 
 **Only tested:**
@@ -122,13 +131,14 @@ shown, it's checked against the network again, though the proof says that it wil
 - The options, and printing the report: putting each count and mark in its row, the bias, and the
   text of an example. The tests compare the report with a brute-force count on small random networks,
   which have pins, defects and wrapping bonds. They also run the examples on this page.
-- That a later version keeps the arrangements' numbers. They follow the sweep's order, and
-  test/numbering.sh holds some of them fixed for five networks.
+- That a later version keeps the arrangements' numbers. test/numbering.sh holds some of them fixed
+  for six networks.
+- That length is cheap, for blocks of ice Ih.
 
 The counts are tested too, in case the proofs' rules were misstated. They're compared with:
 - known counts for square ice, the cubic ice cell and two cages
 - a plain count of random networks with up to 240 oxygens, whose counts go past 64 bits
-- an independent program, test/recount.py, on the 64-molecule cell of ice Ih, and with pins and
-  defects on that cell, a slab of it and a tube
+- an independent program, test/recount.py, on the 64- and 80-molecule cells of ice Ih, and with pins
+  and defects on the first of those, a slab of it and a tube
 
 To run it all, use `stet prove --thorough` and `stet test --thorough --scripts`, which needs Python 3.
