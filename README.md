@@ -95,6 +95,9 @@ section. It finds its own order for the bonds.
 The shape matters more than the size. Ice Ih with 96 molecules takes 2 s as 2 × 2 × 3 cells, but as
 3 × 2 × 2 it would need on the order of 100 GB, unless many of its bonds are pinned.
 
+A line on standard error warns you when a sweep needs 1 GB, and each time that doubles. Networks of
+thousands of molecules, and large trees, may be slow, and the warning can miss them.
+
 In some long cells, such as the two in the table, each example takes longer than all the counts. The
 counts are printed first, and `--examples 0` stops there. Asking for many examples of such a cell
 can take far more memory too.
