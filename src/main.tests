@@ -35,6 +35,55 @@ test "a network that can't be read is refused, with the reason" with scenarios {
   })
 }
 
+test "a # that touches a word is refused, on any kind of line" with scenarios {
+  (text, line) = each(
+    ("bond O1 O2#1 1 0 0\n", 1),
+    ("bond O1 O2\nbond O1 O2 1 0 0\npin O1 O2#1 1 0 0\n", 3),
+    ("bond a b\nbond b c\n\nallow b 1# one only\n", 4),
+    ("bond O1#1 O2\n", 1),
+    ("bond a b# note\n", 1),
+    ("bond a b\nnote# this\n", 2),
+  )
+  message = "a # touches a word. A name can't hold a #, and a comment needs a space before it"
+  with_tool(() => {
+    expect run_command("-", input: text) == refused("line {line}: {message}")
+  })
+}
+
+test "a # starts a comment after a space or a tab, and means nothing inside one" with scenarios {
+  text = """
+    ## from the table, where O2#1 is O2 one cell along
+    bond O1 O2 #plain
+    bond O1 O2 1 0 0\t# O1...O2#1
+      #pin O2 O1
+    pin O1 O2 1 0 0 #
+    allow O1 1 # not#2
+
+    """
+  with_tool(() => {
+    expect run_command("-", input: text) == CommandResult {
+      stdout: """
+        Oxygens: 2 (2 on the surface)
+          may keep 1: O1
+          may keep 0 or 1 or 2: O2
+        Bonds: 2 (1 wrapping, 1 pinned)
+
+        defects  arrangements
+              0             1
+          total             1
+
+        bond           near first  near second     bias
+        O1--O2                  0            1  -1.0000  forced O1<-O2
+        O1--O2[1,0,0]           1            0  +1.0000  pinned O1->O2[1,0,0]
+
+        Arrangement 1: 0 defects
+            O1<-O2 O1->O2[1,0,0]
+
+        """,
+    }
+  })
+}
+
 test "the totals are listed by number of defects" with scenarios {
   with_tool(() => {
     expect run_command("- --defects 2", input: "{ring}allow a 1\nallow b 1\nallow c 1").stdout
@@ -47,6 +96,34 @@ test "the totals are listed by number of defects" with scenarios {
 
         """)
     expect run_command("ring --defects -1").exit_code == 2
+  })
+}
+
+test "an oxygen is one defect, however far it's outside its allowance" with scenarios {
+  star = "bond w a\nbond w b\nbond w c\nbond w d\npin w a\npin w b\npin w c\npin w d\n"
+  with_tool(() => {
+    expect run_command("- --defects 1", input: star) == CommandResult {
+      stdout: """
+        Oxygens: 5 (4 on the surface)
+          may keep 0 or 1: a b c d
+        Bonds: 4 (0 wrapping, 4 pinned)
+
+        defects  arrangements
+              0             0
+              1             1
+          total             1
+
+        bond  near first  near second     bias
+        w--a           1            0  +1.0000  pinned w->a
+        w--b           1            0  +1.0000  pinned w->b
+        w--c           1            0  +1.0000  pinned w->c
+        w--d           1            0  +1.0000  pinned w->d
+
+        Arrangement 1: 1 defect (w keeps 4)
+            w->a w->b w->c w->d
+
+        """,
+    }
   })
 }
 
