@@ -155,10 +155,21 @@ fn hides_in_word(c: Char) -> Bool {
     and (c.is_space() or c.is_unsafe_to_print() or unicode.is_default_ignorable(c))
 }
 
+fn without_comment(line: Str) -> Str {
+  // What's dropped starts with a #, and is no part of a word.
+  claim if succeeds {
+    result == line
+      or (result.is_empty() and line.starts_with("#"))
+      or (line.starts_with("{result}#") and result.bytes.last() is some(' ' | '\t'))
+  }
+
+  line.cut('#').0
+}
+
 // The words before the line's comment. It's refused if they might not be the ones that are seen.
 fn words_in(line: Str) -> List<Str> {
   trimmed = line.trim()
-  statement = trimmed.cut('#').0
+  statement = without_comment(trimmed)
   for c in trimmed.chars {
     if looks_like_newline(c) { fail Problem.hidden_character(c) }
   }

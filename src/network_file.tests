@@ -124,6 +124,24 @@ test "a file is read as it looks, or else refused" {
   }
 }
 
+// Leaves out each line's words from the first that starts with a #, and splits no word.
+fn without_comments(text: Str) -> Text {
+  text.lines()
+    .map(line => {
+      words = line.words().list()
+      words[..words.find_where(word => word.starts_with("#")) else words.size].join(" ")
+    })
+    .join("\n")
+}
+
+test "a comment takes whole words, or else the file is refused" (places: List<u8>) {
+  var text = "bond a1 b\nbond b a1\t1 0 -1 \nbond a1 c2 0 10 0\n pin b a1 1 0 -1\nallow a1 0 2\n"
+  for place in places.first_items(3) { text.insert(Int(place) % text.size, "#") }
+
+  plain = without_comments(text)
+  expect network_in(text) == if plain.contains("#") { none } else { network_in(plain) }
+}
+
 test "names needn't be ASCII, and a comment can have any space" {
   parsed = parse("\u{c}bond Ö1 水 # 2.76\u{a0}Å\u{200b}\r\r\n")
   expect parsed.oxygens.map(oxygen => oxygen.name) == ["Ö1", "水"]
