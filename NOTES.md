@@ -15,6 +15,7 @@ None.
 7. For the same file, a number that I've written down goes on naming the same arrangement, whatever
    the defect allowance, and in later versions too. That holds even where renumbering would make an
    example faster.
+8. No part of a word on a `bond`, `pin` or `allow` line is ever dropped as a comment.
 
 ## Other rules
 - One defect is one oxygen outside its allowance, however far outside. So a fully bonded oxygen that
@@ -27,6 +28,9 @@ None.
 - These are refused: a network with no bonds, a bond that's listed twice (even from its other end),
   an oxygen's fifth bond, a bond that's pinned both ways, a second allowance for one oxygen, and an
   allowance for a fully bonded oxygen or for more hydrogens than it has bonds.
+- A name can't hold a `#`. A line's first `#` starts a comment only where it begins the line or
+  follows a space or a tab, and any line where it directly follows a word is refused. A form feed or
+  a CR at either end of a line is skipped, so a `#` after a leading one still begins the line.
 - A line that may not be what it looks like is refused, and the message names the character. That's
   one with a control character, an invisible one or an unusual space outside its comment, or with a
   line break other than LF or CR LF in the middle of it, even in a comment.

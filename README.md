@@ -18,8 +18,13 @@ and numbered example arrangements.
 It exits with 0 after a report, and with 2 for a mistake in the options or the network.
 
 ## The network's file
-Each line is one statement, and `#` starts a comment, even in the middle of a word. An oxygen's name
-is any word. A misspelled name makes a new oxygen, so check the surface that the report lists.
+Each line is one statement. An oxygen's name is any word that has no `#`. A misspelled name makes a
+new oxygen, so check the surface that the report lists.
+
+A `#` starts a comment if it begins the line or follows a space or a tab, and inside a comment it
+means nothing special. One that directly follows a word is refused, as in the symmetry label `O2#1`
+or in `bond a b# note`. **Beware that `O2 #1` is still a name and a comment,** so
+`bond O1 O2 #1 1 0 0` is read as `bond O1 O2`.
 
 | Line | Meaning |
 |-|-|
@@ -122,6 +127,7 @@ claims.
 - Arrangements with fewer defects come first, and a number names the same arrangement whatever the
   defect allowance, and whichever order the sweep takes.
 - In a network that has been read, an oxygen with four bonds must keep exactly two hydrogens.
+- Cutting a comment off a line never drops part of a word. The rest of the reading is only tested.
 
 The proofs are about the runs that finish. They don't say that a network fits in time or memory, or
 that the program never stops with an error of its own.

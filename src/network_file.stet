@@ -4,6 +4,7 @@ import ./network { Bond, End, Network, Oxygen, Shift, UpToFour, full_bonds, wate
 
 pub type Problem =
   | hidden_character(Char)
+  | hash_touches_word
   | unknown_keyword
   | malformed_bond
   | bond_to_itself
@@ -21,6 +22,8 @@ pub fn Problem.message(self) -> Text {
   match self {
     :hidden_character(c) =>
       "there's a hidden character, U+{Int(c).hex(4).upper_ascii()}. Use plain spaces and newlines"
+    :hash_touches_word =>
+      "a # touches a word. A name can't hold a #, and a comment needs a space before it"
     :unknown_keyword => "a line has to start with bond, pin or allow"
     :malformed_bond => "expected two oxygens, and then three whole numbers if the bond wraps"
     :bond_to_itself => "an oxygen can only bond to itself in another cell, so give a shift"
@@ -155,6 +158,7 @@ fn hides_in_word(c: Char) -> Bool {
     and (c.is_space() or c.is_unsafe_to_print() or unicode.is_default_ignorable(c))
 }
 
+// The part of a line before its comment. It's refused if it might not have the words that are seen.
 fn without_comment(line: Str) -> Str {
   // What's dropped starts with a #, and is no part of a word.
   claim if succeeds {
@@ -163,22 +167,27 @@ fn without_comment(line: Str) -> Str {
       or (line.starts_with("{result}#") and result.bytes.last() is some(' ' | '\t'))
   }
 
-  line.cut('#').0
-}
-
-// The words before the line's comment. It's refused if they might not be the ones that are seen.
-fn words_in(line: Str) -> List<Str> {
-  trimmed = line.trim()
-  statement = without_comment(trimmed)
-  for c in trimmed.chars {
-    if looks_like_newline(c) { fail Problem.hidden_character(c) }
-  }
-
+  (statement, comment) = line.cut('#')
   for c in statement.chars {
     if hides_in_word(c) { fail Problem.hidden_character(c) }
   }
 
-  statement.words().list()
+  // Crystal structures write a symmetry copy as O2#1, which mustn't be taken for O2.
+  if comment is not none and statement.bytes.last() is some(last) and last is not ' ' | '\t' {
+    fail Problem.hash_touches_word
+  }
+
+  statement
+}
+
+// The words before the line's comment. It's refused if it might be seen as several lines.
+fn words_in(line: Str) -> List<Str> {
+  trimmed = line.trim()
+  for c in trimmed.chars {
+    if looks_like_newline(c) { fail Problem.hidden_character(c) }
+  }
+
+  without_comment(trimmed).words().list()
 }
 
 type Keyword = bond | pin | allow

@@ -142,6 +142,9 @@ test "a comment takes whole words, or else the file is refused" (places: List<u8
   expect network_in(text) == if plain.contains("#") { none } else { network_in(plain) }
 }
 
+expect parse("bond a b\u{a0}# note") fails BadLine { problem: :hidden_character('\u{a0}'), .. }
+expect parse("bond a b\n\u{c}# a new page").bonds.size == 1
+
 test "names needn't be ASCII, and a comment can have any space" {
   parsed = parse("\u{c}bond Ö1 水 # 2.76\u{a0}Å\u{200b}\r\r\n")
   expect parsed.oxygens.map(oxygen => oxygen.name) == ["Ö1", "水"]
