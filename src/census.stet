@@ -195,6 +195,9 @@ fn Census.find_by_pinning(self, rank: Nat) -> Arrangement? {
   none
 }
 
+// Whether each arrangement takes sweeps of its own to find, since the diagram is in another order.
+pub fn Census.has_slow_lookups(self) -> Bool { @sweep_order != @order }
+
 // Returns the arrangement with this number, or none if there's no such number. They're numbered
 // from 1, and those with fewer defects come first.
 pub fn Census.arrangement(self, number: Nat) -> Arrangement? {
@@ -206,7 +209,7 @@ pub fn Census.arrangement(self, number: Nat) -> Arrangement? {
   }
 
   rank = try number.checked_sub(Nat.from_u64(1))
-  found = try if @sweep_order == @order { @find_in_diagram(rank) } else { @find_by_pinning(rank) }
+  found = try if @has_slow_lookups() { @find_by_pinning(rank) } else { @find_in_diagram(rank) }
 
   // So the check below never fails. It costs little, and doesn't rest on the sweep's proof.
   prove is_arrangement(@network, found.ends, found.defect_count)

@@ -46,6 +46,13 @@ fn read_network(file: cli.FileOrDash) -> Network {
 // Prints a part of the report, after a blank line.
 fn print_part(text: Str) { Console.print("\n{text.trim_end()}") }
 
+fn print_example(census: Census, number: Nat) {
+  print_part(report.example(census, number))
+
+  // A quick example takes less time than a flush, and the next ones soon fill the buffer.
+  if census.has_slow_lookups() { _ = Stdout.flush() }
+}
+
 fn parse_number(text: Str) -> Nat {
   if Nat.parse_decimal(text, system.no_limit) is some(number) and not number.is_zero() {
     return number
@@ -85,11 +92,9 @@ fn run(options: Options) {
   // The examples can take much longer than the counts, which shouldn't wait for them in a pipe.
   _ = Stdout.flush()
   size = examples.count(wanted, total)
-  for index in 0..size {
-    print_part(report.example(census, examples.number(index, size, total)))
-  }
+  for index in 0..size { print_example(census, examples.number(index, size, total)) }
 
-  for number in shown { print_part(report.example(census, number)) }
+  for number in shown { print_example(census, number) }
 }
 
 fn main() -> u8 {
