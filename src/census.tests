@@ -140,5 +140,6 @@ test "the order of the sweep changes no count and no number" (
 
 test "a long cell of ice Ih is counted without its layers growing with its length" {
   cell = network_file.parse(shapes.ice_ih([8, 1, 2]))
-  _ = Census(cell, 0, on_layer: (_, nodes) => { expect nodes < 200_000 })
+  lookups = each(0, 1_000_000_000_000)
+  _ = Census(cell, 0, lookups, (_, nodes) => { expect nodes < 200_000 })
 }

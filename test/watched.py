@@ -1,16 +1,20 @@
 """Runs the built program, $PROGRAM, and follows its output through a pipe, as a user might."""
 import os
+import re
 import select
 import subprocess
 import time
 from pathlib import Path
 
 EXAMPLES = Path(__file__).resolve().parent.parent / "examples"
+ABOUT_3_GB = 3.2e9
 
 
 class Run:
-    def __init__(self, *arguments):
-        self.output = ""
+    """A run that fails as soon as its peak memory is seen to pass `max_bytes`."""
+
+    def __init__(self, *arguments, max_bytes=ABOUT_3_GB):
+        self.output, self.peak, self.max_bytes = "", 0, max_bytes
         self.started = time.monotonic()
         self.process = subprocess.Popen(
             [os.environ["PROGRAM"], *map(str, arguments)], stdout=subprocess.PIPE
@@ -23,11 +27,20 @@ class Run:
         self.process.kill()
         self.process.wait()
 
+    def check_memory(self):
+        # A process that has ended has no such line.
+        status = Path(f"/proc/{self.process.pid}/status").read_text()
+        for kilobytes in re.findall(r"VmHWM:\s*(\d+)", status):
+            self.peak = int(kilobytes) * 1024
+        assert self.peak <= self.max_bytes, f"it took over {self.max_bytes / 1e9:.1f} GB"
+
     def read_until(self, text, seconds=300):
         """Reads until the output has this text, which has to be so soon after the run's start."""
         while text not in self.output:
-            assert time.monotonic() - self.started < seconds, f"no {text!r} after {seconds:.0f} s"
+            assert time.monotonic() - self.started < seconds, f"{text[:30]!r} took {seconds:.0f} s"
+            self.check_memory()
             if select.select([self.process.stdout], [], [], 0.02)[0]:
                 piece = os.read(self.process.stdout.fileno(), 1 << 16)
-                assert piece, f"the output ended with no {text!r}"
+                assert piece, f"the output ended with no {text[:30]!r}"
                 self.output += piece.decode()
+        self.check_memory()
