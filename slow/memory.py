@@ -1,0 +1,61 @@
+#!/usr/bin/env python3
+"""Tests that asking for examples keeps a run within 3 GB, or four times what its counts need.
+
+It draws blocks of ice Ih, defect allowances and ways to ask, and measures the built program. That
+takes some minutes and up to 10 GB, so run it by hand, as `PROGRAM=out/ice slow/memory.py [SEED]`.
+"""
+import itertools
+import os
+import random
+import subprocess
+import sys
+import tempfile
+import time
+from pathlib import Path
+
+sys.path.insert(0, str(Path(__file__).resolve().parent.parent / "test"))
+from watched import ABOUT_3_GB, Run
+
+# The bonds of the orthorhombic cell, as two of its 8 oxygens and the second one's shift.
+CELL = [
+    (0, 1, 0, 0, 0), (0, 5, 0, 0, -1), (0, 7, -1, 0, -1), (0, 7, 0, 0, -1),
+    (1, 4, 0, 0, 0), (1, 6, -1, 0, 0), (1, 6, 0, 0, 0), (2, 3, 0, 0, 0),
+    (2, 5, 0, 0, -1), (2, 5, 1, 0, -1), (2, 7, 0, 1, -1), (3, 4, 0, 0, 0),
+    (3, 4, 1, 0, 0), (3, 6, 0, 1, 0), (4, 5, 0, 0, 0), (6, 7, 0, 0, 0),
+]
+
+
+def block(cells):
+    for start in itertools.product(*map(range, cells)):
+        for first, second, *step in CELL:
+            shift, end = zip(*map(divmod, map(sum, zip(start, step)), cells))
+            yield "bond %d.%d.%d.%d %d.%d.%d.%d %d %d %d\n" % (*start, first, *end, second, *shift)
+
+
+def peak_of(*arguments):
+    process = subprocess.Popen([os.environ["PROGRAM"], *arguments], stdout=subprocess.DEVNULL)
+    _, status, usage = os.wait4(process.pid, 0)
+    assert status == 0
+    return usage.ru_maxrss * 1024
+
+
+rng = random.Random(sys.argv[1] if len(sys.argv) > 1 else "")
+for cells, has_chain in itertools.product([(6, 1, 2), (5, 1, 2), (4, 1, 2), (2, 2, 2)], [0, 1]):
+    lines = list(block(cells))
+    rng.shuffle(lines)
+
+    # A chain after the block takes all of the block's counts past 64 bits.
+    lines += [f"bond c{at} c{at + 1}\n" for at in range(has_chain * rng.randint(64, 100))]
+    defects = rng.randint(0, 2 - has_chain)
+    asking = rng.choice([["--examples", 10 ** rng.randint(2, 9)], ["--show", 1] * 500])
+
+    with tempfile.NamedTemporaryFile("w") as file:
+        file.writelines(lines)
+        file.flush()
+        counts = peak_of(file.name, "--defects", str(defects), "--examples", "0")
+        limit = max(ABOUT_3_GB, 4.2 * counts)
+        print(f"{cells}, {len(lines)} bonds, {defects} defects, {asking[:2]}", flush=True)
+        with Run(file.name, "--defects", defects, *asking, max_bytes=limit) as run:
+            run.read_until("Arrangement 1:", 900)
+        seconds = time.monotonic() - run.started
+        print(f"  {run.peak / 1e9:.2f} GB in {seconds:.0f} s; counts alone {counts / 1e9:.2f} GB")
