@@ -37,6 +37,14 @@ pub fn Count.is_zero(self) -> Bool {
   }
 }
 
+// The memory that it has of its own: a block for the box, and one for the limbs and a spare.
+pub fn Count.heap_bytes(self) -> Int {
+  match self {
+    :small(_) => 0
+    :large(number) => 32 + (8 * (number.value.limbs.size + 1)).round_up(16)
+  }
+}
+
 pub fn Count.plus(self, other: Count) -> Count {
   claim result.value() == @value() + other.value()
 

@@ -22,6 +22,10 @@ pub fn Node.arc(self, end: End) -> u32 {
 
 pub type Layer = List<Node>
 
+// A node takes 8 bytes for its arcs and 16 for its count, and more if that's past 64 bits.
+pub const arc_bytes = 8
+pub const node_bytes = arc_bytes + 16
+
 // The number of paths that lead from this node to the finish, which is node 0 after the last layer.
 pub spec fn paths_from(layers: [Layer], depth: Int, at: Int) -> Int {
   decreases layers.size - depth
@@ -51,8 +55,13 @@ spec fn are_path_counts(counts: [Count], layers: [Layer], depth: Int) -> Bool {
     and every at, count in counts { count.value() == paths_from(layers, depth, at) }
 }
 
-// `onward[depth][at]` is the number of paths from that node to the finish.
-pub type Diagram { pub readonly layers: List<Layer>, onward: List<List<Count>> }
+// `onward[depth][at]` is the number of paths from that node to the finish. `bytes` is the memory
+// that it all takes.
+pub type Diagram {
+  pub readonly layers: List<Layer>,
+  onward: List<List<Count>>,
+  pub readonly bytes: Int,
+}
   claim @onward.size == @layers.size + 1
   claim every depth, counts in @onward { are_path_counts(counts, @layers, depth) }
 
@@ -64,16 +73,23 @@ fn count_layer(layers: [Layer], depth: Size, next: [Count]) -> List<Count> {
   layers[depth].map(node => count_at(next, node.first).plus(count_at(next, node.second)))
 }
 
-pub fn Diagram.new(take layers: List<Layer>) -> Diagram {
-  claim result.layers == old layers
+pub fn ignore_need(_bytes: Int) {}
 
+// As it counts each layer, it tells `on_need` how many bytes it's known to need. That can fail, to
+// stop it.
+pub fn Diagram.new<E>(take layers: List<Layer>, on_need: fn(Int) fails E = ignore_need) -> Diagram {
+  claim if succeeds { result.layers == old layers }
+
+  var bytes = layers.sum(layer => layer.size) * node_bytes
   var onward = List.filled(layers.size + 1, List<Count>())
   onward[layers.size] = [:small(1)]
   for depth in reverse 0..layers.size {
     onward[depth] = count_layer(layers, depth, onward[depth + 1])
+    bytes += onward[depth].sum(count => count.heap_bytes())
+    on_need(bytes)
   }
 
-  Diagram { layers, onward }
+  Diagram { layers, onward, bytes }
 }
 
 // The number of paths from each root.

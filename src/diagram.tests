@@ -56,3 +56,8 @@ test "a rank can be past 64 bits" {
   expect free_choices(100).route(Nat.from_u64(1).shl(99))?.ends
     == [End.second] + List.filled(99, End.first)
 }
+
+test "counts past 64 bits add to a diagram's memory" {
+  expect free_choices(63).bytes == 63 * 24
+  expect free_choices(100).bytes == 100 * 24 + 37 * 64
+}

@@ -1,7 +1,6 @@
 // Tells the user when a sweep is getting large, so that she can stop one that won't fit.
+import ./diagram { node_bytes }
 
-// A node takes 8 bytes for its arcs and 16 for its count, and more if that's past 64 bits.
-const bytes_per_node = 24
 const gigabyte = 1_000_000_000
 
 pub data MemoryWatch { nodes: Int = 0, next_warning: Int = 1 }
@@ -10,7 +9,7 @@ pub data MemoryWatch { nodes: Int = 0, next_warning: Int = 1 }
 // returns it in whole gigabytes.
 pub fn MemoryWatch.add_layer(edit self, nodes: Size) -> Int? {
   @nodes += nodes
-  gigabytes = @nodes * bytes_per_node / gigabyte
+  gigabytes = @nodes * node_bytes / gigabyte
   if gigabytes < @next_warning { return none }
   @next_warning = 2 * gigabytes
   gigabytes

@@ -35,11 +35,21 @@ pub spec fn States.grew_from(self, earlier: States) -> Bool {
     and every number in 0..earlier.size { @state(number) == earlier.state(number) }
 }
 
+fn buckets_for(capacity: Size) -> Int { 1 << (capacity + capacity / 4).bit_width() }
+
 // Makes room for up to `capacity` states of `width` words each.
 pub fn States.new(width: Size, capacity: Size) -> States {
   claim result.size == 0 and result.width == width
 
-  States { width, buckets: List.filled(1 << (capacity + capacity / 4).bit_width(), empty) }
+  States { width, buckets: List.filled(buckets_for(capacity), empty) }
+}
+
+pub fn States.bytes(self) -> Int { 8 * @words.size + 4 * @buckets.size }
+
+// The most memory that such a table can take as it's filled. Its words are held twice while they
+// move to a larger block.
+pub fn most_bytes(width: Size, capacity: Size) -> Int {
+  2 * 8 * width * capacity + 4 * buckets_for(capacity)
 }
 
 pub fn States.get(self, number: Size) -> [u64] {

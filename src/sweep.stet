@@ -9,11 +9,11 @@
 part sweep_model, touch_lemmas, plan_lemmas, build_lemmas
 
 import ./arrangement { defect_count, is_arrangement, is_defect, keeps_pins, kept_by }
-import ./diagram { Diagram, Layer, Node, dead_end, node_after }
+import ./diagram { Diagram, Layer, Node, arc_bytes, dead_end, ignore_need, node_after, node_bytes }
 import ./exact { Placing, is_exact }
 import ./network { Bond, End, Network, UpToFour }
 import ./order { Order }
-import ./states { States }
+import ./states { States, most_bytes }
 
 // What an oxygen needs from its undecided bonds: bit k is set if k more hydrogens would leave it
 // within its allowance. Once one bond is decided, there are at most three left, so it fits a slot.
@@ -323,18 +323,20 @@ pub fn ignore_layer(_decided: Size, _nodes: Size) {}
 // Builds the diagram whose layers decide the bonds in this order. The paths from root d are the
 // arrangements with exactly d defects.
 // After each layer, `on_layer` gets the number of bonds decided, and that of the layer's nodes.
-pub fn build(
+// Before each, `on_need` gets the bytes that it may take to go on, and can fail to stop the sweep.
+pub fn build<E>(
   network: Network,
   order: Order,
   max_defects: Size,
   on_layer: fn(Size, Size) = ignore_layer,
+  on_need: fn(Int) fails E = ignore_need,
 ) -> Diagram {
   require order.positions.size == network.bonds.size, network.bonds.size > 0
-  claim is_exact(result.layers, network, order, max_defects)
+  claim if succeeds { is_exact(result.layers, network, order, max_defects) }
 
   Plan { steps, state_width } = plan(network, order)
   finish = List.filled(state_width, u64(0))
-  var states = States(state_width, max_defects + 1), layers = List<Layer>()
+  var states = States(state_width, max_defects + 1), layers = List<Layer>(), nodes = 0
   for defects in 0..max_defects + 1 {
     invariant states.size == defects and states.width == state_width
     invariant every number in 0..defects { states.state(number) == root_state(state_width, number) }
@@ -357,7 +359,12 @@ pub fn build(
         and every number in 1..states.size { states.state(number) != finish }
     }
 
-    var next = States(state_width, 2 * states.size + 1)
+    // The tables are gone by the time that the nodes get their counts.
+    nodes += states.size
+    capacity = 2 * states.size + 1
+    tables = states.bytes() + most_bytes(state_width, capacity)
+    on_need(max(nodes * arc_bytes + tables, nodes * node_bytes))
+    var next = States(state_width, capacity)
 
     // Only node 0 counts after the last layer, so a path that still lacks a defect is left out.
     if depth == steps.size - 1 { _ = next.add(finish) }
@@ -387,5 +394,5 @@ pub fn build(
     path_is_arrangement(network, order, layers, steps, states, root, placing.ends)
   }
 
-  Diagram(layers)
+  Diagram(layers, on_need)
 }

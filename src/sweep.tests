@@ -71,3 +71,27 @@ test "a network can have both several words of slots and counts past 64 bits" {
   expect plan(comb, teeth_first(comb)).state_width > 3
   expect model.totals(comb, 0)[0].bit_length() > 64
 }
+
+test "a sweep tells of all the memory that its diagram takes" (seed: u64) {
+  comb = model.random_comb(seed)
+  var most = 0
+  built = build(comb, teeth_first(comb), 1, on_need: bytes => { most = max(most, bytes) })
+  expect most >= built.bytes >= 24 * built.layers.sum(layer => layer.size)
+}
+
+data TooLarge {}
+
+test "a sweep can be stopped before it takes the memory" {
+  comb = model.random_comb(1)
+  var nodes = 0
+  expect build(
+    comb,
+    teeth_first(comb),
+    1,
+    (_, more) => { nodes += more },
+    bytes => {
+      if bytes > 100_000 { fail TooLarge {} }
+    },
+  ) fails TooLarge {}
+  expect 0 < 24 * nodes <= 100_000
+}
