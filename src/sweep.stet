@@ -6,7 +6,7 @@
 //
 // A state's first word is the number of defects to come. Each of the others has 16 slots of four
 // bits, and a slot holds an open oxygen's outlook, or else 0.
-part sweep_model, touch_lemmas, plan_lemmas, build_lemmas
+part probe, sweep_model, touch_lemmas, plan_lemmas, build_lemmas
 
 import ./arrangement { defect_count, is_arrangement, is_defect, keeps_pins, kept_by }
 import ./diagram { Diagram, Layer, Node, arc_bytes, dead_end, ignore_need, node_after, node_bytes }
@@ -318,6 +318,26 @@ fn build_layer(step: Step, states: States, edit next: States) -> Layer {
   layer
 }
 
+// The states of the first layer: one for each number of defects to come.
+fn root_states(width: Size, max_defects: Size) -> States {
+  proved require width > 0
+  claim result.size == max_defects + 1 and result.width == width
+  claim every number in 0..max_defects + 1 { result.state(number) == root_state(width, number) }
+
+  var states = States(width, max_defects + 1)
+  for defects in 0..max_defects + 1 {
+    invariant states.size == defects and states.width == width
+    invariant every number in 0..defects { states.state(number) == root_state(width, number) }
+
+    var root = List.filled(width, u64(0))
+    root[0] = u64(defects)
+    prove root == root_state(width, defects)
+    _ = states.add(root)
+  }
+
+  states
+}
+
 pub fn ignore_layer(_decided: Size, _nodes: Size) {}
 
 // Builds the diagram whose layers decide the bonds in this order. The paths from root d are the
@@ -336,17 +356,7 @@ pub fn build<E>(
 
   Plan { steps, state_width } = plan(network, order)
   finish = List.filled(state_width, u64(0))
-  var states = States(state_width, max_defects + 1), layers = List<Layer>(), nodes = 0
-  for defects in 0..max_defects + 1 {
-    invariant states.size == defects and states.width == state_width
-    invariant every number in 0..defects { states.state(number) == root_state(state_width, number) }
-
-    var root = copy finish
-    root[0] = u64(defects)
-    prove root == root_state(state_width, defects)
-    _ = states.add(root)
-  }
-
+  var states = root_states(state_width, max_defects), layers = List<Layer>(), nodes = 0
   for depth, step in steps {
     invariant layers.size == depth and states.width == state_width
     invariant max_defects + 1 == if depth == 0 { states.size } else { layers[0].size }

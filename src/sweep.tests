@@ -95,3 +95,13 @@ test "a sweep can be stopped before it takes the memory" {
   ) fails TooLarge {}
   expect 0 < 24 * nodes <= 100_000
 }
+
+test "a probe reaches just the size of the diagram's nodes" (seed: u64, max_defects: Defects) {
+  sample = model.random_network(seed)
+  order = Order(List.filled_by(sample.bonds.size, at => at))
+  bytes = build(sample, order, max_defects).bytes
+  var probe = Probe(sample, order, max_defects)
+  expect probe.reaches(1) and probe.depth == 0
+  expect probe.reaches(bytes / 2) and probe.reaches(bytes) and not probe.reaches(bytes + 1)
+  expect probe.reaches(bytes)
+}
