@@ -16,6 +16,8 @@ None.
    the defect allowance, and in later versions too. That holds even where renumbering would make an
    example faster.
 8. No part of a word on a `bond`, `pin` or `allow` line is ever dropped as a comment.
+9. Asking for examples never takes a run beyond about 3 GB, or four times what its counts need if
+   that's more.
 
 ## Other rules
 - One defect is one oxygen outside its allowance, however far outside. So a fully bonded oxygen that
@@ -41,8 +43,10 @@ None.
   called forced. That's an answer, and the exit code is 0.
 - `--show` with a number above the total is refused, and no report is printed. With `--examples` as
   well, the spread examples come first.
-- The counts, and each slow example, are written out as soon as they're found, into a pipe too.
+- The counts, and each slow example, are written out as soon as they're found, into a pipe too. A long
+  cell's counts don't wait for the sweep that would make its examples quick.
 - Arrangements with the same number of defects are numbered in an order that depends only on the
   network's bonds and pins, as they're listed. The sweep may take another, which changes no answer.
 - There's no limit on a network's size. Once a sweep's states need 1 GB, and each time that doubles,
   a line on standard error says so. That's a lower bound, as it leaves out counts past 64 bits.
+  A sweep that's tried for the examples warns too, even if it's then given up.

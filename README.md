@@ -93,6 +93,7 @@ section. It finds its own order for the bonds.
 | Ice Ih, 64 molecules (examples/ice-ih-64.txt) | 1 s | 160 MB |
 | The same, with up to 2 defects | 20 s | 2.5 GB |
 | Ice Ih, 80 molecules in 5 × 1 × 2 cells (examples/ice-ih-80.txt) | 0.5 s, and 3 s for each example | 130 MB |
+| Ice Ih, 96 molecules in 6 × 1 × 2 cells (examples/ice-ih-96.txt) | 1 s, and 7 s for each example | 160 MB |
 | Ice Ih, 160 molecules in 10 × 1 × 2 cells | 2 s, and 18 s for each example | 460 MB |
 | Ice Ic, 64 molecules | 40 s | 5.3 GB |
 | A pentagonal tube of 2,000 molecules | 0.3 s | 40 MB |
@@ -103,9 +104,14 @@ The shape matters more than the size. Ice Ih with 96 molecules takes 2 s as 2 ×
 A line on standard error warns you when a sweep needs 1 GB, and each time that doubles. Networks of
 thousands of molecules, and large trees, may be slow, and the warning can miss them.
 
-In some long cells, such as the two in the table, each example takes longer than all the counts. The
-counts are printed first, and `--examples 0` stops there. Asking for many examples of such a cell
-can take far more memory too.
+In some long cells, such as those of ice Ih in the table, each example takes longer than all the
+counts. The counts are printed first, and `--examples 0` stops there. Each such example is printed as
+soon as it's found, through a pipe too, so you can stop when you have enough.
+
+However many examples you ask for, a run takes at most about 3 GB, or four times what its counts
+alone need if that's more. If you ask for many, it tries a wider sweep that makes all of them quick,
+and gives that up if it won't fit. So 100 examples of the 80-molecule cell take 15 s and 2 GB in all.
+For the 96-molecule cell, the try delays the first example by about 20 s, and each then takes 7 s.
 
 ## What's proved, and what's tested
 The proofs start from the network as it was read from the file, and end at the numbers and
@@ -143,6 +149,8 @@ shown, it's checked against the network again, though the proof says that it wil
 - That a later version keeps the arrangements' numbers. test/numbering.sh holds some of them fixed
   for six networks.
 - That length is cheap, for blocks of ice Ih.
+- That examples keep a run within its memory, and that the counts and slow examples come at once. A
+  sweep adds up its own memory as it goes, and scripts measure the real program.
 
 The counts are tested too, in case the proofs' rules were misstated. They're compared with:
 - known counts for square ice, the cubic ice cell and two cages
@@ -150,4 +158,5 @@ The counts are tested too, in case the proofs' rules were misstated. They're com
 - an independent program, test/recount.py, on the 64- and 80-molecule cells of ice Ih, and with pins
   and defects on the first of those, a slab of it and a tube
 
-To run it all, use `stet prove --thorough` and `stet test --thorough --scripts`, which needs Python 3.
+To run it all, use `stet prove --thorough` and `stet test --thorough --scripts`, which needs Python 3
+and Linux. `PROGRAM=out/ice slow/memory.py` measures the memory of more runs, and takes some minutes.

@@ -1,7 +1,7 @@
 // All the arrangements of one network, and the answers to questions about them.
 import big { Nat }
 import ./arrangement { Arrangement, is_arrangement }
-import ./diagram { Diagram, Tally, paths_from }
+import ./diagram { Diagram, Tally, ignore_need, paths_from }
 import ./exact { is_exact }
 import ./network { End, Network }
 import ./order { Order }
@@ -9,7 +9,7 @@ import ./ordering
 import ./pinning
 import ./placings { count_allowed, count_near, count_with_defects, is_allowed }
 import ./ranking
-import ./sweep
+import ./sweep { Probe }
 
 // `order` numbers the arrangements. The diagram is in `sweep_order`, which changes no answer.
 pub type Census {
@@ -29,35 +29,119 @@ pub type Census {
     min(@defect_allowance, @network.oxygens.size),
   )
 
-// Counts the arrangements that have at most `defect_allowance` defects. `lookups` is how many will
-// be asked for by number, which only affects the speed. `on_layer` follows the progress, as in
-// `sweep.build`.
+// How many arrangements will be asked for by number. Making those quick may take `spare_bytes` of
+// memory, or four times what the counts alone need if that's more.
+pub data Lookups { count: Int = 0, spare_bytes: Int = 3_000_000_000 }
+
+// Counts the arrangements that have at most `defect_allowance` defects. `lookups` changes no
+// answer. `on_layer` follows the progress of each sweep, as in `sweep.build`.
 pub fn Census.new(
   take network: Network,
   defect_allowance: Size,
-  lookups: Int = 0,
+  lookups: Lookups = Lookups {},
   on_layer: fn(Size, Size) = sweep.ignore_layer,
 ) -> Census {
   claim result.network == old network and result.defect_allowance == defect_allowance
   claim result.order == ordering.for_numbering(old network)
 
   order = ordering.for_numbering(network)
-  sweep_order = ordering.for_sweep(network, order, lookups)
-  Census.with_orders(network, defect_allowance, order, sweep_order, on_layer)
+  cheapest = ordering.for_sweep(network, order)
+  Census.in_either_order(network, defect_allowance, order, cheapest, lookups, on_layer)
 }
 
-fn Census.with_orders(
+// Where the two orders cost much the same, one sweep in the numbering's serves for the lookups too.
+// Otherwise the counts don't wait for that sweep, which is left to `ready_for`.
+fn Census.in_either_order(
   take network: Network,
   defect_allowance: Size,
   take order: Order,
-  take sweep_order: Order,
+  take cheapest: Order,
+  lookups: Lookups,
   on_layer: fn(Size, Size),
 ) -> Census {
   claim result.network == old network and result.defect_allowance == defect_allowance
   claim result.order == old order
 
+  if ordering.numbering_pays(network, order, cheapest, lookups.count)
+      and not ordering.is_far_cheaper(network, order, cheapest) {
+    var probe = Probe(network, cheapest, min(defect_allowance, network.oxygens.size))
+    numbered = Census.within_memory(network, defect_allowance, order, lookups, on_layer, bytes => {
+      probe.reaches(bytes)
+    })
+
+    if take numbered is some(census) { return census }
+  }
+
+  Census.with_orders(network, defect_allowance, order, cheapest, on_layer)
+}
+
+// Returns a census that gives the same answers. If that pays and fits in memory, it has been swept
+// again in the numbering's order, which makes the lookups quick.
+pub fn Census.ready_for(
+  take self,
+  lookups: Lookups,
+  on_layer: fn(Size, Size) = sweep.ignore_layer,
+) -> Census {
+  claim result.network == old @network and result.defect_allowance == old @defect_allowance
+  claim result.order == old @order
+
+  if not ordering.numbering_pays(@network, @order, @sweep_order, lookups.count) { return self }
+
+  // The diagram is dropped to make room. Building it again costs less than one slow lookup.
+  counts_bytes = @diagram.bytes
+  (network, defect_allowance, order, cheapest) = @without_diagram()
+  Census.within_memory(network, defect_allowance, order, lookups, on_layer, bytes => {
+    counts_bytes >= bytes
+  }) else Census.with_orders(network, defect_allowance, order, cheapest, sweep.ignore_layer)
+}
+
+fn Census.without_diagram(take self) -> (Network, Size, Order, Order) {
+  (@network, @defect_allowance, @order, @sweep_order)
+}
+
+data TooLarge {}
+
+// Sweeps in the numbering's order, and gives up if that would take more memory than the lookups
+// may. `counts_need` says whether the counts alone need some number of bytes. The orders' estimated
+// costs can't settle this, since they leave out defects, allowances and counts past 64 bits.
+fn Census.within_memory(
+  network: Network,
+  defect_allowance: Size,
+  order: Order,
+  lookups: Lookups,
+  on_layer: fn(Size, Size),
+  counts_need: fn(Int) -> Bool,
+) -> Census? {
+  claim if result is some(census) {
+    census.network == network
+      and census.defect_allowance == defect_allowance
+      and census.order == order
+  }
+
+  Census.with_orders(network, defect_allowance, order, order, on_layer, bytes => {
+    if bytes > lookups.spare_bytes and not counts_need(bytes.ceil_div(4)) { fail TooLarge {} }
+  }) catch _ {
+    none
+  }
+}
+
+fn Census.with_orders<E>(
+  take network: Network,
+  defect_allowance: Size,
+  take order: Order,
+  take sweep_order: Order,
+  on_layer: fn(Size, Size),
+  on_need: fn(Int) fails E = ignore_need,
+) -> Census {
+  claim if succeeds {
+    result.network == old network
+      and result.defect_allowance == defect_allowance
+      and result.order == old order
+  }
+
   // An oxygen is at most one defect, so a larger allowance changes nothing.
-  diagram = sweep.build(network, sweep_order, min(defect_allowance, network.oxygens.size), on_layer)
+  max_defects = min(defect_allowance, network.oxygens.size)
+  diagram = sweep.build(network, sweep_order, max_defects, on_layer, on_need)
   Census { network, defect_allowance, order, sweep_order, diagram }
 }
 

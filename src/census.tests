@@ -140,6 +140,68 @@ test "the order of the sweep changes no count and no number" (
 
 test "a long cell of ice Ih is counted without its layers growing with its length" {
   cell = network_file.parse(shapes.ice_ih([8, 1, 2]))
-  lookups = each(0, 1_000_000_000_000)
+  lookups = Lookups { count: each(0, 1_000_000_000_000) }
   _ = Census(cell, 0, lookups, (_, nodes) => { expect nodes < 200_000 })
+}
+
+// The most memory that a sweep in this order says it may take.
+fn need_of(sample: Network, order: Order, defect_allowance: Size) -> Int {
+  var most = 0
+  _ = Census.with_orders(sample, defect_allowance, order, order, sweep.ignore_layer, bytes => {
+    most = max(most, bytes)
+  })
+
+  most
+}
+
+// Square ice, and after it what an estimate of a sweep's cost gets wrong. The decoy is 40 chains
+// that are all open at once but have no choice, so any two orders of the ice seem to cost the same.
+// The tail takes the ice's counts past 64 bits.
+fn misleading_network(has_decoy: Bool, has_tail: Bool) -> Network {
+  var text = shapes.torus(4)
+  if has_decoy {
+    for k in 0..40 { text.add("bond a{k} b{k}\nallow a{k} 1\nallow b{k} 1\n") }
+    for k in 0..40 { text.add("bond b{k} c{k}\n") }
+  }
+
+  if has_tail {
+    for k in 0..70 { text.add("bond t{k} t{k + 1}\n") }
+  }
+
+  network_file.parse(text)
+}
+
+type Percent = Int where 0 <= it <= 200
+
+test "lookups are made quick just if that fits their memory, and no answer changes" (
+  seed: u64,
+  has_decoy: Bool,
+  has_tail: Bool,
+  allows_defect: Bool,
+  spare: Percent,
+) {
+  sample = misleading_network(has_decoy, has_tail)
+  defects = Int(allows_defect)
+  var positions: List<Size> = List.filled_by(sample.bonds.size, at => at), rng = random.new(seed)
+  cheapest = Order(positions)
+  rng.shuffle(edit positions[..rng.between(16, 32)])
+  order = Order(positions)
+
+  alone = Census.with_orders(sample, defects, order, cheapest, sweep.ignore_layer)
+  need = need_of(sample, order, defects)
+  lookups = Lookups { count: 1_000_000_000_000, spare_bytes: need * spare / 100 }
+  limit = max(lookups.spare_bytes, 4 * alone.diagram.bytes)
+
+  // No sweep on the way goes past the limit either.
+  var nodes = 0
+  counted = Census.in_either_order(sample, defects, order, cheapest, lookups, (decided, more) => {
+    nodes = more + if decided == 1 { 0 } else { nodes }
+    expect 24 * nodes <= limit
+  })
+
+  ready = counted.ready_for(lookups)
+  expect counted.diagram.bytes <= limit and ready.diagram.bytes <= limit
+  expect ready.has_slow_lookups() == (need > limit)
+  expect counted.tallies() == alone.tallies()
+  expect ready.arrangement(alone.total()) == alone.arrangement(alone.total())
 }

@@ -3,7 +3,7 @@ import big { Nat }
 import cli
 import io
 import system
-import ./census { Census }
+import ./census { Census, Lookups }
 import ./examples
 import ./memory_watch { MemoryWatch }
 import ./network { Network }
@@ -61,20 +61,25 @@ fn parse_number(text: Str) -> Nat {
   fail Refusal { message: "--show takes an arrangement's number, and they start at 1" }
 }
 
-fn take_census(take network: Network, defect_allowance: Size, lookups: Int) -> Census {
-  bond_count = network.bonds.size
-  var watch = MemoryWatch {}
-  Census(network, defect_allowance, lookups, (decided, nodes) => {
-    if watch.add_layer(nodes) is some(gigabytes) {
-      Log.line("ice: the first {decided} of {bond_count} bonds need over {gigabytes} GB of memory")
-    }
-  })
+fn warn_of_memory(edit watch: MemoryWatch, bond_count: Size, decided: Size, nodes: Size) {
+  // A run can have several sweeps, and each has freed its memory before the next begins.
+  if decided == 1 { watch = MemoryWatch {} }
+  if watch.add_layer(nodes) is some(gigabytes) {
+    Log.line("ice: the first {decided} of {bond_count} bonds need over {gigabytes} GB of memory")
+  }
 }
 
 fn run(options: Options) {
   shown = options.show.map(text => parse_number(text))
   wanted = options.examples else if shown.is_empty() { default_examples } else { 0 }
-  census = take_census(read_network(options.network), options.defects, wanted + shown.size)
+  lookups = Lookups { count: wanted + shown.size }
+  network = read_network(options.network)
+  bond_count = network.bonds.size
+  var watch = MemoryWatch {}
+  var census = Census(network, options.defects, lookups, (decided, nodes) => {
+    warn_of_memory(edit watch, bond_count, decided, nodes)
+  })
+
   total = census.total()
   if shown.first_where(number => number.compare(total) > 0) is some(number) {
     fail Refusal { message: "there's no arrangement {number}, since the total is {total}" }
@@ -91,6 +96,10 @@ fn run(options: Options) {
 
   // The examples can take much longer than the counts, which shouldn't wait for them in a pipe.
   _ = Stdout.flush()
+  census = census.ready_for(lookups, (decided, nodes) => {
+    warn_of_memory(edit watch, bond_count, decided, nodes)
+  })
+
   size = examples.count(wanted, total)
   for index in 0..size { print_example(census, examples.number(index, size, total)) }
 

@@ -209,20 +209,31 @@ fn cost(network: Network, order: Order) -> F64 {
 // A sweep that costs less than this takes no longer than searching for a better one.
 const negligible_cost = 4_000_000.0
 
-// The order to sweep in, if `lookups` arrangements will then be asked for by number. This can
-// change from one version to the next, since no answer depends on it.
-pub fn for_sweep(network: Network, numbering: Order, lookups: Int) -> Order {
+// The cheapest order to count in. This can change from one version to the next, since no answer
+// depends on it.
+pub fn for_sweep(network: Network, numbering: Order) -> Order {
   var best = copy numbering, best_cost = cost(network, numbering)
   if best_cost < negligible_cost { return best }
 
-  // In any other order, a lookup takes a sweep for each bond. They shrink so fast that it's about
-  // as much as a whole sweep for every 16.
-  sweeps = 1.0 + F64(lookups) * F64(network.bonds.size) / 16.0
   for lead in [1, 2] {
     order = search(network, lead)
-    order_cost = sweeps * cost(network, order)
+    order_cost = cost(network, order)
     if order_cost < best_cost { (best, best_cost) = (order, order_cost) }
   }
 
   best
+}
+
+// Whether a sweep in the numbering's order would save time, if `lookups` arrangements are asked for
+// by number.
+pub fn numbering_pays(network: Network, numbering: Order, cheapest: Order, lookups: Int) -> Bool {
+  // In any other order, a lookup takes a sweep for each bond. They shrink so fast that it's about
+  // as much as a whole sweep for every 16.
+  sweeps = 1.0 + F64(lookups) * F64(network.bonds.size) / 16.0
+  cheapest != numbering and cost(network, numbering) <= sweeps * cost(network, cheapest)
+}
+
+// Whether a sweep in the cheapest order would add little to one in the numbering's.
+pub fn is_far_cheaper(network: Network, numbering: Order, cheapest: Order) -> Bool {
+  8.0 * cost(network, cheapest) < cost(network, numbering)
 }

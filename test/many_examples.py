@@ -25,8 +25,3 @@ refusal = subprocess.run(
     text=True, capture_output=True, timeout=a_few_seconds,
 )
 assert (refusal.returncode, refusal.stdout) == (2, "") and str(TOTAL) in refusal.stderr
-
-# This cell's examples are quick once it has been swept in their order, which fits. One at a time,
-# they would take most of an hour.
-with Run(EXAMPLES / "ice-ih-80.txt", "--examples", 1000, "--show", 2) as run:
-    run.read_until("Arrangement 2:")

@@ -1,0 +1,7 @@
+#!/usr/bin/env python3
+"""Tests that many examples of a long cell are still quick, where there's the memory for that."""
+from watched import EXAMPLES, Run
+
+# A sweep in the numbering's order takes 2 GB and 15 s. One at a time, these would take an hour.
+with Run(EXAMPLES / "ice-ih-80.txt", "--examples", 1000, "--show", 2) as run:
+    run.read_until("Arrangement 2:")
