@@ -43,8 +43,8 @@ None.
   called forced. That's an answer, and the exit code is 0.
 - `--show` with a number above the total is refused, and no report is printed. With `--examples` as
   well, the spread examples come first.
-- The counts, and each slow example, are written out as soon as they're found, into a pipe too. A long
-  cell's counts don't wait for the sweep that would make its examples quick.
+- The counts, and each slow example, are written out as soon as they're found, into a pipe too. A
+  long cell's counts don't wait for the sweep that would make its examples quick.
 - Arrangements with the same number of defects are numbered in an order that depends only on the
   network's bonds and pins, as they're listed. The sweep may take another, which changes no answer.
 - There's no limit on a network's size. Once a sweep's states need 1 GB, and each time that doubles,

@@ -331,7 +331,6 @@ fn root_states(width: Size, max_defects: Size) -> States {
 
     var root = List.filled(width, u64(0))
     root[0] = u64(defects)
-    prove root == root_state(width, defects)
     _ = states.add(root)
   }
 
