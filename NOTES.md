@@ -4,20 +4,23 @@
 None.
 
 ## Rules that must always hold
-1. The totals are exact. Every arrangement that keeps my pins and my defect allowance is counted
-   once, under its own number of defects, and nothing else is counted.
+1. The totals are exact. Every arrangement that keeps my pins, my defect allowance and any `flux`
+   line is counted once, under its own number of defects, and no other is counted or shown.
 2. Every arrangement puts exactly one hydrogen on each bond, including bonds that wrap around the
    cell.
 3. A bond's two directional counts always sum to the total.
 4. A bond is reported as forced only when its opposite direction has a count of zero.
-5. An example never breaks one of my pins, and has just the defects that it says it has.
+5. An example never breaks one of my pins or my `flux` line, and has just the defects and the flux
+   that it says it has.
 6. Each number from 1 to the total names a different arrangement.
 7. For the same file, a number that I've written down goes on naming the same arrangement, whatever
    the defect allowance, and in later versions too. That holds even where renumbering would make an
    example faster.
-8. No part of a word on a `bond`, `pin` or `allow` line is ever dropped as a comment.
+8. No part of a word on a `bond`, `pin`, `allow` or `flux` line is ever dropped as a comment.
 9. Asking for examples never takes a run beyond about 3 GB, or four times what its counts need if
    that's more.
+10. Each row of the flux table is exactly the count that a `flux` line for that row gives at that
+    number of defects, and the rows sum to the totals.
 
 ## Other rules
 - One defect is one oxygen outside its allowance, however far outside. So a fully bonded oxygen that
@@ -30,6 +33,11 @@ None.
 - These are refused: a network with no bonds, a bond that's listed twice (even from its other end),
   an oxygen's fifth bond, a bond that's pinned both ways, a second allowance for one oxygen, and an
   allowance for a fully bonded oxygen or for more hydrogens than it has bonds.
+- A `flux` line's numbers are written like a shift's: they may have a `+`, and one that doesn't fit
+  in 64 bits is refused. A range needs both its ends, which may be the same. The summary gives each
+  value in the form that it was written in, without a `+` or leading zeros.
+- If flux is asked for, a network is refused when the sizes of its shifts along one axis add up to
+  2^63 or more.
 - A name can't hold a `#`. A line's first `#` starts a comment only where it begins the line or
   follows a space or a tab, and any line where it directly follows a word is refused. A form feed or
   a CR at either end of a line is skipped, so a `#` after a leading one still begins the line.
@@ -46,7 +54,9 @@ None.
 - The counts, and each slow example, are written out as soon as they're found, into a pipe too. A
   long cell's counts don't wait for the sweep that would make its examples quick.
 - Arrangements with the same number of defects are numbered in an order that depends only on the
-  network's bonds and pins, as they're listed. The sweep may take another, which changes no answer.
+  network's bonds and pins, as they're listed. A `flux` line only leaves some of them out. The sweep
+  may take another order, which changes no answer.
 - There's no limit on a network's size. Once a sweep's states need 1 GB, and each time that doubles,
   a line on standard error says so. That's a lower bound, as it leaves out counts past 64 bits.
-  A sweep that's tried for the examples warns too, even if it's then given up.
+  A sweep that's tried for the examples warns too, even if it's then given up. A `flux` line and the
+  flux table each take sweeps of their own, which warn in the same way.
