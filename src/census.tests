@@ -141,7 +141,7 @@ test "the order of the sweep changes no count and no number" (
 test "a long cell of ice Ih is counted without its layers growing with its length" {
   cell = network_file.parse(shapes.ice_ih([8, 1, 2]))
   lookups = Lookups { count: each(0, 1_000_000_000_000) }
-  _ = Census(cell, 0, lookups, (_, nodes) => { expect nodes < 200_000 })
+  _ = Census(cell, 0, lookups, (_, bytes) => { expect bytes < 24 * 200_000 })
 }
 
 // The most memory that a sweep in this order says it may take.
@@ -193,10 +193,10 @@ test "lookups are made quick just if that fits their memory, and no answer chang
   limit = max(lookups.spare_bytes, 4 * alone.diagram.bytes)
 
   // No sweep on the way goes past the limit either.
-  var nodes = 0
+  var taken = 0
   counted = Census.in_either_order(sample, defects, order, cheapest, lookups, (decided, more) => {
-    nodes = more + if decided == 1 { 0 } else { nodes }
-    expect 24 * nodes <= limit
+    taken = more + if decided == 1 { 0 } else { taken }
+    expect taken <= limit
   })
 
   ready = counted.ready_for(lookups)

@@ -61,10 +61,10 @@ fn parse_number(text: Str) -> Nat {
   fail Refusal { message: "--show takes an arrangement's number, and they start at 1" }
 }
 
-fn warn_of_memory(edit watch: MemoryWatch, bond_count: Size, decided: Size, nodes: Size) {
+fn warn_of_memory(edit watch: MemoryWatch, bond_count: Size, decided: Size, bytes: Size) {
   // A run can have several sweeps, and each has freed its memory before the next begins.
   if decided == 1 { watch = MemoryWatch {} }
-  if watch.add_layer(nodes) is some(gigabytes) {
+  if watch.add_layer(bytes) is some(gigabytes) {
     Log.line("ice: the first {decided} of {bond_count} bonds need over {gigabytes} GB of memory")
   }
 }
@@ -76,8 +76,8 @@ fn run(options: Options) {
   network = read_network(options.network)
   bond_count = network.bonds.size
   var watch = MemoryWatch {}
-  var census = Census(network, options.defects, lookups, (decided, nodes) => {
-    warn_of_memory(edit watch, bond_count, decided, nodes)
+  var census = Census(network, options.defects, lookups, (decided, bytes) => {
+    warn_of_memory(edit watch, bond_count, decided, bytes)
   })
 
   total = census.total()
@@ -96,8 +96,8 @@ fn run(options: Options) {
 
   // The examples can take much longer than the counts, which shouldn't wait for them in a pipe.
   _ = Stdout.flush()
-  census = census.ready_for(lookups, (decided, nodes) => {
-    warn_of_memory(edit watch, bond_count, decided, nodes)
+  census = census.ready_for(lookups, (decided, bytes) => {
+    warn_of_memory(edit watch, bond_count, decided, bytes)
   })
 
   size = examples.count(wanted, total)

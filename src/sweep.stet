@@ -337,21 +337,19 @@ fn root_states(width: Size, max_defects: Size) -> States {
   states
 }
 
-pub fn ignore_layer(_decided: Size, _nodes: Size) {}
+pub fn ignore_layer(_decided: Size, _bytes: Size) {}
 
-// Builds the diagram whose layers decide the bonds in this order. The paths from root d are the
-// arrangements with exactly d defects.
-// After each layer, `on_layer` gets the number of bonds decided, and that of the layer's nodes.
-// Before each, `on_need` gets the bytes that it may take to go on, and can fail to stop the sweep.
-pub fn build<E>(
+// The layers that `build` counts. Each of their nodes will come to take `bytes_per_node`.
+fn lay_out<E>(
   network: Network,
   order: Order,
   max_defects: Size,
-  on_layer: fn(Size, Size) = ignore_layer,
-  on_need: fn(Int) fails E = ignore_need,
-) -> Diagram {
+  bytes_per_node: Size,
+  on_layer: fn(Size, Size),
+  on_need: fn(Int) fails E,
+) -> List<Layer> {
   require order.positions.size == network.bonds.size, network.bonds.size > 0
-  claim if succeeds { is_exact(result.layers, network, order, max_defects) }
+  claim if succeeds { is_exact(result, network, order, max_defects) }
 
   Plan { steps, state_width } = plan(network, order)
   finish = List.filled(state_width, u64(0))
@@ -372,7 +370,7 @@ pub fn build<E>(
     nodes += states.size
     capacity = 2 * states.size + 1
     tables = states.bytes() + most_bytes(state_width, capacity)
-    on_need(max(nodes * arc_bytes + tables, nodes * node_bytes))
+    on_need(max(nodes * arc_bytes + tables, nodes * bytes_per_node))
     var next = States(state_width, capacity)
 
     // Only node 0 counts after the last layer, so a path that still lacks a defect is left out.
@@ -385,7 +383,7 @@ pub fn build<E>(
     }
 
     layers.push(layer)
-    on_layer(depth + 1, states.size)
+    on_layer(depth + 1, states.size * bytes_per_node)
     states = next
   }
 
@@ -403,5 +401,22 @@ pub fn build<E>(
     path_is_arrangement(network, order, layers, steps, states, root, placing.ends)
   }
 
-  Diagram(layers, on_need)
+  layers
+}
+
+// Builds the diagram whose layers decide the bonds in this order. The paths from root d are the
+// arrangements with exactly d defects.
+// After each layer, `on_layer` gets the number of bonds decided, and the bytes that the layer adds.
+// Before each, `on_need` gets the bytes that it may take to go on, and can fail to stop the sweep.
+pub fn build<E>(
+  network: Network,
+  order: Order,
+  max_defects: Size,
+  on_layer: fn(Size, Size) = ignore_layer,
+  on_need: fn(Int) fails E = ignore_need,
+) -> Diagram {
+  require order.positions.size == network.bonds.size, network.bonds.size > 0
+  claim if succeeds { is_exact(result.layers, network, order, max_defects) }
+
+  Diagram(lay_out(network, order, max_defects, node_bytes, on_layer, on_need), on_need)
 }

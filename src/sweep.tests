@@ -46,8 +46,8 @@ test "more oxygens can be open than one word holds" {
 test "the progress is reported after each layer" {
   var reports = List<(Int, Int)>()
   ring = network_file.parse("bond a b\nbond b c\nbond c a\nallow a 1\nallow b 1\nallow c 1")
-  _ = build(ring, Order([0, 1, 2]), 0, (decided, nodes) => reports.push((decided, nodes)))
-  expect reports == [(1, 1), (2, 2), (3, 2)]
+  _ = build(ring, Order([0, 1, 2]), 0, (decided, bytes) => reports.push((decided, bytes)))
+  expect reports == [(1, 24), (2, 2 * 24), (3, 2 * 24)]
 }
 
 // Deciding all the teeth first leaves most of the spine open at once.
@@ -83,17 +83,17 @@ data TooLarge {}
 
 test "a sweep can be stopped before it takes the memory" {
   comb = model.random_comb(1)
-  var nodes = 0
+  var taken = 0
   expect build(
     comb,
     teeth_first(comb),
     1,
-    (_, more) => { nodes += more },
+    (_, more) => { taken += more },
     bytes => {
       if bytes > 100_000 { fail TooLarge {} }
     },
   ) fails TooLarge {}
-  expect 0 < 24 * nodes <= 100_000
+  expect 0 < taken <= 100_000
 }
 
 test "a probe reaches just the size of the diagram's nodes" (seed: u64, max_defects: Defects) {
