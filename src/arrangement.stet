@@ -1,5 +1,6 @@
 // One placing of the hydrogens, and what the ice rules say about it. This works straight from the
 // network, so it can check what a sweep finds.
+import ./flux { net_of }
 import ./network { End, Network }
 
 // `ends` says which end of each bond its hydrogen is nearer, in the network's order.
@@ -43,9 +44,15 @@ pub spec fn keeps_pins(network: Network, ends: [End]) -> Bool {
     and every at, bond in network.bonds { bond.pin is none or bond.pin == ends[at] }
 }
 
+// Whether they keep all that no defect allowance can excuse.
+pub spec fn keeps_pins_and_flux(network: Network, ends: [End]) -> Bool {
+  keeps_pins(network, ends)
+    and if network.flux is some(rule) { rule.accepts(net_of(network, ends)) }
+}
+
 // Whether these ends are an arrangement with exactly this many defects.
 pub spec fn is_arrangement(network: Network, ends: [End], count: Int) -> Bool {
-  keeps_pins(network, ends) and defect_count(network, ends) == count
+  keeps_pins_and_flux(network, ends) and defect_count(network, ends) == count
 }
 
 pub fn defects(network: Network, ends: [End]) -> List<Defect> {
@@ -65,7 +72,8 @@ pub fn defects(network: Network, ends: [End]) -> List<Defect> {
   found
 }
 
-// Whether it has one hydrogen on each bond, keeps every pin, and has as many defects as it says.
+// Whether it has one hydrogen on each bond, keeps every pin and the flux line, and has as many
+// defects as it says.
 pub fn Arrangement.fits(self, network: Network) -> Bool {
   claim result == is_arrangement(network, @ends, @defect_count)
 
@@ -74,5 +82,6 @@ pub fn Arrangement.fits(self, network: Network) -> Bool {
     if bond.pin == @ends[at].opposite() { return false }
   }
 
+  if network.flux is some(rule) and not rule.has(flux.of(network, @ends)) { return false }
   defects(network, @ends).size == @defect_count
 }

@@ -161,7 +161,7 @@ pub fn Census.totals_by_defects(self) -> List<Nat> {
   @diagram.root_counts().map(count => count.to_nat())
 }
 
-// The number of arrangements that keep the pins and the defect allowance.
+// The number of arrangements that keep the pins, the flux line and the defect allowance.
 pub spec fn Census.size(self) -> Int { count_allowed(@network, @defect_allowance) }
 
 // The most defects that one of them could have.
@@ -304,7 +304,8 @@ pub fn Census.arrangement(self, number: Nat) -> Arrangement? {
   found
 }
 
-// No arrangement that keeps the pins and the defect allowance is missing: its number finds it.
+// No arrangement that keeps the pins, the flux line and the defect allowance is missing: its number
+// finds it.
 pub proof fn Census.lists_each_arrangement(self, ends: [End], number: Nat) {
   require is_allowed(@network, ends, @defect_allowance) and number.value() == @number_of(ends)
   claim if @arrangement(number) returns answer { answer is some(found) and found.ends == ends }

@@ -32,8 +32,13 @@ test "with every defect allowed, each way to place the hydrogens is counted once
 
 type Defects = Int where 0 <= it <= 8
 
+// Each random network is tried as it is, and as a cell that mostly has a flux line.
+fn each_sample(seed: u64) -> Network {
+  if each(false, true) { model.random_cell(seed) } else { model.random_network(seed) }
+}
+
 test "each bond's two counts are the model's" (seed: u64, defect_allowance: Defects) {
-  sample = model.random_network(seed)
+  sample = each_sample(seed)
   expected = model.arrangements(sample, defect_allowance)
   census = Census(sample, defect_allowance)
   expect census.total() == Nat.from_u64(u64(expected.size))
@@ -47,18 +52,34 @@ test "the numbers name each of the model's arrangements once" (
   seed: u64,
   defect_allowance: Defects,
 ) {
-  sample = model.random_network(seed)
+  sample = each_sample(seed)
   expected = model.arrangements(sample, defect_allowance)
   census = Census(sample, defect_allowance)
-  listed = List.filled_by(expected.size, rank => {
-    census.arrangement(Nat.from_u64(u64(rank + 1))) else panic("the number is within the total")
-  })
-
-  expect Set.of(listed.map(found => (found.ends, Int(found.defect_count))))
+  all = listed(census)
+  expect all.size == expected.size
+  expect Set.of(all.map(found => (found.ends, Int(found.defect_count))))
     == Set.of(expected.map(placing => (placing.ends, placing.defects)))
-  expect listed.map(found => found.defect_count).is_sorted()
+  expect all.map(found => found.defect_count).is_sorted()
   expect census.arrangement(Nat.zero()) is none
   expect census.arrangement(Nat.from_u64(u64(expected.size + 1))) is none
+}
+
+fn listed(census: Census) -> List<Arrangement> {
+  size = census.total().to_u64() else panic("it has at most 9 bonds")
+  List.filled_by(Int(size), rank => {
+    census.arrangement(Nat.from_u64(u64(rank + 1))) else panic("the number is within the total")
+  })
+}
+
+test "a flux line leaves the arrangements that fit in the order that they had" (
+  seed: u64,
+  defect_allowance: Defects,
+) {
+  cell = model.random_cell(seed)
+  fitting = Set.of(model.arrangements(cell, defect_allowance).map(placing => placing.ends))
+  without_line = listed(Census(Network { ..cell, flux: none }, defect_allowance))
+  expect listed(Census(cell, defect_allowance))
+    == without_line.filter(found => fitting.has(found.ends))
 }
 
 test "a larger defect allowance leaves the numbers as they were" {
@@ -124,7 +145,7 @@ test "the order of the sweep changes no count and no number" (
   seed: u64,
   defect_allowance: Defects,
 ) {
-  sample = model.random_network(seed)
+  sample = each_sample(seed)
   usual = Census(sample, defect_allowance)
   var positions = copy usual.order.positions, rng = random.new(seed)
   rng.shuffle(edit positions)

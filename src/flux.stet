@@ -85,19 +85,20 @@ pub spec fn Span.accepts(self, value: Int) -> Bool {
   }
 }
 
-// The part of the range from `low` to `high` that it accepts. That runs backward if there's none.
-pub fn Span.cut(self, low: Int, high: Int) -> (Int, Int) {
+// The lowest and the highest Int that it accepts.
+pub fn Span.bounds(self) -> (Int, Int) {
   match self {
-    :anything => (low, high)
-    :exactly(wanted) => (max(low, wanted), min(high, wanted))
-    :between(from, to) => (max(low, from), min(high, to))
+    :anything => (Int.min_value(), Int.max_value())
+    :exactly(wanted) => (wanted, wanted)
+    :between(low, high) => (low, high)
   }
 }
 
 fn Span.has(self, value: Int) -> Bool {
   claim result == @accepts(value)
 
-  @cut(value, value) == (value, value)
+  (low, high) = @bounds()
+  low <= value <= high
 }
 
 pub data FluxRule { x: Span, y: Span, z: Span }

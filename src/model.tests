@@ -3,6 +3,7 @@
 // program's code.
 import big { Nat }
 import random
+import ./flux { FluxRule, Span }
 import ./network { Bond, End, Network, Oxygen, Shift }
 
 // Has up to 7 oxygens and 9 bonds, with pins, odd allowances, repeated pairs and bonds to an
@@ -35,9 +36,51 @@ pub fn random_network(seed: u64) -> Network {
   Network { oxygens, bonds }
 }
 
-pub data Placing { ends: List<End>, defects: Int }
+// A random network with small shifts along all three axes, so that many placings share a flux. It
+// mostly has a flux line, which lies around the flux of one placing or just misses it.
+pub fn random_cell(seed: u64) -> Network {
+  var cell = random_network(seed), rng = random.new(~seed), planted = [0, 0, 0]
+  for edit bond in cell.bonds {
+    cells = List.filled_by(3, _ => if rng.chance(0.5) { 0 } else { rng.between(-2, 2) })
+    bond.shift = Shift { a: cells[0], b: cells[1], c: cells[2] }
+    sign = if bond.pin == :first or (bond.pin is none and rng.chance(0.5)) { 1 } else { -1 }
+    for axis in 0..3 { planted[axis] += sign * cells[axis] }
+  }
 
-// Every arrangement that keeps the pins and has at most this many defects.
+  spans: List<Span> = planted.map(value => match rng.below(12) {
+    0..=3 => Span.anything
+    4..=6 => Span.exactly(value)
+    7 => Span.exactly(value + rng.between(-2, 2))
+    else => Span.between(value - rng.below(5), value + rng.below(5))
+  })
+
+  if rng.chance(0.8) {
+    cell.flux = FluxRule { x: spans[0], y: spans[1], z: spans[2] }
+  }
+
+  cell
+}
+
+pub data Placing { ends: List<End>, defects: Int, flux: (Int, Int, Int) }
+
+fn flux_of(network: Network, ends: [End]) -> (Int, Int, Int) {
+  var x = 0, y = 0, z = 0
+  for position, bond in network.bonds {
+    sign = if ends[position] is :first { 1 } else { -1 }
+    x += sign * bond.shift.a
+    y += sign * bond.shift.b
+    z += sign * bond.shift.c
+  }
+
+  (x, y, z)
+}
+
+fn is_in(value: Int, span: Span) -> Bool {
+  if span is :between(low, high) { return low <= value and value <= high }
+  span == :anything or span == :exactly(value)
+}
+
+// Every arrangement that keeps the pins and the flux line, and has at most this many defects.
 pub fn arrangements(network: Network, max_defects: Int) -> List<Placing> {
   var found = List<Placing>()
   for bits in 0..1 << network.bonds.size {
@@ -54,7 +97,15 @@ pub fn arrangements(network: Network, max_defects: Int) -> List<Placing> {
       if not oxygen.allowance.any(allowed => allowed == kept[position]) { defects += 1 }
     }
 
-    if not breaks_pin and defects <= max_defects { found.push(Placing { ends, defects }) }
+    (x, y, z) = flux_of(network, ends)
+    if network.flux is some(line)
+        and not (is_in(x, line.x) and is_in(y, line.y) and is_in(z, line.z)) {
+      continue
+    }
+
+    if not breaks_pin and defects <= max_defects {
+      found.push(Placing { ends, defects, flux: (x, y, z) })
+    }
   }
 
   found
@@ -104,7 +155,8 @@ pub fn random_comb(seed: u64) -> Network {
 data Partial { defects: Int, kept: List<(Size, Int)> }
 
 // The number of arrangements with no defects, with one, and so on. It takes the bonds as they're
-// listed, and only judges an oxygen after its last one. Every oxygen has to have a bond.
+// listed, and only judges an oxygen after its last one. Every oxygen has to have a bond, and there
+// can't be a flux line.
 pub fn totals(network: Network, max_defects: Int) -> List<Nat> {
   var left = network.oxygens.map(oxygen => Int(oxygen.bond_count))
   var ways = Map.of_pairs([(Partial { defects: 0, kept: [] }, Nat.from_u64(1))])

@@ -1,4 +1,5 @@
 // A network of oxygens and the bonds between them, and what the ice rules ask of each oxygen.
+import ./flux { FluxRule }
 
 // A fully bonded oxygen has this many bonds. One with fewer is on the surface.
 pub const full_bonds = 4
@@ -38,7 +39,8 @@ pub data Oxygen { name: Text, bond_count: UpToFour, allowance: List<UpToFour> }
 
 pub fn Oxygen.is_on_surface(self) -> Bool { @bond_count < full_bonds }
 
-pub data Network { oxygens: List<Oxygen>, bonds: List<Bond> }
+// `flux` is its flux line, if it has one.
+pub data Network { oxygens: List<Oxygen>, bonds: List<Bond>, flux: FluxRule? = none }
 
 // How many ends of these bonds are at this oxygen.
 pub spec fn ends_at(bonds: [Bond], oxygen: Int) -> Int {

@@ -1,5 +1,5 @@
 // The order in which a sweep decides the bonds.
-import ./network { End }
+import ./network { End, Network, Shift }
 
 // `positions[depth]` is the position of the bond that's decided at that depth, and `depths` is the
 // inverse. So each bond is decided exactly once.
@@ -14,6 +14,11 @@ pub spec fn Order.choices(self, ends: [End]) -> [End] {
   claim result.size == @positions.size
 
   @positions.map(position => ends.get(position) else :first)
+}
+
+// The bonds' shifts, in the order that they're decided.
+pub fn Order.shifts(self, network: Network) -> List<Shift> {
+  @positions.map(position => network.bonds[position].shift)
 }
 
 pub fn Order.new(take positions: List<Size>) -> Order {

@@ -1,6 +1,6 @@
 // The numbers that a report has to give, defined by trying every way to place the hydrogens. These
 // are for claims, and never run.
-import ./arrangement { defect_count, is_arrangement, keeps_pins }
+import ./arrangement { defect_count, is_arrangement, keeps_pins_and_flux }
 import ./network { End, Network }
 
 // Every way to put one hydrogen on each of this many bonds.
@@ -27,9 +27,9 @@ pub proof fn each_placing_is_listed_once(placing: [End]) {
   }
 }
 
-// Whether these ends keep the pins and the defect allowance.
+// Whether these ends keep the pins, the flux line and the defect allowance.
 pub spec fn is_allowed(network: Network, ends: [End], defect_allowance: Int) -> Bool {
-  keeps_pins(network, ends) and defect_count(network, ends) <= defect_allowance
+  keeps_pins_and_flux(network, ends) and defect_count(network, ends) <= defect_allowance
 }
 
 pub spec fn count_with_defects(network: Network, defects: Int) -> Int {

@@ -1,6 +1,6 @@
 // The number that each arrangement has. It's defined from the network and the order of its bonds
 // alone, so no defect allowance can change it.
-import ./arrangement { defect_count, keeps_pins }
+import ./arrangement { defect_count, keeps_pins_and_flux }
 import ./network { End, Network }
 import ./order { Order }
 import ./placings { count_allowed, each_placing_is_listed_once, is_allowed, placings }
@@ -14,7 +14,7 @@ pub spec fn is_earlier(a: [End], b: [End]) -> Bool {
 
 // Arrangements are in order of their defects, and then of their choices.
 pub spec fn comes_before(network: Network, order: Order, a: [End], b: [End]) -> Bool {
-  keeps_pins(network, a)
+  keeps_pins_and_flux(network, a)
     and (defect_count(network, a) < defect_count(network, b)
       or (defect_count(network, a) == defect_count(network, b)
         and is_earlier(order.choices(a), order.choices(b))))
@@ -84,7 +84,9 @@ proof fn numbers_rise(network: Network, order: Order, a: [End], b: [End]) {
 
 // No two arrangements have the same number.
 pub proof fn numbers_differ(network: Network, order: Order, a: [End], b: [End]) {
-  require order.positions.size == network.bonds.size, keeps_pins(network, a), keeps_pins(network, b)
+  require order.positions.size == network.bonds.size,
+    keeps_pins_and_flux(network, a),
+    keeps_pins_and_flux(network, b)
   claim (number_of(network, order, a) == number_of(network, order, b)) == (a == b)
 
   order.choices_differ(a, b)

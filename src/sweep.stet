@@ -11,6 +11,7 @@ part probe, sweep_model, touch_lemmas, plan_lemmas, build_lemmas
 import ./arrangement { defect_count, is_arrangement, is_defect, keeps_pins, kept_by }
 import ./diagram { Diagram, Layer, Node, arc_bytes, dead_end, ignore_need, node_after, node_bytes }
 import ./exact { Placing, is_exact }
+import ./narrowing { old_node_bytes }
 import ./network { Bond, End, Network, UpToFour }
 import ./order { Order }
 import ./states { States, most_bytes }
@@ -339,7 +340,8 @@ fn root_states(width: Size, max_defects: Size) -> States {
 
 pub fn ignore_layer(_decided: Size, _bytes: Size) {}
 
-// The layers that `build` counts. Each of their nodes will come to take `bytes_per_node`.
+// The layers that `build` would count if there were no flux line. Each of their nodes will come to
+// take `bytes_per_node`.
 fn lay_out<E>(
   network: Network,
   order: Order,
@@ -418,5 +420,11 @@ pub fn build<E>(
   require order.positions.size == network.bonds.size, network.bonds.size > 0
   claim if succeeds { is_exact(result.layers, network, order, max_defects) }
 
-  Diagram(lay_out(network, order, max_defects, node_bytes, on_layer, on_need), on_need)
+  bytes_per_node = if network.flux is none { node_bytes } else { old_node_bytes }
+  var layers = lay_out(network, order, max_defects, bytes_per_node, on_layer, on_need)
+  if network.flux is some(rule) {
+    layers = narrowing.narrow(layers, order.shifts(network), rule, on_layer, on_need)
+  }
+
+  Diagram(layers, on_need)
 }
