@@ -5,6 +5,7 @@ import io
 import system
 import ./census { Census, Lookups }
 import ./examples
+import ./flux
 import ./memory_watch { MemoryWatch }
 import ./network { Network }
 import ./network_file
@@ -46,8 +47,8 @@ fn read_network(file: cli.FileOrDash) -> Network {
 // Prints a part of the report, after a blank line.
 fn print_part(text: Str) { Console.print("\n{text.trim_end()}") }
 
-fn print_example(census: Census, number: Nat) {
-  print_part(report.example(census, number))
+fn print_example(census: Census, number: Nat, shows_flux: Bool) {
+  print_part(report.example(census, number, shows_flux))
 
   // A quick example takes less time than a flush, and the next ones soon fill the buffer.
   if census.has_slow_lookups() { _ = Stdout.flush() }
@@ -74,6 +75,11 @@ fn run(options: Options) {
   wanted = options.examples else if shown.is_empty() { default_examples } else { 0 }
   lookups = Lookups { count: wanted + shown.size }
   network = read_network(options.network)
+  uses_flux = network.flux is not none
+  if uses_flux and not flux.can_add_shifts(network) {
+    fail Refusal { message: "the shifts are too large to add up to a flux" }
+  }
+
   bond_count = network.bonds.size
   var watch = MemoryWatch {}
   var census = Census(network, options.defects, lookups, (decided, bytes) => {
@@ -88,7 +94,7 @@ fn run(options: Options) {
   Console.print(report.summary(census.network).trim_end())
   print_part(report.totals(census))
   if total.is_zero() {
-    print_part("No arrangement fits these pins and allowances.")
+    print_part(report.nothing_fits(census.network))
     return
   }
 
@@ -101,9 +107,11 @@ fn run(options: Options) {
   })
 
   size = examples.count(wanted, total)
-  for index in 0..size { print_example(census, examples.number(index, size, total)) }
+  for index in 0..size {
+    print_example(census, examples.number(index, size, total), uses_flux)
+  }
 
-  for number in shown { print_example(census, number) }
+  for number in shown { print_example(census, number, uses_flux) }
 }
 
 fn main() -> u8 {

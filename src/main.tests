@@ -146,6 +146,70 @@ test "with no arrangements, no bond is called forced" with scenarios {
   })
 }
 
+test "a flux line is never broken, and can force a bond" with scenarios {
+  text = "bond a b\nbond b a 1 0 0\nbond a b 0 1 0\nbond b a 0 0 1\npin a b -1 0 0\nflux -1 1 1\n"
+  with_tool(() => {
+    expect run_command("- --defects 2", input: text) == CommandResult {
+      stdout: """
+        Oxygens: 2 (0 on the surface)
+        Bonds: 4 (3 wrapping, 1 pinned)
+        Flux: -1 1 1
+
+        defects  arrangements
+              0             1
+              1             0
+              2             1
+          total             2
+
+        bond         near first  near second     bias
+        a--b                  1            1   0.0000
+        b--a[1,0,0]           0            2  -1.0000  pinned b<-a[1,0,0]
+        a--b[0,1,0]           2            0  +1.0000  forced a->b[0,1,0]
+        b--a[0,0,1]           2            0  +1.0000  forced b->a[0,0,1]
+
+        Arrangement 1: 0 defects, flux -1 1 1
+            a<-b b<-a[1,0,0] a->b[0,1,0] b->a[0,0,1]
+
+        Arrangement 2: 2 defects (a keeps 3, b keeps 1), flux -1 1 1
+            a->b b<-a[1,0,0] a->b[0,1,0] b->a[0,0,1]
+
+        """,
+    }
+
+    expect run_command("- --defects 2 --show 3", input: text)
+      == refused("there's no arrangement 3, since the total is 2")
+  })
+}
+
+test "a mistake in a flux line is refused, with the line's number" with scenarios {
+  with_tool(() => {
+    expect run_command("-", input: "flux 0 0 0\nbond a b 1 0 0\nflux 0 0 0\n")
+      == refused("line 3: there's already a flux line")
+    expect run_command("-", input: "bond a b 1 0 0\nflux 1..-1 0 0\n")
+      == refused("line 2: this range runs backward. Put its lower end first")
+  })
+}
+
+test "shifts are refused only if flux is asked for, and they're too large to add" with scenarios {
+  most = Int.max_value()
+  largest = "bond a b {most - 1} 0 0\nbond b c -1 {-most} 0\n"
+  with_tool(() => {
+    for (line, own) in [
+      ("{most} {most} 0", "{most} {most} 0"),
+      ("{-most - 1}..{-most} * *", "{-most} {-most} 0"),
+      ("0..{most} {-most - 1}..0 0", "{most - 2} {-most} 0"),
+    ] {
+      report = run_command("-", input: "{largest}flux {line}").stdout
+      expect report.contains("total             1\n") and report.contains("defects, flux {own}\n")
+    }
+
+    too_large = "{largest}bond c d 1 0 0\n"
+    expect run_command("-", input: too_large).exit_code == 0
+    expect run_command("-", input: "{too_large}flux * * *")
+      == refused("the shifts are too large to add up to a flux")
+  })
+}
+
 // The numbers of the arrangements that a command shows.
 fn numbers_shown(arguments: Str) -> List<Text> {
   report = run_command(arguments).stdout
@@ -256,6 +320,7 @@ test "the printed report agrees with the model" (seed: u64, defects: Defects) wi
 test "a damaged network is counted or refused, and never crashes" (position: u16, byte: u8?)
     with scenarios {
   var input = copy "bond a b # x\nbond b a 1 0 -1\nbond b b 0 1 0\npin b a\nallow a 0 2\n".bytes
+  input.extend("flux * -1..1 1\n")
   index = Int(position) % input.size
   if byte is some(new_byte) { input[index] = new_byte } else { input.truncate(index) }
   with_tool(() => {

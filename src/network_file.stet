@@ -1,5 +1,6 @@
 // Reads the text that describes a network. README.md gives the format.
 import unicode
+import ./flux { FluxRule, Span }
 import ./network { Bond, End, Network, Oxygen, Shift, UpToFour, full_bonds, water_allowance }
 
 pub type Problem =
@@ -17,6 +18,9 @@ pub type Problem =
   | not_on_surface(Text)
   | allowance_above_bonds(Text)
   | repeated_allowance(Text)
+  | malformed_flux
+  | backward_range
+  | repeated_flux
 
 pub fn Problem.message(self) -> Text {
   match self {
@@ -24,7 +28,7 @@ pub fn Problem.message(self) -> Text {
       "there's a hidden character, U+{Int(c).hex(4).upper_ascii()}. Use plain spaces and newlines"
     :hash_touches_word =>
       "a # touches a word. A name can't hold a #, and a comment needs a space before it"
-    :unknown_keyword => "a line has to start with bond, pin or allow"
+    :unknown_keyword => "a line has to start with bond, pin, allow or flux"
     :malformed_bond => "expected two oxygens, and then three whole numbers if the bond wraps"
     :bond_to_itself => "an oxygen can only bond to itself in another cell, so give a shift"
     :repeated_bond =>
@@ -37,6 +41,10 @@ pub fn Problem.message(self) -> Text {
     :not_on_surface(name) => "{name} is fully bonded, so it must keep exactly two"
     :allowance_above_bonds(name) => "{name} can't keep more hydrogens than it has bonds"
     :repeated_allowance(name) => "{name} already has an allowance"
+    :malformed_flux =>
+      "expected three values, each a whole number that fits in 64 bits, a range such as -2..2, or *"
+    :backward_range => "this range runs backward. Put its lower end first"
+    :repeated_flux => "there's already a flux line"
   }
 }
 
@@ -67,6 +75,16 @@ fn parse_spelling(words: [Str]) -> Spelling {
   }
 
   Spelling { from: words[0], to: words[1], shift }
+}
+
+fn parse_span(word: Str) -> Span {
+  if word == "*" { return :anything }
+  (start, rest) = word.cut_text("..")
+  low = start.to_int() else fail Problem.malformed_flux
+  end = rest else return :exactly(low)
+  high = end.to_int() else fail Problem.malformed_flux
+  if low > high { fail Problem.backward_range }
+  :between(low, high)
 }
 
 type Builder {
@@ -149,6 +167,14 @@ fn Builder.add_allowance(edit self, words: [Str]) {
   @given_allowances.add(position)
 }
 
+fn Builder.add_flux(edit self, words: [Str]) {
+  claim if succeeds and (old @network).has_ice_rule() { @network.has_ice_rule() }
+
+  if @network.flux is not none { fail Problem.repeated_flux }
+  [x, y, z] = words else fail Problem.malformed_flux
+  @network.flux = FluxRule { x: parse_span(x), y: parse_span(y), z: parse_span(z) }
+}
+
 // An editor may start a new line at one of these, though the reader doesn't.
 fn looks_like_newline(c: Char) -> Bool { c is '\u{b}'..='\r' | '\u{85}' | '\u{2028}' | '\u{2029}' }
 
@@ -190,7 +216,7 @@ fn words_in(line: Str) -> List<Str> {
   without_comment(trimmed).words().list()
 }
 
-type Keyword = bond | pin | allow
+type Keyword = bond | pin | allow | flux
 
 // Calls `handle` with the keyword and the other words of each line that has any.
 fn each_statement(text: Str, handle: fn(Keyword, [Str]) fails Problem) {
@@ -209,12 +235,13 @@ pub fn parse(text: Str) -> Network {
   var builder = Builder {}
   each_statement(text, (keyword, words) => {
     if keyword is :bond { builder.add_bond(parse_spelling(words)) }
+    if keyword is :flux { builder.add_flux(words) }
   })
 
   // These are read once all the bonds are known, so that the lines can come in any order.
   each_statement(text, (keyword, words) => {
     match keyword {
-      :bond => {}
+      :bond | :flux => {}
       :pin => builder.add_pin(parse_spelling(words))
       :allow => builder.add_allowance(words)
     }

@@ -81,6 +81,49 @@ test "an allowance is for a surface oxygen, is given once, and fits its bonds" {
   expect parse("{star}allow {rest}") fails BadLine { number: 6, problem }
 }
 
+test "a flux line can be anywhere, and has a number, a range or a * for each axis" {
+  line = "flux +1 -2..02 *  # 0 0 0"
+  expect parse(each("{line}\nbond a b", "bond a b\n{line}")).flux
+    == FluxRule { x: :exactly(1), y: :between(-2, 2), z: :anything }
+  expect parse("bond a b\nflux -3..-3 0 0").flux?.x == :between(-3, -3)
+  expect parse("bond flux b").flux is none
+}
+
+test "a flux line has three values, and nothing else is one" {
+  rest = each("", "0 0", "0 0 0 0", "0 0 #0", "0 .. 1", "0,0,0")
+  expect parse("bond a b\nflux {rest}") fails BadLine { number: 2, problem: :malformed_flux }
+}
+
+test "a flux is a whole number, a range of two, or a *" {
+  value = each(
+    "x",
+    "1.5",
+    "1e3",
+    "1_0",
+    "-",
+    "**",
+    "..",
+    "1..",
+    "..1",
+    "*..1",
+    "1..*",
+    "1...2",
+    "1..=2",
+    "1..2..3",
+    "9223372036854775808",
+  )
+  expect parse("flux 0 {value} 0\nbond a b") fails BadLine { number: 1, problem: :malformed_flux }
+}
+
+expect parse("bond a b\nflux 1..-1 0 0") fails BadLine { number: 2, problem: :backward_range }
+expect parse("bond a b\nflux 0 0 0#1") fails BadLine { number: 2, problem: :hash_touches_word }
+expect parse("flux 0 0 0") fails NoBonds {}
+
+expect parse("flux 0 0 0\nbond a b\nflux 0 0 0") fails BadLine {
+  number: 3,
+  problem: :repeated_flux,
+}
+
 test "a character that can't be seen doesn't make another oxygen, or hide a shift" {
   line = each("bond a b\u{a0}", "bond a b\u{200b}", "bond a b\u{a0}1\u{a0}0\u{a0}0")
   expect parse("bond b c\nbond c a\n{line}") fails BadLine { number: 3, .. }
@@ -114,7 +157,7 @@ fn network_in(text: Str) -> Network? {
 }
 
 test "a file is read as it looks, or else refused" {
-  text = "bond a b # note\nbond b a 1 0 -1\n# pin a b\npin b a\nallow a 0 2\n"
+  text = "bond a b # note\nbond b a 1 0 -1\n# pin a b\npin b a\nallow a 0 2\nflux 1 -1..1 *\n"
   for (c, look) in look_alikes() {
     for at in 0..=text.size {
       if network_in("{text[..at]}{c}{text[at..]}") is some(read) {
@@ -136,6 +179,7 @@ fn without_comments(text: Str) -> Text {
 
 test "a comment takes whole words, or else the file is refused" (places: List<u8>) {
   var text = "bond a1 b\nbond b a1\t1 0 -1 \nbond a1 c2 0 10 0\n pin b a1 1 0 -1\nallow a1 0 2\n"
+  text.add("flux * -1..10 10\n")
   for place in places.first_items(3) { text.insert(Int(place) % text.size, "#") }
 
   plain = without_comments(text)

@@ -5,6 +5,7 @@ import ./arrangement
 import ./bias
 import ./census { Census }
 import ./diagram { Tally }
+import ./flux { FluxRule, Span }
 import ./network { Bond, End, Network }
 
 const line_width = 100
@@ -38,6 +39,18 @@ fn surface_allowances(network: Network) -> Text {
   names_by_allowance.map((allowance, names) => wrapped("  may keep {allowance}:", names)).join("")
 }
 
+fn span_text(span: Span) -> Text {
+  match span {
+    :anything => "*"
+    :exactly(value) => "{value}"
+    :between(low, high) => "{low}..{high}"
+  }
+}
+
+fn flux_line(rule: FluxRule) -> Text {
+  "Flux: {span_text(rule.x)} {span_text(rule.y)} {span_text(rule.z)}\n"
+}
+
 // Says how the network was understood, so that a mistake in it stands out.
 pub fn summary(network: Network) -> Text {
   on_surface = network.oxygens.count(oxygen => oxygen.is_on_surface())
@@ -46,6 +59,15 @@ pub fn summary(network: Network) -> Text {
   "Oxygens: {network.oxygens.size} ({on_surface} on the surface)\n"
     + surface_allowances(network)
     + "Bonds: {network.bonds.size} ({wrapping} wrapping, {pinned} pinned)\n"
+    + (network.flux.map(rule => flux_line(rule)) else "")
+}
+
+pub fn nothing_fits(network: Network) -> Str {
+  if network.flux is none {
+    "No arrangement fits these pins and allowances."
+  } else {
+    "No arrangement fits these pins, allowances and flux."
+  }
 }
 
 pub fn totals(census: Census) -> Text {
@@ -107,7 +129,7 @@ pub fn bonds(census: Census) -> Text {
 }
 
 // Shows the arrangement with this number, which has to be from 1 to the total.
-pub fn example(census: Census, number: Nat) -> Text {
+pub fn example(census: Census, number: Nat, shows_flux: Bool = false) -> Text {
   found = census.arrangement(number) else panic("the number is within the total")
   network = census.network
   defects = arrangement.defects(network, found.ends)
@@ -115,6 +137,10 @@ pub fn example(census: Census, number: Nat) -> Text {
 
   var heading = "Arrangement {number.decimal()}: {defects.size.with_noun("defect")}"
   if not defects.is_empty() { heading.add(" ({defects.join(", ")})") }
+  if shows_flux {
+    own = flux.of(network, found.ends)
+    heading.add(", flux {own.x} {own.y} {own.z}")
+  }
 
   directed = List.filled_by(
     found.ends.size,

@@ -11,6 +11,15 @@ test "the summary groups the surface oxygens by their allowances" {
     """
 }
 
+test "the summary ends with the flux line" {
+  expect summary(network_file.parse("flux +0 -2..2 *\nbond a a 1 0 0\nbond a a 0 1 0")) == """
+    Oxygens: 1 (0 on the surface)
+    Bonds: 2 (2 wrapping, 0 pinned)
+    Flux: 0 -2..2 *
+
+    """
+}
+
 test "a long list goes on in an indented line" {
   word = "x".repeat(48)
   expect wrapped("ab", [word, word, "y"]) == "ab {word} {word}\n    y\n"
