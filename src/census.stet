@@ -3,6 +3,7 @@ import big { Nat }
 import ./arrangement { Arrangement, is_arrangement }
 import ./diagram { Diagram, Tally, ignore_need, paths_from }
 import ./exact { is_exact }
+import ./flux_table { Row }
 import ./network { End, Network }
 import ./order { Order }
 import ./ordering
@@ -159,6 +160,12 @@ pub fn Census.totals_by_defects(self) -> List<Nat> {
   }
 
   @diagram.root_counts().map(count => count.to_nat())
+}
+
+// The number of arrangements for each combination of defects and flux that some have. This takes a
+// sweep of its own, which `on_layer` follows.
+pub fn Census.totals_by_flux(self, on_layer: fn(Size, Size) = sweep.ignore_layer) -> List<Row> {
+  flux_table.rows(@network, @sweep_order, min(@defect_allowance, @network.oxygens.size), on_layer)
 }
 
 // The number of arrangements that keep the pins, the flux line and the defect allowance.

@@ -1,8 +1,10 @@
 import random
 import sim
+import ./count { Count }
 import ./examples
+import ./flux { FluxRule }
 import ./model
-import ./network { End }
+import ./network { End, Shift }
 import ./network_file
 import ./shapes
 
@@ -80,6 +82,48 @@ test "a flux line leaves the arrangements that fit in the order that they had" (
   without_line = listed(Census(Network { ..cell, flux: none }, defect_allowance))
   expect listed(Census(cell, defect_allowance))
     == without_line.filter(found => fitting.has(found.ends))
+}
+
+test "the totals by flux are the model's" (seed: u64, defect_allowance: Defects) {
+  cell = model.random_cell(seed)
+  var expected = Map<(Int, (Int, Int, Int)), Int>()
+  for placing in model.arrangements(cell, defect_allowance) {
+    expected.increment((placing.defects, placing.flux))
+  }
+
+  rows = Census(cell, defect_allowance).totals_by_flux()
+  expect rows.map(row => (Int(row.defects), (row.flux.x, row.flux.y, row.flux.z)))
+    == expected.keys().sorted()
+  expect rows.map(row => row.count)
+    == expected.keys().sorted().map(key => Count.small(u64(expected[key])))
+}
+
+test "in a large network, a row is what its flux line counts, and the rows sum to the totals" (
+  seed: u64,
+  allows_defect: Bool,
+) {
+  var comb = model.random_comb(seed), rng = random.new(seed)
+  for edit bond in comb.bonds { bond.shift = Shift {} }
+  for _ in 0..8 {
+    comb.bonds[rng.below(comb.bonds.size)].shift = Shift {
+      a: rng.between(-1, 1),
+      b: rng.between(-1, 1),
+      c: rng.below(2),
+    }
+  }
+
+  census = Census(comb, Int(allows_defect))
+  rows = census.totals_by_flux()
+  var sums = List.filled(1 + Int(allows_defect), Nat.zero())
+  for row in rows {
+    sums[row.defects] = sums[row.defects].add(row.count.to_nat())
+  }
+
+  expect sums == census.totals_by_defects()
+
+  row = rows[rng.below(rows.size)]
+  comb.flux = FluxRule { x: :exactly(row.flux.x), y: :exactly(row.flux.y), z: :exactly(row.flux.z) }
+  expect Census(comb, Int(allows_defect)).totals_by_defects()[row.defects] == row.count.to_nat()
 }
 
 test "a larger defect allowance leaves the numbers as they were" {

@@ -342,7 +342,7 @@ pub fn ignore_layer(_decided: Size, _bytes: Size) {}
 
 // The layers that `build` would count if there were no flux line. Each of their nodes will come to
 // take `bytes_per_node`.
-fn lay_out<E>(
+pub fn lay_out<E>(
   network: Network,
   order: Order,
   max_defects: Size,
