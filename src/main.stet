@@ -15,6 +15,7 @@ import ./report
 data Options {
   network: cli.FileOrDash,  // the network's file, or - for standard input
   defects: Size = 0,  // how many oxygens may be outside their allowances
+  by_flux: Bool,  // add a table of the totals by net flux
   examples: Size?,  // how many arrangements to show, evenly spread (3 unless there's a --show)
   show: List<Text>,  // show the arrangement with this number
 }
@@ -22,6 +23,7 @@ data Options {
 Options is cli.Cli {
   network as "NETWORK",
   defects as "-d --defects N",
+  by_flux as "--by-flux",
   examples as "-e --examples N",
   show as "-s --show NUMBER"
 }
@@ -75,14 +77,17 @@ fn run(options: Options) {
   wanted = options.examples else if shown.is_empty() { default_examples } else { 0 }
   lookups = Lookups { count: wanted + shown.size }
   network = read_network(options.network)
-  uses_flux = network.flux is not none
+  uses_flux = options.by_flux or network.flux is not none
   if uses_flux and not flux.can_add_shifts(network) {
     fail Refusal { message: "the shifts are too large to add up to a flux" }
   }
 
   bond_count = network.bonds.size
   var watch = MemoryWatch {}
-  var census = Census(network, options.defects, lookups, (decided, bytes) => {
+
+  // The flux table takes the census's order, so the examples mustn't make that a wider one yet.
+  early_lookups = if options.by_flux { Lookups {} } else { lookups }
+  var census = Census(network, options.defects, early_lookups, (decided, bytes) => {
     warn_of_memory(edit watch, bond_count, decided, bytes)
   })
 
@@ -96,6 +101,14 @@ fn run(options: Options) {
   if total.is_zero() {
     print_part(report.nothing_fits(census.network))
     return
+  }
+
+  if options.by_flux {
+    // The table takes much longer than the totals.
+    _ = Stdout.flush()
+    print_part(report.totals_by_flux(census.totals_by_flux((decided, bytes) => {
+      warn_of_memory(edit watch, bond_count, decided, bytes)
+    })))
   }
 
   print_part(report.bonds(census))

@@ -5,7 +5,8 @@ import ./arrangement
 import ./bias
 import ./census { Census }
 import ./diagram { Tally }
-import ./flux { FluxRule, Span }
+import ./flux { Flux, FluxRule, Span }
+import ./flux_table { Row }
 import ./network { Bond, End, Network }
 
 const line_width = 100
@@ -75,6 +76,16 @@ pub fn totals(census: Census) -> Text {
   for defects, total in census.totals_by_defects() { rows.push(["{defects}", total.decimal()]) }
   rows.push(["total", census.total().decimal()])
   unicode.format_table(rows, [:right, :right])
+}
+
+pub fn totals_by_flux(counts: [Row]) -> Text {
+  var rows: List<List<Text>> = [["defects", "flux x", "flux y", "flux z", "arrangements"]]
+  for row in counts {
+    Flux { x, y, z } = row.flux
+    rows.push(["{row.defects}", "{x}", "{y}", "{z}", row.count.to_nat().decimal()])
+  }
+
+  unicode.format_table(rows, [:right, :right, :right, :right, :right])
 }
 
 // Writes a bond as its two oxygens with `link` between them, as in a--b or a->b[1,0,-1].
