@@ -1,8 +1,9 @@
 #!/usr/bin/env python3
 """Tests that asking for examples keeps a run within 3 GB, or four times what its counts need.
 
-It draws blocks of ice Ih, defect allowances and ways to ask, and measures the built program. That
-takes some minutes and up to 10 GB, so run it by hand, as `PROGRAM=out/ice slow/memory.py [SEED]`.
+It draws blocks of ice Ih, defect allowances, flux lines and ways to ask, and measures the built
+program. That takes some minutes and up to 10 GB, so run it by hand, as
+`PROGRAM=out/ice slow/memory.py [SEED]`.
 """
 import itertools
 import os
@@ -39,23 +40,36 @@ def peak_of(*arguments):
     return usage.ru_maxrss * 1024
 
 
+def check(title, lines, options, asking):
+    with tempfile.NamedTemporaryFile("w") as file:
+        file.writelines(lines)
+        file.flush()
+        counts = peak_of(file.name, *options, "--examples", "0")
+        limit = max(ABOUT_3_GB, 4.2 * counts)
+        print(f"{title}, {len(lines)} lines, {options}, {asking[:2]}", flush=True)
+        with Run(file.name, *options, *asking, max_bytes=limit) as run:
+            run.read_until("Arrangement 1:", 900)
+        seconds = time.monotonic() - run.started
+        print(f"  {run.peak / 1e9:.2f} GB in {seconds:.0f} s; counts alone {counts / 1e9:.2f} GB")
+
+
+def draw_asking():
+    return rng.choice([["--examples", 10 ** rng.randint(2, 9)], ["--show", 1] * 500])
+
+
 rng = random.Random(sys.argv[1] if len(sys.argv) > 1 else "")
-for cells, has_chain in itertools.product([(6, 1, 2), (5, 1, 2), (4, 1, 2), (2, 2, 2)], [0, 1]):
+SHAPES = [(6, 1, 2), (5, 1, 2), (4, 1, 2), (2, 2, 2)]
+for cells, has_chain in itertools.product(SHAPES, [0, 1]):
     lines = list(block(cells))
     rng.shuffle(lines)
 
     # A chain after the block takes all of the block's counts past 64 bits.
     lines += [f"bond c{at} c{at + 1}\n" for at in range(has_chain * rng.randint(64, 100))]
-    defects = rng.randint(0, 2 - has_chain)
-    asking = rng.choice([["--examples", 10 ** rng.randint(2, 9)], ["--show", 1] * 500])
+    check(cells, lines, ["--defects", str(rng.randint(0, 2 - has_chain))], draw_asking())
 
-    with tempfile.NamedTemporaryFile("w") as file:
-        file.writelines(lines)
-        file.flush()
-        counts = peak_of(file.name, "--defects", str(defects), "--examples", "0")
-        limit = max(ABOUT_3_GB, 4.2 * counts)
-        print(f"{cells}, {len(lines)} bonds, {defects} defects, {asking[:2]}", flush=True)
-        with Run(file.name, "--defects", defects, *asking, max_bytes=limit) as run:
-            run.read_until("Arrangement 1:", 900)
-        seconds = time.monotonic() - run.started
-        print(f"  {run.peak / 1e9:.2f} GB in {seconds:.0f} s; counts alone {counts / 1e9:.2f} GB")
+for cells, has_line in itertools.product(SHAPES, [0, 1]):
+    lines = list(block(cells))
+    rng.shuffle(lines)
+    flux = "flux %s %s %s\n" % tuple(rng.choices(["0", "0", "-2..2", "*"], k=3)) * has_line
+    options = ["--by-flux"] if not has_line or rng.random() < 0.5 else []
+    check(f"{cells} {flux}".strip(), lines + [flux], options, draw_asking())

@@ -406,6 +406,11 @@ pub fn lay_out<E>(
   layers
 }
 
+// What each node that `build` lays out comes to take, as it's counted or else narrowed.
+fn first_sweep_node_bytes(network: Network) -> Size {
+  if network.flux is none { node_bytes } else { old_node_bytes }
+}
+
 // Builds the diagram whose layers decide the bonds in this order. The paths from root d are the
 // arrangements with exactly d defects.
 // After each layer, `on_layer` gets the number of bonds decided, and the bytes that the layer adds.
@@ -420,7 +425,7 @@ pub fn build<E>(
   require order.positions.size == network.bonds.size, network.bonds.size > 0
   claim if succeeds { is_exact(result.layers, network, order, max_defects) }
 
-  bytes_per_node = if network.flux is none { node_bytes } else { old_node_bytes }
+  bytes_per_node = first_sweep_node_bytes(network)
   var layers = lay_out(network, order, max_defects, bytes_per_node, on_layer, on_need)
   if network.flux is some(rule) {
     layers = narrowing.narrow(layers, order.shifts(network), rule, on_layer, on_need)

@@ -2,6 +2,7 @@ import random
 import ./count { Count }
 import ./model
 import ./network_file
+import ./shapes
 
 type Defects = Int where 0 <= it <= 8
 
@@ -104,4 +105,38 @@ test "a probe reaches just the size of the diagram's nodes" (seed: u64, max_defe
   expect probe.reaches(1) and probe.depth == 0
   expect probe.reaches(bytes / 2) and probe.reaches(bytes) and not probe.reaches(bytes + 1)
   expect probe.reaches(bytes)
+}
+
+// Square ice with this flux line, and the order that its bonds are listed in.
+fn torus_with(line: Str) -> (Network, Order) {
+  torus = network_file.parse("{shapes.torus(5)}{line}")
+  (torus, Order(List.filled_by(torus.bonds.size, at => at)))
+}
+
+test "a flux line that rules nothing out splits no node" {
+  (plain, order) = torus_with("")
+  (loose, _) = torus_with(each("flux * * *", "flux -5..5 -99..99 0"))
+  expect build(loose, order, 2).bytes <= build(plain, order, 2).bytes
+}
+
+test "with a flux line, both sweeps tell of their memory, and a probe reaches the first one's" {
+  (plain, order) = torus_with("")
+  (torus, _) = torus_with("flux -1..1 1 0")
+  first_bytes = 64 * build(plain, order, 2).layers.sum(layer => layer.size)
+
+  var taken = List<Int>(), most = 0
+  built = build(
+    torus,
+    order,
+    2,
+    (decided, bytes) => {
+      if decided == 1 { taken.push(0) }
+      taken[taken.size - 1] += bytes
+    },
+    bytes => { most = max(most, bytes) },
+  )
+  expect taken == [first_bytes, built.bytes] and most >= max(first_bytes, built.bytes)
+
+  var probe = Probe(torus, order, 2)
+  expect probe.reaches(first_bytes) and not probe.reaches(first_bytes + 1)
 }
