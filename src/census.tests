@@ -206,7 +206,11 @@ test "the order of the sweep changes no count and no number" (
 test "a long cell of ice Ih is counted without its layers growing with its length" {
   cell = network_file.parse(shapes.ice_ih([8, 1, 2]))
   lookups = Lookups { count: each(0, 1_000_000_000_000) }
-  _ = Census(cell, 0, lookups, (_, bytes) => { expect bytes < 24 * 200_000 })
+  var before = 0
+  _ = Census(cell, 0, lookups, (decided, bytes) => {
+    expect bytes - (if decided == 1 { 0 } else { before }) < 24 * 200_000
+    before = bytes
+  })
 }
 
 // The most memory that a sweep in this order says it may take.
@@ -258,10 +262,8 @@ test "lookups are made quick just if that fits their memory, and no answer chang
   limit = max(lookups.spare_bytes, 4 * alone.diagram.bytes)
 
   // No sweep on the way goes past the limit either.
-  var taken = 0
-  counted = Census.in_either_order(sample, defects, order, cheapest, lookups, (decided, more) => {
-    taken = more + if decided == 1 { 0 } else { taken }
-    expect taken <= limit
+  counted = Census.in_either_order(sample, defects, order, cheapest, lookups, (_, bytes) => {
+    expect bytes <= limit
   })
 
   ready = counted.ready_for(lookups)

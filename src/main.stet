@@ -67,7 +67,7 @@ fn parse_number(text: Str) -> Nat {
 fn warn_of_memory(edit watch: MemoryWatch, bond_count: Size, decided: Size, bytes: Size) {
   // A run can have several sweeps, and each has freed its memory before the next begins.
   if decided == 1 { watch = MemoryWatch {} }
-  if watch.add_layer(bytes) is some(gigabytes) {
+  if watch.check(bytes) is some(gigabytes) {
     Log.line("ice: the first {decided} of {bond_count} bonds need over {gigabytes} GB of memory")
   }
 }

@@ -95,7 +95,10 @@ pub fn narrow<E>(
     (new_layer, next_goals) = narrow_layer(layer, shifts[depth], next, goals)
     old_nodes -= layer.size
     narrowed.push(new_layer)
-    on_layer(depth + 1, goals.size * node_bytes)
+
+    // The next goals were held twice, as they were copied out of their Map.
+    held = (goals.size + 2 * next_goals.size) * goal_bytes
+    on_layer(depth + 1, max(nodes * arc_bytes + held, nodes * node_bytes))
     goals = next_goals
   }
 

@@ -50,16 +50,14 @@ fn spread_at(spreads: [Spread], at: u32) -> [Share] {
 // `sweep.build`.
 pub fn of_roots(layers: [Layer], shifts: [Shift], on_layer: fn(Size, Size)) -> List<Spread> {
   layer_bytes = layers.sum(layer => layer.size) * arc_bytes
-  var spreads: List<Spread> = [[Share { flux: Flux {}, count: :small(1) }]], most_bytes = 0
+  var spreads: List<Spread> = [[Share { flux: Flux {}, count: :small(1) }]]
   for depth in reverse 0..layers.size {
     earlier = layers[depth].map(node => {
       merge(spread_at(spreads, node.first), spread_at(spreads, node.second), shifts[depth])
     })
 
     shares = earlier.sum(spread => spread.size) + spreads.sum(spread => spread.size)
-    growth = max(layer_bytes + shares * share_bytes - most_bytes, 0)
-    most_bytes += growth
-    on_layer(layers.size - depth, growth)
+    on_layer(layers.size - depth, layer_bytes + shares * share_bytes)
     spreads = earlier
   }
 

@@ -33,11 +33,11 @@ test "a share goes on past 64 bits" {
   expect shares[50].count.to_nat().decimal() == "100891344545564193334812497256"
 }
 
-test "the progress tells of the layers, and of the two widest spreads that are held at once" {
+test "the progress tells of the layers, and of the spreads of two of them" {
   var reports = List<(Int, Int)>()
   _ = of_roots(free_choices(2), [Shift { a: 1 }, Shift { b: 1 }], (decided, bytes) => {
     reports.push((decided, bytes))
   })
 
-  expect reports == [(1, 2 * 8 + 3 * 40), (2, 3 * 40)]
+  expect reports == [(1, 2 * 8 + 3 * 40), (2, 2 * 8 + 6 * 40)]
 }

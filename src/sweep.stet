@@ -385,7 +385,7 @@ pub fn lay_out<E>(
     }
 
     layers.push(layer)
-    on_layer(depth + 1, states.size * bytes_per_node)
+    on_layer(depth + 1, nodes * bytes_per_node)
     states = next
   }
 
@@ -413,8 +413,9 @@ fn first_sweep_node_bytes(network: Network) -> Size {
 
 // Builds the diagram whose layers decide the bonds in this order. The paths from root d are the
 // arrangements with exactly d defects.
-// After each layer, `on_layer` gets the number of bonds decided, and the bytes that the layer adds.
-// Before each, `on_need` gets the bytes that it may take to go on, and can fail to stop the sweep.
+// After each layer, `on_layer` gets the number of bonds decided, and the least bytes that they
+// need. Before each, `on_need` gets the bytes that it may take to go on, and can fail to stop the
+// sweep.
 pub fn build<E>(
   network: Network,
   order: Order,

@@ -48,7 +48,7 @@ test "the progress is reported after each layer" {
   var reports = List<(Int, Int)>()
   ring = network_file.parse("bond a b\nbond b c\nbond c a\nallow a 1\nallow b 1\nallow c 1")
   _ = build(ring, Order([0, 1, 2]), 0, (decided, bytes) => reports.push((decided, bytes)))
-  expect reports == [(1, 24), (2, 2 * 24), (3, 2 * 24)]
+  expect reports == [(1, 24), (2, 3 * 24), (3, 5 * 24)]
 }
 
 // Deciding all the teeth first leaves most of the spine open at once.
@@ -89,7 +89,7 @@ test "a sweep can be stopped before it takes the memory" {
     comb,
     teeth_first(comb),
     1,
-    (_, more) => { taken += more },
+    (_, bytes) => { taken = bytes },
     bytes => {
       if bytes > 100_000 { fail TooLarge {} }
     },
@@ -131,7 +131,7 @@ test "with a flux line, both sweeps tell of their memory, and a probe reaches th
     2,
     (decided, bytes) => {
       if decided == 1 { taken.push(0) }
-      taken[taken.size - 1] += bytes
+      taken[taken.size - 1] = bytes
     },
     bytes => { most = max(most, bytes) },
   )
@@ -139,4 +139,16 @@ test "with a flux line, both sweeps tell of their memory, and a probe reaches th
 
   var probe = Probe(torus, order, 2)
   expect probe.reaches(first_bytes) and not probe.reaches(first_bytes + 1)
+}
+
+test "a layer that's split by very many fluxes is told of while it's being built" {
+  // Any sum of the first 10 shifts might yet be undone by the last 10.
+  chain = List.filled_by(20, at => "bond {at} {at + 1} {1 << (at % 10)} 0 0\n").join("")
+  order = Order(List.filled_by(20, at => at))
+  var told = 0
+  _ = build(network_file.parse("{chain}flux 0 0 0"), order, 0, (decided, bytes) => {
+    if decided == 10 { told = bytes }
+  })
+
+  expect told >= (512 + 1024) * 56
 }
