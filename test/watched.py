@@ -10,6 +10,16 @@ EXAMPLES = Path(__file__).resolve().parent.parent / "examples"
 ABOUT_3_GB = 3.2e9
 
 
+def with_line(name, line):
+    """Writes a copy of an example with one more line, and returns its path."""
+    Path(name).write_text((EXAMPLES / name).read_text() + line + "\n")
+    return name
+
+
+def run_to_end(*arguments):
+    return subprocess.run([os.environ["PROGRAM"], *arguments], text=True, capture_output=True)
+
+
 class Run:
     """A run that fails as soon as its peak memory is seen to pass `max_bytes`."""
 
