@@ -55,6 +55,11 @@ pub spec fn is_arrangement(network: Network, ends: [End], count: Int) -> Bool {
   keeps_pins_and_flux(network, ends) and defect_count(network, ends) == count
 }
 
+// Whether they would be one if there were no flux line.
+pub spec fn is_candidate(network: Network, ends: [End], count: Int) -> Bool {
+  keeps_pins(network, ends) and defect_count(network, ends) == count
+}
+
 pub fn defects(network: Network, ends: [End]) -> List<Defect> {
   require ends.size == network.bonds.size
   claim result.size == defect_count(network, ends)

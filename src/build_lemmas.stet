@@ -38,7 +38,7 @@ proof fn layer_extends_walk(
   claim walk.agrees(layers + [layer], steps, next)
 }
 
-proof fn path_is_arrangement(
+proof fn path_is_candidate(
   network: Network,
   order: Order,
   layers: [Layer],
@@ -54,7 +54,7 @@ proof fn path_is_arrangement(
   require is_finish(states.state(0))
     and every number in 1..states.size { states.state(number) != states.state(0) }
   require is_finish(state_after(steps, root_state(states.width, root), choices))
-    == is_arrangement(network, ends, root)
+    == is_candidate(network, ends, root)
 
-  claim (node_after(layers, root, choices) == 0) == is_arrangement(network, ends, root)
+  claim (node_after(layers, root, choices) == 0) == is_candidate(network, ends, root)
 }

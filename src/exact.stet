@@ -1,11 +1,13 @@
 // What it means for a diagram to be exact for a network.
-part exact_lemmas
+part exact_lemmas, flux_lemmas
 
-import ./arrangement { is_arrangement }
+import ./arrangement { is_arrangement, is_candidate }
 import ./diagram {
   Layer, node_after, paths_before, paths_choosing, paths_from, root_paths_choosing,
 }
-import ./network { End, Network }
+import ./flux { Axis, FluxRule, carried, flux_along, net_after, net_of }
+import ./narrowing { Path, narrows }
+import ./network { End, Network, Shift }
 import ./order { Order }
 import ./placings {
   count_allowed, count_near, count_with_defects, each_placing_is_listed_once, is_allowed, placings,
@@ -27,6 +29,26 @@ pub spec fn is_exact(layers: [Layer], network: Network, order: Order, max_defect
         placing.ends.size != network.bonds.size
           or (node_after(layers, root, order.choices(placing.ends)) == 0)
             == is_arrangement(network, placing.ends, root)
+      }
+    }
+}
+
+// The same, but for any flux line, which these paths ignore.
+pub spec fn has_candidates(
+  layers: [Layer],
+  network: Network,
+  order: Order,
+  max_defects: Int,
+) -> Bool {
+  layers.size == network.bonds.size
+    and order.positions.size == network.bonds.size
+    and layers.first() is some(roots)
+    and roots.size == max_defects + 1
+    and every placing: Placing {
+      every root in 0..roots.size {
+        placing.ends.size != network.bonds.size
+          or (node_after(layers, root, order.choices(placing.ends)) == 0)
+            == is_candidate(network, placing.ends, root)
       }
     }
 }

@@ -33,6 +33,25 @@ pub spec fn Net.plus(self, shift: Shift, end: End) -> Net {
   }
 }
 
+pub spec fn Net.minus(self, other: Net) -> Net {
+  Net { x: @x - other.x, y: @y - other.y, z: @z - other.z }
+}
+
+pub spec fn Net.along(self, axis: Axis) -> Int {
+  match axis {
+    :x => @x
+    :y => @y
+    :z => @z
+  }
+}
+
+// The flux of the first bonds of a sweep, if they have these shifts and it makes these choices.
+pub spec fn net_after(shifts: [Shift], choices: [End]) -> Net {
+  last = choices.last() else return Net { x: 0, y: 0, z: 0 }
+  depth = choices.size - 1
+  net_after(shifts, choices[..depth]).plus(shifts.get(depth) else Shift {}, last)
+}
+
 pub spec fn net_of(network: Network, ends: [End]) -> Net {
   Net {
     x: flux_along(network, ends, :x),

@@ -16,8 +16,15 @@ pub spec fn Order.choices(self, ends: [End]) -> [End] {
   @positions.map(position => ends.get(position) else :first)
 }
 
+pub spec fn Order.has_shifts(self, network: Network, shifts: [Shift]) -> Bool {
+  shifts.size == @positions.size
+    and every depth, position in @positions { network.bonds.get(position)?.shift == shifts[depth] }
+}
+
 // The bonds' shifts, in the order that they're decided.
 pub fn Order.shifts(self, network: Network) -> List<Shift> {
+  claim @has_shifts(network, result)
+
   @positions.map(position => network.bonds[position].shift)
 }
 

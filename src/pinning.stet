@@ -5,6 +5,7 @@
 import big { Nat }
 import ./arrangement { defect_count, is_arrangement, kept_by }
 import ./exact { count_going_before, count_going_by, goes_by }
+import ./flux { Axis, flux_along, net_of }
 import ./network { Bond, End, Network }
 import ./order { Order }
 import ./placings { count_with_defects, placings }
@@ -13,11 +14,13 @@ import ./sweep
 // Whether `pinned` is the network with its first bonds in this order pinned to these ends.
 spec fn has_pins(pinned: Network, network: Network, order: Order, start: [End]) -> Bool {
   pinned.oxygens == network.oxygens
+    and pinned.flux == network.flux
     and pinned.bonds.size == network.bonds.size == order.depths.size
     and start.size <= network.bonds.size
     and every at, bond in network.bonds {
       pinned.bonds[at].first == bond.first
         and pinned.bonds[at].second == bond.second
+        and pinned.bonds[at].shift == bond.shift
         and (bond.pin is none or pinned.bonds[at].pin == bond.pin)
         and pinned.bonds[at].pin
           == if order.depths[at] < start.size { start.get(order.depths[at]) } else { bond.pin }
@@ -36,6 +39,11 @@ proof fn pins_choose(pinned: Network, network: Network, order: Order, defects: I
     }
 
     prove defect_count(pinned, ends) == defect_count(network, ends)
+    prove every axis: Axis {
+      flux_along(pinned, ends, axis) == flux_along(network, ends, axis)
+    }
+
+    prove net_of(pinned, ends) == net_of(network, ends)
   }
 }
 

@@ -367,7 +367,7 @@ proof fn steps_decide_trial(
 
   spec choices = order.choices(trial.ends)
   spec state = state_after(steps, trial.root, choices)
-  claim is_finish(state) == is_arrangement(network, trial.ends, trial.root[0])
+  claim is_finish(state) == is_candidate(network, trial.ends, trial.root[0])
 
   if keeps_pins(network, trial.ends) {
     trial_ends_on_track(network, order, oxygens, trial, state)

@@ -9,6 +9,8 @@ pub spec fn Region.has(self, net: Net) -> Bool {
   @low.x <= net.x <= @high.x and @low.y <= net.y <= @high.y and @low.z <= net.z <= @high.z
 }
 
+pub spec fn is_in(region: Region?, net: Net) -> Bool { region is some(found) and found.has(net) }
+
 // All the fluxes that the rule accepts.
 pub fn Region.of(rule: FluxRule) -> Region {
   (x, y, z) = (rule.x.bounds(), rule.y.bounds(), rule.z.bounds())
@@ -36,6 +38,10 @@ pub fn Region.overlap(self, other: Region) -> Region? {
 
 // The smallest region that has all the fluxes of both.
 pub fn around(first: Region?, second: Region?) -> Region? {
+  claim every net: Net {
+    if is_in(first, net) or is_in(second, net) { is_in(result, net) }
+  }
+
   a = first else return second
   b = second else return first
   Region { low: lowest(a.low, b.low), high: highest(a.high, b.high) }

@@ -8,9 +8,9 @@
 // bits, and a slot holds an open oxygen's outlook, or else 0.
 part probe, sweep_model, touch_lemmas, plan_lemmas, build_lemmas
 
-import ./arrangement { defect_count, is_arrangement, is_defect, keeps_pins, kept_by }
+import ./arrangement { defect_count, is_candidate, is_defect, keeps_pins, kept_by }
 import ./diagram { Diagram, Layer, Node, arc_bytes, dead_end, ignore_need, node_after, node_bytes }
-import ./exact { Placing, is_exact }
+import ./exact { Placing, has_candidates, is_exact }
 import ./narrowing { old_node_bytes }
 import ./network { Bond, End, Network, UpToFour }
 import ./order { Order }
@@ -135,14 +135,14 @@ fn plan(network: Network, order: Order) -> Plan {
   proved require order.positions.size == network.bonds.size and network.bonds.size > 0
   claim result.steps.size == network.bonds.size and result.state_width > 0
 
-  // From a root, the steps lead to the finish for each arrangement with its number of defects, and
+  // From a root, the steps lead to the finish for each candidate with its number of defects, and
   // for no other way to place the hydrogens.
   claim every trial: Trial {
     if trial.ends.size == network.bonds.size
         and trial.root.size == result.state_width
         and is_blank(trial.root) {
       is_finish(state_after(result.steps, trial.root, order.choices(trial.ends)))
-        == is_arrangement(network, trial.ends, trial.root[0])
+        == is_candidate(network, trial.ends, trial.root[0])
     }
   }
 
@@ -201,7 +201,7 @@ fn plan(network: Network, order: Order) -> Plan {
         and is_blank(trial.root)
         and slots.count <= (trial.root.size - 1) * slots_per_word {
       is_finish(state_after(steps, trial.root, order.choices(trial.ends)))
-        == is_arrangement(network, trial.ends, trial.root[0])
+        == is_candidate(network, trial.ends, trial.root[0])
     }
   } by {
     steps_decide_trial(network, order, steps, oxygens, trial)
@@ -351,7 +351,7 @@ pub fn lay_out<E>(
   on_need: fn(Int) fails E,
 ) -> List<Layer> {
   require order.positions.size == network.bonds.size, network.bonds.size > 0
-  claim if succeeds { is_exact(result, network, order, max_defects) }
+  claim if succeeds { has_candidates(result, network, order, max_defects) }
 
   Plan { steps, state_width } = plan(network, order)
   finish = List.filled(state_width, u64(0))
@@ -393,14 +393,14 @@ pub fn lay_out<E>(
     every root in 0..max_defects + 1 {
       if placing.ends.size == network.bonds.size {
         (node_after(layers, root, order.choices(placing.ends)) == 0)
-          == is_arrangement(network, placing.ends, root)
+          == is_candidate(network, placing.ends, root)
       }
     }
   } by {
     trial = Trial { ends: placing.ends, root: root_state(state_width, root) }
     prove is_finish(state_after(steps, trial.root, order.choices(trial.ends)))
-      == is_arrangement(network, trial.ends, trial.root[0])
-    path_is_arrangement(network, order, layers, steps, states, root, placing.ends)
+      == is_candidate(network, trial.ends, trial.root[0])
+    path_is_candidate(network, order, layers, steps, states, root, placing.ends)
   }
 
   layers
@@ -429,7 +429,10 @@ pub fn build<E>(
   bytes_per_node = first_sweep_node_bytes(network)
   var layers = lay_out(network, order, max_defects, bytes_per_node, on_layer, on_need)
   if network.flux is some(rule) {
-    layers = narrowing.narrow(layers, order.shifts(network), rule, on_layer, on_need)
+    spec wide = layers
+    shifts = order.shifts(network)
+    layers = narrowing.narrow(layers, shifts, rule, on_layer, on_need)
+    proof exact.narrowing_is_exact(wide, layers, network, order, max_defects, shifts, rule)
   }
 
   Diagram(layers, on_need)

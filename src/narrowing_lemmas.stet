@@ -1,0 +1,206 @@
+// Why narrowing keeps just the paths whose flux fits. Each lemma follows one path, which is *on
+// course* while its goal has the flux of its later bonds exactly if the rule accepts its whole
+// flux.
+part of narrowing
+
+spec fn can_reach(reach: [Region?], at: Int, net: Net) -> Bool {
+  reach.get(at) is some(region) and is_in(region, net)
+}
+
+// Whether each node can reach all that its arcs lead to.
+spec fn is_reach(reach: [Region?], layer: [Node], shift: Shift, next: [Region?]) -> Bool {
+  opaque
+
+  reach.size == layer.size and every at, node in layer {
+    every end: End, net: Net {
+      if can_reach(next, node.arc(end), net) { is_in(reach[at], net.plus(shift, end)) }
+    }
+  }
+}
+
+// Whether the reaches are right from this layer on.
+spec fn are_reaches(reaches: [Reach], layers: [Layer], shifts: [Shift], from: Size) -> Bool {
+  reaches.size == layers.size + 1
+    and shifts.size == layers.size
+    and reaches[layers.size] == [no_flux]
+    and every depth in from..layers.size {
+      is_reach(reaches[depth], layers[depth], shifts[depth], reaches[depth + 1])
+    }
+}
+
+// Whether it asks for some flux, and only for what its node can reach.
+spec fn Goal.is_within(self, reach: [Region?]) -> Bool {
+  @rest.has(@rest.low.net())
+    and can_reach(reach, @at, @rest.low.net())
+    and can_reach(reach, @at, @rest.high.net())
+}
+
+spec fn are_within(goals: [Goal], reach: [Region?]) -> Bool {
+  every goal in goals { goal.is_within(reach) }
+}
+
+// Whether `later` asks for just the fluxes in reach that would meet this goal by way of this end.
+spec fn Goal.leads_to(
+  self,
+  later: Goal?,
+  layer: [Node],
+  shift: Shift,
+  end: End,
+  next: [Region?],
+) -> Bool {
+  opaque
+
+  claim if result and later is some(goal) { goal.is_within(next) }
+
+  node = layer.get(@at) else return false
+  (if later is some(goal) { goal.at == node.arc(end) and goal.is_within(next) })
+    and every net: Net {
+      is_in(later?.rest, net)
+        == (can_reach(next, node.arc(end), net) and @rest.has(net.plus(shift, end)))
+    }
+}
+
+// Whether the arcs of these new nodes lead to the right goals.
+spec fn are_arcs(
+  narrowed: [Node],
+  goals: [Goal],
+  next_goals: [Goal],
+  layer: [Node],
+  shift: Shift,
+  next: [Region?],
+) -> Bool {
+  narrowed.size <= goals.size and next_goals.size <= dead_end and every number, node in narrowed {
+    every end: End {
+      (node.arc(end) == dead_end or node.arc(end) < next_goals.size)
+        and goals[number].leads_to(next_goals.get(node.arc(end)), layer, shift, end, next)
+    }
+  }
+}
+
+// The node that it has come to after this many of the layers.
+spec fn Path.node_at(self, layers: [Layer], depth: Size) -> Int {
+  node_after(layers, @root, @choices.first_items(depth))
+}
+
+// The flux of its bonds from this layer on.
+spec fn Path.net_from(self, shifts: [Shift], depth: Size) -> Net {
+  net_after(shifts, @choices).minus(net_after(shifts, @choices.first_items(depth)))
+}
+
+// `narrowed` has the new layers so far, and `goals` is what they lead to.
+spec fn Path.is_on_course(
+  self,
+  layers: [Layer],
+  shifts: [Shift],
+  rule: FluxRule,
+  narrowed: [Layer],
+  goals: [Goal],
+) -> Bool {
+  opaque
+
+  depth = narrowed.size
+  at = @node_at(narrowed, depth)
+  is_accepted = rule.accepts(net_after(shifts, @choices))
+  goal = goals.get(at)
+    else return (at == -1 or at == dead_end) and not (@finishes(layers) and is_accepted)
+
+  goal.at == @node_at(layers, depth)
+    and if @finishes(layers) { goal.rest.has(@net_from(shifts, depth)) == is_accepted }
+}
+
+proof fn path_takes_a_step(path: Path, layers: [Layer], shifts: [Shift], depth: Size) {
+  require depth < path.choices.size == shifts.size
+
+  spec end = path.choices[depth]
+  claim path.node_at(layers, depth + 1)
+    == diagram.follow(layers, depth, path.node_at(layers, depth), end)
+  claim path.net_from(shifts, depth) == path.net_from(shifts, depth + 1).plus(shifts[depth], end)
+}
+
+proof fn path_is_in_reach(
+  path: Path,
+  layers: [Layer],
+  shifts: [Shift],
+  reaches: [Reach],
+  depth: Size,
+) {
+  require are_reaches(reaches, layers, shifts, 0), path.suits(layers), depth <= layers.size
+  decreases layers.size - depth
+  claim if path.finishes(layers) {
+    can_reach(reaches[depth], path.node_at(layers, depth), path.net_from(shifts, depth))
+  }
+
+  if depth == layers.size { return }
+  path_is_in_reach(path, layers, shifts, reaches, depth + 1)
+  path_takes_a_step(path, layers, shifts, depth)
+}
+
+proof fn path_starts_on_course(
+  path: Path,
+  layers: [Layer],
+  shifts: [Shift],
+  rule: FluxRule,
+  reaches: [Reach],
+  goals: [Goal],
+) {
+  require are_reaches(reaches, layers, shifts, 0), path.suits(layers)
+  require goals.size == layers[0].size
+  require goals[path.root].at == path.root and goals[path.root].rest == Region.of(rule)
+  claim path.is_on_course(layers, shifts, rule, [], goals)
+
+  // So its flux fits in a Flux, which is all that a region can have.
+  path_is_in_reach(path, layers, shifts, reaches, 0)
+}
+
+proof fn later_layer_changes_no_node(layers: [Layer], layer: Layer, root: Int, choices: [End]) {
+  require choices.size <= layers.size
+  decreases choices.size
+  claim node_after(layers + [layer], root, choices) == node_after(layers, root, choices)
+
+  if choices.size > 0 {
+    later_layer_changes_no_node(layers, layer, root, choices[..choices.size - 1])
+  }
+}
+
+proof fn path_stays_on_course(
+  path: Path,
+  layers: [Layer],
+  shifts: [Shift],
+  rule: FluxRule,
+  reaches: [Reach],
+  narrowed: [Layer],
+  goals: [Goal],
+  new_layer: Layer,
+  next_goals: [Goal],
+) {
+  spec depth = narrowed.size
+
+  require are_reaches(reaches, layers, shifts, 0), path.suits(layers), depth < layers.size
+  require path.is_on_course(layers, shifts, rule, narrowed, goals), new_layer.size == goals.size
+  require are_arcs(new_layer, goals, next_goals, layers[depth], shifts[depth], reaches[depth + 1])
+
+  claim path.is_on_course(layers, shifts, rule, narrowed + [new_layer], next_goals)
+
+  path_is_in_reach(path, layers, shifts, reaches, depth + 1)
+  path_takes_a_step(path, layers, shifts, depth)
+  path_takes_a_step(path, narrowed + [new_layer], shifts, depth)
+  later_layer_changes_no_node(narrowed, new_layer, path.root, path.choices[..depth])
+}
+
+// After the last layer there's only one goal to be had, so it's node 0.
+proof fn path_ends_on_course(
+  path: Path,
+  layers: [Layer],
+  shifts: [Shift],
+  rule: FluxRule,
+  narrowed: [Layer],
+  goals: [Goal],
+) {
+  require path.suits(layers), narrowed.size == layers.size
+  require path.is_on_course(layers, shifts, rule, narrowed, goals)
+  require are_within(goals, [no_flux]), every number in 1..goals.size { goals[number] != goals[0] }
+  claim path.finishes(narrowed)
+    == (path.finishes(layers) and rule.accepts(net_after(shifts, path.choices)))
+
+  prove every goal in goals { goal == Goal { at: 0, rest: no_flux } }
+}
