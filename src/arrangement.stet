@@ -1,6 +1,6 @@
 // One placing of the hydrogens, and what the ice rules say about it. This works straight from the
 // network, so it can check what a sweep finds.
-import ./flux { net_of }
+import ./flux { FluxRule, net_of }
 import ./network { End, Network }
 
 // `ends` says which end of each bond its hydrogen is nearer, in the network's order.
@@ -36,6 +36,15 @@ pub spec fn defect_count(network: Network, ends: [End]) -> Int {
   claim 0 <= result <= network.oxygens.size
 
   range_list(0, network.oxygens.size).count(oxygen => is_defect(network, ends, oxygen))
+}
+
+pub proof fn defects_ignore_the_line(network: Network, line: FluxRule?, ends: [End]) {
+  spec other = Network { ..network, flux: line }
+  claim defect_count(other, ends) == defect_count(network, ends)
+
+  prove every oxygen: Int {
+    kept_by(other, ends, oxygen) == kept_by(network, ends, oxygen)
+  }
 }
 
 // Whether these ends put one hydrogen on each bond, and keep every pin.

@@ -165,6 +165,13 @@ pub fn Census.totals_by_defects(self) -> List<Nat> {
 // The number of arrangements for each combination of defects and flux that some have. This takes a
 // sweep of its own, which `on_layer` follows.
 pub fn Census.totals_by_flux(self, on_layer: fn(Size, Size) = sweep.ignore_layer) -> List<Row> {
+  claim flux_table.are_sorted(result)
+  claim every row in result { row.defects <= @max_defects() and row.is_right(@network) }
+  claim every defects in 0..@max_defects() + 1 {
+    flux_table.sum_for(result, defects) == count_with_defects(@network, defects)
+      and flux_table.are_complete(result, @network, defects)
+  }
+
   flux_table.rows(@network, @sweep_order, min(@defect_allowance, @network.oxygens.size), on_layer)
 }
 

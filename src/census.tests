@@ -174,7 +174,9 @@ test "with pins and a surface too, a larger allowance leaves the numbers as they
 }
 
 // NOTES.md says that only the bonds and the pins decide the order.
-test "the oxygens' names and allowances don't change the numbering's order" (seed: u64) {
+test "the oxygens' names and allowances, and a flux line, don't change the numbering's order" (
+  seed: u64,
+) {
   comb = model.random_comb(seed)
   var other = copy comb
   for position, edit oxygen in other.oxygens {
@@ -182,6 +184,7 @@ test "the oxygens' names and allowances don't change the numbering's order" (see
     oxygen.allowance = [Sim.below(2)]
   }
 
+  other.flux = FluxRule { x: :exactly(0), y: :anything, z: :between(-1, 1) }
   expect ordering.for_numbering(other) == ordering.for_numbering(comb)
 }
 

@@ -1,11 +1,11 @@
 // What it means for a diagram to be exact for a network.
 part exact_lemmas, flux_lemmas
 
-import ./arrangement { is_arrangement, is_candidate }
+import ./arrangement { defect_count, is_arrangement, is_candidate }
 import ./diagram {
   Layer, node_after, paths_before, paths_choosing, paths_from, root_paths_choosing,
 }
-import ./flux { Axis, FluxRule, carried, flux_along, net_after, net_of }
+import ./flux { Axis, FluxRule, any_flux, carried, flux_along, net_after, net_of }
 import ./narrowing { Path, narrows }
 import ./network { End, Network, Shift }
 import ./order { Order }
@@ -13,6 +13,7 @@ import ./placings {
   count_allowed, count_near, count_with_defects, each_placing_is_listed_once, is_allowed, placings,
 }
 import ./ranking { is_earlier }
+import ./spread { Query }
 
 // A way to put one hydrogen on each bond, if it's as long as the network's bonds.
 pub spec data Placing { ends: List<End> }

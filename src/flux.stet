@@ -131,3 +131,10 @@ pub fn FluxRule.has(self, flux: Flux) -> Bool {
 
   @x.has(flux.x) and @y.has(flux.y) and @z.has(flux.z)
 }
+
+pub const any_flux = FluxRule { x: :anything, y: :anything, z: :anything }
+
+// The rule that accepts just this flux.
+pub spec fn Flux.rule(self) -> FluxRule {
+  FluxRule { x: :exactly(@x), y: :exactly(@y), z: :exactly(@z) }
+}

@@ -80,3 +80,53 @@ pub proof fn narrowing_is_exact(
       == (path.finishes(wide) and rule.accepts(net_after(shifts, path.choices)))
   }
 }
+
+// The paths that the network's own flux line asks for are its arrangements.
+pub proof fn asked_paths_are_arrangements(
+  layers: [Layer],
+  network: Network,
+  order: Order,
+  max_defects: Int,
+  shifts: [Shift],
+  root: Int,
+  start: [End],
+) {
+  require has_candidates(layers, network, order, max_defects), order.has_shifts(network, shifts)
+  require 0 <= root <= max_defects, start.size <= layers.size
+  decreases layers.size - start.size
+
+  spec query = Query { rule: network.flux else any_flux, before: net_after(shifts, start) }
+  claim query.paths_from(layers, shifts, start.size, node_after(layers, root, start))
+    == count_going_by(network, order, root, start)
+
+  if start.size == layers.size {
+    placing = Placing { ends: order.depths.map(depth => start[depth]) }
+    prove order.choices(placing.ends) == start
+    all_choices_are_one_placing(network, order, root, placing.ends)
+    choices_add_up(network, order, shifts, placing.ends)
+    return
+  }
+
+  asked_paths_are_arrangements(layers, network, order, max_defects, shifts, root, start + [:first])
+  asked_paths_are_arrangements(layers, network, order, max_defects, shifts, root, start + [:second])
+  next_choice_counts(network, order, root, start)
+}
+
+pub proof fn candidates_ignore_the_line(
+  layers: [Layer],
+  network: Network,
+  order: Order,
+  max_defects: Int,
+  rule: FluxRule,
+) {
+  require has_candidates(layers, network, order, max_defects)
+
+  spec other = Network { ..network, flux: rule }
+  claim has_candidates(layers, other, order, max_defects)
+
+  prove every placing: Placing {
+    defect_count(other, placing.ends) == defect_count(network, placing.ends)
+  } by {
+    arrangement.defects_ignore_the_line(network, rule, placing.ends)
+  }
+}

@@ -1,6 +1,7 @@
 // The numbers that a report has to give, defined by trying every way to place the hydrogens. These
 // are for claims, and never run.
 import ./arrangement { defect_count, is_arrangement, keeps_pins_and_flux }
+import ./flux { Flux }
 import ./network { End, Network }
 
 // Every way to put one hydrogen on each of this many bonds.
@@ -34,6 +35,11 @@ pub spec fn is_allowed(network: Network, ends: [End], defect_allowance: Int) -> 
 
 pub spec fn count_with_defects(network: Network, defects: Int) -> Int {
   placings(network.bonds.size).count(ends => is_arrangement(network, ends, defects))
+}
+
+// The same, if the network's flux line were one for just this flux.
+pub spec fn count_with_flux(network: Network, defects: Int, wanted: Flux) -> Int {
+  count_with_defects(Network { ..network, flux: wanted.rule() }, defects)
 }
 
 pub spec fn count_allowed(network: Network, defect_allowance: Int) -> Int {

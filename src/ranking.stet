@@ -95,6 +95,28 @@ pub proof fn numbers_differ(network: Network, order: Order, a: [End], b: [End]) 
   if comes_before(network, order, b, a) { numbers_rise(network, order, b, a) }
 }
 
+// Arrangements that fit a flux line are in the order that they have without it.
+pub proof fn flux_line_keeps_the_order(network: Network, order: Order, a: [End], b: [End]) {
+  require order.positions.size == network.bonds.size
+  require keeps_pins_and_flux(network, a), keeps_pins_and_flux(network, b)
+
+  spec plain = Network { ..network, flux: none }
+  claim (number_of(network, order, a) < number_of(network, order, b))
+    == (number_of(plain, order, a) < number_of(plain, order, b))
+
+  arrangement.defects_ignore_the_line(network, none, a)
+  arrangement.defects_ignore_the_line(network, none, b)
+  order.choices_differ(a, b)
+  one_is_earlier(order.choices(a), order.choices(b), order.positions.size)
+  if comes_before(network, order, a, b) {
+    numbers_rise(network, order, a, b)
+    numbers_rise(plain, order, a, b)
+  } else if comes_before(network, order, b, a) {
+    numbers_rise(network, order, b, a)
+    numbers_rise(plain, order, b, a)
+  }
+}
+
 // The arrangements within an allowance have the lowest numbers.
 pub proof fn allowed_come_first(
   network: Network,
