@@ -6,7 +6,7 @@ import ./diagram {
   Layer, node_after, paths_before, paths_choosing, paths_from, root_paths_choosing,
 }
 import ./flux { Axis, FluxRule, any_flux, carried, flux_along, net_after, net_of }
-import ./narrowing { Path, narrows }
+import ./narrowing { narrows }
 import ./network { End, Network, Shift }
 import ./order { Order }
 import ./placings {

@@ -75,9 +75,6 @@ pub proof fn narrowing_is_exact(
     }
   } by {
     choices_add_up(network, order, shifts, placing.ends)
-    path = Path { root, choices: order.choices(placing.ends) }
-    prove path.finishes(layers)
-      == (path.finishes(wide) and rule.accepts(net_after(shifts, path.choices)))
   }
 }
 

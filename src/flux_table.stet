@@ -101,15 +101,8 @@ fn rows_of(defects: Size, shares: [Share], rule: FluxRule) -> List<Row> {
 
   var found = List<Row>()
   for at, share in shares {
-    invariant are_sorted(found)
     invariant every row in found {
       row.defects == defects and every later in at..shares.size { row.flux < shares[later].flux }
-    }
-
-    invariant every wanted: Flux {
-      if rule.accepts(wanted.net()) and asking(wanted.rule()).count_in(shares[..at]) > 0 {
-        any row in found { row.flux == wanted }
-      }
     }
 
     invariant sum_for(found, defects) == asking(rule).count_in(shares[..at])
@@ -131,8 +124,6 @@ proof fn share_is_alone(shares: [Share], at: Size) {
 
   spec query = asking(shares[at].flux.rule())
   claim query.count_in(shares) == shares[at].count.value()
-
-  sum_differs_at(shares, at, share => query.part_of(share), _ => 0)
 }
 
 proof fn spread_is_exact(

@@ -45,8 +45,6 @@ fn reaches_of(layers: [Layer], shifts: [Shift]) -> List<Reach> {
   var reaches = List.filled(layers.size + 1, List<Region?>())
   reaches[layers.size] = [no_flux]
   for depth in reverse 0..layers.size {
-    invariant are_reaches(reaches, layers, shifts, depth)
-
     reaches[depth] = reach_of(layers[depth], shifts[depth], reaches[depth + 1])
   }
 
@@ -144,6 +142,8 @@ pub fn narrow<E>(
   var goals = List.filled_by(layers[0].size, root => Goal { at: u32(root), rest: Region.of(rule) })
   var old_nodes = layers.sum(layer => layer.size), nodes = 0
   spec all_reaches = reaches
+
+  // At the start, each root's goal is the rule itself.
   prove every path: Path {
     if path.suits(wide) { path.is_on_course(wide, shifts, rule, narrowed, goals) }
   } by {
@@ -153,8 +153,6 @@ pub fn narrow<E>(
   for depth, layer in take layers {
     invariant narrowed.size == depth
       and wide[0].size == if depth == 0 { goals.size } else { narrowed[0].size }
-    invariant reaches.size == all_reaches.size
-      and every later in depth + 1..reaches.size { reaches[later] == all_reaches[later] }
     invariant if depth > 0 {
       are_within(goals, all_reaches[depth])
         and every number in 1..goals.size { goals[number] != goals[0] }

@@ -148,7 +148,7 @@ proof fn path_starts_on_course(
   require goals[path.root].at == path.root and goals[path.root].rest == Region.of(rule)
   claim path.is_on_course(layers, shifts, rule, [], goals)
 
-  // So its flux fits in a Flux, which is all that a region can have.
+  // Being in reach, its flux fits in a Flux, so the rule's region has it if the rule accepts it.
   path_is_in_reach(path, layers, shifts, reaches, 0)
 }
 
@@ -183,7 +183,6 @@ proof fn path_stays_on_course(
 
   path_is_in_reach(path, layers, shifts, reaches, depth + 1)
   path_takes_a_step(path, layers, shifts, depth)
-  path_takes_a_step(path, narrowed + [new_layer], shifts, depth)
   later_layer_changes_no_node(narrowed, new_layer, path.root, path.choices[..depth])
 }
 
@@ -201,6 +200,4 @@ proof fn path_ends_on_course(
   require are_within(goals, [no_flux]), every number in 1..goals.size { goals[number] != goals[0] }
   claim path.finishes(narrowed)
     == (path.finishes(layers) and rule.accepts(net_after(shifts, path.choices)))
-
-  prove every goal in goals { goal == Goal { at: 0, rest: no_flux } }
 }

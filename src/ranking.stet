@@ -104,6 +104,7 @@ pub proof fn flux_line_keeps_the_order(network: Network, order: Order, a: [End],
   claim (number_of(network, order, a) < number_of(network, order, b))
     == (number_of(plain, order, a) < number_of(plain, order, b))
 
+  // The line changes no defects, so whichever comes first with it does so without it too.
   arrangement.defects_ignore_the_line(network, none, a)
   arrangement.defects_ignore_the_line(network, none, b)
   order.choices_differ(a, b)

@@ -119,9 +119,6 @@ fn merge(firsts: [Share], seconds: [Share], shift: Shift) -> Spread {
 
   for at in used..seconds.size {
     invariant is_spread(merged) and is_below(merged, seconds, at, shift, :second)
-    invariant every query: Query {
-      query.count_in(merged) == query.count_by(firsts, seconds[..at], shift)
-    }
 
     merged.push(Share { flux: seconds[at].flux.plus(shift, :second), count: seconds[at].count })
   }
