@@ -163,7 +163,7 @@ pub fn Census.totals_by_defects(self) -> List<Nat> {
 }
 
 // The number of arrangements for each combination of defects and flux that some have. This takes a
-// sweep of its own, which `on_layer` follows.
+// sweep of its own, which `on_layer` follows. Its need includes the diagram that's held meanwhile.
 pub fn Census.totals_by_flux(self, on_layer: fn(Size, Size) = sweep.ignore_layer) -> List<Row> {
   claim flux_table.are_sorted(result)
   claim every row in result { row.defects <= @max_defects() and row.is_right(@network) }
@@ -172,7 +172,12 @@ pub fn Census.totals_by_flux(self, on_layer: fn(Size, Size) = sweep.ignore_layer
       and flux_table.are_complete(result, @network, defects)
   }
 
-  flux_table.rows(@network, @sweep_order, min(@defect_allowance, @network.oxygens.size), on_layer)
+  flux_table.rows(
+    @network,
+    @sweep_order,
+    min(@defect_allowance, @network.oxygens.size),
+    (decided, bytes) => { on_layer(decided, @diagram.bytes + bytes) },
+  )
 }
 
 // The number of arrangements that keep the pins, the flux line and the defect allowance.

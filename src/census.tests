@@ -98,6 +98,17 @@ test "the totals by flux are the model's" (seed: u64, defect_allowance: Defects)
     == expected.keys().sorted().map(key => Count.small(u64(expected[key])))
 }
 
+test "the sweep for the totals by flux tells of the diagram's memory too" {
+  census = census_of(shapes.torus(4))
+  var layers = 0
+  _ = census.totals_by_flux((_, bytes) => {
+    expect bytes > census.diagram.bytes
+    layers += 1
+  })
+
+  expect layers == 2 * 32
+}
+
 test "in a large network, a row is what its flux line counts, and the rows sum to the totals" (
   seed: u64,
   allows_defect: Bool,
