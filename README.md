@@ -2,7 +2,7 @@
 
 Counts the ways that hydrogens can sit on a network of water molecules under the ice rules, with
 pinned bonds and permitted defects. It reports exact totals by number of defects, each bond's bias,
-and numbered example arrangements.
+and numbered example arrangements. It can also count and choose them by their net flux.
 
     stet release -o out/ice
     out/ice examples/dodecahedron.txt
@@ -12,6 +12,7 @@ and numbered example arrangements.
 | Option | Meaning |
 |-|-|
 | `-d`, `--defects N` | Allow up to N defects. A defect is an oxygen that keeps the wrong number of hydrogens close. The default is 0. |
+| `--by-flux` | Add a table of the totals by [flux](#flux-and-unpolarized-examples). |
 | `-e`, `--examples N` | Show N arrangements, spread evenly from the first to the last, or all of them if there are fewer. The default is 3, or 0 with `--show`. |
 | `-s`, `--show NUMBER` | Show the arrangement with this number. It can be repeated. |
 
@@ -32,6 +33,7 @@ or in `bond a b# note`. **Beware that `O2 #1` is still a name and a comment,** s
 | `bond A B 1 0 -1` | A bond that wraps: A is bonded to the image of B that's this many cells away along the three axes. B may be A itself. |
 | `pin A B` | The hydrogen on that bond is nearer A. For a bond that wraps, add B's shift as seen from A, so `pin B A -1 0 1` pins the one above the other way. |
 | `allow A 0 1` | A is a surface oxygen (it has fewer than four bonds), and may keep any of these numbers of its bonds' hydrogens close. Without this line, it may keep what a water molecule could if the rest dangle: 1 or 2 with three bonds, 0 to 2 with two, 0 or 1 with one. |
+| `flux 0 -2..2 *` | Count only the arrangements whose [flux](#flux-and-unpolarized-examples) fits. Each of the three is a whole number, a range that includes both its ends, or `*` for any value. There can be one such line. |
 
 An oxygen with four bonds must keep exactly two hydrogens close. This is examples/ring.txt:
 
@@ -74,12 +76,61 @@ An oxygen with four bonds must keep exactly two hydrogens close. This is example
     Arrangement 10: 1 defect (b keeps 0)
         a->b b<-c c<-d d->a a->e
 
-- An arrow points away from the oxygen that keeps the hydrogen. A bond that wraps has its shift after
-  it, as in `a->b[1,0,-1]`.
+- An arrow points away from the oxygen that keeps the hydrogen. A bond that wraps has its shift
+  after it, as in `a->b[1,0,-1]`.
 - The bias is (near first − near second) / total, rounded toward zero, so it's ±1.0000 only if one
   count is zero. Such a bond is marked `forced`, or `pinned` if you pinned it yourself.
 - Arrangements are numbered from 1, with the fewest defects first. The same file always gives the
   same numbers, whatever the defect allowance. Arrangements that a symmetry relates are all counted.
+
+## Flux, and unpolarized examples
+An arrangement's flux is three whole numbers. Add a bond's shift, as listed, if its hydrogen is
+nearer the first oxygen, and subtract it otherwise. So `a->b[1,0,-1]` gives 1 0 -1, and
+`a<-b[1,0,-1]` gives -1 0 1. Every wrapping bond counts, including pinned ones and those to an
+oxygen's own image.
+
+To get examples with no net polarization, add the line `flux 0 0 0`:
+
+    (cat examples/ice-ih-64.txt; echo 'flux 0 0 0') | out/ice -
+
+That takes 5 s and 500 MB, where the same cell without the line takes 1 s and 160 MB.
+
+**Flux measures polarization only in a fully bonded cell without defects.** Otherwise it depends on
+where the cell's faces are drawn. It says nothing about a cage's dipole: with no wrapping bonds,
+every arrangement's flux is 0 0 0.
+
+- Like a pin, the line is never broken, whatever the defect allowance. The totals, bond counts,
+  biases and examples cover just the arrangements that fit it, and it can leave a bond `forced`.
+- Those keep the order that they have without the line, and are numbered from 1 to the new total. So
+  write the line down with a number.
+- With the line or `--by-flux`, each example's heading ends with its own flux.
+
+`--by-flux` adds a table after the totals, with or without the line, and changes no count or number.
+It has a row for each combination of defects and flux that some counted arrangement has. For
+examples/ice-ic-8.txt with `flux 0 0 *`, that's:
+
+    defects  flux x  flux y  flux z  arrangements
+          0       0       0      -4             1
+          0       0       0      -2             8
+          0       0       0       0            12
+          0       0       0       2             8
+          0       0       0       4             1
+
+| Ice Ih | Time | Memory |
+|-|-|-|
+| 48 molecules with `flux 0 0 0` | 0.2 s | 20 MB |
+| The same, with up to 2 defects | 5 s | 420 MB |
+| 64 molecules with `flux 0 0 0` | 5 s | 500 MB |
+| The same, with up to 2 defects | 3 minutes | 9 GB |
+| 64 molecules with `flux -2..2 -2..2 -2..2` | 17 s | 1.2 GB |
+| 64 molecules with `--by-flux` | 7 s | 1.1 GB |
+| 80 molecules with `flux 0 0 0` | 2 s, and 18 s for each example | 700 MB |
+| 96 molecules with `flux 0 0 0` | 5 s, and 50 s for each example | 1.3 GB |
+
+A range costs more than one value, and `*` least. The table costs as much with a line as without, on
+top of the line's own cost. The memory warning and the limit on the examples' memory, both below,
+apply to these runs too. So with `flux 0 0 0`, the 80-molecule cell's examples stay slow however many
+you ask for.
 
 ## How large a network can be
 The sweep decides one bond at a time, and its cost grows exponentially with the network's cross
@@ -116,22 +167,28 @@ For the 96-molecule cell, the try delays the first example by about 20 s, and ea
 ## What's proved, and what's tested
 The proofs start from the network as it was read from the file, and end at the numbers and
 arrangements that are handed to the printing. They compare those with a count that tries every way
-to put one hydrogen on each bond. To see what they mean, read src/arrangement.stet for the rules,
-src/placings.stet and src/ranking.stet for the counts and the numbering, and src/census.stet for the
-claims.
+to put one hydrogen on each bond. To see what they mean, read src/arrangement.stet and src/flux.stet
+for the rules, src/placings.stet and src/ranking.stet for the counts and the numbering, and
+src/census.stet for the claims.
 
 **Proved,** for every network, of any size:
-- The totals are exact. Each arrangement that keeps the pins and the defect allowance is counted
-  once, under its own number of defects, and nothing else is counted.
+- The totals are exact. Each arrangement that keeps the pins, the defect allowance and any `flux`
+  line is counted once, under its own number of defects, and nothing else is counted.
 - Each of a bond's two counts is exactly the number of those arrangements that have its hydrogen at
   that end, and the two sum to the total.
 - A bond's mark, `forced` or `pinned`, is there exactly when one count is zero and the other isn't.
   Its arrow points away from the end that has all the arrangements.
 - Each number from 1 to the total names a different one of those arrangements, none is left out, and
-  no other number names one. So an example has one hydrogen on each bond, keeps every pin and has
-  the defects that it's listed under.
+  no other number names one. So an example has one hydrogen on each bond, keeps every pin and the
+  `flux` line, and has the defects that it's listed under.
 - Arrangements with fewer defects come first, and a number names the same arrangement whatever the
   defect allowance, and whichever order the sweep takes.
+- For one order of the bonds, a `flux` line leaves the arrangements that fit it in the order that
+  they have without it. That the line doesn't change the order of the bonds is only tested.
+- The flux table is sorted, and has one row for each combination that some counted arrangement has,
+  and no other. A row's count is exactly what a `flux` line for that row gives at that number of
+  defects, and the rows for each number of defects sum to its total.
+- The flux that's worked out for an example is the sum of its bonds' shifts.
 - In a network that has been read, an oxygen with four bonds must keep exactly two hydrogens.
 - Cutting a comment off a line never drops part of a word. The rest of the reading is only tested.
 
@@ -142,10 +199,12 @@ that the program never stops with an error of its own.
 shown, it's checked against the network again, though the proof says that it will pass.
 
 **Only tested:**
-- Reading the file: which bonds, pins and surface allowances its lines mean, and what's refused.
+- Reading the file: which bonds, pins, surface allowances and fluxes its lines mean, and what's
+  refused, including shifts that are too large to add.
 - The options, and printing the report: putting each count and mark in its row, the bias, and the
-  text of an example. The tests compare the report with a brute-force count on small random networks,
-  which have pins, defects and wrapping bonds. They also run the examples on this page.
+  text of an example. The tests compare the report with a brute-force count on small random
+  networks, which have pins, defects, wrapping bonds and `flux` lines. They also run the examples on
+  this page.
 - That a later version keeps the arrangements' numbers. test/numbering.sh holds some of them fixed
   for six networks.
 - That length is cheap, for blocks of ice Ih.
@@ -153,7 +212,8 @@ shown, it's checked against the network again, though the proof says that it wil
   sweep adds up its own memory as it goes, and scripts measure the real program.
 
 The counts are tested too, in case the proofs' rules were misstated. They're compared with:
-- known counts for square ice, the cubic ice cell and two cages
+- known counts for square ice, the cubic ice cell and two cages, and for three cells with
+  `flux 0 0 0`
 - a plain count of random networks with up to 240 oxygens, whose counts go past 64 bits
 - an independent program, test/recount.py, on the 64- and 80-molecule cells of ice Ih, and with pins
   and defects on the first of those, a slab of it and a tube

@@ -23,6 +23,13 @@ command='out/ice examples/ring.txt --defects 1 --examples 2'
 $command > report
 block_after "\`$command\` prints:" | diff - report
 
+block_after 'add the line `flux 0 0 0`:' | sh -e > report
+test "$(grep -c '^Arrangement .*, flux 0 0 0$' report)" = 3
+
+(cat examples/ice-ic-8.txt; echo 'flux 0 0 *') | out/ice - --by-flux > report
+awk -v RS= 'NR == 3' report > table
+block_after 'with `flux 0 0 *`, that' | diff - table
+
 # Each of the opening commands gives a report.
 block_after 'and numbered example arrangements.' | grep -v '^stet ' > commands
 sh -e commands > reports
