@@ -206,7 +206,7 @@ shown, it's checked against the network again, though the proof says that it wil
   networks, which have pins, defects, wrapping bonds and `flux` lines. They also run the examples on
   this page.
 - That a later version keeps the arrangements' numbers. test/numbering.sh holds some of them fixed
-  for six networks.
+  for seven networks.
 - That length is cheap, for blocks of ice Ih.
 - That examples keep a run within its memory, and that the counts and slow examples come at once. A
   sweep adds up its own memory as it goes, and scripts measure the real program.

@@ -3,7 +3,8 @@
 # built program, $PROGRAM, in an empty folder.
 #
 # The numbers follow `ordering.for_numbering`. So if this fails after a change to src/ordering.stet,
-# that change has renumbered every user's arrangements. numbering.txt is the first version's output.
+# that change has renumbered every user's arrangements. numbering.txt is the output of the first
+# version that could read each network.
 set -eu
 here=$(dirname "$0")
 examples=$here/../examples
@@ -47,6 +48,9 @@ tube() {
   # This one is swept in another order than the one that numbers it.
   echo '# Ice Ih, 80 molecules'
   examples_of --show 1000000000000000 < "$examples/ice-ih-80.txt"
+
+  echo '# Ice Ih, 48 molecules, with a flux line'
+  { cat "$examples/ice-ih-48.txt"; echo 'flux 0 0 0'; } | examples_of --show 123456789
 } > shown
 
 diff "$here/numbering.txt" shown

@@ -105,3 +105,19 @@ Arrangement 1000000000000000: 0 defects
     O66<-O71 O67<-O68 O67<-O78[0,0,-1] O67->O80[0,1,-1] O68<-O69 O68->O71[0,1,0] O69->O70 O70<-O73
     O70->O75 O71->O72 O72->O73 O72->O75[0,-1,0] O73->O74 O74->O77 O74->O79 O75->O76 O76->O77
     O76<-O79[0,1,0] O77->O78 O79<-O80
+# Ice Ih, 48 molecules, with a flux line
+Arrangement 123456789: 0 defects, flux 0 0 0
+    O1->O13 O2<-O14 O3->O15 O4->O16 O5<-O17 O6<-O18 O7->O19 O8->O20 O9<-O21 O10<-O22 O11<-O23
+    O12->O24 O13->O25 O14<-O25 O22<-O25[0,1,0] O14->O26 O15<-O26 O23<-O26[0,1,0] O13<-O27[-1,0,0]
+    O15->O27 O24->O27[0,1,0] O13->O28 O16<-O28 O18->O28[1,0,0] O14<-O29 O16->O29 O17<-O29 O15->O30
+    O17->O30 O18<-O30 O16->O31 O19<-O31 O20<-O31 O17<-O32 O20->O32 O21->O32 O18<-O33
+    O19->O33[-1,0,0] O21<-O33 O19->O34 O22->O34 O24<-O34[1,0,0] O20->O35 O22<-O35 O23->O35 O21<-O36
+    O23<-O36 O24->O36 O1<-O37[0,0,-1] O2->O37[0,0,-1] O10->O37[0,1,-1] O25<-O37 O2<-O38[0,0,-1]
+    O3->O38[0,0,-1] O11->O38[0,1,-1] O26<-O38 O1->O39[-1,0,-1] O3<-O39[0,0,-1] O12<-O39[0,1,-1]
+    O27->O39 O1<-O40[0,0,-1] O4<-O40[0,0,-1] O6->O40[1,0,-1] O28->O40 O2->O41[0,0,-1]
+    O4<-O41[0,0,-1] O5->O41[0,0,-1] O29<-O41 O3<-O42[0,0,-1] O5->O42[0,0,-1] O6<-O42[0,0,-1]
+    O30->O42 O4->O43[0,0,-1] O7<-O43[0,0,-1] O8->O43[0,0,-1] O31<-O43 O5<-O44[0,0,-1]
+    O8<-O44[0,0,-1] O9->O44[0,0,-1] O32->O44 O6->O45[0,0,-1] O7->O45[-1,0,-1] O9<-O45[0,0,-1]
+    O33<-O45 O7<-O46[0,0,-1] O10<-O46[0,0,-1] O12->O46[1,0,-1] O34->O46 O8<-O47[0,0,-1]
+    O10->O47[0,0,-1] O11<-O47[0,0,-1] O35->O47 O9->O48[0,0,-1] O11->O48[0,0,-1] O12<-O48[0,0,-1]
+    O36<-O48
