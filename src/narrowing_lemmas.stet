@@ -183,10 +183,12 @@ proof fn path_stays_on_course(
 
   path_is_in_reach(path, layers, shifts, reaches, depth + 1)
   path_takes_a_step(path, layers, shifts, depth)
+
+  // It takes the same step in the new layers, from the node that it had come to there.
+  path_takes_a_step(path, narrowed + [new_layer], shifts, depth)
   later_layer_changes_no_node(narrowed, new_layer, path.root, path.choices[..depth])
 }
 
-// After the last layer there's only one goal to be had, so it's node 0.
 proof fn path_ends_on_course(
   path: Path,
   layers: [Layer],
@@ -200,4 +202,7 @@ proof fn path_ends_on_course(
   require are_within(goals, [no_flux]), every number in 1..goals.size { goals[number] != goals[0] }
   claim path.finishes(narrowed)
     == (path.finishes(layers) and rule.accepts(net_after(shifts, path.choices)))
+
+  // After the last layer there's only one goal to be had, so it's node 0.
+  prove every goal in goals { goal == Goal { at: 0, rest: no_flux } }
 }
