@@ -1,18 +1,22 @@
 # Notes
 
 ## Open questions about the spec
-None.
+- Should a defect range number its arrangements from 1? The ticket that added ranges doesn't say.
+  That would break rule 7, so they keep the numbers that they have with a plain `N`, and rule 6 says
+  where those start. So an example's number can be above the total.
 
 ## Rules that must always hold
 1. The totals are exact. Every arrangement that keeps my pins, my defect allowance and any `flux`
-   line is counted once, under its own number of defects, and no other is counted or shown.
+   line is counted once, under its own number of defects, and no other is counted or shown. To keep
+   an allowance of `M..N` is to have from M to N defects, and a plain `N` means `0..N`.
 2. Every arrangement puts exactly one hydrogen on each bond, including bonds that wrap around the
    cell.
 3. A bond's two directional counts always sum to the total.
 4. A bond is reported as forced only when its opposite direction has a count of zero.
 5. An example never breaks one of my pins or my `flux` line, and has just the defects and the flux
    that it says it has.
-6. Each number from 1 to the total names a different arrangement.
+6. Each number from 1 to the total names a different arrangement. With a defect range `M..N`, the
+   counted arrangements have as many numbers, which start after those with fewer than M defects.
 7. For the same file, a number that I've written down goes on naming the same arrangement, whatever
    the defect allowance, and in later versions too. That holds even where renumbering would make an
    example faster.
@@ -44,13 +48,17 @@ None.
 - A line that may not be what it looks like is refused, and the message names the character. That's
   one with a control character, an invisible one or an unusual space outside its comment, or with a
   line break other than LF or CR LF in the middle of it, even in a comment.
-- The defect allowance is 0 unless it's given. The totals have a row for each number of defects up
-  to the allowance, or to the number of oxygens if that's less.
+- The defect allowance is 0 unless it's given. The totals have a row for each number of defects in
+  its range, but none above the number of oxygens.
+- Each end of a defect range is written like a plain `N`: it may have a `+` or leading zeros, and
+  one above 2^56 is refused. So is a range that runs backward, lacks an end or has a negative one,
+  and the message names `--defects`.
 - A bond's counts cover every arrangement within the defect allowance, each with the same weight.
 - If there are no arrangements, the report says so after the totals and lists no bonds, so none is
   called forced. That's an answer, and the exit code is 0.
-- `--show` with a number above the total is refused, and no report is printed. With `--examples` as
-  well, the spread examples come first.
+- `--show` with a number that no counted arrangement has is refused, and no report is printed. The
+  message gives the total, or the first and last numbers if they don't start at 1. With `--examples`
+  as well, the spread examples come first.
 - The counts, and each slow example, are written out as soon as they're found, into a pipe too. A
   long cell's counts don't wait for the sweep that would make its examples quick.
 - Arrangements with the same number of defects are numbered in an order that depends only on the
