@@ -203,7 +203,7 @@ proof fn Census.size_is_path_count(self) {
 proof fn Census.near_is_path_count(self, position: Size, end: End) {
   require position < @network.bonds.size
   claim count_near(@network, @defect_allowance, position, end)
-    == @diagram.count_choosing(@sweep_order.depths[position], end)
+    == @diagram.count_choosing(0, @sweep_order.depths[position], end)
 
   exact.tallies_are_exact(
     @diagram.layers,
@@ -221,7 +221,7 @@ pub fn Census.total(self) -> Nat {
   claim result.value() == @size()
 
   proof @size_is_path_count()
-  @diagram.total()
+  @diagram.total(0)
 }
 
 // Returns the two directional counts of each bond, in the network's order.
@@ -236,17 +236,18 @@ pub fn Census.tallies(self) -> List<Tally> {
   proof @size_is_path_count()
   prove every position, depth in @sweep_order.depths {
     every end: End {
-      count_near(@network, @defect_allowance, position, end) == @diagram.count_choosing(depth, end)
+      count_near(@network, @defect_allowance, position, end)
+        == @diagram.count_choosing(0, depth, end)
     }
   } by {
     @near_is_path_count(position, end)
   }
 
-  by_depth = @diagram.tallies()
+  by_depth = @diagram.tallies(0)
   prove every depth, tally in by_depth {
     tally.first.value() + tally.second.value() == @size()
   } by {
-    @diagram.choices_sum_to_total(depth)
+    @diagram.choices_sum_to_total(0, depth)
   }
 
   @sweep_order.depths.map(depth => by_depth[depth])

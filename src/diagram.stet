@@ -112,10 +112,24 @@ pub spec fn Diagram.paths_of_roots(self, size: Int) -> Int {
 // The number of paths from all the roots.
 pub spec fn Diagram.path_count(self) -> Int { @onward[0].sum(count => count.value()) }
 
-pub fn Diagram.total(self) -> Nat {
-  claim result.value() == @path_count()
+fn sum_of(counts: [Count]) -> Nat {
+  claim result.value() == counts.sum(count => count.value())
 
   var total = Nat.zero()
-  for count in @onward[0] { total = total.add(count.to_nat()) }
+  for count in counts { total = total.add(count.to_nat()) }
   total
+}
+
+// The number of paths from `first_root` and the roots after it.
+pub fn Diagram.total(self, first_root: Size) -> Nat {
+  claim result.value() == @path_count() - @paths_of_roots(first_root)
+
+  sum_of(@onward[0][first_root..])
+}
+
+// The number of paths from the roots before this one.
+pub fn Diagram.total_before(self, root: Size) -> Nat {
+  claim result.value() == @paths_of_roots(root)
+
+  sum_of(@onward[0][..root])
 }

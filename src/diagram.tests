@@ -22,7 +22,7 @@ fn free_choices(depth: Size) -> Diagram {
 
 test "each root has its own number of paths" {
   expect sample().root_counts() == [:small(3), :small(1), :small(0)]
-  expect sample().total() == Nat.from_u64(4)
+  expect sample().total(0) == Nat.from_u64(4)
 }
 
 test "a hundred free choices have 2^100 paths" {
@@ -30,15 +30,26 @@ test "a hundred free choices have 2^100 paths" {
 }
 
 test "a tally counts the paths that choose each end, from all the roots" {
-  expect sample().tallies() == [
+  expect sample().tallies(0) == [
     Tally { first: :small(1), second: :small(3) },
     Tally { first: :small(3), second: :small(1) },
   ]
 }
 
+test "a total and a tally can leave out the first roots, or all of them" {
+  expect sample().total(1) == Nat.from_u64(1) and sample().total_before(1) == Nat.from_u64(3)
+  expect sample().tallies(1) == [
+    Tally { first: :small(0), second: :small(1) },
+    Tally { first: :small(1), second: :small(0) },
+  ]
+
+  expect sample().total(3).is_zero() and sample().total_before(3) == Nat.from_u64(4)
+  expect sample().tallies(3) == List.filled(2, Tally { first: :small(0), second: :small(0) })
+}
+
 test "tallies go on past 64 bits" {
   half = Count.from_nat(Nat.from_u64(1).shl(99))
-  expect free_choices(100).tallies().all(tally => tally == Tally { first: half, second: half })
+  expect free_choices(100).tallies(0).all(tally => tally == Tally { first: half, second: half })
 }
 
 test "the paths are ranked by their roots, and then by their choices" {

@@ -119,26 +119,30 @@ fn advance(layers: [Layer], depth: Size, inward: [Count]) -> List<Count> {
   next
 }
 
-// The number of paths that choose `end` in the layer `target`.
-pub spec fn Diagram.count_choosing(self, target: Int, end: End) -> Int {
+// The number of paths from `first_root` on that choose `end` in the layer `target`.
+pub spec fn Diagram.count_choosing(self, first_root: Int, target: Int, end: End) -> Int {
   root_paths_choosing(@layers, @onward[0].size, target, end)
+    - root_paths_choosing(@layers, first_root, target, end)
 }
 
-// Returns a tally for each layer.
-pub fn Diagram.tallies(self) -> List<Tally> {
+// Returns a tally for each layer, of the paths from `first_root` and the roots after it.
+pub fn Diagram.tallies(self, first_root: Size) -> List<Tally> {
   claim result.size == @layers.size
   claim every depth, tally in result {
-    tally.first.value() == @count_choosing(depth, :first)
-      and tally.second.value() == @count_choosing(depth, :second)
+    tally.first.value() == @count_choosing(first_root, depth, :first)
+      and tally.second.value() == @count_choosing(first_root, depth, :second)
   }
 
-  var tallies = List<Tally>(), inward = List.filled(@onward[0].size, Count.small(1))
-  proof flow_from_roots(@layers, inward, inward.size)
+  var tallies = List<Tally>()
+  var inward =
+    List.filled_by(@onward[0].size, root => Count.small(if root < first_root { 0 } else { 1 }))
+  proof flow_from_roots(@layers, inward, first_root, inward.size)
   for depth in 0..@layers.size {
     invariant tallies.size == depth
     invariant every target in depth..@layers.size {
       every end: End {
-        flow(@layers, depth, inward, inward.size, target, end) == @count_choosing(target, end)
+        flow(@layers, depth, inward, inward.size, target, end)
+          == @count_choosing(first_root, target, end)
       }
     }
 
@@ -151,9 +155,11 @@ pub fn Diagram.tallies(self) -> List<Tally> {
   tallies
 }
 
-pub proof fn Diagram.choices_sum_to_total(self, target: Int) {
-  require 0 <= target < @layers.size
-  claim @count_choosing(target, :first) + @count_choosing(target, :second) == @path_count()
+pub proof fn Diagram.choices_sum_to_total(self, first_root: Int, target: Int) {
+  require 0 <= target < @layers.size, 0 <= first_root <= @layers[0].size
+  claim @count_choosing(first_root, target, :first) + @count_choosing(first_root, target, :second)
+    == @path_count() - @paths_of_roots(first_root)
 
   each_root_path_chooses_one_end(@layers, @onward[0], @onward[0].size, target)
+  each_root_path_chooses_one_end(@layers, @onward[0], first_root, target)
 }

@@ -25,14 +25,17 @@ proof fn flow_after_adding(
   }
 }
 
-proof fn flow_from_roots(layers: [Layer], inward: [Count], size: Int) {
-  require size <= inward.size, every count in inward { count.value() == 1 }
+proof fn flow_from_roots(layers: [Layer], inward: [Count], first_root: Size, size: Int) {
+  require size <= inward.size
+  require every root, count in inward { count.value() == Int(root >= first_root) }
   decreases size
   claim every target: Int, end: End {
-    flow(layers, 0, inward, size, target, end) == root_paths_choosing(layers, size, target, end)
+    flow(layers, 0, inward, size, target, end)
+      == root_paths_choosing(layers, size, target, end)
+        - root_paths_choosing(layers, min(first_root, size), target, end)
   }
 
-  if size > 0 { flow_from_roots(layers, inward, size - 1) }
+  if size > 0 { flow_from_roots(layers, inward, first_root, size - 1) }
 }
 
 proof fn each_path_chooses_one_end(layers: [Layer], depth: Int, at: Int, target: Int) {
