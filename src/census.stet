@@ -8,7 +8,7 @@ import ./network { End, Network }
 import ./order { Order }
 import ./ordering
 import ./pinning
-import ./placings { count_allowed, count_near, count_with_defects, is_allowed }
+import ./placings { count_up_to, count_near_up_to, count_with_defects, has_at_most }
 import ./ranking
 import ./sweep { Probe }
 
@@ -181,7 +181,7 @@ pub fn Census.totals_by_flux(self, on_layer: fn(Size, Size) = sweep.ignore_layer
 }
 
 // The number of arrangements that keep the pins, the flux line and the defect allowance.
-pub spec fn Census.size(self) -> Int { count_allowed(@network, @defect_allowance) }
+pub spec fn Census.size(self) -> Int { count_up_to(@network, @defect_allowance) }
 
 // The most defects that one of them could have.
 pub spec fn Census.max_defects(self) -> Int { min(@defect_allowance, @network.oxygens.size) }
@@ -202,7 +202,7 @@ proof fn Census.size_is_path_count(self) {
 
 proof fn Census.near_is_path_count(self, position: Size, end: End) {
   require position < @network.bonds.size
-  claim count_near(@network, @defect_allowance, position, end)
+  claim count_near_up_to(@network, @defect_allowance, position, end)
     == @diagram.count_choosing(0, @sweep_order.depths[position], end)
 
   exact.tallies_are_exact(
@@ -229,14 +229,14 @@ pub fn Census.tallies(self) -> List<Tally> {
   claim result.size == @network.bonds.size
   claim every tally in result { tally.first.value() + tally.second.value() == @size() }
   claim every position, tally in result {
-    tally.first.value() == count_near(@network, @defect_allowance, position, :first)
-      and tally.second.value() == count_near(@network, @defect_allowance, position, :second)
+    tally.first.value() == count_near_up_to(@network, @defect_allowance, position, :first)
+      and tally.second.value() == count_near_up_to(@network, @defect_allowance, position, :second)
   }
 
   proof @size_is_path_count()
   prove every position, depth in @sweep_order.depths {
     every end: End {
-      count_near(@network, @defect_allowance, position, end)
+      count_near_up_to(@network, @defect_allowance, position, end)
         == @diagram.count_choosing(0, depth, end)
     }
   } by {
@@ -284,7 +284,7 @@ fn Census.find_by_pinning(self, rank: Nat) -> Arrangement? {
 
   var left = copy rank
   for defects, total in @totals_by_defects() {
-    invariant count_allowed(@network, defects - 1) + left.value() == rank.value()
+    invariant count_up_to(@network, defects - 1) + left.value() == rank.value()
 
     proof exact.allowance_adds_a_row(@network, defects)
     left = left.checked_sub(total) else {
@@ -327,7 +327,7 @@ pub fn Census.arrangement(self, number: Nat) -> Arrangement? {
 // No arrangement that keeps the pins, the flux line and the defect allowance is missing: its number
 // finds it.
 pub proof fn Census.lists_each_arrangement(self, ends: [End], number: Nat) {
-  require is_allowed(@network, ends, @defect_allowance) and number.value() == @number_of(ends)
+  require has_at_most(@network, ends, @defect_allowance) and number.value() == @number_of(ends)
   claim if @arrangement(number) returns answer { answer is some(found) and found.ends == ends }
 
   ranking.allowed_come_first(@network, @order, ends, @defect_allowance)

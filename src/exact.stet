@@ -10,7 +10,8 @@ import ./narrowing { narrows }
 import ./network { End, Network, Shift }
 import ./order { Order }
 import ./placings {
-  count_allowed, count_near, count_with_defects, each_placing_is_listed_once, is_allowed, placings,
+  count_up_to, count_near_up_to, count_with_defects, each_placing_is_listed_once, has_at_most,
+  placings,
 }
 import ./ranking { is_earlier }
 import ./spread { Query }

@@ -89,22 +89,22 @@ pub proof fn all_choices_are_one_placing(
 }
 
 pub proof fn allowance_adds_a_row(network: Network, defects: Int) {
-  claim count_allowed(network, defects)
-    == count_allowed(network, defects - 1) + count_with_defects(network, defects)
+  claim count_up_to(network, defects)
+    == count_up_to(network, defects - 1) + count_with_defects(network, defects)
 }
 
 // An arrangement comes after those with fewer defects, and those with as many and earlier choices.
 pub proof fn number_is_rank(network: Network, order: Order, root: Int, ends: [End]) {
   require is_arrangement(network, ends, root)
   claim ranking.number_of(network, order, ends)
-    == count_allowed(network, root - 1)
+    == count_up_to(network, root - 1)
       + count_going_before(network, order, root, order.choices(ends))
       + 1
 
   counts_add_up(
     placings(network.bonds.size),
     other => ranking.comes_before(network, order, other, ends),
-    other => is_allowed(network, other, root - 1),
+    other => has_at_most(network, other, root - 1),
     other => goes_before(network, order, other, root, order.choices(ends)),
   )
 }
@@ -176,7 +176,7 @@ pub proof fn root_sums_are_exact(
   require is_exact(layers, network, order, max_defects), 0 <= size <= max_defects + 1
   decreases size
   claim range_list(0, size).sum(root => paths_from(layers, 0, root))
-    == count_allowed(network, size - 1)
+    == count_up_to(network, size - 1)
 
   if size == 0 { return }
   root_sums_are_exact(layers, network, order, max_defects, size - 1)
@@ -279,15 +279,15 @@ pub proof fn tallies_are_exact(
     position < layers.size
   decreases size
   claim root_paths_choosing(layers, size, order.depths[position], end)
-    == count_near(network, size - 1, position, end)
+    == count_near_up_to(network, size - 1, position, end)
 
   if size == 0 { return }
   tallies_are_exact(layers, network, order, max_defects, size - 1, position, end)
   paths_choosing_are_arrangements(layers, network, order, max_defects, size - 1, [], position, end)
   counts_add_up(
     placings(layers.size),
-    ends => is_allowed(network, ends, size - 1) and ends.get(position) == end,
-    ends => is_allowed(network, ends, size - 2) and ends.get(position) == end,
+    ends => has_at_most(network, ends, size - 1) and ends.get(position) == end,
+    ends => has_at_most(network, ends, size - 2) and ends.get(position) == end,
     ends => goes_by(network, order, ends, size - 1, []) and ends.get(position) == end,
   )
 }

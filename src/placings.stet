@@ -28,9 +28,9 @@ pub proof fn each_placing_is_listed_once(placing: [End]) {
   }
 }
 
-// Whether these ends keep the pins, the flux line and the defect allowance.
-pub spec fn is_allowed(network: Network, ends: [End], defect_allowance: Int) -> Bool {
-  keeps_pins_and_flux(network, ends) and defect_count(network, ends) <= defect_allowance
+// Whether these ends keep the pins and the flux line, and have at most this many defects.
+pub spec fn has_at_most(network: Network, ends: [End], max_defects: Int) -> Bool {
+  keeps_pins_and_flux(network, ends) and defect_count(network, ends) <= max_defects
 }
 
 pub spec fn count_with_defects(network: Network, defects: Int) -> Int {
@@ -42,22 +42,22 @@ pub spec fn count_with_flux(network: Network, defects: Int, wanted: Flux) -> Int
   count_with_defects(Network { ..network, flux: wanted.rule() }, defects)
 }
 
-pub spec fn count_allowed(network: Network, defect_allowance: Int) -> Int {
-  placings(network.bonds.size).count(ends => is_allowed(network, ends, defect_allowance))
+pub spec fn count_up_to(network: Network, max_defects: Int) -> Int {
+  placings(network.bonds.size).count(ends => has_at_most(network, ends, max_defects))
 }
 
 // How many of those have the hydrogen of the bond at this position nearer this end.
-pub spec fn count_near(network: Network, defect_allowance: Int, position: Int, end: End) -> Int {
+pub spec fn count_near_up_to(network: Network, max_defects: Int, position: Int, end: End) -> Int {
   placings(network.bonds.size)
-    .count(ends => is_allowed(network, ends, defect_allowance) and ends.get(position) == end)
+    .count(ends => has_at_most(network, ends, max_defects) and ends.get(position) == end)
 }
 
 // An oxygen is at most one defect, so a larger allowance than their number changes nothing.
-pub proof fn allowance_is_capped(network: Network, defect_allowance: Int) {
-  spec capped = min(defect_allowance, network.oxygens.size)
-  claim count_allowed(network, capped) == count_allowed(network, defect_allowance)
+pub proof fn allowance_is_capped(network: Network, max_defects: Int) {
+  spec capped = min(max_defects, network.oxygens.size)
+  claim count_up_to(network, capped) == count_up_to(network, max_defects)
   claim every position: Size, end: End {
-    count_near(network, capped, position, end)
-      == count_near(network, defect_allowance, position, end)
+    count_near_up_to(network, capped, position, end)
+      == count_near_up_to(network, max_defects, position, end)
   }
 }

@@ -3,7 +3,7 @@
 import ./arrangement { defect_count, keeps_pins_and_flux }
 import ./network { End, Network }
 import ./order { Order }
-import ./placings { count_allowed, each_placing_is_listed_once, is_allowed, placings }
+import ./placings { count_up_to, each_placing_is_listed_once, has_at_most, placings }
 
 // Whether `a` takes the first end, where it first differs from `b`.
 pub spec fn is_earlier(a: [End], b: [End]) -> Bool {
@@ -119,18 +119,13 @@ pub proof fn flux_line_keeps_the_order(network: Network, order: Order, a: [End],
 }
 
 // The arrangements within an allowance have the lowest numbers.
-pub proof fn allowed_come_first(
-  network: Network,
-  order: Order,
-  ends: [End],
-  defect_allowance: Int,
-) {
-  require is_allowed(network, ends, defect_allowance)
-  claim 1 <= number_of(network, order, ends) <= count_allowed(network, defect_allowance)
+pub proof fn allowed_come_first(network: Network, order: Order, ends: [End], max_defects: Int) {
+  require has_at_most(network, ends, max_defects)
+  claim 1 <= number_of(network, order, ends) <= count_up_to(network, max_defects)
 
   count_is_smaller(
     ends,
     other => comes_before(network, order, other, ends),
-    other => is_allowed(network, other, defect_allowance),
+    other => has_at_most(network, other, max_defects),
   )
 }
