@@ -1,6 +1,7 @@
 // All the arrangements of one network, and the answers to questions about them.
 import big { Nat }
 import ./arrangement { Arrangement, is_arrangement }
+import ./defect_range { DefectRange }
 import ./diagram { Diagram, Tally, ignore_need, paths_from }
 import ./exact { is_exact }
 import ./flux_table { Row }
@@ -8,14 +9,16 @@ import ./network { End, Network }
 import ./order { Order }
 import ./ordering
 import ./pinning
-import ./placings { count_up_to, count_near_up_to, count_with_defects, has_at_most }
+import ./placings { count_allowed, count_up_to, count_near, count_with_defects, is_allowed }
 import ./ranking
 import ./sweep { Probe }
 
-// `order` numbers the arrangements. The diagram is in `sweep_order`, which changes no answer.
+// `order` numbers the arrangements. The diagram is in `sweep_order`, which changes no answer. It
+// has a root for each number of defects from 0, since the arrangements with too few defects to be
+// counted still take up the first numbers.
 pub type Census {
   pub readonly network: Network,
-  pub readonly defect_allowance: Size,
+  pub readonly defect_allowance: DefectRange,
   pub readonly order: Order,
   sweep_order: Order,
   diagram: Diagram,
@@ -27,18 +30,18 @@ pub type Census {
     @diagram.layers,
     @network,
     @sweep_order,
-    min(@defect_allowance, @network.oxygens.size),
+    min(@defect_allowance.most, @network.oxygens.size),
   )
 
 // How many arrangements will be asked for by number. Making those quick may take `spare_bytes` of
 // memory, or four times what the counts alone need if that's more.
 pub data Lookups { count: Int = 0, spare_bytes: Int = 3_000_000_000 }
 
-// Counts the arrangements that have at most `defect_allowance` defects. `lookups` changes no
-// answer. `on_layer` follows the progress of each sweep, as in `sweep.build`.
+// Counts the arrangements that keep the defect allowance. `lookups` changes no answer.
+// `on_layer` follows the progress of each sweep, as in `sweep.build`.
 pub fn Census.new(
   take network: Network,
-  defect_allowance: Size,
+  defect_allowance: DefectRange,
   lookups: Lookups = Lookups {},
   on_layer: fn(Size, Size) = sweep.ignore_layer,
 ) -> Census {
@@ -54,7 +57,7 @@ pub fn Census.new(
 // Otherwise the counts don't wait for that sweep, which is left to `ready_for`.
 fn Census.in_either_order(
   take network: Network,
-  defect_allowance: Size,
+  defect_allowance: DefectRange,
   take order: Order,
   take cheapest: Order,
   lookups: Lookups,
@@ -65,7 +68,7 @@ fn Census.in_either_order(
 
   if ordering.numbering_pays(network, order, cheapest, lookups.count)
       and not ordering.is_far_cheaper(network, order, cheapest) {
-    var probe = Probe(network, cheapest, min(defect_allowance, network.oxygens.size))
+    var probe = Probe(network, cheapest, min(defect_allowance.most, network.oxygens.size))
     numbered = Census.within_memory(network, defect_allowance, order, lookups, on_layer, bytes => {
       probe.reaches(bytes)
     })
@@ -96,7 +99,7 @@ pub fn Census.ready_for(
   }) else Census.with_orders(network, defect_allowance, order, cheapest, sweep.ignore_layer)
 }
 
-fn Census.without_diagram(take self) -> (Network, Size, Order, Order) {
+fn Census.without_diagram(take self) -> (Network, DefectRange, Order, Order) {
   (@network, @defect_allowance, @order, @sweep_order)
 }
 
@@ -107,7 +110,7 @@ data TooLarge {}
 // costs can't settle this, since they leave out defects, allowances and counts past 64 bits.
 fn Census.within_memory(
   network: Network,
-  defect_allowance: Size,
+  defect_allowance: DefectRange,
   order: Order,
   lookups: Lookups,
   on_layer: fn(Size, Size),
@@ -128,7 +131,7 @@ fn Census.within_memory(
 
 fn Census.with_orders<E>(
   take network: Network,
-  defect_allowance: Size,
+  defect_allowance: DefectRange,
   take order: Order,
   take sweep_order: Order,
   on_layer: fn(Size, Size),
@@ -141,16 +144,21 @@ fn Census.with_orders<E>(
   }
 
   // An oxygen is at most one defect, so a larger allowance changes nothing.
-  max_defects = min(defect_allowance, network.oxygens.size)
+  max_defects = min(defect_allowance.most, network.oxygens.size)
   diagram = sweep.build(network, sweep_order, max_defects, on_layer, on_need)
   Census { network, defect_allowance, order, sweep_order, diagram }
 }
 
-// The number of arrangements with no defects, with one, and so on.
+// The first root whose paths are counted. If there's none, it's just past the last.
+fn Census.first_root(self) -> Size { min(@defect_allowance.fewest, @network.oxygens.size + 1) }
+
+// The number of arrangements with the fewest defects that are allowed, with one more, and so on.
 pub fn Census.totals_by_defects(self) -> List<Nat> {
   claim result.sum(total => total.value()) == @size()
-  claim result.size == @max_defects() + 1
-  claim every defects, total in result { total.value() == count_with_defects(@network, defects) }
+  claim result.size == max(@max_defects() + 1 - @defect_allowance.fewest, 0)
+  claim every at, total in result {
+    total.value() == count_with_defects(@network, @defect_allowance.fewest + at)
+  }
 
   proof @size_is_path_count()
   prove every defects in 0..@max_defects() + 1 {
@@ -159,15 +167,18 @@ pub fn Census.totals_by_defects(self) -> List<Nat> {
     exact.root_counts_are_exact(@diagram.layers, @network, @sweep_order, @max_defects(), defects)
   }
 
-  @diagram.root_counts().map(count => count.to_nat())
+  @diagram.root_counts()[@first_root()..].map(count => count.to_nat())
 }
 
 // The number of arrangements for each combination of defects and flux that some have. This takes a
 // sweep of its own, which `on_layer` follows. Its need includes the diagram that's held meanwhile.
 pub fn Census.totals_by_flux(self, on_layer: fn(Size, Size) = sweep.ignore_layer) -> List<Row> {
   claim flux_table.are_sorted(result)
-  claim every row in result { row.defects <= @max_defects() and row.is_right(@network) }
-  claim every defects in 0..@max_defects() + 1 {
+  claim every row in result {
+    @defect_allowance.fewest <= row.defects <= @max_defects() and row.is_right(@network)
+  }
+
+  claim every defects in @defect_allowance.fewest..@max_defects() + 1 {
     flux_table.sum_for(result, defects) == count_with_defects(@network, defects)
       and flux_table.are_complete(result, @network, defects)
   }
@@ -175,19 +186,24 @@ pub fn Census.totals_by_flux(self, on_layer: fn(Size, Size) = sweep.ignore_layer
   flux_table.rows(
     @network,
     @sweep_order,
-    min(@defect_allowance, @network.oxygens.size),
+    @first_root(),
+    min(@defect_allowance.most, @network.oxygens.size),
     (decided, bytes) => { on_layer(decided, @diagram.bytes + bytes) },
   )
 }
 
 // The number of arrangements that keep the pins, the flux line and the defect allowance.
-pub spec fn Census.size(self) -> Int { count_up_to(@network, @defect_allowance) }
+pub spec fn Census.size(self) -> Int { count_allowed(@network, @defect_allowance) }
 
 // The most defects that one of them could have.
-pub spec fn Census.max_defects(self) -> Int { min(@defect_allowance, @network.oxygens.size) }
+pub spec fn Census.max_defects(self) -> Int { min(@defect_allowance.most, @network.oxygens.size) }
+
+// The number that keep the pins and the flux line, but have too few defects. They come first.
+pub spec fn Census.skipped_size(self) -> Int { count_up_to(@network, @defect_allowance.fewest - 1) }
 
 proof fn Census.size_is_path_count(self) {
-  claim @size() == @diagram.path_count()
+  claim @skipped_size() == @diagram.paths_of_roots(@first_root())
+  claim @skipped_size() + @size() == @diagram.path_count()
 
   @diagram.counts_are_paths(@max_defects() + 1)
   exact.root_sums_are_exact(
@@ -197,13 +213,13 @@ proof fn Census.size_is_path_count(self) {
     @max_defects(),
     @max_defects() + 1,
   )
-  placings.allowance_is_capped(@network, @defect_allowance)
+  placings.allowance_is_capped(@network, @defect_allowance.most)
 }
 
 proof fn Census.near_is_path_count(self, position: Size, end: End) {
   require position < @network.bonds.size
-  claim count_near_up_to(@network, @defect_allowance, position, end)
-    == @diagram.count_choosing(0, @sweep_order.depths[position], end)
+  claim count_near(@network, @defect_allowance, position, end)
+    == @diagram.count_choosing(@first_root(), @sweep_order.depths[position], end)
 
   exact.tallies_are_exact(
     @diagram.layers,
@@ -214,14 +230,30 @@ proof fn Census.near_is_path_count(self, position: Size, end: End) {
     position,
     end,
   )
-  placings.allowance_is_capped(@network, @defect_allowance)
+  placings.allowance_is_capped(@network, @defect_allowance.most)
 }
 
 pub fn Census.total(self) -> Nat {
   claim result.value() == @size()
 
   proof @size_is_path_count()
-  @diagram.total(0)
+  @diagram.total(@first_root())
+}
+
+// How many numbers come before those of the counted arrangements.
+pub fn Census.skipped(self) -> Nat {
+  claim result.value() == @skipped_size()
+
+  proof @size_is_path_count()
+  @diagram.total_before(@first_root())
+}
+
+// Whether a counted arrangement has this number.
+pub fn Census.has_number(self, number: Nat) -> Bool {
+  claim result == (1 <= number.value() - @skipped_size() <= @size())
+
+  skipped = @skipped()
+  number.compare(skipped) > 0 and number.compare(skipped.add(@total())) <= 0
 }
 
 // Returns the two directional counts of each bond, in the network's order.
@@ -229,25 +261,25 @@ pub fn Census.tallies(self) -> List<Tally> {
   claim result.size == @network.bonds.size
   claim every tally in result { tally.first.value() + tally.second.value() == @size() }
   claim every position, tally in result {
-    tally.first.value() == count_near_up_to(@network, @defect_allowance, position, :first)
-      and tally.second.value() == count_near_up_to(@network, @defect_allowance, position, :second)
+    tally.first.value() == count_near(@network, @defect_allowance, position, :first)
+      and tally.second.value() == count_near(@network, @defect_allowance, position, :second)
   }
 
   proof @size_is_path_count()
   prove every position, depth in @sweep_order.depths {
     every end: End {
-      count_near_up_to(@network, @defect_allowance, position, end)
-        == @diagram.count_choosing(0, depth, end)
+      count_near(@network, @defect_allowance, position, end)
+        == @diagram.count_choosing(@first_root(), depth, end)
     }
   } by {
     @near_is_path_count(position, end)
   }
 
-  by_depth = @diagram.tallies(0)
+  by_depth = @diagram.tallies(@first_root())
   prove every depth, tally in by_depth {
     tally.first.value() + tally.second.value() == @size()
   } by {
-    @diagram.choices_sum_to_total(0, depth)
+    @diagram.choices_sum_to_total(@first_root(), depth)
   }
 
   @sweep_order.depths.map(depth => by_depth[depth])
@@ -259,10 +291,10 @@ pub spec fn Census.number_of(self, ends: [End]) -> Int { ranking.number_of(@netw
 // Whether this is the arrangement that has `rank` others before it, or none if there aren't so
 // many.
 spec fn Census.has_rank(self, answer: Arrangement?, rank: Int) -> Bool {
-  found = answer else return rank >= @size()
-  rank < @size()
+  found = answer else return rank >= @skipped_size() + @size()
+  rank < @skipped_size() + @size()
     and is_arrangement(@network, found.ends, found.defect_count)
-    and found.defect_count <= @defect_allowance
+    and found.defect_count <= @defect_allowance.most
     and @number_of(found.ends) == rank + 1
 }
 
@@ -283,35 +315,36 @@ fn Census.find_by_pinning(self, rank: Nat) -> Arrangement? {
   claim @has_rank(result, rank.value())
 
   var left = copy rank
-  for defects, total in @totals_by_defects() {
+  for defects, count in @diagram.root_counts() {
     invariant count_up_to(@network, defects - 1) + left.value() == rank.value()
 
     proof exact.allowance_adds_a_row(@network, defects)
-    left = left.checked_sub(total) else {
+    left = left.checked_sub(count.to_nat()) else {
       ends = pinning.find(@network, @order, @sweep_order, defects, left)
       proof exact.number_is_rank(@network, @order, defects, ends)
-      proof ranking.allowed_come_first(@network, @order, ends, @defect_allowance)
+      proof ranking.allowed_come_first(@network, @order, ends, @defect_allowance.most)
       return Arrangement { ends, defect_count: defects }
     }
   }
 
-  proof placings.allowance_is_capped(@network, @defect_allowance)
+  proof placings.allowance_is_capped(@network, @defect_allowance.most)
   none
 }
 
 // Whether each arrangement takes sweeps of its own to find, since the diagram is in another order.
 pub fn Census.has_slow_lookups(self) -> Bool { @sweep_order != @order }
 
-// Returns the arrangement with this number, or none if there's no such number. They're numbered
-// from 1, and those with fewer defects come first.
+// Returns the arrangement with this number, or none if no counted one has it. They're numbered from
+// 1, counted or not, and those with fewer defects come first.
 pub fn Census.arrangement(self, number: Nat) -> Arrangement? {
-  claim (result is not none) == (1 <= number.value() <= @size())
+  claim (result is not none) == (1 <= number.value() - @skipped_size() <= @size())
   claim if result is some(found) {
     is_arrangement(@network, found.ends, found.defect_count)
-      and found.defect_count <= @defect_allowance
+      and @defect_allowance.has(found.defect_count)
       and @number_of(found.ends) == number.value()
   }
 
+  if not @has_number(number) { return none }
   rank = try number.checked_sub(Nat.from_u64(1))
   found = try if @has_slow_lookups() { @find_by_pinning(rank) } else { @find_in_diagram(rank) }
 
@@ -327,10 +360,10 @@ pub fn Census.arrangement(self, number: Nat) -> Arrangement? {
 // No arrangement that keeps the pins, the flux line and the defect allowance is missing: its number
 // finds it.
 pub proof fn Census.lists_each_arrangement(self, ends: [End], number: Nat) {
-  require has_at_most(@network, ends, @defect_allowance) and number.value() == @number_of(ends)
+  require is_allowed(@network, ends, @defect_allowance) and number.value() == @number_of(ends)
   claim if @arrangement(number) returns answer { answer is some(found) and found.ends == ends }
 
-  ranking.allowed_come_first(@network, @order, ends, @defect_allowance)
+  ranking.allowed_come_first(@network, @order, ends, @defect_allowance.most)
   if @arrangement(number) is some(found) {
     ranking.numbers_differ(@network, @order, found.ends, ends)
   }

@@ -8,8 +8,10 @@ import ./network { End, Shift }
 import ./network_file
 import ./shapes
 
-fn census_of(text: Str, defect_allowance: Size = 0) -> Census {
-  Census(network_file.parse(text), defect_allowance)
+fn up_to(most: Size) -> DefectRange { DefectRange { most } }
+
+fn census_of(text: Str, max_defects: Size = 0) -> Census {
+  Census(network_file.parse(text), up_to(max_defects))
 }
 
 test "square ice on a torus has the published counts (OEIS A054759)" {
@@ -34,12 +36,18 @@ test "with every defect allowed, each way to place the hydrogens is counted once
 
 type Defects = Int where 0 <= it <= 8
 
+// Each allowance is tried from 0, and from a lower end that may be above the number of oxygens.
+fn each_range(most: Size) -> DefectRange {
+  DefectRange { fewest: if most > 0 and each(false, true) { 1 + Sim.below(most) } else { 0 }, most }
+}
+
 // Each random network is tried as it is, and as a cell that mostly has a flux line.
 fn each_sample(seed: u64) -> Network {
   if each(false, true) { model.random_cell(seed) } else { model.random_network(seed) }
 }
 
-test "each bond's two counts are the model's" (seed: u64, defect_allowance: Defects) {
+test "each bond's two counts are the model's" (seed: u64, most: Defects) {
+  defect_allowance = each_range(most)
   sample = each_sample(seed)
   expected = model.arrangements(sample, defect_allowance)
   census = Census(sample, defect_allowance)
@@ -50,10 +58,8 @@ test "each bond's two counts are the model's" (seed: u64, defect_allowance: Defe
   }
 }
 
-test "the numbers name each of the model's arrangements once" (
-  seed: u64,
-  defect_allowance: Defects,
-) {
+test "the numbers name each of the model's arrangements once" (seed: u64, most: Defects) {
+  defect_allowance = each_range(most)
   sample = each_sample(seed)
   expected = model.arrangements(sample, defect_allowance)
   census = Census(sample, defect_allowance)
@@ -62,21 +68,28 @@ test "the numbers name each of the model's arrangements once" (
   expect Set.of(all.map(found => (found.ends, Int(found.defect_count))))
     == Set.of(expected.map(placing => (placing.ends, placing.defects)))
   expect all.map(found => found.defect_count).is_sorted()
-  expect census.arrangement(Nat.zero()) is none
-  expect census.arrangement(Nat.from_u64(u64(expected.size + 1))) is none
+
+  last = model.arrangements(sample, up_to(most)).size
+  for number in 0..=last - expected.size {
+    expect census.arrangement(Nat.from_u64(u64(number))) is none
+  }
+
+  expect census.arrangement(Nat.from_u64(u64(last + 1))) is none
 }
 
 fn listed(census: Census) -> List<Arrangement> {
   size = census.total().to_u64() else panic("it has at most 9 bonds")
   List.filled_by(Int(size), rank => {
-    census.arrangement(Nat.from_u64(u64(rank + 1))) else panic("the number is within the total")
+    number = census.skipped().add(Nat.from_u64(u64(rank + 1)))
+    census.arrangement(number) else panic("a counted arrangement has the number")
   })
 }
 
 test "a flux line leaves the arrangements that fit in the order that they had" (
   seed: u64,
-  defect_allowance: Defects,
+  most: Defects,
 ) {
+  defect_allowance = each_range(most)
   cell = model.random_cell(seed)
   fitting = Set.of(model.arrangements(cell, defect_allowance).map(placing => placing.ends))
   without_line = listed(Census(Network { ..cell, flux: none }, defect_allowance))
@@ -84,7 +97,8 @@ test "a flux line leaves the arrangements that fit in the order that they had" (
     == without_line.filter(found => fitting.has(found.ends))
 }
 
-test "the totals by flux are the model's" (seed: u64, defect_allowance: Defects) {
+test "the totals by flux are the model's" (seed: u64, most: Defects) {
+  defect_allowance = each_range(most)
   cell = model.random_cell(seed)
   var expected = Map<(Int, (Int, Int, Int)), Int>()
   for placing in model.arrangements(cell, defect_allowance) {
@@ -123,7 +137,7 @@ test "in a large network, a row is what its flux line counts, and the rows sum t
     }
   }
 
-  census = Census(comb, Int(allows_defect))
+  census = Census(comb, up_to(Int(allows_defect)))
   rows = census.totals_by_flux()
   var sums = List.filled(1 + Int(allows_defect), Nat.zero())
   for row in rows {
@@ -134,7 +148,8 @@ test "in a large network, a row is what its flux line counts, and the rows sum t
 
   row = rows[rng.below(rows.size)]
   comb.flux = FluxRule { x: :exactly(row.flux.x), y: :exactly(row.flux.y), z: :exactly(row.flux.z) }
-  expect Census(comb, Int(allows_defect)).totals_by_defects()[row.defects] == row.count.to_nat()
+  expect Census(comb, up_to(Int(allows_defect))).totals_by_defects()[row.defects]
+    == row.count.to_nat()
 }
 
 test "a larger defect allowance leaves the numbers as they were" {
@@ -153,7 +168,7 @@ test "a large network's totals, and any bond's two counts, are the model's" (
   defect_allowance: FewDefects,
 ) {
   comb = model.random_comb(seed)
-  census = Census(comb, defect_allowance)
+  census = Census(comb, up_to(defect_allowance))
   expect census.totals_by_defects() == model.totals(comb, defect_allowance)
 
   // One direction's count is the total with the bond pinned that way.
@@ -176,11 +191,28 @@ test "with pins and a surface too, a larger allowance leaves the numbers as they
   more: FewDefects,
 ) {
   sample = if seed % 2 == 0 { model.random_network(seed) } else { model.random_comb(seed) }
-  (strict, loose) = (Census(sample, few), Census(sample, few + more))
+  (strict, loose) = (Census(sample, up_to(few)), Census(sample, up_to(few + more)))
   size = examples.count(10, strict.total())
   for index in 0..size {
     number = examples.number(index, size, strict.total())
     expect strict.arrangement(number) is some(found) and loose.arrangement(number) == found
+  }
+}
+
+test "a range leaves the numbers as they were, past 64 bits too" (
+  seed: u64,
+  a: FewDefects,
+  b: FewDefects,
+) {
+  sample = if seed % 2 == 0 { model.random_cell(seed) } else { model.random_comb(seed) }
+  range = DefectRange { fewest: min(a, b), most: max(a, b) }
+  (ranged, plain) = (Census(sample, range), Census(sample, up_to(range.most)))
+  size = examples.count(10, plain.total())
+  spread = List.filled_by(size, index => examples.number(index, size, plain.total()))
+  for number in spread + [ranged.skipped(), ranged.skipped().add(Nat.from_u64(1))] {
+    expected = plain.arrangement(number)
+    is_counted = expected is some(found) and found.defect_count >= range.fewest
+    expect ranged.arrangement(number) == if is_counted { expected } else { none }
   }
 }
 
@@ -199,10 +231,8 @@ test "the oxygens' names and allowances, and a flux line, don't change the numbe
   expect ordering.for_numbering(other) == ordering.for_numbering(comb)
 }
 
-test "the order of the sweep changes no count and no number" (
-  seed: u64,
-  defect_allowance: Defects,
-) {
+test "the order of the sweep changes no count and no number" (seed: u64, most: Defects) {
+  defect_allowance = each_range(most)
   sample = each_sample(seed)
   usual = Census(sample, defect_allowance)
   var positions = copy usual.order.positions, rng = random.new(seed)
@@ -221,14 +251,14 @@ test "a long cell of ice Ih is counted without its layers growing with its lengt
   cell = network_file.parse(shapes.ice_ih([8, 1, 2]))
   lookups = Lookups { count: each(0, 1_000_000_000_000) }
   var before = 0
-  _ = Census(cell, 0, lookups, (decided, bytes) => {
+  _ = Census(cell, up_to(0), lookups, (decided, bytes) => {
     expect bytes - (if decided == 1 { 0 } else { before }) < 24 * 200_000
     before = bytes
   })
 }
 
 // The most memory that a sweep in this order says it may take.
-fn need_of(sample: Network, order: Order, defect_allowance: Size) -> Int {
+fn need_of(sample: Network, order: Order, defect_allowance: DefectRange) -> Int {
   var most = 0
   _ = Census.with_orders(sample, defect_allowance, order, order, sweep.ignore_layer, bytes => {
     most = max(most, bytes)
@@ -264,7 +294,7 @@ test "lookups are made quick just if that fits their memory, and no answer chang
   spare: Percent,
 ) {
   sample = misleading_network(has_decoy, has_tail)
-  defects = Int(allows_defect)
+  defects = up_to(Int(allows_defect))
   var positions: List<Size> = List.filled_by(sample.bonds.size, at => at), rng = random.new(seed)
   cheapest = Order(positions)
   rng.shuffle(edit positions[..rng.between(16, 32)])

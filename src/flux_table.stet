@@ -45,17 +45,22 @@ pub spec fn are_complete(rows: [Row], network: Network, defects: Int) -> Bool {
   }
 }
 
-// Returns a row for each combination that some arrangement has. It sweeps without the flux line,
-// since narrowing to a range splits nodes that would then repeat each other's counts.
+// Returns a row for each combination that some arrangement with `min_defects` to `max_defects` has.
+// It sweeps without the flux line, since narrowing to a range of fluxes splits nodes that would
+// then repeat each other's counts.
 pub fn rows(
   network: Network,
   order: Order,
+  min_defects: Size,
   max_defects: Size,
   on_layer: fn(Size, Size),
 ) -> List<Row> {
   claim are_sorted(result)
-  claim every row in result { row.defects <= max_defects and row.is_right(network) }
-  claim every defects in 0..max_defects + 1 {
+  claim every row in result {
+    min_defects <= row.defects <= max_defects and row.is_right(network)
+  }
+
+  claim every defects in min_defects..max_defects + 1 {
     sum_for(result, defects) == count_with_defects(network, defects)
       and are_complete(result, network, defects)
   }
@@ -64,16 +69,19 @@ pub fn rows(
   shifts = order.shifts(network)
   spreads = spread.of_roots(layers, shifts, on_layer)
   var found = List<Row>()
-  for defects, shares in spreads {
+  for defects in min_defects..spreads.size {
     invariant are_sorted(found)
-    invariant every row in found { row.defects < defects and row.is_right(network) }
-    invariant every fewer in 0..defects {
+    invariant every row in found {
+      min_defects <= row.defects < defects and row.is_right(network)
+    }
+
+    invariant every fewer in min_defects..defects {
       sum_for(found, fewer) == count_with_defects(network, fewer)
         and are_complete(found, network, fewer)
     }
 
     proof spread_is_exact(layers, network, order, max_defects, shifts, spreads, defects)
-    found.append(rows_of(defects, shares, network.flux else any_flux))
+    found.append(rows_of(defects, spreads[defects], network.flux else any_flux))
   }
 
   found

@@ -4,6 +4,7 @@ import cli
 import io
 import system
 import ./census { Census, Lookups }
+import ./defect_range { DefectRange }
 import ./examples
 import ./flux
 import ./memory_watch { MemoryWatch }
@@ -87,9 +88,12 @@ fn run(options: Options) {
 
   // The flux table takes the census's order, so the examples mustn't make that a wider one yet.
   early_lookups = if options.by_flux { Lookups {} } else { lookups }
-  var census = Census(network, options.defects, early_lookups, (decided, bytes) => {
-    warn_of_memory(edit watch, bond_count, decided, bytes)
-  })
+  var census = Census(
+    network,
+    DefectRange { most: options.defects },
+    early_lookups,
+    (decided, bytes) => { warn_of_memory(edit watch, bond_count, decided, bytes) },
+  )
 
   total = census.total()
   if shown.first_where(number => number.compare(total) > 0) is some(number) {

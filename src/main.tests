@@ -467,7 +467,7 @@ type Defects = Int where 0 <= it <= 3
 
 test "the printed report agrees with the model" (seed: u64, defects: Defects) with scenarios {
   (sample, text) = written_network(seed)
-  expected = model.arrangements(sample, defects)
+  expected = model.arrangements(sample, DefectRange { most: defects })
   with_tool(() => {
     output = run_command("- --defects {defects} --examples 512", input: text)
     expect output.exit_code == 0 and output.stderr == ""
@@ -506,7 +506,7 @@ test "the printed flux table and examples agree with the model" (
 ) with scenarios {
   (plain, plain_text) = written_network(seed)
   (sample, text) = with_flux_line(plain, plain_text, Int(low) / 4, Int(low) / 4 + Int(width))
-  expected = model.arrangements(sample, defects)
+  expected = model.arrangements(sample, DefectRange { most: defects })
   with_tool(() => {
     output = run_command("- --defects {defects} --examples 512 --by-flux", input: text)
     expect output.exit_code == 0 and output.stderr == ""

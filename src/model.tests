@@ -3,6 +3,7 @@
 // program's code.
 import big { Nat }
 import random
+import ./defect_range { DefectRange }
 import ./flux { FluxRule, Span }
 import ./network { Bond, End, Network, Oxygen, Shift }
 
@@ -80,8 +81,9 @@ fn is_in(value: Int, span: Span) -> Bool {
   span == :anything or span == :exactly(value)
 }
 
-// Every arrangement that keeps the pins and the flux line, and has at most this many defects.
-pub fn arrangements(network: Network, max_defects: Int) -> List<Placing> {
+// Every arrangement that keeps the pins and the flux line, and has a number of defects in this
+// range.
+pub fn arrangements(network: Network, range: DefectRange) -> List<Placing> {
   var found = List<Placing>()
   for bits in 0..1 << network.bonds.size {
     var ends = List<End>(), kept = List.filled(network.oxygens.size, 0), breaks_pin = false
@@ -103,7 +105,7 @@ pub fn arrangements(network: Network, max_defects: Int) -> List<Placing> {
       continue
     }
 
-    if not breaks_pin and defects <= max_defects {
+    if not breaks_pin and range.fewest <= defects and defects <= range.most {
       found.push(Placing { ends, defects, flux: (x, y, z) })
     }
   }

@@ -1,6 +1,7 @@
 // The numbers that a report has to give, defined by trying every way to place the hydrogens. These
 // are for claims, and never run.
 import ./arrangement { defect_count, is_arrangement, keeps_pins_and_flux }
+import ./defect_range { DefectRange }
 import ./flux { Flux }
 import ./network { End, Network }
 
@@ -28,9 +29,9 @@ pub proof fn each_placing_is_listed_once(placing: [End]) {
   }
 }
 
-// Whether these ends keep the pins and the flux line, and have at most this many defects.
-pub spec fn has_at_most(network: Network, ends: [End], max_defects: Int) -> Bool {
-  keeps_pins_and_flux(network, ends) and defect_count(network, ends) <= max_defects
+// Whether these ends keep the pins, the flux line and the defect allowance.
+pub spec fn is_allowed(network: Network, ends: [End], allowance: DefectRange) -> Bool {
+  keeps_pins_and_flux(network, ends) and allowance.has(defect_count(network, ends))
 }
 
 pub spec fn count_with_defects(network: Network, defects: Int) -> Int {
@@ -40,6 +41,21 @@ pub spec fn count_with_defects(network: Network, defects: Int) -> Int {
 // The same, if the network's flux line were one for just this flux.
 pub spec fn count_with_flux(network: Network, defects: Int, wanted: Flux) -> Int {
   count_with_defects(Network { ..network, flux: wanted.rule() }, defects)
+}
+
+pub spec fn count_allowed(network: Network, allowance: DefectRange) -> Int {
+  placings(network.bonds.size).count(ends => is_allowed(network, ends, allowance))
+}
+
+// How many of those have the hydrogen of the bond at this position nearer this end.
+pub spec fn count_near(network: Network, allowance: DefectRange, position: Int, end: End) -> Int {
+  placings(network.bonds.size)
+    .count(ends => is_allowed(network, ends, allowance) and ends.get(position) == end)
+}
+
+// Whether these ends keep the pins and the flux line, and have at most this many defects.
+pub spec fn has_at_most(network: Network, ends: [End], max_defects: Int) -> Bool {
+  keeps_pins_and_flux(network, ends) and defect_count(network, ends) <= max_defects
 }
 
 pub spec fn count_up_to(network: Network, max_defects: Int) -> Int {

@@ -73,7 +73,10 @@ pub fn nothing_fits(network: Network) -> Str {
 
 pub fn totals(census: Census) -> Text {
   var rows: List<List<Text>> = [["defects", "arrangements"]]
-  for defects, total in census.totals_by_defects() { rows.push(["{defects}", total.decimal()]) }
+  for at, total in census.totals_by_defects() {
+    rows.push(["{census.defect_allowance.fewest + at}", total.decimal()])
+  }
+
   rows.push(["total", census.total().decimal()])
   unicode.format_table(rows, [:right, :right])
 }

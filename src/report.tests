@@ -1,3 +1,4 @@
+import ./defect_range { DefectRange }
 import ./network_file
 
 test "the summary groups the surface oxygens by their allowances" {
@@ -30,7 +31,7 @@ test "a bond can be pinned, forced by the pin, or free" {
   chain = network_file.parse(
     "bond a b\nbond c b 0 1 0\nbond c d\nbond d e\npin a b\nallow b 1\nallow d 0 1"
   )
-  expect bonds(Census(chain, 0)) == """
+  expect bonds(Census(chain, DefectRange {})) == """
     bond         near first  near second     bias
     a--b                  3            0  +1.0000  pinned a->b
     c--b[0,1,0]           0            3  -1.0000  forced c<-b[0,1,0]
@@ -42,7 +43,7 @@ test "a bond can be pinned, forced by the pin, or free" {
 
 test "an example names its defects, and gives each bond a direction" {
   pair = network_file.parse("bond a b\nbond b b 0 0 1\npin b b 0 0 -1\nallow a 1\nallow b 1")
-  census = Census(pair, 2)
+  census = Census(pair, DefectRange { most: 2 })
   expect example(census, Nat.from_u64(1)) == "Arrangement 1: 0 defects\n    a->b b<-b[0,0,1]\n"
   expect example(census, Nat.from_u64(2))
     == "Arrangement 2: 2 defects (a keeps 0, b keeps 2)\n    a<-b b<-b[0,0,1]\n"

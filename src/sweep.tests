@@ -1,5 +1,6 @@
 import random
 import ./count { Count }
+import ./defect_range { DefectRange }
 import ./model
 import ./network_file
 import ./shapes
@@ -16,7 +17,7 @@ test "the totals are the model's, in any order of the bonds" (seed: u64, max_def
   var order: List<Size> = List.filled_by(sample.bonds.size, at => at), rng = random.new(seed)
   rng.shuffle(edit order)
 
-  expected = model.arrangements(sample, max_defects)
+  expected = model.arrangements(sample, DefectRange { most: max_defects })
   counts = build(sample, Order(order), max_defects).root_counts()
   expect counts.size == max_defects + 1
   for defects, count in counts {
