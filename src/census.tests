@@ -194,7 +194,7 @@ test "with pins and a surface too, a larger allowance leaves the numbers as they
   (strict, loose) = (Census(sample, up_to(few)), Census(sample, up_to(few + more)))
   size = examples.count(10, strict.total())
   for index in 0..size {
-    number = examples.number(index, size, strict.total())
+    number = examples.number(index, size, strict.total(), Nat.zero())
     expect strict.arrangement(number) is some(found) and loose.arrangement(number) == found
   }
 }
@@ -208,7 +208,7 @@ test "a range leaves the numbers as they were, past 64 bits too" (
   range = DefectRange { fewest: min(a, b), most: max(a, b) }
   (ranged, plain) = (Census(sample, range), Census(sample, up_to(range.most)))
   size = examples.count(10, plain.total())
-  spread = List.filled_by(size, index => examples.number(index, size, plain.total()))
+  spread = List.filled_by(size, index => examples.number(index, size, plain.total(), Nat.zero()))
   for number in spread + [ranged.skipped(), ranged.skipped().add(Nat.from_u64(1))] {
     expected = plain.arrangement(number)
     is_counted = expected is some(found) and found.defect_count >= range.fewest

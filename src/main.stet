@@ -15,9 +15,10 @@ import ./report
 // Counts the ways that hydrogens can sit on a network of water molecules under the ice rules.
 data Options {
   network: cli.FileOrDash,  // the network's file, or - for standard input
-  defects: Size = 0,  // how many oxygens may be outside their allowances
-  by_flux: Bool,  // add a table of the totals by net flux
-  examples: Size?,  // how many arrangements to show, evenly spread (3 unless there's a --show)
+  // how many oxygens may be outside their allowances: up to N, or M..N for M to N
+  defects: DefectRange = DefectRange {},
+  by_flux: Bool,     // add a table of the totals by net flux
+  examples: Size?,   // how many arrangements to show, evenly spread (3 unless there's a --show)
   show: List<Text>,  // show the arrangement with this number
 }
 
@@ -65,6 +66,17 @@ fn parse_number(text: Str) -> Nat {
   fail Refusal { message: "--show takes an arrangement's number, and they start at 1" }
 }
 
+fn why_not_shown(census: Census, number: Nat) -> Text {
+  (skipped, total) = (census.skipped(), census.total())
+  if skipped.is_zero() {
+    return "there's no arrangement {number}, since the total is {total}"
+  }
+
+  (first, last) = (skipped.add(Nat.from_u64(1)), skipped.add(total))
+  counted = if total.is_zero() { "none" } else { "numbers {first} to {last}" }
+  "arrangement {number} isn't counted, since --defects {census.defect_allowance} counts {counted}"
+}
+
 fn warn_of_memory(edit watch: MemoryWatch, bond_count: Size, decided: Size, bytes: Size) {
   // A run can have several sweeps, and each has freed its memory before the next begins.
   if decided == 1 { watch = MemoryWatch {} }
@@ -88,18 +100,15 @@ fn run(options: Options) {
 
   // The flux table takes the census's order, so the examples mustn't make that a wider one yet.
   early_lookups = if options.by_flux { Lookups {} } else { lookups }
-  var census = Census(
-    network,
-    DefectRange { most: options.defects },
-    early_lookups,
-    (decided, bytes) => { warn_of_memory(edit watch, bond_count, decided, bytes) },
-  )
+  var census = Census(network, options.defects, early_lookups, (decided, bytes) => {
+    warn_of_memory(edit watch, bond_count, decided, bytes)
+  })
 
-  total = census.total()
-  if shown.first_where(number => number.compare(total) > 0) is some(number) {
-    fail Refusal { message: "there's no arrangement {number}, since the total is {total}" }
+  if shown.first_where(number => not census.has_number(number)) is some(number) {
+    fail Refusal { message: why_not_shown(census, number) }
   }
 
+  total = census.total()
   Console.print(report.summary(census.network).trim_end())
   print_part(report.totals(census))
   if total.is_zero() {
@@ -125,7 +134,7 @@ fn run(options: Options) {
 
   size = examples.count(wanted, total)
   for index in 0..size {
-    print_example(census, examples.number(index, size, total), uses_flux)
+    print_example(census, examples.number(index, size, total, census.skipped()), uses_flux)
   }
 
   for number in shown { print_example(census, number, uses_flux) }

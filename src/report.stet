@@ -142,9 +142,9 @@ pub fn bonds(census: Census) -> Text {
   unicode.format_table(rows, [:left, :right, :right, :right])
 }
 
-// Shows the arrangement with this number, which has to be from 1 to the total.
+// Shows the arrangement with this number, which has to be that of a counted one.
 pub fn example(census: Census, number: Nat, shows_flux: Bool = false) -> Text {
-  found = census.arrangement(number) else panic("the number is within the total")
+  found = census.arrangement(number) else panic("a counted arrangement has the number")
   network = census.network
   defects = arrangement.defects(network, found.ends)
     .map(defect => { "{network.oxygens[defect.oxygen].name} keeps {defect.kept}" })
