@@ -1,4 +1,5 @@
 // These tests run the real main on a simulated machine.
+import sim
 import server/scenarios { CommandResult, run_command }
 import ./flux { FluxRule }
 import ./model
@@ -714,17 +715,27 @@ fn model_row(sample: Network, position: Size, expected: [model.Placing]) -> Text
 
 type Defects = Int where 0 <= it <= 3
 
+// Each allowance is tried as a plain N and as a range. This returns it with what the user types.
+fn each_allowance(most: Size) -> (DefectRange, Text) {
+  if each(true, false) { return (DefectRange { most }, "{most}") }
+  fewest = Sim.below(most + 1)
+  (DefectRange { fewest, most }, "{fewest}..{most}")
+}
+
 test "the printed report agrees with the model" (seed: u64, defects: Defects) with scenarios {
   (sample, text) = written_network(seed)
-  expected = model.arrangements(sample, DefectRange { most: defects })
+  (range, written) = each_allowance(defects)
+  expected = model.arrangements(sample, range)
   with_tool(() => {
-    output = run_command("- --defects {defects} --examples 512", input: text)
+    output = run_command("- --defects {written} --examples 512", input: text)
     expect output.exit_code == 0 and output.stderr == ""
     parts = output.stdout.split_text("\n\n").list()
     rows = output.stdout.lines().map(line => line.words().list().join(" "))
 
     expect rows.has("total {expected.size}")
-    for count in 0..=min(defects, sample.oxygens.count(oxygen => oxygen.bond_count > 0)) {
+    last = min(defects, sample.oxygens.count(oxygen => oxygen.bond_count > 0))
+    expect parts[1].lines().size == 2 + max(last + 1 - range.fewest, 0)
+    for count in range.fewest..=last {
       expect rows.has("{count} {expected.count(placing => placing.defects == count)}")
     }
 
@@ -755,9 +766,10 @@ test "the printed flux table and examples agree with the model" (
 ) with scenarios {
   (plain, plain_text) = written_network(seed)
   (sample, text) = with_flux_line(plain, plain_text, Int(low) / 4, Int(low) / 4 + Int(width))
-  expected = model.arrangements(sample, DefectRange { most: defects })
+  (range, written) = each_allowance(defects)
+  expected = model.arrangements(sample, range)
   with_tool(() => {
-    output = run_command("- --defects {defects} --examples 512 --by-flux", input: text)
+    output = run_command("- --defects {written} --examples 512 --by-flux", input: text)
     expect output.exit_code == 0 and output.stderr == ""
     var parts = output.stdout.split_text("\n\n").list()
     if not expected.is_empty() {
@@ -771,7 +783,7 @@ test "the printed flux table and examples agree with the model" (
 
     // The option changes nothing else.
     expect parts.join("\n\n")
-      == run_command("- --defects {defects} --examples 512", input: text).stdout
+      == run_command("- --defects {written} --examples 512", input: text).stdout
 
     shown = parts[3..].map(part => {
       (heading, bonds) = part.cut('\n')

@@ -12,6 +12,13 @@ expect_total() {
 "$PROGRAM" "$examples/dodecahedron.txt" > out
 expect_total 3600000
 
+# The owner's figures for one bond, with up to one defect and with exactly one.
+{ cat "$examples/dodecahedron.txt"; echo 'pin a1 a2'; } > pinned
+"$PROGRAM" pinned --defects 1 > out
+grep -q '^a3--a4 .* +0.0899$' out
+"$PROGRAM" pinned --defects 1..1 > out
+grep -q '^a3--a4 .* +0.0808$' out
+
 "$PROGRAM" "$examples/ice-ic-8.txt" > out
 expect_total 90
 

@@ -101,22 +101,23 @@ def count(bonds, pins, allowances, max_defects):
     return [table[0] >> digit * defects & (1 << digit) - 1 for defects in range(max_defects + 1)]
 
 
-def compare(title, text, max_defects, checked_bonds):
+def compare(title, text, max_defects, checked_bonds, min_defects=0):
     """Compares the totals, and the two counts of the bonds at these positions."""
+    defects = f"{min_defects}..{max_defects}" if min_defects else str(max_defects)
     report = subprocess.run(
-        [os.environ["PROGRAM"], "-", "--defects", str(max_defects)],
+        [os.environ["PROGRAM"], "-", "--defects", defects],
         input=text, text=True, stdout=subprocess.PIPE, check=True,
     ).stdout
     parts = [[row.split() for row in part.splitlines()[1:]] for part in report.split("\n\n")]
     totals, table = parts[1:3]
 
     bonds, pins, allowances = read(text)
-    expected = count(bonds, pins, allowances, max_defects)
+    expected = count(bonds, pins, allowances, max_defects)[min_defects:]
     print(title, expected)
     assert [int(row[1]) for row in totals] == expected + [sum(expected)], (title, totals)
     for at in checked_bonds:
         assert at not in pins
-        first = sum(count(bonds, {**pins, at: 0}, allowances, max_defects))
+        first = sum(count(bonds, {**pins, at: 0}, allowances, max_defects)[min_defects:])
         assert table[at][1:3] == [str(first), str(sum(expected) - first)], (title, table[at], first)
 
 
@@ -141,6 +142,7 @@ compare("Ice Ih with pins", cell + pins_for(lines[::7]), 2, [127])
 lines = [line for line in lines if line.split()[3:4] in ([], ["0"])]
 slab = "\n".join(lines) + "\nallow O1 1\nallow O2 0 3\nallow O48 2\n"
 compare("A slab", slab + pins_for(lines[::13]), 3, [50])
+compare("A slab with a range", slab + pins_for(lines[::13]), 2, [50], min_defects=2)
 
 # This is swept in another order than the one that numbers its arrangements.
 compare("A long cell", (EXAMPLES / "ice-ih-80.txt").read_text(), 0, [])
@@ -148,4 +150,6 @@ compare("A long cell", (EXAMPLES / "ice-ih-80.txt").read_text(), 0, [])
 # This has counts past 64 bits.
 lines = [f"bond {at} {at // 4 * 4 + (at + 1) % 4} {at % 4 // 3} 0 0" for at in range(120)]
 lines += [f"bond {at} {at + 4}" for at in range(116)]
-compare("A tube", "\n".join(lines) + "\n" + pins_for(lines[::40]), 6, [150])
+tube = "\n".join(lines) + "\n" + pins_for(lines[::40])
+compare("A tube", tube, 6, [150])
+compare("A tube with a range", tube, 6, [150], min_defects=3)
