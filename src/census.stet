@@ -214,6 +214,11 @@ proof fn Census.size_is_path_count(self) {
     @max_defects() + 1,
   )
   placings.allowance_is_capped(@network, @defect_allowance.most)
+
+  @diagram.counts_are_paths(@first_root())
+  exact.root_sums_are_exact(@diagram.layers, @network, @sweep_order, @max_defects(), @first_root())
+  placings.allowance_is_capped(@network, @defect_allowance.fewest - 1)
+  placings.range_is_a_difference(@network, @defect_allowance)
 }
 
 proof fn Census.near_is_path_count(self, position: Size, end: End) {
@@ -231,6 +236,18 @@ proof fn Census.near_is_path_count(self, position: Size, end: End) {
     end,
   )
   placings.allowance_is_capped(@network, @defect_allowance.most)
+
+  exact.tallies_are_exact(
+    @diagram.layers,
+    @network,
+    @sweep_order,
+    @max_defects(),
+    @first_root(),
+    position,
+    end,
+  )
+  placings.allowance_is_capped(@network, @defect_allowance.fewest - 1)
+  placings.range_is_a_difference(@network, @defect_allowance)
 }
 
 pub fn Census.total(self) -> Nat {
@@ -318,6 +335,13 @@ fn Census.find_by_pinning(self, rank: Nat) -> Arrangement? {
   for defects, count in @diagram.root_counts() {
     invariant count_up_to(@network, defects - 1) + left.value() == rank.value()
 
+    proof exact.root_counts_are_exact(
+      @diagram.layers,
+      @network,
+      @sweep_order,
+      @max_defects(),
+      defects,
+    )
     proof exact.allowance_adds_a_row(@network, defects)
     left = left.checked_sub(count.to_nat()) else {
       ends = pinning.find(@network, @order, @sweep_order, defects, left)
@@ -348,6 +372,12 @@ pub fn Census.arrangement(self, number: Nat) -> Arrangement? {
   rank = try number.checked_sub(Nat.from_u64(1))
   found = try if @has_slow_lookups() { @find_by_pinning(rank) } else { @find_in_diagram(rank) }
 
+  // With too few defects, it would have one of the skipped numbers.
+  spec too_few = @defect_allowance.fewest - 1
+  prove if found.defect_count <= too_few { number.value() <= @skipped_size() } by {
+    ranking.allowed_come_first(@network, @order, found.ends, too_few)
+  }
+
   // So the check below never fails. It costs little, and doesn't rest on the sweep's proof.
   prove is_arrangement(@network, found.ends, found.defect_count)
   if not found.fits(@network) {
@@ -364,6 +394,8 @@ pub proof fn Census.lists_each_arrangement(self, ends: [End], number: Nat) {
   claim if @arrangement(number) returns answer { answer is some(found) and found.ends == ends }
 
   ranking.allowed_come_first(@network, @order, ends, @defect_allowance.most)
+  placings.range_is_a_difference(@network, @defect_allowance)
+  ranking.others_come_later(@network, @order, ends, @defect_allowance.fewest - 1)
   if @arrangement(number) is some(found) {
     ranking.numbers_differ(@network, @order, found.ends, ends)
   }

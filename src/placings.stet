@@ -77,3 +77,14 @@ pub proof fn allowance_is_capped(network: Network, max_defects: Int) {
       == count_near_up_to(network, max_defects, position, end)
   }
 }
+
+// A range has the arrangements up to its upper end, less those below its lower end.
+pub proof fn range_is_a_difference(network: Network, allowance: DefectRange) {
+  claim count_allowed(network, allowance)
+    == count_up_to(network, allowance.most) - count_up_to(network, allowance.fewest - 1)
+  claim every position: Size, end: End {
+    count_near(network, allowance, position, end)
+      == count_near_up_to(network, allowance.most, position, end)
+        - count_near_up_to(network, allowance.fewest - 1, position, end)
+  }
+}

@@ -118,7 +118,7 @@ pub proof fn flux_line_keeps_the_order(network: Network, order: Order, a: [End],
   }
 }
 
-// The arrangements within an allowance have the lowest numbers.
+// The arrangements with at most this many defects have the lowest numbers.
 pub proof fn allowed_come_first(network: Network, order: Order, ends: [End], max_defects: Int) {
   require has_at_most(network, ends, max_defects)
   claim 1 <= number_of(network, order, ends) <= count_up_to(network, max_defects)
@@ -128,4 +128,10 @@ pub proof fn allowed_come_first(network: Network, order: Order, ends: [End], max
     other => comes_before(network, order, other, ends),
     other => has_at_most(network, other, max_defects),
   )
+}
+
+// And those with more have higher ones.
+pub proof fn others_come_later(network: Network, order: Order, ends: [End], max_defects: Int) {
+  require defect_count(network, ends) > max_defects
+  claim number_of(network, order, ends) > count_up_to(network, max_defects)
 }

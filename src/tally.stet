@@ -127,6 +127,7 @@ pub spec fn Diagram.count_choosing(self, first_root: Int, target: Int, end: End)
 
 // Returns a tally for each layer, of the paths from `first_root` and the roots after it.
 pub fn Diagram.tallies(self, first_root: Size) -> List<Tally> {
+  require first_root <= @onward[0].size
   claim result.size == @layers.size
   claim every depth, tally in result {
     tally.first.value() == @count_choosing(first_root, depth, :first)
