@@ -12,6 +12,7 @@ and numbered example arrangements. It can also count and choose them by their ne
 | Option | Meaning |
 |-|-|
 | `-d`, `--defects N` | Allow up to N defects. A defect is an oxygen that keeps the wrong number of hydrogens close. The default is 0. |
+| `-d`, `--defects M..N` | Count only the arrangements with [M to N defects](#a-range-of-defects), including both ends. A plain `N` means `0..N`. |
 | `--by-flux` | Add a table of the totals by [flux](#flux-and-unpolarized-examples). |
 | `-e`, `--examples N` | Show N arrangements, spread evenly from the first to the last, or all of them if there are fewer. The default is 3, or 0 with `--show`. |
 | `-s`, `--show NUMBER` | Show the arrangement with this number. It can be repeated. |
@@ -83,6 +84,35 @@ An oxygen with four bonds must keep exactly two hydrogens close. This is example
 - Arrangements are numbered from 1, with the fewest defects first. The same file always gives the
   same numbers, whatever the defect allowance. Arrangements that a symmetry relates are all counted.
 
+## A range of defects
+To see what a defect does to the bonds, leave out the arrangements that have none. After its summary,
+`out/ice examples/ring.txt --defects 1..1 --examples 2` prints:
+
+    defects  arrangements
+          1             7
+      total             7
+
+    bond  near first  near second     bias
+    a--b           3            4  -0.1428
+    b--c           4            3  +0.1428
+    c--d           5            2  +0.4285
+    d--a           4            3  +0.1428
+    a--e           7            0  +1.0000  pinned a->e
+
+    Arrangement 4: 1 defect (a keeps 3)
+        a->b b->c c->d d<-a a->e
+
+    Arrangement 10: 1 defect (b keeps 0)
+        a->b b<-c c<-d d->a a->e
+
+- The totals have a row for each number of defects in the range, but none above the number of
+  oxygens. The bond counts, biases, marks, flux table and examples cover just those arrangements.
+- **An arrangement keeps its number,** so a range's numbers start after those of the arrangements
+  with fewer defects, and can be above the total. Here they run from 4 to 10, and `--show` refuses
+  any other.
+- `M..N` takes about the time and memory of a plain `N`. Where examples are slow, one with defects
+  takes longer than one without.
+
 ## Flux, and unpolarized examples
 An arrangement's flux is three whole numbers. Add a bond's shift, as listed, if its hydrogen is
 nearer the first oxygen, and subtract it otherwise. So `a->b[1,0,-1]` gives 1 0 -1, and
@@ -101,8 +131,8 @@ every arrangement's flux is 0 0 0.
 
 - Like a pin, the line is never broken, whatever the defect allowance. The totals, bond counts,
   biases and examples cover just the arrangements that fit it, and it can leave a bond `forced`.
-- Those keep the order that they have without the line, and are numbered from 1 to the new total. So
-  write the line down with a number.
+- Those keep the order that they have without the line, and are numbered again from 1. So write the
+  line down with a number.
 - With the line or `--by-flux`, each example's heading ends with its own flux.
 
 `--by-flux` adds a table after the totals, with or without the line, and changes no count or number.
@@ -173,14 +203,16 @@ src/census.stet for the claims.
 
 **Proved,** for every network, of any size:
 - The totals are exact. Each arrangement that keeps the pins, the defect allowance and any `flux`
-  line is counted once, under its own number of defects, and nothing else is counted.
+  line is counted once, under its own number of defects, and nothing else is counted. Here and below,
+  an allowance can be any range.
 - Each of a bond's two counts is exactly the number of those arrangements that have its hydrogen at
   that end, and the two sum to the total.
 - A bond's mark, `forced` or `pinned`, is there exactly when one count is zero and the other isn't.
   Its arrow points away from the end that has all the arrangements.
-- Each number from 1 to the total names a different one of those arrangements, none is left out, and
-  no other number names one. So an example has one hydrogen on each bond, keeps every pin and the
-  `flux` line, and has the defects that it's listed under.
+- Those arrangements have consecutive numbers, which start at 1, or after the arrangements with too
+  few defects for the range. Each of those numbers finds a different one, none is left out, and no
+  other number finds anything. So an example has one hydrogen on each bond, keeps every pin, the
+  defect allowance and the `flux` line, and has the defects that it's listed under.
 - Arrangements with fewer defects come first, and a number names the same arrangement whatever the
   defect allowance, and whichever order the sweep takes.
 - For one order of the bonds, a `flux` line leaves the arrangements that fit it in the order that
@@ -201,10 +233,10 @@ shown, it's checked against the network again, though the proof says that it wil
 **Only tested:**
 - Reading the file: which bonds, pins, surface allowances and fluxes its lines mean, and what's
   refused, including shifts that are too large to add.
-- The options, and printing the report: putting each count and mark in its row, the bias, and the
-  text of an example. The tests compare the report with a brute-force count on small random
-  networks, which have pins, defects, wrapping bonds and `flux` lines. They also run the examples on
-  this page.
+- The options, including reading a range, and printing the report: putting each count and mark in its
+  row, the bias, and the text of an example. The tests compare the report with a brute-force count on
+  small random networks, which have pins, defect ranges, wrapping bonds and `flux` lines. They also
+  run the examples on this page.
 - That a later version keeps the arrangements' numbers. test/numbering.sh holds some of them fixed
   for seven networks.
 - That length is cheap, for blocks of ice Ih.
@@ -216,7 +248,7 @@ The counts are tested too, in case the proofs' rules were misstated. They're com
   `flux 0 0 0`
 - a plain count of random networks with up to 240 oxygens, whose counts go past 64 bits
 - an independent program, test/recount.py, on the 64- and 80-molecule cells of ice Ih, and with pins
-  and defects on the first of those, a slab of it and a tube
+  and defects on the first of those, a slab of it and a tube, and with defect ranges on the last two
 
 To run it all, use `stet prove --thorough` and `stet test --thorough --scripts`, which needs Python 3
 and Linux. `PROGRAM=out/ice slow/memory.py` measures the memory of more runs, and takes some minutes.

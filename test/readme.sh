@@ -23,6 +23,10 @@ command='out/ice examples/ring.txt --defects 1 --examples 2'
 $command > report
 block_after "\`$command\` prints:" | diff - report
 
+command='out/ice examples/ring.txt --defects 1..1 --examples 2'
+$command | sed '1,/^$/d' > report
+block_after "\`$command\` prints:" | diff - report
+
 block_after 'add the line `flux 0 0 0`:' | sh -e > report
 test "$(grep -c '^Arrangement .*, flux 0 0 0$' report)" = 3
 
