@@ -351,7 +351,6 @@ fn Census.find_by_pinning(self, rank: Nat) -> Arrangement? {
     }
   }
 
-  proof placings.allowance_is_capped(@network, @defect_allowance.most)
   none
 }
 
@@ -393,9 +392,10 @@ pub proof fn Census.lists_each_arrangement(self, ends: [End], number: Nat) {
   require is_allowed(@network, ends, @defect_allowance) and number.value() == @number_of(ends)
   claim if @arrangement(number) returns answer { answer is some(found) and found.ends == ends }
 
+  // Its number is after the skipped ones, and no later than the last that's counted.
+  ranking.others_come_later(@network, @order, ends, @defect_allowance.fewest - 1)
   ranking.allowed_come_first(@network, @order, ends, @defect_allowance.most)
   placings.range_is_a_difference(@network, @defect_allowance)
-  ranking.others_come_later(@network, @order, ends, @defect_allowance.fewest - 1)
   if @arrangement(number) is some(found) {
     ranking.numbers_differ(@network, @order, found.ends, ends)
   }

@@ -139,7 +139,6 @@ pub fn Diagram.tallies(self, first_root: Size) -> List<Tally> {
     List.filled_by(@onward[0].size, root => Count.small(if root < first_root { 0 } else { 1 }))
   proof flow_from_roots(@layers, inward, first_root, inward.size)
   for depth in 0..@layers.size {
-    invariant tallies.size == depth
     invariant every target in depth..@layers.size {
       every end: End {
         flow(@layers, depth, inward, inward.size, target, end)
@@ -162,5 +161,4 @@ pub proof fn Diagram.choices_sum_to_total(self, first_root: Int, target: Int) {
     == @path_count() - @paths_of_roots(first_root)
 
   each_root_path_chooses_one_end(@layers, @onward[0], @onward[0].size, target)
-  each_root_path_chooses_one_end(@layers, @onward[0], first_root, target)
 }
