@@ -201,45 +201,51 @@ to put one hydrogen on each bond. To see what they mean, read src/arrangement.st
 for the rules, src/placings.stet and src/ranking.stet for the counts and the numbering, and
 src/census.stet for the claims.
 
+An arrangement is *counted* if it keeps your pins, your defect allowance (`N` or `M..N`) and any
+`flux` line.
+
 **Proved,** for every network, of any size:
-- The totals are exact. Each arrangement that keeps the pins, the defect allowance and any `flux`
-  line is counted once, under its own number of defects, and nothing else is counted. Here and below,
-  an allowance can be any range.
-- Each of a bond's two counts is exactly the number of those arrangements that have its hydrogen at
+- The totals are exact. They have each counted arrangement once, under its own number of defects, and
+  nothing else.
+- Each of a bond's two counts is exactly the number of counted arrangements that have its hydrogen at
   that end, and the two sum to the total.
 - A bond's mark, `forced` or `pinned`, is there exactly when one count is zero and the other isn't.
   Its arrow points away from the end that has all the arrangements.
-- Those arrangements have consecutive numbers, which start at 1, or after the arrangements with too
-  few defects for the range. Each of those numbers finds a different one, none is left out, and no
-  other number finds anything. So an example has one hydrogen on each bond, keeps every pin, the
-  defect allowance and the `flux` line, and has the defects that it's listed under.
-- Arrangements with fewer defects come first, and a number names the same arrangement whatever the
-  defect allowance, and whichever order the sweep takes.
-- For one order of the bonds, a `flux` line leaves the arrangements that fit it in the order that
-  they have without it. That the line doesn't change the order of the bonds is only tested.
+- The counted arrangements have one number each, with no gaps, and no other number finds anything.
+  The numbers start at 1, or for `M..N`, after those of the arrangements with fewer than M defects.
+- An example is always a counted arrangement. It has one hydrogen on each bond, and the number of
+  defects and the flux that are worked out for it are right.
+- Arrangements with fewer defects come first. A number names the same arrangement whatever the defect
+  allowance, and however many examples you ask for.
 - The flux table is sorted, and has one row for each combination that some counted arrangement has,
   and no other. A row's count is exactly what a `flux` line for that row gives at that number of
   defects, and the rows for each number of defects sum to its total.
-- The flux that's worked out for an example is the sum of its bonds' shifts.
 - In a network that has been read, an oxygen with four bonds must keep exactly two hydrogens.
-- Cutting a comment off a line never drops part of a word. The rest of the reading is only tested.
+- Cutting a comment off a line never drops part of a word.
+
+**Partly proved:** arrangements that fit a `flux` line keep the order that they have without it. The
+proof assumes that the numbering goes through the bonds in the same order with the line as without,
+and that's only tested.
 
 The proofs are about the runs that finish. They don't say that a network fits in time or memory, or
 that the program never stops with an error of its own.
 
-**Checked on every call:** an order has each bond exactly once. And before an example is
-shown, it's checked against the network again, though the proof says that it will pass.
+**Checked on every call:** the order that the program chooses for the bonds has each of them exactly
+once. And before an example is shown, it's checked against the network again, though the proof says
+that it will pass.
 
 **Only tested:**
-- Reading the file: which bonds, pins, surface allowances and fluxes its lines mean, and what's
-  refused, including shifts that are too large to add.
+- The rest of reading the file: which bonds, pins, surface allowances and fluxes its lines mean, and
+  what's refused, including shifts that are too large to add.
 - The options, including reading a range, and printing the report: putting each count and mark in its
   row, the bias, and the text of an example. The tests compare the report with a brute-force count on
   small random networks, which have pins, defect ranges, wrapping bonds and `flux` lines. They also
   run the examples on this page.
+- That `--examples` spreads its arrangements evenly, and shows none twice.
 - That a later version keeps the arrangements' numbers. test/numbering.sh holds some of them fixed
   for seven networks.
-- That length is cheap, for blocks of ice Ih.
+- That length is cheap, for blocks of ice Ih that are 8 to 12 cells long and wrap along both other
+  axes. A short slab can cost far more than a longer one (see REVIEWS.md).
 - That examples keep a run within its memory, and that the counts and slow examples come at once. A
   sweep adds up its own memory as it goes, and scripts measure the real program.
 
