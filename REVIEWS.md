@@ -52,3 +52,49 @@ Each of these does what README.md or NOTES.md says, but could still hurt.
 5. **Names that look the same can be different oxygens.** That goes for `é` as one character and as
    `e` with an accent, and for `b` with and without the blank U+2800 after it. Only the summary shows
    it, as with any misspelling.
+
+## 2027-01-07, a second review, at 7d0e196
+I looked where the first review didn't. I found no wrong count, mark, number or example, and one more
+bug in time and memory.
+
+### What I tried
+- Numbers across versions: builds of 9d30710, 081fd0c, b4315ff and 8b0c2b5 gave today's very reports
+  for 300 shuffled and pinned networks of up to 400 molecules. So did the last with a `flux` line.
+- The order under a `flux` line, which is only partly proved. For 100 pinned cells of 16 molecules,
+  the list of all arrangements with the line was just the list without it, filtered.
+- 60 reports for 80 to 240 molecules, nearly all with totals past 64 bits. I worked out again their
+  sums, biases and marks, the examples' spread, and each example's pins, defects and flux.
+- Other networks: clathrate sI, primitive cells, sheets, bilayers, larger cages, two lattices inside
+  each other as in ice VII, many separate cages, trees, and cells with half their bonds missing.
+- Moving oxygens across the cell's faces, which changed neither the `flux 0 0 0` total nor its cost.
+- The cost of each single pin in the 48-, 80- and 96-molecule cells, and of many pins in larger ones.
+- Repeated options, and `-e 1000000000` into a stalled pipe, which stayed at 6 MB.
+
+### Bug: a cell with many pinned molecules passes 17 GB, where half a second would do
+**Input.** A periodic cell of ice Ic with 432 molecules, and no options. 130 of the molecules are held
+in place, each by a `pin` for its own two hydrogens:
+
+    awk -v all=0 'BEGIN { for (i = 0; i < 216; i++) for (k = 0; k < 4; k++) {
+      step = k < 3 ? 6^k : 0; w = step && int(i / step) % 6 == 5; j = i + step - 6 * step * w
+      x = w * (k == 0); y = w * (k == 1); z = w * (k == 2); print "bond a" i, "b" j, x, y, z
+      if (2 * i % 5 < 3 && k < 2) print "pin a" i, "b" j, x, y, z
+      if (2 * i % 5 < 3 && k >= 2 && all) print "pin b" j, "a" i, 0 - x, 0 - y, 0 - z } }' | tmp/main -
+
+**The right answer** is a total of 2754, within seconds. A plain backtracking search in Python lists
+them all in 0.1 s. With `all=1`, the input also pins the two bonds that each held molecule accepts.
+That rules out nothing, since no defects are allowed, and the program then takes 0.4 s to give the
+search's total and bond counts. README.md offers pinning many bonds as the way to make a thick cell
+fit, and doesn't say that pins which follow from others have to be written out too.
+
+**What it did.** It printed five memory warnings and no report. I stopped it at 17 GB, after 98 s,
+when its last warning was for 614 of the 864 bonds. Smaller cells of ice Ih show the same, with
+molecules chosen at random and held as they are in a random arrangement:
+
+| Cell | Two pins for each held molecule | All four |
+|-|-|-|
+| This one | stopped at 17 GB, after 98 s | 0.4 s, 40 MB |
+| Ice Ih, 3 × 3 × 3 cells, with 43 of 216 held | 37 s, 7.1 GB | 2 s, 0.4 GB |
+| Ice Ih, 5 × 3 × 3 cells, with 90 of 360 held | stopped at 17 GB, after 200 s | 13 s, 3.0 GB |
+
+With the further pins that those imply in turn, the last two take about 1 s each. In a cell of 96
+molecules with 6 to 9 held, the gap was at most about sevenfold in 11 tries. I stopped a twelfth at 5 GB.
