@@ -1,9 +1,7 @@
 # Notes
 
 ## Open questions about the spec
-- Should a defect range number its arrangements from 1? The ticket that added ranges doesn't say.
-  That would break rule 7, so they keep the numbers that they have with a plain `N`, and rule 6 says
-  where those start. So an example's number can be above the total.
+None.
 
 ## Rules that must always hold
 1. The totals are exact. Every arrangement that keeps my pins, my defect allowance and any `flux`
@@ -16,7 +14,8 @@
 5. An example never breaks one of my pins or my `flux` line, and has just the defects and the flux
    that it says it has.
 6. Each number from 1 to the total names a different arrangement. With a defect range `M..N`, the
-   counted arrangements have as many numbers, which start after those with fewer than M defects.
+   counted arrangements have as many numbers, which start after those with fewer than M defects. So
+   an example's number can be above the total.
 7. For the same file, a number that I've written down goes on naming the same arrangement, whatever
    the defect allowance, and in later versions too. That holds even where renumbering would make an
    example faster.
