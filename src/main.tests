@@ -90,6 +90,47 @@ test "a # starts a comment after a space or a tab, and means nothing inside one"
   })
 }
 
+test "two bonds that would be written alike are refused, whatever the options" with scenarios {
+  (text, line, shared) = each(
+    ("bond a b 1 0 0\nbond b c\nbond a b[1,0,0]\n", 3, "a--b[1,0,0]"),
+    ("bond a-> b\nbond a ->b\n", 2, "a->->b"),
+    ("bond a-- b\n\nbond a ->b\n", 3, "a--->b"),
+  )
+  options = each("", " --examples 0", " --defects 9..9", " --show 1")
+  message = "this bond and an earlier one would both be written {shared}. Rename an oxygen"
+  with_tool(() => {
+    expect run_command("-{options}", input: text) == refused("line {line}: {message}")
+  })
+}
+
+test "a name can have an arrow or brackets, if no two bonds are written alike" with scenarios {
+  bonds = "bond a-> b\nbond b O[1] 1 0 0\nbond O[1] b[1,0,0]\n"
+  pins = "pin a-> b\npin b O[1] 1 0 0\npin b[1,0,0] O[1]\n"
+  with_tool(() => {
+    expect run_command("-", input: "{bonds}{pins}") == CommandResult {
+      stdout: """
+        Oxygens: 4 (4 on the surface)
+          may keep 0 or 1: a-> b[1,0,0]
+          may keep 0 or 1 or 2: b O[1]
+        Bonds: 3 (1 wrapping, 3 pinned)
+
+        defects  arrangements
+              0             1
+          total             1
+
+        bond            near first  near second     bias
+        a->--b                   1            0  +1.0000  pinned a->->b
+        b--O[1][1,0,0]           1            0  +1.0000  pinned b->O[1][1,0,0]
+        O[1]--b[1,0,0]           0            1  -1.0000  pinned O[1]<-b[1,0,0]
+
+        Arrangement 1: 0 defects
+            a->->b b->O[1][1,0,0] O[1]<-b[1,0,0]
+
+        """,
+    }
+  })
+}
+
 test "the totals are listed by number of defects" with scenarios {
   with_tool(() => {
     expect run_command("- --defects 2", input: "{ring}allow a 1\nallow b 1\nallow c 1").stdout
