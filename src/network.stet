@@ -42,6 +42,26 @@ pub fn Oxygen.is_on_surface(self) -> Bool { @bond_count < full_bonds }
 // `flux` is its flux line, if it has one.
 pub data Network { oxygens: List<Oxygen>, bonds: List<Bond>, flux: FluxRule? = none }
 
+// What stands between a bond's oxygens when it's written. An arrow points from the oxygen that
+// keeps the hydrogen to the one that accepts the bond.
+pub table Link | text: Str {
+  plain        | "--"
+  near_first   | "->"
+  near_second  | "<-"
+}
+
+// Writes a bond as its two oxygens with a link between them, as in a--b or a->b[1,0,-1].
+pub fn written(first: Str, link: Link, second: Str, shift: Shift) -> Text {
+  claim result.starts_with("{first}{link.text}{second}")
+
+  cells = if shift.is_zero() { "" } else { "[{shift.a},{shift.b},{shift.c}]" }
+  "{first}{link.text}{second}{cells}"
+}
+
+pub fn Network.bond_text(self, bond: Bond, link: Link) -> Text {
+  written(@oxygens[bond.first].name, link, @oxygens[bond.second].name, bond.shift)
+}
+
 // How many ends of these bonds are at this oxygen.
 pub spec fn ends_at(bonds: [Bond], oxygen: Int) -> Int {
   bonds.sum(bond => Int(bond.first == oxygen) + Int(bond.second == oxygen))

@@ -7,7 +7,7 @@ import ./census { Census }
 import ./diagram { Tally }
 import ./flux { Flux, FluxRule, Span }
 import ./flux_table { Row }
-import ./network { Bond, End, Network }
+import ./network { Bond, End, Link, Network }
 
 const line_width = 100
 const indent = "   "  // Each word brings one more space.
@@ -91,20 +91,9 @@ pub fn totals_by_flux(counts: [Row]) -> Text {
   unicode.format_table(rows, [:right, :right, :right, :right, :right])
 }
 
-// Writes a bond as its two oxygens with `link` between them, as in a--b or a->b[1,0,-1].
-fn bond_text(network: Network, bond: Bond, link: Str) -> Text {
-  claim result.starts_with(
-    "{network.oxygens[bond.first].name}{link}{network.oxygens[bond.second].name}"
-  )
-
-  shift = if bond.wraps() { "[{bond.shift.a},{bond.shift.b},{bond.shift.c}]" } else { "" }
-  "{network.oxygens[bond.first].name}{link}{network.oxygens[bond.second].name}{shift}"
-}
-
-// Points from the oxygen that keeps the hydrogen to the one that accepts the bond.
-table arrow(end: End) -> Str {
-  :first  => "->"
-  :second => "<-"
+table arrow(end: End) -> Link {
+  :first  => :near_first
+  :second => :near_second
 }
 
 fn verdict(network: Network, bond: Bond, tally: Tally) -> Text {
@@ -114,16 +103,16 @@ fn verdict(network: Network, bond: Bond, tally: Tally) -> Text {
   // The arrow points away from the end that has all the arrangements.
   spec word = if bond.pin is none { "forced" } else { "pinned" }
   claim if tally.first.value() > 0 and tally.second.value() == 0 {
-    result == "{word} {bond_text(network, bond, "->")}"
+    result == "{word} {network.bond_text(bond, :near_first)}"
   }
 
   claim if tally.first.value() == 0 and tally.second.value() > 0 {
-    result == "{word} {bond_text(network, bond, "<-")}"
+    result == "{word} {network.bond_text(bond, :near_second)}"
   }
 
   end = bias.forced_end(tally) else return ""
   cause = if bond.pin is none { "forced" } else { "pinned" }
-  "{cause} {bond_text(network, bond, arrow(end))}"
+  "{cause} {network.bond_text(bond, arrow(end))}"
 }
 
 pub fn bonds(census: Census) -> Text {
@@ -131,7 +120,7 @@ pub fn bonds(census: Census) -> Text {
   for position, tally in census.tallies() {
     bond = census.network.bonds[position]
     rows.push([
-      bond_text(census.network, bond, "--"),
+      census.network.bond_text(bond, :plain),
       tally.first.to_nat().decimal(),
       tally.second.to_nat().decimal(),
       bias.text(tally),
@@ -158,7 +147,7 @@ pub fn example(census: Census, number: Nat, shows_flux: Bool = false) -> Text {
 
   directed = List.filled_by(
     found.ends.size,
-    at => bond_text(network, network.bonds[at], arrow(found.ends[at])),
+    at => network.bond_text(network.bonds[at], arrow(found.ends[at])),
   )
   "{heading}\n{wrapped(indent, directed)}"
 }
