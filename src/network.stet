@@ -62,6 +62,15 @@ pub fn Network.bond_text(self, bond: Bond, link: Link) -> Text {
   written(@oxygens[bond.first].name, link, @oxygens[bond.second].name, bond.shift)
 }
 
+// Whether a bond's text, with any link, can't be taken for another bond's.
+pub spec fn Network.has_distinct_texts(self) -> Bool {
+  every at, bond in @bonds {
+    every earlier in 0..at {
+      every link: Link, other: Link { @bond_text(bond, link) != @bond_text(@bonds[earlier], other) }
+    }
+  }
+}
+
 // How many ends of these bonds are at this oxygen.
 pub spec fn ends_at(bonds: [Bond], oxygen: Int) -> Int {
   bonds.sum(bond => Int(bond.first == oxygen) + Int(bond.second == oxygen))

@@ -231,6 +231,7 @@ fn each_statement(text: Str, handle: fn(Keyword, [Str]) fails Problem) {
 
 pub fn parse(text: Str) -> Network {
   claim if succeeds { result.has_ice_rule() and result.bonds.size > 0 }
+  claim if succeeds { result.has_distinct_texts() }
 
   var builder = Builder {}
   each_statement(text, (keyword, words) => {

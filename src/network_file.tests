@@ -1,3 +1,4 @@
+import random
 import unicode
 
 test "oxygens come from the bonds, and comments and blank lines are skipped" {
@@ -192,4 +193,24 @@ expect parse("bond a b\n\u{c}# a new page").bonds.size == 1
 test "names needn't be ASCII, and a comment can have any space" {
   parsed = parse("\u{c}bond Ö1 水 # 2.76\u{a0}Å\u{200b}\r\r\n")
   expect parsed.oxygens.map(oxygen => oxygen.name) == ["Ö1", "水"]
+}
+
+test "a file is refused just if two of its bonds could be written alike" (seed: u64) {
+  // Each oxygen can get four bonds at most, and these names make many of the texts the same.
+  firsts: List<Text> = ["a", "a-", "a--", "a->", "a<", "a<-"]
+  seconds: List<Text> = ["b", "-b", ">b", "--b", "->b", "<-b", "b[1,0,0]", "->b[1,0,0]"]
+  var rng = random.new(seed), lines = List<Text>(), seen = List<Text>()
+  while lines.size < 4 {
+    (first, second) = (firsts[rng.below(firsts.size)], seconds[rng.below(seconds.size)])
+    (shift, cells) = if rng.chance(0.5) { (" 1 0 0", "[1,0,0]") } else { ("", "") }
+    line = "bond {first} {second}{shift}"
+    if lines.has(line) { continue }
+    lines.push(line)
+
+    texts = ["--", "->", "<-"].map(link => "{first}{link}{second}{cells}")
+    is_shared = texts.any(text => seen.has(text))
+    expect (network_in(lines.join("\n")) is none) == is_shared
+    if is_shared { return }
+    seen.append(texts)
+  }
 }
