@@ -24,6 +24,7 @@ None.
    that's more.
 10. Each row of the flux table is exactly the count that a `flux` line for that row gives at that
     number of defects, and the rows sum to the totals.
+11. No two bonds are ever written alike in a report.
 
 ## Other rules
 - One defect is one oxygen outside its allowance, however far outside. So a fully bonded oxygen that
@@ -36,6 +37,8 @@ None.
 - These are refused: a network with no bonds, a bond that's listed twice (even from its other end),
   an oxygen's fifth bond, a bond that's pinned both ways, a second allowance for one oxygen, and an
   allowance for a fully bonded oxygen or for more hydrogens than it has bonds.
+- If a bond shares several written forms with earlier ones, the message gives the first of `--`,
+  `->` and `<-`. One that's also listed twice, or is an oxygen's fifth, gets that message instead.
 - A `flux` line's numbers are written like a shift's: they may have a `+`, and one that doesn't fit
   in 64 bits is refused. A range needs both its ends, which may be the same. The summary gives each
   value in the form that it was written in, without a `+` or leading zeros.

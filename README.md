@@ -23,6 +23,9 @@ It exits with 0 after a report, and with 2 for a mistake in the options or the n
 Each line is one statement. An oxygen's name is any word that has no `#`. A misspelled name makes a
 new oxygen, so check the surface that the report lists.
 
+A report writes a bond in three forms, as in `a--b`, `a->b` and `a<-b`. A file is refused if two
+bonds would share any of them, as `bond a b 1 0 0` and `bond a b[1,0,0]` would.
+
 A `#` starts a comment if it begins the line or follows a space or a tab, and inside a comment it
 means nothing special. One that directly follows a word is refused, as in the symmetry label `O2#1`
 or in `bond a b# note`. **Beware that `O2 #1` is still a name and a comment,** so
@@ -220,7 +223,8 @@ An arrangement is *counted* if it keeps your pins, your defect allowance (`N` or
 - The flux table is sorted, and has one row for each combination that some counted arrangement has,
   and no other. A row's count is exactly what a `flux` line for that row gives at that number of
   defects, and the rows for each number of defects sum to its total.
-- In a network that has been read, an oxygen with four bonds must keep exactly two hydrogens.
+- In a network that has been read, an oxygen with four bonds must keep exactly two hydrogens, and
+  no two bonds share a written form.
 - Cutting a comment off a line never drops part of a word.
 
 **Partly proved:** arrangements that fit a `flux` line keep the order that they have without it. The

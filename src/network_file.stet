@@ -1,7 +1,7 @@
 // Reads the text that describes a network. README.md gives the format.
 import unicode
 import ./flux { FluxRule, Span }
-import ./network { Bond, End, Network, Oxygen, Shift, UpToFour, full_bonds, water_allowance }
+import ./network { Bond, End, Link, Network, Oxygen, Shift, UpToFour, full_bonds, water_allowance }
 
 pub type Problem =
   | hidden_character(Char)
@@ -10,6 +10,7 @@ pub type Problem =
   | malformed_bond
   | bond_to_itself
   | repeated_bond
+  | shared_text(Text)
   | too_many_bonds(Text)
   | no_such_bond
   | opposite_pins
@@ -33,6 +34,8 @@ pub fn Problem.message(self) -> Text {
     :bond_to_itself => "an oxygen can only bond to itself in another cell, so give a shift"
     :repeated_bond =>
       "this bond is already listed. If it's another that wraps around the cell, give its shift"
+    :shared_text(text) =>
+      "this bond and an earlier one would both be written {text}. Rename an oxygen"
     :too_many_bonds(name) => "{name} has more than four bonds"
     :no_such_bond => "there's no such bond to pin. If it wraps around the cell, give its shift"
     :opposite_pins => "this bond is already pinned the other way"
@@ -92,12 +95,24 @@ type Builder {
   oxygen_by_name: Map<Text, Size> = Map(),
   // Each bond is here under both of its spellings, with the end that the spelling starts from.
   bond_by_spelling: Map<Spelling, (Size, End)> = Map(),
+  // Each bond is here under each of the texts that a report could have for it.
+  bond_by_text: Map<Text, Size> = Map(),
   given_allowances: Set<Size> = Set(),
+}
+
+// Whether each text of each bond leads back to that bond.
+spec fn Builder.knows_texts(self) -> Bool {
+  every at, bond in @network.bonds {
+    bond.first < @network.oxygens.size
+      and bond.second < @network.oxygens.size
+      and every link: Link { @bond_by_text.get(@network.bond_text(bond, link)) == at }
+  }
 }
 
 // Gives the oxygen one more bond, adding it first if it's new, and returns its position.
 fn Builder.attach(edit self, name: Str) -> Size {
   claim @network.bonds == old @network.bonds
+  claim if succeeds and (old self).knows_texts() { @knows_texts() }
   claim if succeeds {
     result <= old @network.oxygens.size
       and @network.oxygens.size == max(old @network.oxygens.size, result + 1)
@@ -123,6 +138,7 @@ fn Builder.attach(edit self, name: Str) -> Size {
 
 fn Builder.add_bond(edit self, spelling: Spelling) {
   claim if succeeds and (old @network).has_ice_rule() { @network.has_ice_rule() }
+  claim if succeeds and (old self).knows_texts() { @knows_texts() }
 
   if spelling.from == spelling.to and spelling.shift.is_zero() { fail Problem.bond_to_itself }
 
@@ -131,14 +147,23 @@ fn Builder.add_bond(edit self, spelling: Spelling) {
 
   first = @attach(spelling.from)
   second = @attach(spelling.to)
+  bond = Bond { first, second, shift: spelling.shift }
+  for link in Link.all {
+    text = @network.bond_text(bond, link)
+    if @bond_by_text.get_or_insert(text, @network.bonds.size) != @network.bonds.size {
+      fail Problem.shared_text(text)
+    }
+  }
+
   @bond_by_spelling[spelling] = (@network.bonds.size, :first)
   @bond_by_spelling[spelling.reversed()] = (@network.bonds.size, :second)
-  @network.bonds.push(Bond { first, second, shift: spelling.shift })
+  @network.bonds.push(bond)
 }
 
 // Pins the bond's hydrogen to the oxygen that the spelling starts from.
 fn Builder.add_pin(edit self, spelling: Spelling) {
   claim if succeeds and (old @network).has_ice_rule() { @network.has_ice_rule() }
+  claim if succeeds and (old self).knows_texts() { @knows_texts() }
 
   (position, end) = @bond_by_spelling.get(spelling) else fail Problem.no_such_bond
   edit bond = @network.bonds[position]
@@ -148,6 +173,7 @@ fn Builder.add_pin(edit self, spelling: Spelling) {
 
 fn Builder.add_allowance(edit self, words: [Str]) {
   claim if succeeds and (old @network).has_ice_rule() { @network.has_ice_rule() }
+  claim if succeeds and (old self).knows_texts() { @knows_texts() }
 
   if words.size < 2 { fail Problem.malformed_allowance }
   name = words[0]
@@ -169,6 +195,7 @@ fn Builder.add_allowance(edit self, words: [Str]) {
 
 fn Builder.add_flux(edit self, words: [Str]) {
   claim if succeeds and (old @network).has_ice_rule() { @network.has_ice_rule() }
+  claim if succeeds and (old self).knows_texts() { @knows_texts() }
 
   if @network.flux is not none { fail Problem.repeated_flux }
   [x, y, z] = words else fail Problem.malformed_flux
@@ -235,12 +262,16 @@ pub fn parse(text: Str) -> Network {
 
   var builder = Builder {}
   each_statement(text, (keyword, words) => {
+    invariant builder.knows_texts()
+
     if keyword is :bond { builder.add_bond(parse_spelling(words)) }
     if keyword is :flux { builder.add_flux(words) }
   })
 
   // These are read once all the bonds are known, so that the lines can come in any order.
   each_statement(text, (keyword, words) => {
+    invariant builder.knows_texts()
+
     match keyword {
       :bond | :flux => {}
       :pin => builder.add_pin(parse_spelling(words))
