@@ -40,6 +40,12 @@ test "$(grep -c ' 815644972377  *815644972377  *0.0000$' out)" = 128
 sort -r "$examples/ice-ih-64.txt" | "$PROGRAM" - > out
 expect_total 1631289944754
 
+# No arrangement has more defects than there are oxygens, so this takes no sweep.
+timeout 10 "$PROGRAM" "$examples/ice-ih-64.txt" --defects 65..65 > out
+printf '%s\n' 'Oxygens: 64 (0 on the surface)' 'Bonds: 128 (42 wrapping, 0 pinned)' '' \
+  'defects  arrangements' '  total             0' '' \
+  'No arrangement fits these pins and allowances.' | diff - out
+
 # Every bond of a chain is free, so 100 bonds have 2^100 arrangements.
 awk 'BEGIN { for (at = 0; at < 100; at++) print "bond", at, at + 1 }' > chain
 "$PROGRAM" chain --show 1267650600228229401496703205376 > out
