@@ -3,6 +3,7 @@ import sim
 import server/scenarios { CommandResult, run_command }
 import ./flux { FluxRule }
 import ./model
+import ./shapes
 
 const ring = "bond a b\nbond b c\nbond c a 1 0 0\n"
 
@@ -632,6 +633,29 @@ test "a range above the number of oxygens has only a total of 0" with scenarios 
 
         """,
     }
+  })
+}
+
+type Thickness = Int where 3 <= it <= 4
+
+test "a range above the number of oxygens is answered for a network that's too thick to sweep" (
+  thickness: Thickness,
+  above: u8,
+  width: u8,
+  has_surface: Bool,
+) with scenarios {
+  fewest = 8 * 3 * 3 * thickness + 1 + above
+  range = "{fewest}..{fewest + width}"
+  text = shapes.ice_ih([3, 3, thickness], [true, true, not has_surface])
+    + each("", "pin 0.0.0.0 0.0.0.1\nflux 0 0 *\n")
+  with_tool(() => {
+    output = run_command("- -d {range}{each("", " --by-flux --examples 1000")}", input: text)
+    expect output.exit_code == 0 and output.stderr == ""
+    expect output.stdout.contains("arrangements\n  total             0\n\nNo arrangement fits")
+
+    expect run_command("- -d {range} --show 7", input: text)
+      == refused("arrangement 7 isn't counted, since --defects {range} counts none")
+    expect run_command("- -d {range}", input: "bond a a\n{text}").exit_code == 2
   })
 }
 
