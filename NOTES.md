@@ -59,7 +59,8 @@ None.
 - If there are no arrangements, the report says so after the totals and lists no bonds, so none is
   called forced. That's an answer, and the exit code is 0.
 - `--show` with a number that no counted arrangement has is refused, and no report is printed. The
-  message gives the total, or the first and last numbers if they don't start at 1. With `--examples`
+  message gives the total, or the first and last numbers if they don't start at 1. For a range that
+  starts above the number of oxygens, it always says that the range counts none. With `--examples`
   as well, the spread examples come first.
 - The counts, and each slow example, are written out as soon as they're found, into a pipe too. A
   long cell's counts don't wait for the sweep that would make its examples quick.

@@ -114,7 +114,8 @@ To see what a defect does to the bonds, leave out the arrangements that have non
   with fewer defects, and can be above the total. Here they run from 4 to 10, and `--show` refuses
   any other.
 - `M..N` takes about the time and memory of a plain `N`. Where examples are slow, one with defects
-  takes longer than one without.
+  takes longer than one without. A range that starts above the number of oxygens gets its empty
+  report at once.
 
 ## Flux, and unpolarized examples
 An arrangement's flux is three whole numbers. Add a bond's shift, as listed, if its hydrogen is

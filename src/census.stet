@@ -33,6 +33,14 @@ pub type Census {
     min(@defect_allowance.most, @network.oxygens.size),
   )
 
+// Whether the allowance asks for more defects than there are oxygens. That needs no census, which
+// would go through every arrangement just to number those that it leaves out.
+pub fn is_out_of_reach(network: Network, defect_allowance: DefectRange) -> Bool {
+  claim if result { count_allowed(network, defect_allowance) == 0 }
+
+  defect_allowance.fewest > network.oxygens.size
+}
+
 // How many arrangements will be asked for by number. Making those quick may take `spare_bytes` of
 // memory, or four times what the counts alone need if that's more.
 pub data Lookups { count: Int = 0, spare_bytes: Int = 3_000_000_000 }

@@ -3,7 +3,7 @@ import big { Nat }
 import cli
 import io
 import system
-import ./census { Census, Lookups }
+import ./census { Census, Lookups, is_out_of_reach }
 import ./defect_range { DefectRange }
 import ./examples
 import ./flux
@@ -51,6 +51,13 @@ fn read_network(file: cli.FileOrDash) -> Network {
 // Prints a part of the report, after a blank line.
 fn print_part(text: Str) { Console.print("\n{text.trim_end()}") }
 
+// Prints the start of the report, which is all of it if the total is 0.
+fn print_totals(network: Network, defect_allowance: DefectRange, by_defects: [Nat], total: Nat) {
+  Console.print(report.summary(network).trim_end())
+  print_part(report.totals(defect_allowance.fewest, by_defects, total))
+  if total.is_zero() { print_part(report.nothing_fits(network)) }
+}
+
 fn print_example(census: Census, number: Nat, shows_flux: Bool) {
   print_part(report.example(census, number, shows_flux))
 
@@ -66,6 +73,10 @@ fn parse_number(text: Str) -> Nat {
   fail Refusal { message: "--show takes an arrangement's number, and they start at 1" }
 }
 
+fn why_not_counted(number: Nat, defect_allowance: DefectRange, counted: Str) -> Text {
+  "arrangement {number} isn't counted, since --defects {defect_allowance} counts {counted}"
+}
+
 fn why_not_shown(census: Census, number: Nat) -> Text {
   (skipped, total) = (census.skipped(), census.total())
   if skipped.is_zero() {
@@ -74,7 +85,7 @@ fn why_not_shown(census: Census, number: Nat) -> Text {
 
   (first, last) = (skipped.add(Nat.from_u64(1)), skipped.add(total))
   counted = if total.is_zero() { "none" } else { "numbers {first} to {last}" }
-  "arrangement {number} isn't counted, since --defects {census.defect_allowance} counts {counted}"
+  why_not_counted(number, census.defect_allowance, counted)
 }
 
 fn warn_of_memory(edit watch: MemoryWatch, bond_count: Size, decided: Size, bytes: Size) {
@@ -95,6 +106,15 @@ fn run(options: Options) {
     fail Refusal { message: "the shifts are too large to add up to a flux" }
   }
 
+  if is_out_of_reach(network, options.defects) {
+    if shown.first() is some(number) {
+      fail Refusal { message: why_not_counted(number, options.defects, "none") }
+    }
+
+    print_totals(network, options.defects, [], Nat.zero())
+    return
+  }
+
   bond_count = network.bonds.size
   var watch = MemoryWatch {}
 
@@ -109,12 +129,8 @@ fn run(options: Options) {
   }
 
   total = census.total()
-  Console.print(report.summary(census.network).trim_end())
-  print_part(report.totals(census))
-  if total.is_zero() {
-    print_part(report.nothing_fits(census.network))
-    return
-  }
+  print_totals(census.network, options.defects, census.totals_by_defects(), total)
+  if total.is_zero() { return }
 
   if options.by_flux {
     // The table takes much longer than the totals.

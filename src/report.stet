@@ -71,13 +71,11 @@ pub fn nothing_fits(network: Network) -> Str {
   }
 }
 
-pub fn totals(census: Census) -> Text {
+// `by_defects` has the total for the fewest defects that are allowed, for one more, and so on.
+pub fn totals(fewest: Size, by_defects: [Nat], total: Nat) -> Text {
   var rows: List<List<Text>> = [["defects", "arrangements"]]
-  for at, total in census.totals_by_defects() {
-    rows.push(["{census.defect_allowance.fewest + at}", total.decimal()])
-  }
-
-  rows.push(["total", census.total().decimal()])
+  for at, count in by_defects { rows.push(["{fewest + at}", count.decimal()]) }
+  rows.push(["total", total.decimal()])
   unicode.format_table(rows, [:right, :right])
 }
 
