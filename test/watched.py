@@ -37,20 +37,36 @@ class Run:
         self.process.kill()
         self.process.wait()
 
+    def note_peak(self, kilobytes):
+        self.peak = kilobytes * 1024
+        assert self.peak <= self.max_bytes, f"it took over {self.max_bytes / 1e9:.2f} GB"
+
     def check_memory(self):
         # A process that has ended has no such line.
         status = Path(f"/proc/{self.process.pid}/status").read_text()
         for kilobytes in re.findall(r"VmHWM:\s*(\d+)", status):
-            self.peak = int(kilobytes) * 1024
-        assert self.peak <= self.max_bytes, f"it took over {self.max_bytes / 1e9:.1f} GB"
+            self.note_peak(int(kilobytes))
+
+    def read_more(self):
+        """Waits a moment for more output, and returns whether there can still be any."""
+        self.check_memory()
+        if not select.select([self.process.stdout], [], [], 0.02)[0]:
+            return True
+        piece = os.read(self.process.stdout.fileno(), 1 << 16)
+        self.output += piece.decode()
+        return bool(piece)
 
     def read_until(self, text, seconds=300):
         """Reads until the output has this text, which has to be so soon after the run's start."""
         while text not in self.output:
             assert time.monotonic() - self.started < seconds, f"{text[:30]!r} took {seconds:.0f} s"
-            self.check_memory()
-            if select.select([self.process.stdout], [], [], 0.02)[0]:
-                piece = os.read(self.process.stdout.fileno(), 1 << 16)
-                assert piece, f"the output ended with no {text[:30]!r}"
-                self.output += piece.decode()
+            assert self.read_more(), f"the output ended with no {text[:30]!r}"
         self.check_memory()
+
+    def finish(self, seconds=300):
+        """Reads the rest of a report, which has to end so soon after the run's start."""
+        while self.read_more():
+            assert time.monotonic() - self.started < seconds, f"the run took {seconds:.0f} s"
+        _, self.process.returncode, usage = os.wait4(self.process.pid, 0)
+        assert self.process.returncode == 0
+        self.note_peak(usage.ru_maxrss)
