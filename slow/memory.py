@@ -15,22 +15,8 @@ import time
 from pathlib import Path
 
 sys.path.insert(0, str(Path(__file__).resolve().parent.parent / "test"))
+from shapes import block
 from watched import ABOUT_3_GB, Run
-
-# The bonds of the orthorhombic cell, as two of its 8 oxygens and the second one's shift.
-CELL = [
-    (0, 1, 0, 0, 0), (0, 5, 0, 0, -1), (0, 7, -1, 0, -1), (0, 7, 0, 0, -1),
-    (1, 4, 0, 0, 0), (1, 6, -1, 0, 0), (1, 6, 0, 0, 0), (2, 3, 0, 0, 0),
-    (2, 5, 0, 0, -1), (2, 5, 1, 0, -1), (2, 7, 0, 1, -1), (3, 4, 0, 0, 0),
-    (3, 4, 1, 0, 0), (3, 6, 0, 1, 0), (4, 5, 0, 0, 0), (6, 7, 0, 0, 0),
-]
-
-
-def block(cells):
-    for start in itertools.product(*map(range, cells)):
-        for first, second, *step in CELL:
-            shift, end = zip(*map(divmod, map(sum, zip(start, step)), cells))
-            yield "bond %d.%d.%d.%d %d.%d.%d.%d %d %d %d\n" % (*start, first, *end, second, *shift)
 
 
 def peak_of(*arguments):
@@ -60,7 +46,7 @@ def draw_asking():
 rng = random.Random(sys.argv[1] if len(sys.argv) > 1 else "")
 SHAPES = [(6, 1, 2), (5, 1, 2), (4, 1, 2), (2, 2, 2)]
 for cells, has_chain in itertools.product(SHAPES, [0, 1]):
-    lines = list(block(cells))
+    lines = block(cells)
     rng.shuffle(lines)
 
     # A chain after the block takes all of the block's counts past 64 bits.
@@ -68,7 +54,7 @@ for cells, has_chain in itertools.product(SHAPES, [0, 1]):
     check(cells, lines, ["--defects", str(rng.randint(0, 2 - has_chain))], draw_asking())
 
 for cells, has_line in itertools.product(SHAPES, [0, 1]):
-    lines = list(block(cells))
+    lines = block(cells)
     rng.shuffle(lines)
     flux = "flux %s %s %s\n" % tuple(rng.choices(["0", "0", "-2..2", "*"], k=3)) * has_line
     options = ["--by-flux"] if not has_line or rng.random() < 0.5 else []
