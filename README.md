@@ -250,7 +250,7 @@ that it will pass.
 - That a later version keeps the arrangements' numbers. test/numbering.sh holds some of them fixed
   for seven networks.
 - That length is cheap, for blocks of ice Ih that are 8 to 12 cells long and wrap along both other
-  axes. A short slab can cost far more than a longer one (see REVIEWS.md).
+  axes. And that a slab or a rod of 4 to 7 cells costs about no more than one of 8.
 - That examples keep a run within its memory, and that the counts and slow examples come at once. A
   sweep adds up its own memory as it goes, and scripts measure the real program.
 

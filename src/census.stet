@@ -33,6 +33,11 @@ pub type Census {
     min(@defect_allowance.most, @network.oxygens.size),
   )
 
+// An oxygen is at most one defect, so a larger allowance changes nothing.
+fn most_defects(network: Network, defect_allowance: DefectRange) -> Size {
+  min(defect_allowance.most, network.oxygens.size)
+}
+
 // Whether the allowance asks for more defects than there are oxygens. That needs no census, which
 // would go through every arrangement just to number those that it leaves out.
 pub fn is_out_of_reach(network: Network, defect_allowance: DefectRange) -> Bool {
@@ -57,7 +62,7 @@ pub fn Census.new(
   claim result.order == ordering.for_numbering(old network)
 
   order = ordering.for_numbering(network)
-  cheapest = ordering.for_sweep(network, order)
+  cheapest = ordering.for_sweep(network, order, most_defects(network, defect_allowance))
   Census.in_either_order(network, defect_allowance, order, cheapest, lookups, on_layer)
 }
 
@@ -74,9 +79,10 @@ fn Census.in_either_order(
   claim result.network == old network and result.defect_allowance == defect_allowance
   claim result.order == old order
 
-  if ordering.numbering_pays(network, order, cheapest, lookups.count)
-      and not ordering.is_far_cheaper(network, order, cheapest) {
-    var probe = Probe(network, cheapest, min(defect_allowance.most, network.oxygens.size))
+  max_defects = most_defects(network, defect_allowance)
+  if ordering.numbering_pays(network, order, cheapest, max_defects, lookups.count)
+      and not ordering.is_far_cheaper(network, order, cheapest, max_defects) {
+    var probe = Probe(network, cheapest, max_defects)
     numbered = Census.within_memory(network, defect_allowance, order, lookups, on_layer, bytes => {
       probe.reaches(bytes)
     })
@@ -97,7 +103,10 @@ pub fn Census.ready_for(
   claim result.network == old @network and result.defect_allowance == old @defect_allowance
   claim result.order == old @order
 
-  if not ordering.numbering_pays(@network, @order, @sweep_order, lookups.count) { return self }
+  max_defects = most_defects(@network, @defect_allowance)
+  if not ordering.numbering_pays(@network, @order, @sweep_order, max_defects, lookups.count) {
+    return self
+  }
 
   // The diagram is dropped to make room. Building it again costs less than one slow lookup.
   counts_bytes = @diagram.bytes
@@ -151,8 +160,7 @@ fn Census.with_orders<E>(
       and result.order == old order
   }
 
-  // An oxygen is at most one defect, so a larger allowance changes nothing.
-  max_defects = min(defect_allowance.most, network.oxygens.size)
+  max_defects = most_defects(network, defect_allowance)
   diagram = sweep.build(network, sweep_order, max_defects, on_layer, on_need)
   Census { network, defect_allowance, order, sweep_order, diagram }
 }
@@ -195,7 +203,7 @@ pub fn Census.totals_by_flux(self, on_layer: fn(Size, Size) = sweep.ignore_layer
     @network,
     @sweep_order,
     @first_root(),
-    min(@defect_allowance.most, @network.oxygens.size),
+    most_defects(@network, @defect_allowance),
     (decided, bytes) => { on_layer(decided, @diagram.bytes + bytes) },
   )
 }

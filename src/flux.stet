@@ -3,7 +3,7 @@ import ./network { End, Network, Shift }
 
 pub type Axis = x | y | z
 
-fn cells_along(shift: Shift, axis: Axis) -> Int {
+pub fn cells_along(shift: Shift, axis: Axis) -> Int {
   match axis {
     :x => shift.a
     :y => shift.b
@@ -121,6 +121,14 @@ fn Span.has(self, value: Int) -> Bool {
 }
 
 pub data FluxRule { x: Span, y: Span, z: Span }
+
+pub fn FluxRule.along(self, axis: Axis) -> Span {
+  match axis {
+    :x => @x
+    :y => @y
+    :z => @z
+  }
+}
 
 pub spec fn FluxRule.accepts(self, net: Net) -> Bool {
   @x.accepts(net.x) and @y.accepts(net.y) and @z.accepts(net.z)

@@ -6,6 +6,7 @@
 import splitmix
 import ./network { Network }
 import ./order { Order }
+import ./sweep
 
 // For each oxygen, the oxygens that it shares free bonds with, and how many bonds that is.
 type Neighbors = List<Map<Size, Int>>
@@ -187,53 +188,61 @@ fn search(network: Network, lead: Size?) -> Order {
 // would renumber those that users have written down (test/numbering.sh).
 pub fn for_numbering(network: Network) -> Order { search(network, lead: none) }
 
-// About the most nodes that a sweep in this order can have, if there are no defects.
-fn cost(network: Network, order: Order) -> F64 {
-  var standings = starting_standings(neighbors_in(network)), width = 0, nodes = 0.0
-  for position in order.positions {
-    bond = network.bonds[position]
-    if bond.is_free() {
-      for oxygen in [bond.first, bond.second] {
-        edit standing = standings[oxygen]
-        width += standing.after(1).width() - standing.width()
-        standing = standing.after(1)
-      }
-    }
-
-    nodes += (F64(width) / 12.0).exp2()
-  }
-
-  nodes
-}
-
 // A sweep that costs less than this takes no longer than searching for a better one.
 const negligible_cost = 4_000_000.0
 
+// What orders are ranked by. An estimate makes too much of a flux line, so this is halfway to the
+// one without it.
+fn score(network: Network, order: Order, max_defects: Size) -> F64 {
+  without_line = sweep.estimate(Network { ..network, flux: none }, order, max_defects)
+  sweep.estimate(network, order, max_defects).sqrt() * without_line.sqrt()
+}
+
+// Examples cost more in any order but the numbering's, so another has to be this much cheaper.
+const least_gain = 1.2
+
 // The cheapest order to count in. This can change from one version to the next, since no answer
 // depends on it.
-pub fn for_sweep(network: Network, numbering: Order) -> Order {
-  var best = copy numbering, best_cost = cost(network, numbering)
-  if best_cost < negligible_cost { return best }
+pub fn for_sweep(network: Network, numbering: Order, max_defects: Size) -> Order {
+  var best = copy numbering
+  if sweep.estimate(network, numbering, max_defects) < negligible_cost { return best }
 
+  var to_beat = score(network, numbering, max_defects) / least_gain
   for lead in [1, 2] {
     order = search(network, lead)
-    order_cost = cost(network, order)
-    if order_cost < best_cost { (best, best_cost) = (order, order_cost) }
+    order_score = score(network, order, max_defects)
+    if order_score < to_beat { (best, to_beat) = (order, order_score) }
   }
 
   best
 }
 
+// About how many sweeps in the cheapest order cost as much as one in the numbering's.
+fn cost_ratio(network: Network, numbering: Order, cheapest: Order, max_defects: Size) -> F64 {
+  sweep.estimate(network, numbering, max_defects) / sweep.estimate(network, cheapest, max_defects)
+}
+
 // Whether a sweep in the numbering's order would save time, if `lookups` arrangements are asked for
 // by number.
-pub fn numbering_pays(network: Network, numbering: Order, cheapest: Order, lookups: Int) -> Bool {
+pub fn numbering_pays(
+  network: Network,
+  numbering: Order,
+  cheapest: Order,
+  max_defects: Size,
+  lookups: Int,
+) -> Bool {
   // In any other order, a lookup takes a sweep for each bond. They shrink so fast that it's about
   // as much as a whole sweep for every 16.
   sweeps = 1.0 + F64(lookups) * F64(network.bonds.size) / 16.0
-  cheapest != numbering and cost(network, numbering) <= sweeps * cost(network, cheapest)
+  cheapest != numbering and cost_ratio(network, numbering, cheapest, max_defects) <= sweeps
 }
 
 // Whether a sweep in the cheapest order would add little to one in the numbering's.
-pub fn is_far_cheaper(network: Network, numbering: Order, cheapest: Order) -> Bool {
-  8.0 * cost(network, cheapest) < cost(network, numbering)
+pub fn is_far_cheaper(
+  network: Network,
+  numbering: Order,
+  cheapest: Order,
+  max_defects: Size,
+) -> Bool {
+  cost_ratio(network, numbering, cheapest, max_defects) > 8.0
 }

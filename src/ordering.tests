@@ -86,6 +86,6 @@ test "a long block is swept no wider than slice by slice" (
   cells[axis] = length
   wraps[axis] = is_ring
   block = shuffled(shapes.ice_ih(cells, wraps), seed)
-  expect widest_layer(block, for_sweep(block, for_numbering(block)).positions)
+  expect widest_layer(block, for_sweep(block, for_numbering(block), 0).positions)
     <= widest_layer(block, slice_by_slice(block, axis))
 }

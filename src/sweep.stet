@@ -6,11 +6,12 @@
 //
 // A state's first word is the number of defects to come. Each of the others has 16 slots of four
 // bits, and a slot holds an open oxygen's outlook, or else 0.
-part probe, sweep_model, touch_lemmas, plan_lemmas, build_lemmas
+part estimate, probe, sweep_model, touch_lemmas, plan_lemmas, build_lemmas
 
 import ./arrangement { defect_count, is_candidate, is_defect, keeps_pins, kept_by }
 import ./diagram { Diagram, Layer, Node, arc_bytes, dead_end, ignore_need, node_after, node_bytes }
 import ./exact { Placing, has_candidates, is_exact }
+import ./flux { Axis, cells_along }
 import ./narrowing { old_node_bytes }
 import ./network { Bond, End, Network, UpToFour }
 import ./order { Order }

@@ -3,6 +3,7 @@ import ./count { Count }
 import ./defect_range { DefectRange }
 import ./model
 import ./network_file
+import ./ordering
 import ./shapes
 
 type Defects = Int where 0 <= it <= 8
@@ -152,4 +153,27 @@ test "a layer that's split by very many fluxes is told of while it's being built
   })
 
   expect told >= (512 + 1024) * 56
+}
+
+fn node_count(sample: Network, order: Order, max_defects: Size) -> F64 {
+  F64(build(sample, order, max_defects).layers.sum(layer => layer.size))
+}
+
+test "without a flux line, no sweep has more nodes than its estimate" (
+  seed: u64,
+  max_defects: Defects,
+) {
+  sample = model.random_network(seed)
+  var positions: List<Size> = List.filled_by(sample.bonds.size, at => at), rng = random.new(seed)
+  rng.shuffle(edit positions)
+  order = Order(positions)
+  expect node_count(sample, order, max_defects) <= estimate(sample, order, max_defects)
+}
+
+test "an estimate follows a surface's allowances, defects and a flux line" {
+  rod = shapes.ice_ih([3, 1, 2], [true, false, false])
+  sample = network_file.parse("{rod}{each("", "flux * * *", "flux 0 0 0")}")
+  (order, max_defects) = (ordering.for_numbering(sample), each(0, 1, 3))
+  nodes = node_count(sample, order, max_defects)
+  expect nodes <= estimate(sample, order, max_defects) <= 2.0 * nodes
 }
