@@ -1,5 +1,6 @@
 #!/usr/bin/env python3
 """Tests that the owner's slab and rod, of 6 cells, take no more memory than they do at 8."""
+import zlib
 from pathlib import Path
 
 from watched import EXAMPLES, Run
@@ -25,6 +26,11 @@ defects               arrangements
   total  5478291964023688370039964
 """ in run.output
     assert run.output.count(" 2739145982011844185019982  2739145982011844185019982  0.0000") == 138
+
+# Its examples don't bring the wide sweep back. The checksum is that of a report from such a sweep.
+with Run("rod", "--defects", 2, max_bytes=0.6e9) as run:
+    run.finish()
+    assert zlib.crc32(run.output.encode()) == 3368875794
 
 with Run(cut("slab", [2]), "--defects", 2, "--examples", 0, max_bytes=2e9) as run:
     run.finish()
