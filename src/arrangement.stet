@@ -1,6 +1,6 @@
 // One placing of the hydrogens, and what the ice rules say about it. This works straight from the
 // network, so it can check what a sweep finds.
-import ./flux { FluxRule, net_of }
+import ./flux { Axis, FluxRule, flux_along, net_of }
 import ./network { End, Network }
 
 // `ends` says which end of each bond its hydrogen is nearer, in the network's order.
@@ -45,6 +45,15 @@ pub proof fn defects_ignore_the_line(network: Network, line: FluxRule?, ends: [E
   prove every oxygen: Int {
     kept_by(other, ends, oxygen) == kept_by(network, ends, oxygen)
   }
+}
+
+pub proof fn pins_change_nothing_else(a: Network, b: Network, ends: [End]) {
+  require a.is_alike_but_for_pins(b)
+  claim defect_count(a, ends) == defect_count(b, ends) and net_of(a, ends) == net_of(b, ends)
+
+  prove every oxygen: Int { kept_by(a, ends, oxygen) == kept_by(b, ends, oxygen) }
+
+  prove every axis: Axis { flux_along(a, ends, axis) == flux_along(b, ends, axis) }
 }
 
 // Whether these ends put one hydrogen on each bond, and keep every pin.

@@ -108,7 +108,7 @@ pub fn Census.ready_for(
     return self
   }
 
-  // The diagram is dropped to make room. Building it again costs less than one slow lookup.
+  // The diagram is dropped to make room. Building it again costs less than the slow lookups.
   counts_bytes = @diagram.bytes
   (network, defect_allowance, order, cheapest) = @without_diagram()
   Census.within_memory(network, defect_allowance, order, lookups, on_layer, bytes => {
@@ -360,7 +360,7 @@ fn Census.find_by_pinning(self, rank: Nat) -> Arrangement? {
     )
     proof exact.allowance_adds_a_row(@network, defects)
     left = left.checked_sub(count.to_nat()) else {
-      ends = pinning.find(@network, @order, @sweep_order, defects, left)
+      ends = pinning.find(@network, @order, @diagram, @sweep_order, defects, left)
       proof exact.number_is_rank(@network, @order, defects, ends)
       proof ranking.allowed_come_first(@network, @order, ends, @defect_allowance.most)
       return Arrangement { ends, defect_count: defects }
@@ -370,7 +370,7 @@ fn Census.find_by_pinning(self, rank: Nat) -> Arrangement? {
   none
 }
 
-// Whether each arrangement takes sweeps of its own to find, since the diagram is in another order.
+// Whether each arrangement takes many passes to find, since the diagram is in another order.
 pub fn Census.has_slow_lookups(self) -> Bool { @sweep_order != @order }
 
 // Returns the arrangement with this number, or none if no counted one has it. They're numbered from

@@ -50,7 +50,7 @@ fn count_at(counts: [Count], at: Int) -> Count {
   if 0 <= at < counts.size { counts[at] } else { :small(0) }
 }
 
-spec fn are_path_counts(counts: [Count], layers: [Layer], depth: Int) -> Bool {
+pub spec fn are_path_counts(counts: [Count], layers: [Layer], depth: Int) -> Bool {
   counts.size == (if 0 <= depth < layers.size { layers[depth].size } else { 1 })
     and every at, count in counts { count.value() == paths_from(layers, depth, at) }
 }
@@ -90,6 +90,13 @@ pub fn Diagram.new<E>(take layers: List<Layer>, on_need: fn(Int) fails E = ignor
   }
 
   Diagram { layers, onward, bytes }
+}
+
+// The number of paths from each node of a layer.
+pub fn Diagram.counts_in(self, depth: Size) -> [Count] {
+  claim are_path_counts(result, @layers, depth)
+
+  @onward[depth]
 }
 
 // The number of paths from each root.

@@ -18,7 +18,13 @@ pub spec fn count_going_before(network: Network, order: Order, root: Int, start:
   placings(network.bonds.size).count(ends => goes_before(network, order, ends, root, start))
 }
 
-proof fn next_choice_splits(network: Network, order: Order, ends: [End], root: Int, start: [End]) {
+pub proof fn next_choice_splits(
+  network: Network,
+  order: Order,
+  ends: [End],
+  root: Int,
+  start: [End],
+) {
   require start.size < order.positions.size
 
   spec next = order.choices(ends)[start.size]
@@ -184,7 +190,7 @@ pub proof fn root_sums_are_exact(
   allowance_adds_a_row(network, size - 1)
 }
 
-spec fn count_going_by_near(
+pub spec fn count_going_by_near(
   network: Network,
   order: Order,
   root: Int,
@@ -196,7 +202,7 @@ spec fn count_going_by_near(
     .count(ends => goes_by(network, order, ends, root, start) and ends.get(position) == end)
 }
 
-proof fn paths_choosing_are_arrangements(
+pub proof fn paths_choosing_are_arrangements(
   layers: [Layer],
   network: Network,
   order: Order,

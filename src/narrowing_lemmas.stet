@@ -78,7 +78,7 @@ spec fn are_arcs(
 }
 
 // The node that it has come to after this many of the layers.
-spec fn Path.node_at(self, layers: [Layer], depth: Size) -> Int {
+pub spec fn Path.node_at(self, layers: [Layer], depth: Size) -> Int {
   node_after(layers, @root, @choices.first_items(depth))
 }
 
@@ -152,7 +152,7 @@ proof fn path_starts_on_course(
   path_is_in_reach(path, layers, shifts, reaches, 0)
 }
 
-proof fn later_layer_changes_no_node(layers: [Layer], layer: Layer, root: Int, choices: [End]) {
+pub proof fn later_layer_changes_no_node(layers: [Layer], layer: Layer, root: Int, choices: [End]) {
   require choices.size <= layers.size
   decreases choices.size
   claim node_after(layers + [layer], root, choices) == node_after(layers, root, choices)

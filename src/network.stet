@@ -42,6 +42,18 @@ pub fn Oxygen.is_on_surface(self) -> Bool { @bond_count < full_bonds }
 // `flux` is its flux line, if it has one.
 pub data Network { oxygens: List<Oxygen>, bonds: List<Bond>, flux: FluxRule? = none }
 
+pub spec fn Network.is_alike_but_for_pins(self, other: Network) -> Bool {
+  @oxygens == other.oxygens
+    and @flux == other.flux
+    and @bonds.size == other.bonds.size
+    and every at, bond in @bonds { other.bonds[at] == Bond { ..bond, pin: other.bonds[at].pin } }
+}
+
+pub spec fn Network.with_pin(self, position: Size, end: End) -> Network {
+  bond = @bonds.get(position) else return self
+  Network { ..self, bonds: @bonds.with_item_at(position, Bond { ..bond, pin: end }) }
+}
+
 // What stands between a bond's oxygens when it's written. An arrow points from the oxygen that
 // keeps the hydrogen to the one that accepts the bond.
 pub table Link | text: Str {

@@ -231,9 +231,10 @@ pub fn numbering_pays(
   max_defects: Size,
   lookups: Int,
 ) -> Bool {
-  // In any other order, a lookup takes a sweep for each bond. They shrink so fast that it's about
-  // as much as a whole sweep for every 16.
-  sweeps = 1.0 + F64(lookups) * F64(network.bonds.size) / 16.0
+  // In any other order, a lookup goes through the diagram for each bond. That shrinks so fast that
+  // it's about as much as a sweep for every 64, or for every 128 if a flux line slows the sweep.
+  bonds_per_sweep = if network.flux is none { 64.0 } else { 128.0 }
+  sweeps = 1.0 + F64(lookups) * F64(network.bonds.size) / bonds_per_sweep
   cheapest != numbering and cost_ratio(network, numbering, cheapest, max_defects) <= sweeps
 }
 

@@ -1,80 +1,59 @@
 // Finds an arrangement by its rank in an order that's too wide to sweep in.
 //
-// It settles the bonds one at a time, in that order. For each, it pins the bonds so far and counts
-// what's left, which a sweep can do in any order that suits it.
+// It settles the bonds one at a time, in that order. For each, it counts the arrangements that are
+// left with the hydrogen at its first end, and then cuts the diagram down to the end that the rank
+// calls for. That works whatever order the diagram is in.
 import big { Nat }
-import ./arrangement { defect_count, is_arrangement, kept_by }
-import ./exact { count_going_before, count_going_by, goes_by }
-import ./flux { Axis, flux_along, net_of }
-import ./network { Bond, End, Network }
+import ./arrangement { is_arrangement }
+import ./diagram { Diagram, Layer, node_after, paths_choosing }
+import ./exact { Placing, count_going_before, count_going_by, goes_by, is_exact }
+import ./narrowing { Path }
+import ./network { End, Network }
 import ./order { Order }
 import ./placings { count_with_defects, placings }
-import ./sweep
+import ./restricting { restrict, restricts }
 
 // Whether `pinned` is the network with its first bonds in this order pinned to these ends.
 spec fn has_pins(pinned: Network, network: Network, order: Order, start: [End]) -> Bool {
-  pinned.oxygens == network.oxygens
-    and pinned.flux == network.flux
-    and pinned.bonds.size == network.bonds.size == order.depths.size
-    and start.size <= network.bonds.size
+  pinned.is_alike_but_for_pins(network)
+    and start.size <= network.bonds.size == order.depths.size
     and every at, bond in network.bonds {
-      pinned.bonds[at].first == bond.first
-        and pinned.bonds[at].second == bond.second
-        and pinned.bonds[at].shift == bond.shift
-        and (bond.pin is none or pinned.bonds[at].pin == bond.pin)
+      (bond.pin is none or pinned.bonds[at].pin == bond.pin)
         and pinned.bonds[at].pin
           == if order.depths[at] < start.size { start.get(order.depths[at]) } else { bond.pin }
     }
 }
 
-proof fn pins_choose(pinned: Network, network: Network, order: Order, defects: Int, start: [End]) {
+proof fn pins_choose(pinned: Network, network: Network, order: Order, start: [End], ends: [End]) {
   require has_pins(pinned, network, order, start)
-  claim count_with_defects(pinned, defects) == count_going_by(network, order, defects, start)
-
-  prove every ends in placings(network.bonds.size) {
+  claim every defects: Int {
     is_arrangement(pinned, ends, defects) == goes_by(network, order, ends, defects, start)
-  } by {
-    prove every oxygen: Int {
-      kept_by(pinned, ends, oxygen) == kept_by(network, ends, oxygen)
-    }
-
-    prove defect_count(pinned, ends) == defect_count(network, ends)
-    prove every axis: Axis {
-      flux_along(pinned, ends, axis) == flux_along(network, ends, axis)
-    }
-
-    prove net_of(pinned, ends) == net_of(network, ends)
   }
-}
 
-// The number of arrangements that have exactly this many defects.
-fn count(network: Network, sweep_order: Order, defects: Size) -> Nat {
-  claim result.value() == count_with_defects(network, defects)
-
-  // A pinned bond costs least at the start, while there are hardly any states.
-  order = Order(sweep_order.positions.sorted_by(position => network.bonds[position].is_free()))
-  diagram = sweep.build(network, order, defects)
-  proof exact.root_counts_are_exact(diagram.layers, network, order, defects, defects)
-  diagram.root_counts()[defects].to_nat()
+  arrangement.pins_change_nothing_else(pinned, network, ends)
 }
 
 // Of the arrangements with this many defects, returns the one that has `rank` others before it in
-// `order`. It takes a sweep for each bond that isn't pinned, though they shrink as the pins grow.
+// `order`. `whole` is the network's diagram, in `sweep_order`.
 pub fn find(
   network: Network,
   order: Order,
+  whole: Diagram,
   sweep_order: Order,
   defects: Size,
   take rank: Nat,
 ) -> List<End> {
   proved require order.positions.size == network.bonds.size
+  proved require has_root(whole.layers, network, sweep_order, defects)
   proved require rank.value() < count_with_defects(network, defects)
   claim is_arrangement(network, result, defects)
   claim count_going_before(network, order, defects, order.choices(result)) == old rank.value()
 
-  var pinned = copy network, start = List<End>()
+  var start = List<End>(), rest: Diagram? = none
+  spec var pinned = network
   for depth, position in order.positions {
     invariant start.size == depth and has_pins(pinned, network, order, start)
+    invariant has_root((rest else whole).layers, pinned, sweep_order, defects)
     invariant rank.value() < count_going_by(network, order, defects, start)
     invariant count_going_before(network, order, defects, start) + rank.value() == old rank.value()
 
@@ -85,21 +64,101 @@ pub fn find(
       continue
     }
 
-    pinned.bonds[position].pin = :first
-    proof pins_choose(pinned, network, order, defects, start + [:first])
-    if rank.checked_sub(count(pinned, sweep_order, defects)) is some(rest) {
-      rank = rest
-      pinned.bonds[position].pin = :second
-      start.push(:second)
-    } else {
-      start.push(:first)
-    }
+    current = rest else whole
+    target = sweep_order.depths[position]
+    proof firsts_are_counted(current.layers, pinned, network, order, sweep_order, defects, start)
+    later = rank.checked_sub(current.count_firsts(defects, target).to_nat())
+    end: End = if later is none { :first } else { :second }
+    rank = later else rank
+    start.push(end)
+
+    layers = restrict(current, defects + 1, target, end)
+    proof restricting_pins(current.layers, layers, pinned, sweep_order, defects, position, end)
+    spec pinned = pinned.with_pin(position, end)
+
+    // The last diagram is dropped before the next gets its counts.
+    rest = none
+    rest = Diagram(layers)
   }
 
   ends = order.depths.map(depth => start[depth])
   prove order.choices(ends) == start
   proof exact.all_choices_are_one_placing(network, order, defects, ends)
   ends
+}
+
+// Whether the layers are exact for the network, and go up to this many defects at least.
+pub spec fn has_root(layers: [Layer], network: Network, order: Order, defects: Size) -> Bool {
+  layers.first() is some(roots)
+    and defects < roots.size
+    and is_exact(layers, network, order, roots.size - 1)
+}
+
+proof fn firsts_are_counted(
+  layers: [Layer],
+  pinned: Network,
+  network: Network,
+  order: Order,
+  sweep_order: Order,
+  defects: Size,
+  start: [End],
+) {
+  require has_pins(pinned, network, order, start), start.size < order.positions.size
+  require has_root(layers, pinned, sweep_order, defects)
+
+  spec position = order.positions[start.size]
+  claim paths_choosing(layers, 0, defects, sweep_order.depths[position], :first)
+    == count_going_by(network, order, defects, start + [:first])
+
+  most = layers[0].size - 1
+  exact.paths_choosing_are_arrangements(
+    layers,
+    pinned,
+    sweep_order,
+    most,
+    defects,
+    [],
+    position,
+    :first,
+  )
+  prove every ends in placings(network.bonds.size) {
+    (goes_by(pinned, sweep_order, ends, defects, []) and ends.get(position) == :first)
+      == goes_by(network, order, ends, defects, start + [:first])
+  } by {
+    pins_choose(pinned, network, order, start, ends)
+    exact.next_choice_splits(network, order, ends, defects, start)
+  }
+}
+
+proof fn restricting_pins(
+  layers: [Layer],
+  restricted: [Layer],
+  network: Network,
+  order: Order,
+  defects: Size,
+  position: Size,
+  end: End,
+) {
+  require has_root(layers, network, order, defects), position < network.bonds.size
+  require network.bonds[position].pin is none
+  require restricts(restricted, layers, order.depths[position], end)
+  require restricted[0].size == defects + 1
+
+  spec pinned = network.with_pin(position, end)
+  claim has_root(restricted, pinned, order, defects)
+
+  prove every placing: Placing {
+    every root in 0..defects + 1 {
+      if placing.ends.size == network.bonds.size {
+        (node_after(restricted, root, order.choices(placing.ends)) == 0)
+          == is_arrangement(pinned, placing.ends, root)
+      }
+    }
+  } by {
+    path = Path { root, choices: order.choices(placing.ends) }
+    prove path.finishes(restricted) == (path.finishes(layers) and placing.ends[position] == end)
+    arrangement.pins_change_nothing_else(pinned, network, placing.ends)
+  }
 }
 
 proof fn pin_leaves_no_choice(

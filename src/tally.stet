@@ -155,6 +155,24 @@ pub fn Diagram.tallies(self, first_root: Size) -> List<Tally> {
   tallies
 }
 
+// The number of paths from one root that choose the first end in the layer `target`.
+pub fn Diagram.count_firsts(self, root: Size, target: Size) -> Count {
+  proved require target < @layers.size and root < @layers[0].size
+  claim result.value() == paths_choosing(@layers, 0, root, target, :first)
+
+  var inward = List.filled_by(@onward[0].size, at => Count.small(if at == root { 1 } else { 0 }))
+  proof flow_from_one_root(@layers, inward, root, inward.size, target)
+  for depth in 0..target {
+    invariant inward.size == @layers[depth].size
+    invariant flow(@layers, depth, inward, inward.size, target, :first)
+      == paths_choosing(@layers, 0, root, target, :first)
+
+    inward = advance(@layers, depth, inward)
+  }
+
+  count_through(@layers, target, inward, @onward[target + 1], :first)
+}
+
 pub proof fn Diagram.choices_sum_to_total(self, first_root: Int, target: Int) {
   require 0 <= target < @layers.size, 0 <= first_root <= @layers[0].size
   claim @count_choosing(first_root, target, :first) + @count_choosing(first_root, target, :second)

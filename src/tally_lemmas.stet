@@ -38,6 +38,15 @@ proof fn flow_from_roots(layers: [Layer], inward: [Count], first_root: Size, siz
   if size > 0 { flow_from_roots(layers, inward, first_root, size - 1) }
 }
 
+proof fn flow_from_one_root(layers: [Layer], inward: [Count], root: Size, size: Int, target: Int) {
+  require size <= inward.size, every at, count in inward { count.value() == Int(at == root) }
+  decreases size
+  claim flow(layers, 0, inward, size, target, :first)
+    == if root < size { paths_choosing(layers, 0, root, target, :first) } else { 0 }
+
+  if size > 0 { flow_from_one_root(layers, inward, root, size - 1, target) }
+}
+
 proof fn each_path_chooses_one_end(layers: [Layer], depth: Int, at: Int, target: Int) {
   require 0 <= depth <= target < layers.size
   decreases target - depth

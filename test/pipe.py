@@ -4,7 +4,7 @@ import signal
 
 from watched import EXAMPLES, Run
 
-# Each of these examples takes seconds, and is too short to fill a buffer.
+# Each of these examples is slow, and is too short to fill a buffer.
 with Run(EXAMPLES / "ice-ih-80.txt", "--examples", 3) as run:
     run.read_until("Arrangement 1:")
     assert run.output.count("Arrangement") == 1, "the first example waited for the second"

@@ -3,5 +3,5 @@
 from watched import EXAMPLES, Run
 
 # A sweep in the numbering's order takes 2 GB and 15 s. One at a time, these would take an hour.
-with Run(EXAMPLES / "ice-ih-80.txt", "--examples", 1000, "--show", 2) as run:
+with Run(EXAMPLES / "ice-ih-80.txt", "--examples", 5000, "--show", 2) as run:
     run.read_until("Arrangement 2:")
