@@ -175,6 +175,32 @@ test "an oxygen is one defect, however far it's outside its allowance" with scen
   })
 }
 
+test "if a defect is allowed, holding a molecule's two hydrogens forces no other bond"
+    with scenarios {
+  star = "bond w a\nbond w b\nbond w c\nbond w d\npin w a\npin w b\n"
+  with_tool(() => {
+    expect run_command("- --defects 1 --examples 0", input: star) == CommandResult {
+      stdout: """
+        Oxygens: 5 (4 on the surface)
+          may keep 0 or 1: a b c d
+        Bonds: 4 (0 wrapping, 2 pinned)
+
+        defects  arrangements
+              0             1
+              1             3
+          total             4
+
+        bond  near first  near second     bias
+        w--a           4            0  +1.0000  pinned w->a
+        w--b           4            0  +1.0000  pinned w->b
+        w--c           2            2   0.0000
+        w--d           2            2   0.0000
+
+        """,
+    }
+  })
+}
+
 test "with no arrangements, no bond is called forced" with scenarios {
   with_tool(() => {
     expect run_command("-", input: "bond a b\nallow a 1\nallow b 1") == CommandResult {

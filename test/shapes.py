@@ -20,3 +20,19 @@ def block(cells, wraps=(True, True, True)):
                 words = (*start, first, *end, second, *shift)
                 lines.append("bond %d.%d.%d.%d %d.%d.%d.%d %d %d %d\n" % words)
     return lines
+
+
+def cubic(size, is_held):
+    """Ice Ic with `size` primitive cells along each axis. In each cell that `is_held`, one of the
+    two molecules has pins for its own two hydrogens."""
+    bonds, pins = [], []
+    for at in range(size ** 3):
+        for axis, step in enumerate([1, size, size * size, 0]):
+            wraps = step and at // step % size == size - 1
+            bond = f"a{at} b{at + step - size * step * wraps}"
+            if wraps:
+                bond += " %d %d %d" % tuple(other == axis for other in range(3))
+            bonds.append(f"bond {bond}\n")
+            if is_held(at) and axis < 2:
+                pins.append(f"pin {bond}\n")
+    return bonds + pins
