@@ -196,3 +196,33 @@ pub fn totals(network: Network, max_defects: Int) -> List<Nat> {
     defects => ways.get(Partial { defects, kept: [] }) else Nat.zero(),
   )
 }
+
+// Whether some way to place the hydrogens of an oxygen's own bonds keeps the pins and its
+// allowance.
+fn can_be_sound(network: Network, oxygen: Size) -> Bool {
+  var counts: List<Int> = [0]
+  for bond in network.bonds {
+    ends = End.all.filter(end => bond.pin is none or bond.pin == end)
+    gains = ends.map(end => Int(oxygen == if end is :first { bond.first } else { bond.second }))
+    counts = Set.of(counts.flat_map(kept => gains.map(gain => kept + gain))).keys()
+  }
+
+  network.oxygens[oxygen].allowance.any(allowed => counts.has(allowed))
+}
+
+// Writes out the pins that follow, one oxygen at a time, if no defects are allowed.
+pub fn written_out(take network: Network) -> Network {
+  for _ in 0..network.bonds.size {
+    for position in 0..network.bonds.size {
+      for (end, other) in [(End.first, End.second), (End.second, End.first)] {
+        bond = network.bonds[position]
+        if bond.pin is not none or bond.first == bond.second { continue }
+        network.bonds[position].pin = end
+        is_possible = can_be_sound(network, bond.first) and can_be_sound(network, bond.second)
+        network.bonds[position].pin = if is_possible { none } else { other }
+      }
+    }
+  }
+
+  network
+}

@@ -177,3 +177,13 @@ test "an estimate follows a surface's allowances, defects and a flux line" {
   nodes = node_count(sample, order, max_defects)
   expect nodes <= estimate(sample, order, max_defects) <= 2.0 * nodes
 }
+
+test "with no defects allowed, writing out the pins that follow saves a sweep no nodes" (
+  seed: u64,
+) {
+  sample = model.random_network(seed)
+  var positions: List<Size> = List.filled_by(sample.bonds.size, at => at), rng = random.new(seed)
+  rng.shuffle(edit positions)
+  order = Order(positions)
+  expect node_count(sample, order, 0) == node_count(model.written_out(sample), order, 0)
+}
