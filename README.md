@@ -186,6 +186,11 @@ section. It finds its own order for the bonds.
 The shape matters more than the size. Ice Ih with 96 molecules takes 2 s as 2 × 2 × 3 cells, but as
 3 × 2 × 2 it would need on the order of 100 GB, unless many of its bonds are pinned.
 
+With no defects allowed, you needn't write out the pins that follow, one oxygen at a time, from your
+own pins and allowances. So ice Ic with 432 molecules, 130 of them held by pinning their own two
+hydrogens, takes under a second. The bonds that follow are marked `forced`. **With defects allowed,
+such a cell may stay costly,** since a defect could break any of those bonds.
+
 A line on standard error warns you when a sweep needs 1 GB, and each time that doubles. Networks of
 thousands of molecules, and large trees, may be slow, and the warning can miss them.
 

@@ -38,6 +38,13 @@ pub spec fn defect_count(network: Network, ends: [End]) -> Int {
   range_list(0, network.oxygens.size).count(oxygen => is_defect(network, ends, oxygen))
 }
 
+pub proof fn defect_is_counted(network: Network, ends: [End], oxygen: Size) {
+  require oxygen < network.oxygens.size
+  claim if is_defect(network, ends, oxygen) { defect_count(network, ends) > 0 }
+
+  prove range_list(0, network.oxygens.size)[oxygen] == oxygen
+}
+
 pub proof fn defects_ignore_the_line(network: Network, line: FluxRule?, ends: [End]) {
   spec other = Network { ..network, flux: line }
   claim defect_count(other, ends) == defect_count(network, ends)

@@ -83,9 +83,10 @@ fn flux_splits(network: Network, order: Order) -> List<F64> {
 pub fn estimate(network: Network, order: Order, max_defects: Size) -> F64 {
   require order.positions.size == network.bonds.size, network.bonds.size > 0
 
-  splits = flux_splits(network, order)
+  pinned = with_implied_pins(network, max_defects)
+  splits = flux_splits(pinned, order)
   var open = Map<Size, Prospects>(), nodes = 0.0
-  for depth, step in plan(network, order).steps {
+  for depth, step in plan(pinned, order).steps {
     if step.touches is some((first, second)) {
       first.foresee(edit open)
       second.foresee(edit open)

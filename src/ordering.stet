@@ -198,6 +198,14 @@ fn score(network: Network, order: Order, max_defects: Size) -> F64 {
   sweep.estimate(network, order, max_defects).sqrt() * without_line.sqrt()
 }
 
+// The orders that might be cheaper than the numbering's. That knows only the user's own pins, so if
+// others follow from those, its own search is worth another try too.
+fn rivals(network: Network, max_defects: Size) -> List<Order> {
+  pinned = sweep.with_implied_pins(network, max_defects)
+  leads: List<Size?> = if pinned == network { [1, 2] } else { [none, 1, 2] }
+  leads.map(lead => search(pinned, lead))
+}
+
 // Examples cost more in any order but the numbering's, so another has to be this much cheaper.
 const least_gain = 1.2
 
@@ -208,8 +216,7 @@ pub fn for_sweep(network: Network, numbering: Order, max_defects: Size) -> Order
   if sweep.estimate(network, numbering, max_defects) < negligible_cost { return best }
 
   var to_beat = score(network, numbering, max_defects) / least_gain
-  for lead in [1, 2] {
-    order = search(network, lead)
+  for order in rivals(network, max_defects) {
     order_score = score(network, order, max_defects)
     if order_score < to_beat { (best, to_beat) = (order, order_score) }
   }

@@ -14,7 +14,7 @@ pub type Probe {
 pub fn Probe.new(network: Network, order: Order, max_defects: Size) -> Probe {
   require order.positions.size == network.bonds.size, network.bonds.size > 0
 
-  Plan { steps, state_width } = plan(network, order)
+  Plan { steps, state_width } = plan(with_implied_pins(network, max_defects), order)
   Probe {
     steps,
     bytes_per_node: first_sweep_node_bytes(network),

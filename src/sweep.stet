@@ -6,7 +6,7 @@
 //
 // A state's first word is the number of defects to come. Each of the others has 16 slots of four
 // bits, and a slot holds an open oxygen's outlook, or else 0.
-part estimate, probe, sweep_model, touch_lemmas, plan_lemmas, build_lemmas
+part estimate, implied_pins, probe, sweep_model, touch_lemmas, plan_lemmas, build_lemmas
 
 import ./arrangement { defect_count, is_candidate, is_defect, keeps_pins, kept_by }
 import ./diagram { Diagram, Layer, Node, arc_bytes, dead_end, ignore_need, node_after, node_bytes }
@@ -354,7 +354,8 @@ pub fn lay_out<E>(
   require order.positions.size == network.bonds.size, network.bonds.size > 0
   claim if succeeds { has_candidates(result, network, order, max_defects) }
 
-  Plan { steps, state_width } = plan(network, order)
+  pinned = with_implied_pins(network, max_defects)
+  Plan { steps, state_width } = plan(pinned, order)
   finish = List.filled(state_width, u64(0))
   var states = root_states(state_width, max_defects), layers = List<Layer>(), nodes = 0
   for depth, step in steps {
@@ -400,8 +401,8 @@ pub fn lay_out<E>(
   } by {
     trial = Trial { ends: placing.ends, root: root_state(state_width, root) }
     prove is_finish(state_after(steps, trial.root, order.choices(trial.ends)))
-      == is_candidate(network, trial.ends, trial.root[0])
-    path_is_candidate(network, order, layers, steps, states, root, placing.ends)
+      == is_candidate(pinned, trial.ends, trial.root[0])
+    path_is_candidate(pinned, order, layers, steps, states, root, placing.ends)
   }
 
   layers

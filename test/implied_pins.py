@@ -92,7 +92,7 @@ third = next(reverse(arrow) for arrow in arrows if arrow[1] in held and arrow[0]
 assert "No arrangement" in check("with one pin too many", arrows, given + [third])
 
 # Without the bonds that they take, the held molecules are on the surface, and can keep the rest.
-arrows, held = held_cell((4, 4, 3), 0.2)
+arrows, held = held_cell((4, 4, 3), 0.28)
 arrows = [arrow for arrow in arrows if arrow[1] not in held]
 surface = {oxygen for arrow in arrows for oxygen in arrow[:2] if sum(oxygen in a for a in arrows) < 4}
 allowances = {oxygen: [sum(arrow[0] == oxygen for arrow in arrows)] for oxygen in sorted(surface)}
