@@ -238,10 +238,11 @@ pub fn numbering_pays(
   max_defects: Size,
   lookups: Int,
 ) -> Bool {
-  // In any other order, a lookup goes through the diagram for each bond. That shrinks so fast that
-  // it's about as much as a sweep for every 64, or for every 128 if a flux line slows the sweep.
-  bonds_per_sweep = if network.flux is none { 64.0 } else { 128.0 }
-  sweeps = 1.0 + F64(lookups) * F64(network.bonds.size) / bonds_per_sweep
+  // In any other order, a lookup goes through the diagram for each free bond. That shrinks so fast
+  // that it's about a sweep for every 96, or for twice as many if a flux line slows the sweep.
+  free_bonds = sweep.with_implied_pins(network, max_defects).bonds.count(bond => bond.is_free())
+  bonds_per_sweep = if network.flux is none { 96.0 } else { 192.0 }
+  sweeps = 1.0 + F64(lookups) * F64(free_bonds) / bonds_per_sweep
   cheapest != numbering and cost_ratio(network, numbering, cheapest, max_defects) <= sweeps
 }
 

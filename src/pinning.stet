@@ -5,7 +5,7 @@
 // calls for. That works whatever order the diagram is in.
 import big { Nat }
 import ./arrangement { is_arrangement }
-import ./diagram { Diagram, Layer, node_after, paths_choosing }
+import ./diagram { Diagram, Layer, node_after, paths_choosing, paths_from }
 import ./exact { Placing, count_going_before, count_going_by, goes_by, is_exact }
 import ./narrowing { Path }
 import ./network { End, Network }
@@ -13,24 +13,23 @@ import ./order { Order }
 import ./placings { count_with_defects, placings }
 import ./restricting { restrict, restricts }
 
-// Whether `pinned` is the network with its first bonds in this order pinned to these ends.
-spec fn has_pins(pinned: Network, network: Network, order: Order, start: [End]) -> Bool {
+// Whether `pinned` is the network with more pins among its first bonds in this order, which leave
+// just those of the arrangements with this many defects that begin with `start`.
+spec fn has_pins(
+  pinned: Network,
+  network: Network,
+  order: Order,
+  defects: Size,
+  start: [End],
+) -> Bool {
   pinned.is_alike_but_for_pins(network)
     and start.size <= network.bonds.size == order.depths.size
-    and every at, bond in network.bonds {
-      (bond.pin is none or pinned.bonds[at].pin == bond.pin)
-        and pinned.bonds[at].pin
-          == if order.depths[at] < start.size { start.get(order.depths[at]) } else { bond.pin }
+    and (every at, bond in network.bonds {
+      order.depths[at] < start.size or pinned.bonds[at].pin == bond.pin
+    })
+    and every ends in placings(network.bonds.size) {
+      is_arrangement(pinned, ends, defects) == goes_by(network, order, ends, defects, start)
     }
-}
-
-proof fn pins_choose(pinned: Network, network: Network, order: Order, start: [End], ends: [End]) {
-  require has_pins(pinned, network, order, start)
-  claim every defects: Int {
-    is_arrangement(pinned, ends, defects) == goes_by(network, order, ends, defects, start)
-  }
-
-  arrangement.pins_change_nothing_else(pinned, network, ends)
 }
 
 // Of the arrangements with this many defects, returns the one that has `rank` others before it in
@@ -52,7 +51,7 @@ pub fn find(
   var start = List<End>(), rest: Diagram? = none
   spec var pinned = network
   for depth, position in order.positions {
-    invariant start.size == depth and has_pins(pinned, network, order, start)
+    invariant start.size == depth and has_pins(pinned, network, order, defects, start)
     invariant has_root((rest else whole).layers, pinned, sweep_order, defects)
     invariant rank.value() < count_going_by(network, order, defects, start)
     invariant count_going_before(network, order, defects, start) + rank.value() == old rank.value()
@@ -60,6 +59,7 @@ pub fn find(
     proof exact.next_choice_counts(network, order, defects, start)
     if network.bonds[position].pin is some(end) {
       proof pin_leaves_no_choice(network, order, defects, start, end)
+      proof only_choice_needs_no_pin(pinned, network, order, defects, start, end)
       start.push(end)
       continue
     }
@@ -67,14 +67,23 @@ pub fn find(
     current = rest else whole
     target = sweep_order.depths[position]
     proof firsts_are_counted(current.layers, pinned, network, order, sweep_order, defects, start)
-    later = rank.checked_sub(current.count_firsts(defects, target).to_nat())
+    firsts = current.count_firsts(defects, target).to_nat()
+    later = rank.checked_sub(firsts)
     end: End = if later is none { :first } else { :second }
     rank = later else rank
-    start.push(end)
+
+    // Many bonds are forced by those before them, and then there's nothing to cut.
+    if firsts.is_zero() or firsts == current.root_counts()[defects].to_nat() {
+      proof only_choice_needs_no_pin(pinned, network, order, defects, start, end)
+      start.push(end)
+      continue
+    }
 
     layers = restrict(current, defects + 1, target, end)
     proof restricting_pins(current.layers, layers, pinned, sweep_order, defects, position, end)
+    proof pin_makes_the_choice(pinned, network, order, defects, start, end)
     spec pinned = pinned.with_pin(position, end)
+    start.push(end)
 
     // The last diagram is dropped before the next gets its counts.
     rest = none
@@ -103,14 +112,16 @@ proof fn firsts_are_counted(
   defects: Size,
   start: [End],
 ) {
-  require has_pins(pinned, network, order, start), start.size < order.positions.size
+  require has_pins(pinned, network, order, defects, start), start.size < order.positions.size
   require has_root(layers, pinned, sweep_order, defects)
 
   spec position = order.positions[start.size]
   claim paths_choosing(layers, 0, defects, sweep_order.depths[position], :first)
     == count_going_by(network, order, defects, start + [:first])
+  claim paths_from(layers, 0, defects) == count_going_by(network, order, defects, start)
 
   most = layers[0].size - 1
+  exact.root_counts_are_exact(layers, pinned, sweep_order, most, defects)
   exact.paths_choosing_are_arrangements(
     layers,
     pinned,
@@ -125,7 +136,6 @@ proof fn firsts_are_counted(
     (goes_by(pinned, sweep_order, ends, defects, []) and ends.get(position) == :first)
       == goes_by(network, order, ends, defects, start + [:first])
   } by {
-    pins_choose(pinned, network, order, start, ends)
     exact.next_choice_splits(network, order, ends, defects, start)
   }
 }
@@ -171,4 +181,52 @@ proof fn pin_leaves_no_choice(
   require start.size < order.positions.size == network.bonds.size
   require network.bonds[order.positions[start.size]].pin == end
   claim count_going_by(network, order, defects, start + [end.opposite()]) == 0
+}
+
+proof fn only_choice_needs_no_pin(
+  pinned: Network,
+  network: Network,
+  order: Order,
+  defects: Size,
+  start: [End],
+  end: End,
+) {
+  require has_pins(pinned, network, order, defects, start), start.size < order.positions.size
+  require count_going_by(network, order, defects, start + [end.opposite()]) == 0
+  claim has_pins(pinned, network, order, defects, start + [end])
+
+  prove every ends in placings(network.bonds.size) {
+    goes_by(network, order, ends, defects, start + [end])
+      == goes_by(network, order, ends, defects, start)
+  } by {
+    prove not goes_by(network, order, ends, defects, start + [end.opposite()])
+    exact.next_choice_splits(network, order, ends, defects, start)
+  }
+}
+
+proof fn pin_makes_the_choice(
+  pinned: Network,
+  network: Network,
+  order: Order,
+  defects: Size,
+  start: [End],
+  end: End,
+) {
+  require has_pins(pinned, network, order, defects, start), start.size < order.positions.size
+
+  spec position = order.positions[start.size]
+  spec next = pinned.with_pin(position, end)
+
+  require network.bonds[position].pin is none
+
+  claim has_pins(next, network, order, defects, start + [end])
+
+  prove every ends in placings(network.bonds.size) {
+    is_arrangement(next, ends, defects) == goes_by(network, order, ends, defects, start + [end])
+  } by {
+    arrangement.pins_change_nothing_else(next, pinned, ends)
+    prove is_arrangement(next, ends, defects)
+      == (is_arrangement(pinned, ends, defects) and ends[position] == end)
+    exact.next_choice_splits(network, order, ends, defects, start)
+  }
 }
