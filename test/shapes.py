@@ -36,3 +36,9 @@ def cubic(size, is_held):
             if is_held(at) and axis < 2:
                 pins.append(f"pin {bond}\n")
     return bonds + pins
+
+
+def tube(rings):
+    """A pentagonal tube."""
+    lines = [f"bond {at} {at // 5 * 5 + (at + 1) % 5}\n" for at in range(5 * rings)]
+    return lines + [f"bond {at} {at + 5}\n" for at in range(5 * rings - 5)]
