@@ -4,16 +4,20 @@ from concurrent.futures import ThreadPoolExecutor
 from pathlib import Path
 
 from shapes import block, tube
-from watched import run_to_end
+from watched import Run
 
-Path("tube").write_text("".join(tube(80)))
-Path("cell").write_text("".join(block((2, 2, 10))))
+
+def warnings_for(name, lines, *options):
+    Path(name).write_text("".join(lines))
+    with Run(name, *options, "--examples", 0) as run:
+        run.finish()
+        return run.warnings()
+
 
 # These take 2.0 GB and 2.8 GB, most of it for counts past 64 bits.
 with ThreadPoolExecutor() as pool:
-    of_tube = pool.submit(run_to_end, "tube", "--defects", "400", "--examples", "0")
-    of_cell = pool.submit(run_to_end, "cell", "--examples", "0")
+    of_tube = pool.submit(warnings_for, "tube", tube(80), "--defects", 400)
+    of_cell = pool.submit(warnings_for, "cell", block((2, 2, 10)))
 
-assert "need over 1 GB of memory" in of_tube.result().stderr, "the tube gave no warning"
-assert "need over 2 GB of memory" in of_cell.result().stderr, "the cell gave no second warning"
-assert of_tube.result().returncode == of_cell.result().returncode == 0
+assert 1 in of_tube.result(), "the tube gave no warning"
+assert 2 in of_cell.result(), "the cell gave no second warning"

@@ -42,3 +42,8 @@ def tube(rings):
     """A pentagonal tube."""
     lines = [f"bond {at} {at // 5 * 5 + (at + 1) % 5}\n" for at in range(5 * rings)]
     return lines + [f"bond {at} {at + 5}\n" for at in range(5 * rings - 5)]
+
+
+def chain(size, shift=lambda at: 0):
+    """A chain of this many bonds. Each is free, so it doubles the counts of any other piece."""
+    return [f"bond c{at} c{at + 1} {shift(at)} 0 0\n" for at in range(size)]

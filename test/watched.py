@@ -3,6 +3,7 @@ import os
 import re
 import select
 import subprocess
+import tempfile
 import time
 from pathlib import Path
 
@@ -21,13 +22,15 @@ def run_to_end(*arguments):
 
 
 class Run:
-    """A run that fails as soon as its peak memory is seen to pass `max_bytes`."""
+    """A run that fails as soon as its peak memory is seen to pass `max_bytes`, or to be well past
+    1 GB with no warning, or past twice what its last warning said."""
 
     def __init__(self, *arguments, max_bytes=ABOUT_3_GB):
         self.output, self.peak, self.max_bytes = "", 0, max_bytes
         self.started = time.monotonic()
+        self.errors = tempfile.NamedTemporaryFile()
         self.process = subprocess.Popen(
-            [os.environ["PROGRAM"], *map(str, arguments)], stdout=subprocess.PIPE
+            [os.environ["PROGRAM"], *map(str, arguments)], stdout=subprocess.PIPE, stderr=self.errors
         )
 
     def __enter__(self):
@@ -36,10 +39,18 @@ class Run:
     def __exit__(self, *_):
         self.process.kill()
         self.process.wait()
+        print(Path(self.errors.name).read_text(), end="", flush=True)
+
+    def warnings(self):
+        """The gigabytes that each warning so far has named."""
+        text = Path(self.errors.name).read_text()
+        return [int(number) for number in re.findall(r"need over (\d+) GB of memory", text)]
 
     def note_peak(self, kilobytes):
         self.peak = kilobytes * 1024
         assert self.peak <= self.max_bytes, f"it took over {self.max_bytes / 1e9:.2f} GB"
+        due = 2 * max(self.warnings(), default=0.5)
+        assert self.peak <= 1.15e9 * due, f"it took {self.peak / 1e9:.2f} GB with no word of {due:.0f}"
 
     def check_memory(self):
         # A process that has ended has no such line.
