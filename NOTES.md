@@ -67,7 +67,6 @@ None.
 - Arrangements with the same number of defects are numbered in an order that depends only on the
   network's bonds and pins, as they're listed. A `flux` line only leaves some of them out. The sweep
   may take another order, which changes no answer.
-- There's no limit on a network's size. Once a sweep's states need 1 GB, and each time that doubles,
-  a line on standard error says so. That's a lower bound, as it leaves out counts past 64 bits.
-  A sweep that's tried for the examples warns too, even if it's then given up. A `flux` line and the
-  flux table each take sweeps of their own, which warn in the same way.
+- There's no limit on a network's size. A memory warning can come before the memory is taken, once
+  it's known to be needed, and even from a sweep that's tried for the examples and then given up. A
+  run warns of each size once, whichever of its parts comes to it first.

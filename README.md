@@ -191,8 +191,9 @@ own pins and allowances. So ice Ic with 432 molecules, 130 of them held by pinni
 hydrogens, takes under a second. The bonds that follow are marked `forced`. **With defects allowed,
 such a cell may stay costly,** since a defect could break any of those bonds.
 
-A line on standard error warns you when a sweep needs 1 GB, and each time that doubles. Networks of
-thousands of molecules, and large trees, may be slow, and the warning can miss them.
+A line on standard error warns you by the time that a run holds about 1 GB, and again by the time
+that this doubles, however large its counts are. Networks of thousands of molecules, and large trees,
+may be slow, and the warning can miss them.
 
 In some long cells, such as those of ice Ih in the table, each example takes longer than all the
 counts. The counts are printed first, and `--examples 0` stops there. Each such example is printed as
@@ -256,8 +257,9 @@ that it will pass.
   for seven networks.
 - That length is cheap, for blocks of ice Ih that are 8 to 12 cells long and wrap along both other
   axes. And that a slab or a rod of 4 to 7 cells costs about no more than one of 8.
-- That examples keep a run within its memory, and that the counts and slow examples come at once. A
-  sweep adds up its own memory as it goes, and scripts measure the real program.
+- That the memory warnings come in time, that examples keep a run within its memory, and that the
+  counts and slow examples come at once. A run adds up its own memory as it goes, and scripts measure
+  the real program.
 
 The counts are tested too, in case the proofs' rules were misstated. They're compared with:
 - known counts for square ice, the cubic ice cell and two cages, and for three cells with
@@ -267,4 +269,5 @@ The counts are tested too, in case the proofs' rules were misstated. They're com
   and defects on the first of those, a slab of it and a tube, and with defect ranges on the last two
 
 To run it all, use `stet prove --thorough` and `stet test --thorough --scripts`, which needs Python 3
-and Linux. `PROGRAM=out/ice slow/memory.py` measures the memory of more runs, and takes some minutes.
+and Linux. `PROGRAM=out/ice slow/memory.py` and `PROGRAM=out/ice slow/memory_warnings.py` measure the
+memory of more runs, and take some minutes each.

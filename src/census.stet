@@ -289,8 +289,9 @@ pub fn Census.has_number(self, number: Nat) -> Bool {
   number.compare(skipped) > 0 and number.compare(skipped.add(@total())) <= 0
 }
 
-// Returns the two directional counts of each bond, in the network's order.
-pub fn Census.tallies(self) -> List<Tally> {
+// Returns the two directional counts of each bond, in the network's order. As it goes, it tells
+// `on_need` the least bytes that the run holds.
+pub fn Census.tallies(self, on_need: fn(Int) = ignore_need) -> List<Tally> {
   claim result.size == @network.bonds.size
   claim every tally in result { tally.first.value() + tally.second.value() == @size() }
   claim every position, tally in result {
@@ -308,7 +309,7 @@ pub fn Census.tallies(self) -> List<Tally> {
     @near_is_path_count(position, end)
   }
 
-  by_depth = @diagram.tallies(@first_root())
+  by_depth = @diagram.tallies(@first_root(), on_need)
   prove every depth, tally in by_depth {
     tally.first.value() + tally.second.value() == @size()
   } by {
@@ -344,7 +345,7 @@ fn Census.find_in_diagram(self, rank: Nat) -> Arrangement? {
   Arrangement { ends, defect_count: route.root }
 }
 
-fn Census.find_by_pinning(self, rank: Nat) -> Arrangement? {
+fn Census.find_by_pinning(self, rank: Nat, on_need: fn(Int)) -> Arrangement? {
   claim @has_rank(result, rank.value())
 
   var left = copy rank
@@ -360,7 +361,7 @@ fn Census.find_by_pinning(self, rank: Nat) -> Arrangement? {
     )
     proof exact.allowance_adds_a_row(@network, defects)
     left = left.checked_sub(count.to_nat()) else {
-      ends = pinning.find(@network, @order, @diagram, @sweep_order, defects, left)
+      ends = pinning.find(@network, @order, @diagram, @sweep_order, defects, left, on_need)
       proof exact.number_is_rank(@network, @order, defects, ends)
       proof ranking.allowed_come_first(@network, @order, ends, @defect_allowance.most)
       return Arrangement { ends, defect_count: defects }
@@ -373,19 +374,29 @@ fn Census.find_by_pinning(self, rank: Nat) -> Arrangement? {
 // Whether each arrangement takes many passes to find, since the diagram is in another order.
 pub fn Census.has_slow_lookups(self) -> Bool { @sweep_order != @order }
 
+// Whether this is the counted arrangement that has this number, or none if there's no such one.
+pub spec fn Census.is_found_by(self, answer: Arrangement?, number: Nat) -> Bool {
+  (answer is not none) == (1 <= number.value() - @skipped_size() <= @size())
+    and if answer is some(found) {
+      is_arrangement(@network, found.ends, found.defect_count)
+        and @defect_allowance.has(found.defect_count)
+        and @number_of(found.ends) == number.value()
+    }
+}
+
 // Returns the arrangement with this number, or none if no counted one has it. They're numbered from
-// 1, counted or not, and those with fewer defects come first.
-pub fn Census.arrangement(self, number: Nat) -> Arrangement? {
-  claim (result is not none) == (1 <= number.value() - @skipped_size() <= @size())
-  claim if result is some(found) {
-    is_arrangement(@network, found.ends, found.defect_count)
-      and @defect_allowance.has(found.defect_count)
-      and @number_of(found.ends) == number.value()
-  }
+// 1, counted or not, and those with fewer defects come first. A slow lookup tells `on_need` the
+// least bytes that the run will hold.
+pub fn Census.arrangement(self, number: Nat, on_need: fn(Int) = ignore_need) -> Arrangement? {
+  claim @is_found_by(result, number)
 
   if not @has_number(number) { return none }
   rank = try number.checked_sub(Nat.from_u64(1))
-  found = try if @has_slow_lookups() { @find_by_pinning(rank) } else { @find_in_diagram(rank) }
+  found = try if @has_slow_lookups() {
+    @find_by_pinning(rank, on_need)
+  } else {
+    @find_in_diagram(rank)
+  }
 
   // With too few defects, it would have one of the skipped numbers.
   spec too_few = @defect_allowance.fewest - 1
@@ -404,28 +415,30 @@ pub fn Census.arrangement(self, number: Nat) -> Arrangement? {
 
 // No arrangement that keeps the pins, the flux line and the defect allowance is missing: its number
 // finds it.
-pub proof fn Census.lists_each_arrangement(self, ends: [End], number: Nat) {
+pub proof fn Census.lists_each_arrangement(self, ends: [End], number: Nat, answer: Arrangement?) {
   require is_allowed(@network, ends, @defect_allowance) and number.value() == @number_of(ends)
-  claim if @arrangement(number) returns answer { answer is some(found) and found.ends == ends }
+  require @is_found_by(answer, number)
+  claim answer is some(found) and found.ends == ends
 
   // Its number is after the skipped ones, and no later than the last that's counted.
   ranking.others_come_later(@network, @order, ends, @defect_allowance.fewest - 1)
   ranking.allowed_come_first(@network, @order, ends, @defect_allowance.most)
   placings.range_is_a_difference(@network, @defect_allowance)
-  if @arrangement(number) is some(found) {
-    ranking.numbers_differ(@network, @order, found.ends, ends)
-  }
+  if answer is some(found) { ranking.numbers_differ(@network, @order, found.ends, ends) }
 }
 
 // A number names the same arrangement of a network, whatever the defect allowance. The orders are
 // the same too, since `Census.new` chooses one from the network alone.
-pub proof fn numbers_ignore_the_allowance(a: Census, b: Census, number: Nat) {
+pub proof fn numbers_ignore_the_allowance(
+  a: Census,
+  b: Census,
+  number: Nat,
+  x: Arrangement,
+  y: Arrangement,
+) {
   require identical(a.network, b.network) and identical(a.order, b.order)
-  claim if a.arrangement(number) returns some(x) and b.arrangement(number) returns some(y) {
-    x == y
-  }
+  require a.is_found_by(x, number) and b.is_found_by(y, number)
+  claim x == y
 
-  if a.arrangement(number) is some(x) and b.arrangement(number) is some(y) {
-    ranking.numbers_differ(a.network, a.order, x.ends, y.ends)
-  }
+  ranking.numbers_differ(a.network, a.order, x.ends, y.ends)
 }

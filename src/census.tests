@@ -123,6 +123,17 @@ test "the sweep for the totals by flux tells of the diagram's memory too" {
   expect layers == 2 * 32
 }
 
+test "the bonds' counts and a slow lookup tell of their memory, and of the diagram's too" {
+  usual = census_of(shapes.torus(4))
+  backward = Order(usual.order.positions.reversed())
+  census = Census.with_orders(usual.network, up_to(0), usual.order, backward, sweep.ignore_layer)
+  var by_tallies = List<Int>(), by_lookup = List<Int>()
+  _ = census.tallies(bytes => by_tallies.push(bytes))
+  _ = census.arrangement(census.total(), bytes => by_lookup.push(bytes))
+  expect by_tallies.size == 32 and not by_lookup.is_empty()
+  expect (by_tallies + by_lookup).all(bytes => bytes > census.diagram.bytes)
+}
+
 test "in a large network, a row is what its flux line counts, and the rows sum to the totals" (
   seed: u64,
   allows_defect: Bool,

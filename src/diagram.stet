@@ -24,7 +24,8 @@ pub type Layer = List<Node>
 
 // A node takes 8 bytes for its arcs and 16 for its count, and more if that's past 64 bits.
 pub const arc_bytes = 8
-pub const node_bytes = arc_bytes + 16
+const count_bytes = 16
+pub const node_bytes = arc_bytes + count_bytes
 
 // The number of paths that lead from this node to the finish, which is node 0 after the last layer.
 pub spec fn paths_from(layers: [Layer], depth: Int, at: Int) -> Int {

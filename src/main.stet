@@ -58,8 +58,11 @@ fn print_totals(network: Network, defect_allowance: DefectRange, by_defects: [Na
   if total.is_zero() { print_part(report.nothing_fits(network)) }
 }
 
-fn print_example(census: Census, number: Nat, shows_flux: Bool) {
-  print_part(report.example(census, number, shows_flux))
+fn print_example(census: Census, number: Nat, shows_flux: Bool, edit watch: MemoryWatch) {
+  bond_count = census.network.bonds.size
+  print_part(report.example(census, number, shows_flux, bytes => {
+    warn_of_memory(edit watch, bond_count, bond_count, bytes)
+  }))
 
   // A quick example takes less time than a flush, and the next ones soon fill the buffer.
   if census.has_slow_lookups() { _ = Stdout.flush() }
@@ -89,8 +92,6 @@ fn why_not_shown(census: Census, number: Nat) -> Text {
 }
 
 fn warn_of_memory(edit watch: MemoryWatch, bond_count: Size, decided: Size, bytes: Size) {
-  // A run can have several sweeps, and each has freed its memory before the next begins.
-  if decided == 1 { watch = MemoryWatch {} }
   if watch.check(bytes) is some(gigabytes) {
     Log.line("ice: the first {decided} of {bond_count} bonds need over {gigabytes} GB of memory")
   }
@@ -135,12 +136,17 @@ fn run(options: Options) {
   if options.by_flux {
     // The table takes much longer than the totals.
     _ = Stdout.flush()
-    print_part(report.totals_by_flux(census.totals_by_flux((decided, bytes) => {
+    rows = census.totals_by_flux((decided, bytes) => {
       warn_of_memory(edit watch, bond_count, decided, bytes)
-    })))
+    })
+
+    warn_of_memory(edit watch, bond_count, bond_count, rows.size * report.flux_row_bytes)
+    print_part(report.totals_by_flux(rows))
   }
 
-  print_part(report.bonds(census))
+  print_part(report.bonds(census, bytes => {
+    warn_of_memory(edit watch, bond_count, bond_count, bytes)
+  }))
 
   // The examples can take much longer than the counts, which shouldn't wait for them in a pipe.
   _ = Stdout.flush()
@@ -150,10 +156,11 @@ fn run(options: Options) {
 
   size = examples.count(wanted, total)
   for index in 0..size {
-    print_example(census, examples.number(index, size, total, census.skipped()), uses_flux)
+    number = examples.number(index, size, total, census.skipped())
+    print_example(census, number, uses_flux, edit watch)
   }
 
-  for number in shown { print_example(census, number, uses_flux) }
+  for number in shown { print_example(census, number, uses_flux, edit watch) }
 }
 
 fn main() -> u8 {

@@ -78,12 +78,17 @@ fn arc_to(goal: Goal?, edit numbered: Map<Goal, ()>) -> u32 {
   u32(number)
 }
 
-// Returns a node for each goal, and the goals that they lead to.
+// One layer's goals can be most of a run's memory, so they're told of as it's narrowed.
+const goals_between_reports = 1 << 18
+
+// Returns a node for each goal, and the goals that they lead to. `on_goals` gets how many of those
+// there are so far.
 fn narrow_layer(
   layer: [Node],
   shift: Shift,
   next: [Region?],
   goals: [Goal],
+  on_goals: fn(Size),
 ) -> (Layer, List<Goal>) {
   claim result.0.size == goals.size and are_arcs(result.0, goals, result.1, layer, shift, next)
   claim are_within(result.1, next)
@@ -98,8 +103,10 @@ fn narrow_layer(
     first = arc_to(goal.after(layer, shift, :first, next), edit numbered)
     second = arc_to(goal.after(layer, shift, :second, next), edit numbered)
     narrowed.push(Node { first, second })
+    if (number + 1) % goals_between_reports == 0 { on_goals(numbered.size) }
   }
 
+  on_goals(numbered.size)
   (narrowed, numbered.keys())
 }
 
@@ -169,7 +176,12 @@ pub fn narrow<E>(
 
     // Each old layer is freed once it's narrowed, and so is its reach.
     next = replace(edit reaches[depth + 1], [])
-    (new_layer, next_goals) = narrow_layer(layer, shifts[depth], next, goals)
+    (new_layer, next_goals) = narrow_layer(layer, shifts[depth], next, goals, reached => {
+      // The next goals are held twice, as they're copied out of their Map.
+      held = old_nodes * old_node_bytes + (goals.size + 2 * reached) * goal_bytes
+      on_layer(depth + 1, max(nodes * arc_bytes + held, nodes * node_bytes))
+    })
+
     prove every path: Path {
       if path.suits(wide) {
         path.is_on_course(wide, shifts, rule, narrowed + [new_layer], next_goals)
@@ -182,10 +194,6 @@ pub fn narrow<E>(
 
     old_nodes -= layer.size
     narrowed.push(new_layer)
-
-    // The next goals were held twice, as they were copied out of their Map.
-    held = (goals.size + 2 * next_goals.size) * goal_bytes
-    on_layer(depth + 1, max(nodes * arc_bytes + held, nodes * node_bytes))
     goals = next_goals
   }
 

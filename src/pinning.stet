@@ -5,7 +5,7 @@
 // calls for. That works whatever order the diagram is in.
 import big { Nat }
 import ./arrangement { is_arrangement }
-import ./diagram { Diagram, Layer, node_after, paths_choosing, paths_from }
+import ./diagram { Diagram, Layer, arc_bytes, node_after, paths_choosing, paths_from }
 import ./exact { Placing, count_going_before, count_going_by, goes_by, is_exact }
 import ./narrowing { Path }
 import ./network { End, Network }
@@ -33,7 +33,8 @@ spec fn has_pins(
 }
 
 // Of the arrangements with this many defects, returns the one that has `rank` others before it in
-// `order`. `whole` is the network's diagram, in `sweep_order`.
+// `order`. `whole` is the network's diagram, in `sweep_order`. `on_need` gets the bytes of
+// that and of each diagram that's cut from it.
 pub fn find(
   network: Network,
   order: Order,
@@ -41,6 +42,7 @@ pub fn find(
   sweep_order: Order,
   defects: Size,
   take rank: Nat,
+  on_need: fn(Int),
 ) -> List<End> {
   proved require order.positions.size == network.bonds.size
   proved require has_root(whole.layers, network, sweep_order, defects)
@@ -85,9 +87,11 @@ pub fn find(
     spec pinned = pinned.with_pin(position, end)
     start.push(end)
 
+    on_need(whole.bytes + (rest?.bytes else 0) + layers.sum(layer => layer.size) * arc_bytes)
+
     // The last diagram is dropped before the next gets its counts.
     rest = none
-    rest = Diagram(layers)
+    rest = Diagram(layers, bytes => on_need(whole.bytes + bytes))
   }
 
   ends = order.depths.map(depth => start[depth])

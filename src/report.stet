@@ -4,7 +4,7 @@ import unicode
 import ./arrangement
 import ./bias
 import ./census { Census }
-import ./diagram { Tally }
+import ./diagram { Tally, ignore_need }
 import ./flux { Flux, FluxRule, Span }
 import ./flux_table { Row }
 import ./network { Bond, End, Link, Network }
@@ -79,6 +79,9 @@ pub fn totals(fewest: Size, by_defects: [Nat], total: Nat) -> Text {
   unicode.format_table(rows, [:right, :right])
 }
 
+// About the least that a row of the flux table takes, while the table is laid out.
+pub const flux_row_bytes = 330
+
 pub fn totals_by_flux(counts: [Row]) -> Text {
   var rows: List<List<Text>> = [["defects", "flux x", "flux y", "flux z", "arrangements"]]
   for row in counts {
@@ -113,9 +116,10 @@ fn verdict(network: Network, bond: Bond, tally: Tally) -> Text {
   "{cause} {network.bond_text(bond, arrow(end))}"
 }
 
-pub fn bonds(census: Census) -> Text {
+// `on_need` is as in `Census.tallies`.
+pub fn bonds(census: Census, on_need: fn(Int) = ignore_need) -> Text {
   var rows: List<List<Text>> = [["bond", "near first", "near second", "bias"]]
-  for position, tally in census.tallies() {
+  for position, tally in census.tallies(on_need) {
     bond = census.network.bonds[position]
     rows.push([
       census.network.bond_text(bond, :plain),
@@ -129,9 +133,15 @@ pub fn bonds(census: Census) -> Text {
   unicode.format_table(rows, [:left, :right, :right, :right])
 }
 
-// Shows the arrangement with this number, which has to be that of a counted one.
-pub fn example(census: Census, number: Nat, shows_flux: Bool = false) -> Text {
-  found = census.arrangement(number) else panic("a counted arrangement has the number")
+// Shows the arrangement with this number, which has to be that of a counted one. `on_need` is as in
+// `Census.arrangement`.
+pub fn example(
+  census: Census,
+  number: Nat,
+  shows_flux: Bool = false,
+  on_need: fn(Int) = ignore_need,
+) -> Text {
+  found = census.arrangement(number, on_need) else panic("a counted arrangement has the number")
   network = census.network
   defects = arrangement.defects(network, found.ends)
     .map(defect => { "{network.oxygens[defect.oxygen].name} keeps {defect.kept}" })

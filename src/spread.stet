@@ -47,14 +47,23 @@ pub spec fn Query.paths_from(self, layers: [Layer], shifts: [Shift], depth: Int,
     + @after(shift, :second).paths_from(layers, shifts, depth + 1, node.second)
 }
 
+// Whether this is the spread of the node `at` of a layer.
+spec fn is_spread_of(
+  shares: [Share],
+  layers: [Layer],
+  shifts: [Shift],
+  depth: Int,
+  at: Int,
+) -> Bool {
+  is_spread(shares) and every query: Query {
+    query.count_in(shares) == query.paths_from(layers, shifts, depth, at)
+  }
+}
+
 // Whether these are the spreads of the nodes at this depth.
 pub spec fn are_spreads(spreads: [Spread], layers: [Layer], shifts: [Shift], depth: Int) -> Bool {
   spreads.size == (if 0 <= depth < layers.size { layers[depth].size } else { 1 })
-    and every at, shares in spreads {
-      is_spread(shares) and every query: Query {
-        query.count_in(shares) == query.paths_from(layers, shifts, depth, at)
-      }
-    }
+    and every at, shares in spreads { is_spread_of(shares, layers, shifts, depth, at) }
 }
 
 // The same as `count_in`, for a node whose arcs lead to these two spreads.
@@ -72,6 +81,8 @@ spec fn is_below(merged: [Share], shares: [Share], at: Int, shift: Shift, end: E
   }
 }
 
+// What a spread takes for its list, and for each share that it has room for.
+const spread_bytes = 24
 const share_bytes = 40
 
 // The spread of a node whose arcs lead to these two, in a layer whose bond has this shift.
@@ -131,14 +142,44 @@ fn spread_at(spreads: [Spread], at: u32) -> [Share] {
   if at < spreads.size { spreads[at] } else { [] }
 }
 
-// Works out a layer's spreads from those of the layer after it.
-fn spread_layer(layers: [Layer], shifts: [Shift], depth: Size, next: [Spread]) -> List<Spread> {
-  proved require depth < layers.size and are_spreads(next, layers, shifts, depth + 1)
-  claim are_spreads(result, layers, shifts, depth)
+// One layer's spreads can be most of a run's memory, so they're told of each time that they've
+// grown by this much.
+const bytes_between_reports = 50_000_000
 
-  layers[depth].map(node => {
-    merge(spread_at(next, node.first), spread_at(next, node.second), shifts[depth])
-  })
+// Works out a layer's spreads from those of the layer after it, and returns them with the bytes
+// that they take. `on_bytes` gets that number as it grows.
+fn spread_layer(
+  layers: [Layer],
+  shifts: [Shift],
+  depth: Size,
+  next: [Spread],
+  on_bytes: fn(Int),
+) -> (List<Spread>, Int) {
+  proved require depth < layers.size and are_spreads(next, layers, shifts, depth + 1)
+  claim are_spreads(result.0, layers, shifts, depth)
+
+  var spreads = List<Spread>(), bytes = 0, reported = 0
+  spreads.reserve(layers[depth].size)
+  for done, node in layers[depth] {
+    invariant spreads.size == done
+    invariant every at, shares in spreads { is_spread_of(shares, layers, shifts, depth, at) }
+
+    (firsts, seconds) = (spread_at(next, node.first), spread_at(next, node.second))
+    merged = merge(firsts, seconds, shifts[depth])
+
+    // It has room for all the shares of both.
+    bytes += spread_bytes + (firsts.size + seconds.size) * share_bytes
+    bytes += merged.sum(share => share.count.heap_bytes())
+    if bytes - reported >= bytes_between_reports {
+      on_bytes(bytes)
+      reported = bytes
+    }
+
+    spreads.push(merged)
+  }
+
+  on_bytes(bytes)
+  (spreads, bytes)
 }
 
 // Returns the spread of each root. `shifts` has that of each layer's bond, and `on_layer` is as in
@@ -147,14 +188,13 @@ pub fn of_roots(layers: [Layer], shifts: [Shift], on_layer: fn(Size, Size)) -> L
   claim are_spreads(result, layers, shifts, 0)
 
   layer_bytes = layers.sum(layer => layer.size) * arc_bytes
-  var spreads: List<Spread> = [[Share { flux: Flux {}, count: :small(1) }]]
+  var spreads: List<Spread> = [[Share { flux: Flux {}, count: :small(1) }]], held = 0
   for depth in reverse 0..layers.size {
     invariant are_spreads(spreads, layers, shifts, depth)
 
-    earlier = spread_layer(layers, shifts, depth, spreads)
-    shares = earlier.sum(spread => spread.size) + spreads.sum(spread => spread.size)
-    on_layer(layers.size - depth, layer_bytes + shares * share_bytes)
-    spreads = earlier
+    (spreads, held) = spread_layer(layers, shifts, depth, spreads, bytes => {
+      on_layer(layers.size - depth, layer_bytes + held + bytes)
+    })
   }
 
   spreads

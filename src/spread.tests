@@ -39,5 +39,6 @@ test "the progress tells of the layers, and of the spreads of two of them" {
     reports.push((decided, bytes))
   })
 
-  expect reports == [(1, 2 * 8 + 3 * 40), (2, 2 * 8 + 6 * 40)]
+  (later, earlier) = (24 + 2 * 40, 24 + 4 * 40)
+  expect reports == [(1, 2 * 8 + later), (2, 2 * 8 + later + earlier)]
 }

@@ -387,7 +387,8 @@ pub fn lay_out<E>(
     }
 
     layers.push(layer)
-    on_layer(depth + 1, nodes * bytes_per_node)
+    held = nodes * arc_bytes + states.bytes() + next.bytes()
+    on_layer(depth + 1, max(held, nodes * bytes_per_node))
     states = next
   }
 
@@ -415,9 +416,9 @@ fn first_sweep_node_bytes(network: Network) -> Size {
 
 // Builds the diagram whose layers decide the bonds in this order. The paths from root d are the
 // arrangements with exactly d defects.
-// After each layer, `on_layer` gets the number of bonds decided, and the least bytes that they
-// need. Before each, `on_need` gets the bytes that it may take to go on, and can fail to stop the
-// sweep.
+// After each layer is laid out, and again once it's counted, `on_layer` gets the number of bonds
+// decided, and the least bytes that they need. Before each, `on_need` gets the bytes that it may
+// take to go on, and can fail to stop the sweep.
 pub fn build<E>(
   network: Network,
   order: Order,
@@ -437,5 +438,8 @@ pub fn build<E>(
     proof exact.narrowing_is_exact(wide, layers, network, order, max_defects, shifts, rule)
   }
 
-  Diagram(layers, on_need)
+  Diagram(layers, bytes => {
+    on_need(bytes)
+    on_layer(network.bonds.size, bytes)
+  })
 }

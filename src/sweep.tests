@@ -46,11 +46,14 @@ test "more oxygens can be open than one word holds" {
   expect totals(text, 1) == [:small(1), :small(80)]
 }
 
-test "the progress is reported after each layer" {
+test "the progress is reported as each layer is laid out, and as each is counted" {
   var reports = List<(Int, Int)>()
   ring = network_file.parse("bond a b\nbond b c\nbond c a\nallow a 1\nallow b 1\nallow c 1")
   _ = build(ring, Order([0, 1, 2]), 0, (decided, bytes) => reports.push((decided, bytes)))
-  expect reports == [(1, 24), (2, 3 * 24), (3, 5 * 24)]
+
+  // In so small a sweep, the tables of states take more than the counts will.
+  laid_out: List<(Int, Int)> = [(1, 8 + 72), (2, 3 * 8 + 112), (3, 5 * 8 + 112)]
+  expect reports == laid_out + List.filled(3, (3, 5 * 24))
 }
 
 // Deciding all the teeth first leaves most of the spine open at once.
@@ -77,9 +80,18 @@ test "a network can have both several words of slots and counts past 64 bits" {
 
 test "a sweep tells of all the memory that its diagram takes" (seed: u64) {
   comb = model.random_comb(seed)
-  var most = 0
-  built = build(comb, teeth_first(comb), 1, on_need: bytes => { most = max(most, bytes) })
-  expect most >= built.bytes >= 24 * built.layers.sum(layer => layer.size)
+  var told = List<Int>(), most = 0
+  built = build(
+    comb,
+    teeth_first(comb),
+    1,
+    (_, bytes) => told.push(bytes),
+    bytes => { most = max(most, bytes) },
+  )
+  expect most >= built.bytes and told.last() == built.bytes
+
+  // What the counts need at least is known as soon as the layers are laid out.
+  expect min(built.bytes, told[comb.bonds.size - 1]) >= 24 * built.layers.sum(layer => layer.size)
 }
 
 data TooLarge {}
