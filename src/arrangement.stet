@@ -1,6 +1,6 @@
 // One placing of the hydrogens, and what the ice rules say about it. This works straight from the
 // network, so it can check what a sweep finds.
-import ./flux { Axis, FluxRule, flux_along, net_of }
+import ./flux { FluxRule, net_of }
 import ./network { End, Network }
 
 // `ends` says which end of each bond its hydrogen is nearer, in the network's order.
@@ -59,8 +59,6 @@ pub proof fn pins_change_nothing_else(a: Network, b: Network, ends: [End]) {
   claim defect_count(a, ends) == defect_count(b, ends) and net_of(a, ends) == net_of(b, ends)
 
   prove every oxygen: Int { kept_by(a, ends, oxygen) == kept_by(b, ends, oxygen) }
-
-  prove every axis: Axis { flux_along(a, ends, axis) == flux_along(b, ends, axis) }
 }
 
 // Whether these ends put one hydrogen on each bond, and keep every pin.

@@ -18,13 +18,7 @@ pub spec fn count_going_before(network: Network, order: Order, root: Int, start:
   placings(network.bonds.size).count(ends => goes_before(network, order, ends, root, start))
 }
 
-pub proof fn next_choice_splits(
-  network: Network,
-  order: Order,
-  ends: [End],
-  root: Int,
-  start: [End],
-) {
+proof fn next_choice_splits(network: Network, order: Order, ends: [End], root: Int, start: [End]) {
   require start.size < order.positions.size
 
   spec next = order.choices(ends)[start.size]
@@ -190,7 +184,7 @@ pub proof fn root_sums_are_exact(
   allowance_adds_a_row(network, size - 1)
 }
 
-pub spec fn count_going_by_near(
+spec fn count_going_by_near(
   network: Network,
   order: Order,
   root: Int,

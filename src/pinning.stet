@@ -139,8 +139,6 @@ proof fn firsts_are_counted(
   prove every ends in placings(network.bonds.size) {
     (goes_by(pinned, sweep_order, ends, defects, []) and ends.get(position) == :first)
       == goes_by(network, order, ends, defects, start + [:first])
-  } by {
-    exact.next_choice_splits(network, order, ends, defects, start)
   }
 }
 
@@ -169,8 +167,6 @@ proof fn restricting_pins(
       }
     }
   } by {
-    path = Path { root, choices: order.choices(placing.ends) }
-    prove path.finishes(restricted) == (path.finishes(layers) and placing.ends[position] == end)
     arrangement.pins_change_nothing_else(pinned, network, placing.ends)
   }
 }
@@ -198,14 +194,6 @@ proof fn only_choice_needs_no_pin(
   require has_pins(pinned, network, order, defects, start), start.size < order.positions.size
   require count_going_by(network, order, defects, start + [end.opposite()]) == 0
   claim has_pins(pinned, network, order, defects, start + [end])
-
-  prove every ends in placings(network.bonds.size) {
-    goes_by(network, order, ends, defects, start + [end])
-      == goes_by(network, order, ends, defects, start)
-  } by {
-    prove not goes_by(network, order, ends, defects, start + [end.opposite()])
-    exact.next_choice_splits(network, order, ends, defects, start)
-  }
 }
 
 proof fn pin_makes_the_choice(
@@ -229,8 +217,5 @@ proof fn pin_makes_the_choice(
     is_arrangement(next, ends, defects) == goes_by(network, order, ends, defects, start + [end])
   } by {
     arrangement.pins_change_nothing_else(next, pinned, ends)
-    prove is_arrangement(next, ends, defects)
-      == (is_arrangement(pinned, ends, defects) and ends[position] == end)
-    exact.next_choice_splits(network, order, ends, defects, start)
   }
 }

@@ -42,6 +42,7 @@ fn restrict_layer(layer: [Node], olds: [u32], onward: [Count], pin: End?) -> (La
   var nodes = List<Node>(), kept = Kept { news: List.filled(onward.size, dead_end) }
   nodes.reserve(olds.size)
   for new, at in olds {
+    // Each arc so far stands for its old one, and keeping more nodes doesn't change that.
     invariant nodes.size == new and kept.news.size == onward.size
     invariant are_arcs(nodes, olds, kept.olds, layer, onward, pin)
 
@@ -75,6 +76,8 @@ pub fn restrict(whole: Diagram, root_count: Size, target: Size, end: End) -> Lis
     invariant layers.size == depth
       and root_count == if depth == 0 { olds.size } else { layers[0].size }
     invariant depth < whole.layers.size or olds.size <= 1
+
+    // No path has gone astray in the new layers so far.
     invariant every path: Path {
       if path.choices.size == whole.layers.size and 0 <= path.root < root_count {
         is_on_course(path, whole.layers, target, end, layers, olds)

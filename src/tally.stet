@@ -168,7 +168,6 @@ pub fn Diagram.count_firsts(self, root: Size, target: Size) -> Count {
   var inward = List.filled_by(@onward[0].size, at => Count.small(if at == root { 1 } else { 0 }))
   proof flow_from_one_root(@layers, inward, root, inward.size, target)
   for depth in 0..target {
-    invariant inward.size == @layers[depth].size
     invariant flow(@layers, depth, inward, inward.size, target, :first)
       == paths_choosing(@layers, 0, root, target, :first)
 
