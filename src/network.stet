@@ -63,14 +63,14 @@ pub table Link | text: Str {
 }
 
 // Writes a bond as its two oxygens with a link between them, as in a--b or a->b[1,0,-1].
-pub fn written(first: Str, link: Link, second: Str, shift: Shift) -> Text {
-  claim result.starts_with("{first}{link.text}{second}")
-
+fn written(first: Str, link: Link, second: Str, shift: Shift) -> Text {
   cells = if shift.is_zero() { "" } else { "[{shift.a},{shift.b},{shift.c}]" }
   "{first}{link.text}{second}{cells}"
 }
 
 pub fn Network.bond_text(self, bond: Bond, link: Link) -> Text {
+  claim result.starts_with("{@oxygens[bond.first].name}{link.text}{@oxygens[bond.second].name}")
+
   written(@oxygens[bond.first].name, link, @oxygens[bond.second].name, bond.shift)
 }
 

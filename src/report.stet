@@ -97,6 +97,11 @@ table arrow(end: End) -> Link {
   :second => :near_second
 }
 
+// It points away from the oxygen that keeps the hydrogen.
+claim every end: End {
+  arrow(end).text == if end is :first { "->" } else { "<-" }
+}
+
 fn verdict(network: Network, bond: Bond, tally: Tally) -> Text {
   // A bond is marked exactly when one count is zero and the other isn't.
   claim result.is_empty() == ((tally.first.value() == 0) == (tally.second.value() == 0))
