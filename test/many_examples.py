@@ -16,12 +16,12 @@ assert f"total  {TOTAL}\n" in counts
 # The counts alone take about a second, so this is a few, at this machine's speed.
 a_few_seconds = 3 + 4 * (time.monotonic() - started)
 
-with Run(CELL, "--examples", 100) as run:
+with Run(CELL, "--examples", 1000) as run:
     run.read_until(counts, a_few_seconds)
     run.read_until("Arrangement 1:")
 
 refusal = subprocess.run(
-    [os.environ["PROGRAM"], CELL, "--examples", "100", "--show", str(TOTAL + 1)],
+    [os.environ["PROGRAM"], CELL, "--examples", "1000", "--show", str(TOTAL + 1)],
     text=True, capture_output=True, timeout=a_few_seconds,
 )
 assert (refusal.returncode, refusal.stdout) == (2, "") and str(TOTAL) in refusal.stderr
