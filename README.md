@@ -158,8 +158,9 @@ examples/ice-ic-8.txt with `flux 0 0 *`, that's:
 | The same, with up to 2 defects | 3 minutes | 9 GB |
 | 64 molecules with `flux -2..2 -2..2 -2..2` | 17 s | 1.2 GB |
 | 64 molecules with `--by-flux` | 7 s | 1.1 GB |
-| 80 molecules with `flux 0 0 0` | 2 s, and 18 s for each example | 700 MB |
-| 96 molecules with `flux 0 0 0` | 5 s, and 50 s for each example | 1.3 GB |
+| 80 molecules with `flux 0 0 0` | 2 s, and 2 s for each example | 800 MB |
+| 96 molecules with `flux 0 0 0` | 5 s, and 4 s for each example | 1.4 GB |
+| The same as a slab, with up to 2 defects | 12 s, and 6 s for each example | 1.3 GB, or 2.8 GB with examples |
 
 A range costs more than one value, and `*` least. The table costs as much with a line as without, on
 top of the line's own cost. The memory warning and the limit on the examples' memory, both below,
@@ -177,9 +178,9 @@ section. It finds its own order for the bonds.
 | The same, with up to 4 defects | 2 s | 210 MB |
 | Ice Ih, 64 molecules (examples/ice-ih-64.txt) | 1 s | 160 MB |
 | The same, with up to 2 defects | 20 s | 2.5 GB |
-| Ice Ih, 80 molecules in 5 × 1 × 2 cells (examples/ice-ih-80.txt) | 0.5 s, and 3 s for each example | 130 MB |
-| Ice Ih, 96 molecules in 6 × 1 × 2 cells (examples/ice-ih-96.txt) | 1 s, and 7 s for each example | 160 MB |
-| Ice Ih, 160 molecules in 10 × 1 × 2 cells | 2 s, and 18 s for each example | 460 MB |
+| Ice Ih, 80 molecules in 5 × 1 × 2 cells (examples/ice-ih-80.txt) | 0.5 s, and 0.3 s for each example | 150 MB |
+| Ice Ih, 96 molecules in 6 × 1 × 2 cells (examples/ice-ih-96.txt) | 1 s, and 0.5 s for each example | 190 MB |
+| Ice Ih, 160 molecules in 10 × 1 × 2 cells | 2 s, and 2 s for each example | 510 MB |
 | Ice Ic, 64 molecules | 40 s | 5.3 GB |
 | A pentagonal tube of 2,000 molecules | 0.3 s | 40 MB |
 
@@ -195,14 +196,14 @@ A line on standard error warns you by the time that a run holds about 1 GB, and 
 that this doubles, however large its counts are. Networks of thousands of molecules, and large trees,
 may be slow, and the warning can miss them.
 
-In some long cells, such as those of ice Ih in the table, each example takes longer than all the
+In some long cells, such as those of ice Ih in the table, each example takes about as long as all the
 counts. The counts are printed first, and `--examples 0` stops there. Each such example is printed as
 soon as it's found, through a pipe too, so you can stop when you have enough.
 
 However many examples you ask for, a run takes at most about 3 GB, or four times what its counts
 alone need if that's more. If you ask for many, it tries a wider sweep that makes all of them quick,
 and gives that up if it won't fit. So 100 examples of the 80-molecule cell take 15 s and 2 GB in all.
-For the 96-molecule cell, the try delays the first example by about 20 s, and each then takes 7 s.
+For 1,000 of the 96-molecule cell, the try delays the first by about 20 s, and each then takes 0.5 s.
 
 ## What's proved, and what's tested
 The proofs start from the network as it was read from the file, and end at the numbers and
@@ -247,7 +248,8 @@ that it will pass.
 
 **Only tested:**
 - The rest of reading the file: which bonds, pins, surface allowances and fluxes its lines mean, and
-  what's refused, including shifts that are too large to add.
+  what's refused, including shifts that are too large to add, and that odd names are otherwise
+  accepted.
 - The options, including reading a range, and printing the report: putting each count and mark in its
   row, the bias, and the text of an example. The tests compare the report with a brute-force count on
   small random networks, which have pins, defect ranges, wrapping bonds and `flux` lines. They also
@@ -257,6 +259,8 @@ that it will pass.
   for seven networks.
 - That length is cheap, for blocks of ice Ih that are 8 to 12 cells long and wrap along both other
   axes. And that a slab or a rod of 4 to 7 cells costs about no more than one of 8.
+- That the pins which follow from yours are all found, so that a held cell is quick, and that a range
+  above the number of oxygens is answered at once.
 - That the memory warnings come in time, that examples keep a run within its memory, and that the
   counts and slow examples come at once. A run adds up its own memory as it goes, and scripts measure
   the real program.
