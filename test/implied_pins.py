@@ -73,7 +73,7 @@ def check(title, arrows, pins, allowances={}, line="", options=()):
 
 
 def held_cell(cells, share):
-    """Returns a shuffled cell's bonds, each listed as it is in one arrangement, and some oxygens."""
+    """Returns a cell's bonds, shuffled and listed as in one arrangement, and some oxygens."""
     bonds = [(*line.split()[1:3], *map(int, line.split()[3:])) for line in block(cells)]
     arrows = random_arrangement(bonds)
     rng.shuffle(arrows)
@@ -85,7 +85,7 @@ arrows, held = held_cell((5, 4, 3), 0.3)
 given = [arrow for arrow in arrows if arrow[0] in held]
 check("by the hydrogens that they give", arrows, given)
 check("by those that they take", arrows, [arrow for arrow in arrows if arrow[1] in held])
-check("with a flux line and the table", arrows, given, line="flux * -9..9 *\n", options=["--by-flux"])
+check("with flux", arrows, given, line="flux * -9..9 *\n", options=["--by-flux"])
 
 # A held molecule with a third hydrogen leaves nothing, even where the rest is too thick to sweep.
 third = next(reverse(arrow) for arrow in arrows if arrow[1] in held and arrow[0] not in held)
@@ -94,6 +94,7 @@ assert "No arrangement" in check("with one pin too many", arrows, given + [third
 # Without the bonds that they take, the held molecules are on the surface, and can keep the rest.
 arrows, held = held_cell((4, 4, 3), 0.28)
 arrows = [arrow for arrow in arrows if arrow[1] not in held]
-surface = {oxygen for arrow in arrows for oxygen in arrow[:2] if sum(oxygen in a for a in arrows) < 4}
+ends = [oxygen for arrow in arrows for oxygen in arrow[:2]]
+surface = {oxygen for oxygen in ends if ends.count(oxygen) < 4}
 allowances = {oxygen: [sum(arrow[0] == oxygen for arrow in arrows)] for oxygen in sorted(surface)}
 check("by allowances alone", arrows, [], allowances)

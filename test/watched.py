@@ -30,7 +30,9 @@ class Run:
         self.started = time.monotonic()
         self.errors = tempfile.NamedTemporaryFile()
         self.process = subprocess.Popen(
-            [os.environ["PROGRAM"], *map(str, arguments)], stdout=subprocess.PIPE, stderr=self.errors
+            [os.environ["PROGRAM"], *map(str, arguments)],
+            stdout=subprocess.PIPE,
+            stderr=self.errors,
         )
 
     def __enter__(self):
@@ -50,7 +52,8 @@ class Run:
         self.peak = kilobytes * 1024
         assert self.peak <= self.max_bytes, f"it took over {self.max_bytes / 1e9:.2f} GB"
         due = 2 * max(self.warnings(), default=0.5)
-        assert self.peak <= 1.15e9 * due, f"it took {self.peak / 1e9:.2f} GB with no word of {due:.0f}"
+        taken = self.peak / 1e9
+        assert taken <= 1.15 * due, f"it took {taken:.2f} GB with no word of {due:.0f}"
 
     def check_memory(self):
         # A process that has ended has no such line.
