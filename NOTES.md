@@ -5,33 +5,27 @@ None.
 
 ## Rules that must always hold
 1. The totals are exact. Every arrangement that keeps my pins, my defect allowance and any `flux`
-   line is counted once, under its own number of defects, and no other is counted or shown. To keep
-   an allowance of `M..N` is to have from M to N defects, and a plain `N` means `0..N`.
+   line is counted once, under its own number of defects, and no other is counted or shown. An
+   example has just the defects and the flux that it says it has.
 2. Every arrangement puts exactly one hydrogen on each bond, including bonds that wrap around the
-   cell.
+   cell. So a bond with no hydrogen or two (a Bjerrum defect) is never counted.
 3. A bond's two directional counts always sum to the total.
 4. A bond is reported as forced only when its opposite direction has a count of zero.
-5. An example never breaks one of my pins or my `flux` line, and has just the defects and the flux
-   that it says it has.
-6. Each number from 1 to the total names a different arrangement. With a defect range `M..N`, the
-   counted arrangements have as many numbers, which start after those with fewer than M defects. So
-   an example's number can be above the total.
-7. For the same file, a number that I've written down goes on naming the same arrangement, whatever
-   the defect allowance, and in later versions too. That holds even where renumbering would make an
-   example faster.
-8. No part of a word on a `bond`, `pin`, `allow` or `flux` line is ever dropped as a comment.
-9. Asking for examples never takes a run beyond about 3 GB, or four times what its counts need if
+5. Each counted arrangement has a number of its own. The numbers have no gaps, and start at 1, or for
+   `M..N`, after those of the arrangements with fewer than M defects. For the same file, a number
+   that I've written down goes on naming the same arrangement, whatever the defect allowance, and in
+   later versions too. That holds even where renumbering would make an example faster.
+6. No part of a word on a `bond`, `pin`, `allow` or `flux` line is ever dropped as a comment.
+7. Asking for examples never takes a run beyond about 3 GB, or four times what its counts need if
    that's more.
-10. Each row of the flux table is exactly the count that a `flux` line for that row gives at that
-    number of defects, and the rows sum to the totals.
-11. No two bonds are ever written alike in a report.
+8. Each row of the flux table is exactly the count that a `flux` line for that row gives at that
+   number of defects, and the rows sum to the totals.
+9. No two bonds are ever written alike in a report.
 
 ## Other rules
-- One defect is one oxygen outside its allowance, however far outside. So a fully bonded oxygen that
-  keeps 0 or 4 is one defect, like one that keeps 1 or 3. A bond with no hydrogen or two (a Bjerrum
-  defect) is never counted.
-- Unless the network says otherwise, a surface oxygen may keep whatever a whole water molecule
-  could. Where a dangling hydrogen points doesn't make another arrangement.
+- An oxygen is one defect however far it's outside its allowance, so a fully bonded one that keeps 0
+  or 4 counts like one that keeps 1 or 3.
+- Where a dangling hydrogen points doesn't make another arrangement.
 - The lines of a network can come in any order. Only the first mistake is reported, and pins and
   allowances are looked at once the rest is right.
 - These are refused: a network with no bonds, a bond that's listed twice (even from its other end),
@@ -39,34 +33,29 @@ None.
   allowance for a fully bonded oxygen or for more hydrogens than it has bonds.
 - If a bond shares several written forms with earlier ones, the message gives the first of `--`,
   `->` and `<-`. One that's also listed twice, or is an oxygen's fifth, gets that message instead.
-- A `flux` line's numbers are written like a shift's: they may have a `+`, and one that doesn't fit
-  in 64 bits is refused. A range needs both its ends, which may be the same. The summary gives each
-  value in the form that it was written in, without a `+` or leading zeros.
-- If flux is asked for, a network is refused when the sizes of its shifts along one axis add up to
-  2^63 or more.
-- A name can't hold a `#`. A line's first `#` starts a comment only where it begins the line or
-  follows a space or a tab, and any line where it directly follows a word is refused. A form feed or
-  a CR at either end of a line is skipped, so a `#` after a leading one still begins the line.
 - A line that may not be what it looks like is refused, and the message names the character. That's
   one with a control character, an invisible one or an unusual space outside its comment, or with a
-  line break other than LF or CR LF in the middle of it, even in a comment.
-- The defect allowance is 0 unless it's given. The totals have a row for each number of defects in
-  its range, but none above the number of oxygens.
-- Each end of a defect range is written like a plain `N`: it may have a `+` or leading zeros, and
-  one above 2^56 is refused. So is a range that runs backward, lacks an end or has a negative one,
-  and the message names `--defects`.
-- A bond's counts cover every arrangement within the defect allowance, each with the same weight.
+  line break other than LF or CR LF in the middle of it, even in a comment. But a byte-order mark at
+  the start of the file is skipped, and so is a form feed or a CR at either end of a line, so a `#`
+  after a leading one still begins the line.
+- A number in a shift, a `flux` line or `--defects` may have a `+` or leading zeros. A range needs
+  both its ends, which may be the same, and can't run backward. In the file, a number that doesn't
+  fit in 64 bits is refused. In `--defects`, one that's negative or above 2^56 is, and each refusal
+  names the option.
+- The summary gives each value of a `flux` line in the form that it was written in, without a `+` or
+  leading zeros.
+- If flux is asked for, a network is refused when the sizes of its shifts along one axis add up to
+  2^63 or more.
 - If there are no arrangements, the report says so after the totals and lists no bonds, so none is
   called forced. That's an answer, and the exit code is 0.
 - `--show` with a number that no counted arrangement has is refused, and no report is printed. The
   message gives the total, or the first and last numbers if they don't start at 1. For a range that
   starts above the number of oxygens, it always says that the range counts none. With `--examples`
   as well, the spread examples come first.
-- The counts, and each slow example, are written out as soon as they're found, into a pipe too. A
-  long cell's counts don't wait for the sweep that would make its examples quick.
 - Arrangements with the same number of defects are numbered in an order that depends only on the
-  network's bonds and pins, as they're listed. A `flux` line only leaves some of them out. The sweep
-  may take another order, which changes no answer.
+  network's bonds and pins, as they're listed.
+- A long cell's counts are written out at once, into a pipe too, and don't wait for the sweep that
+  would make its examples quick.
 - There's no limit on a network's size. A memory warning can come before the memory is taken, once
   it's known to be needed, and even from a sweep that's tried for the examples and then given up. A
   run warns of each size once, whichever of its parts comes to it first.
