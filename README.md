@@ -256,7 +256,7 @@ that it will pass.
   run the examples on this page.
 - That `--examples` spreads its arrangements evenly, and shows none twice.
 - That a later version keeps the arrangements' numbers. test/numbering.sh holds some of them fixed
-  for seven networks.
+  for eight networks.
 - That length is cheap, for blocks of ice Ih that are 8 to 12 cells long and wrap along both other
   axes. And that a slab or a rod of 4 to 7 cells costs about no more than one of 8.
 - That the pins which follow from yours are all found, so that a held cell is quick, and that a range

@@ -36,6 +36,10 @@ test "a network that can't be read is refused, with the reason" with scenarios {
       == refused("line 1: an oxygen can only bond to itself in another cell, so give a shift")
     expect run_command("-", input: "bond a b\u{a0}")
       == refused("line 1: there's a hidden character, U+00A0. Use plain spaces and newlines")
+    expect run_command("-", input: "bond a b\nbond b\u{a0}c\n")
+      == refused("line 2: there's a hidden character, U+00A0. Use plain spaces and newlines")
+    expect run_command("-", input: "bond w a\nbond w b\nbond c w\n\nbond w w 1 0 0\n")
+      == refused("line 5: w has more than four bonds")
 
     scenarios.write_file("binary", [u8(0xff)])
     expect run_command("binary") == refused("the network isn't UTF-8 text")
@@ -454,6 +458,7 @@ test "shifts are refused only if flux is asked for, and they're too large to add
     refusal = refused("the shifts are too large to add up to a flux")
     expect run_command("-", input: "{too_large}flux * * *") == refusal
     expect run_command("- --by-flux", input: too_large) == refusal
+    expect run_command("- --by-flux", input: "bond a b {most} 0 0\nbond b c -1 0 0\n") == refusal
   })
 }
 
@@ -896,5 +901,102 @@ test "a damaged network is counted or refused, and never crashes" (position: u16
     scenarios.write_file("damaged", input)
     output = run_command("damaged --defects 1")
     expect output.exit_code == if output.stdout.is_empty() { 2 } else { 0 }
+  })
+}
+
+// Two separate bonds, which have one arrangement for each number of defects from 0 to 3.
+const two_pairs = "bond a b\nbond c d\nallow a 1\nallow c 1\nallow d 0\n"
+
+test "the spread examples come first, and then each --show in turn, even if it was just shown"
+    with scenarios {
+  from_windows = "\u{feff}{two_pairs.replace("\n", "\r\n")}"
+  with_tool(() => {
+    expect run_command("- -d 3 -s 3 -e 2 -s 1", input: from_windows) == CommandResult {
+      stdout: """
+        Oxygens: 4 (4 on the surface)
+          may keep 1: a c
+          may keep 0 or 1: b
+          may keep 0: d
+        Bonds: 2 (0 wrapping, 0 pinned)
+
+        defects  arrangements
+              0             1
+              1             1
+              2             1
+              3             1
+          total             4
+
+        bond  near first  near second    bias
+        a--b           2            2  0.0000
+        c--d           2            2  0.0000
+
+        Arrangement 1: 0 defects
+            a->b c->d
+
+        Arrangement 4: 3 defects (a keeps 0, c keeps 0, d keeps 1)
+            a<-b c<-d
+
+        Arrangement 3: 2 defects (c keeps 0, d keeps 1)
+            a->b c<-d
+
+        Arrangement 1: 0 defects
+            a->b c->d
+
+        """,
+    }
+  })
+}
+
+test "a range that skips one arrangement starts at number 2" with scenarios {
+  with_tool(() => {
+    expect run_command("- --defects 1..2", input: two_pairs) == CommandResult {
+      stdout: """
+        Oxygens: 4 (4 on the surface)
+          may keep 1: a c
+          may keep 0 or 1: b
+          may keep 0: d
+        Bonds: 2 (0 wrapping, 0 pinned)
+
+        defects  arrangements
+              1             1
+              2             1
+          total             2
+
+        bond  near first  near second    bias
+        a--b           1            1  0.0000
+        c--d           1            1  0.0000
+
+        Arrangement 2: 1 defect (a keeps 0)
+            a<-b c->d
+
+        Arrangement 3: 2 defects (c keeps 0, d keeps 1)
+            a->b c<-d
+
+        """,
+    }
+
+    expect run_command("- --defects 1..2 --show 1", input: two_pairs)
+      == refused("arrangement 1 isn't counted, since --defects 1..2 counts numbers 2 to 3")
+  })
+}
+
+test "two held molecules that share a bond leave its hydrogen nowhere to go" with scenarios {
+  bonds = "bond v w\nbond v v1\nbond v v2\nbond v v3\nbond w w1\nbond w w2\nbond w w3\n"
+  pins = "pin v v1\npin v v2\npin w w1\npin w w2\n"
+  with_tool(() => {
+    expect run_command("-", input: "{bonds}{pins}") == CommandResult {
+      stdout: """
+        Oxygens: 8 (6 on the surface)
+          may keep 0 or 1: v1 v2 v3 w1 w2 w3
+        Bonds: 7 (0 wrapping, 4 pinned)
+
+        defects  arrangements
+              0             0
+          total             0
+
+        No arrangement fits these pins and allowances.
+
+        """,
+    }
   })
 }

@@ -51,6 +51,10 @@ tube() {
 
   echo '# Ice Ih, 48 molecules, with a flux line'
   { cat "$examples/ice-ih-48.txt"; echo 'flux 0 0 0'; } | examples_of --show 123456789
+
+  echo '# Ice Ih, 80 molecules in another listing, and the checksum for its whole report'
+  examples_of --show 1234567890123456 < "$here/relisted-80.txt"
+  cksum < report
 } > shown
 
 diff "$here/numbering.txt" shown

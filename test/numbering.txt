@@ -121,3 +121,26 @@ Arrangement 123456789: 0 defects, flux 0 0 0
     O33<-O45 O7<-O46[0,0,-1] O10<-O46[0,0,-1] O12->O46[1,0,-1] O34->O46 O8<-O47[0,0,-1]
     O10->O47[0,0,-1] O11<-O47[0,0,-1] O35->O47 O9->O48[0,0,-1] O11->O48[0,0,-1] O12<-O48[0,0,-1]
     O36<-O48
+# Ice Ih, 80 molecules in another listing, and the checksum for its whole report
+Arrangement 1234567890123456: 0 defects
+    O1->O11 O2->O12 O3->O13 O4->O14 O5->O15 O6->O16 O7->O17 O8<-O18 O9<-O19 O10<-O20 O11<-O21
+    O12->O21 O16->O21[0,1,0] O12->O22 O13<-O22 O17<-O22[0,1,0] O13->O23 O14<-O23 O18->O23[0,1,0]
+    O14->O24 O15->O24 O19<-O24[0,1,0] O11->O25[-1,0,0] O15->O25 O20<-O25[0,1,0] O11->O26 O16<-O26
+    O20->O26[1,0,0] O12<-O27 O16->O27 O17->O27 O13->O28 O17->O28 O18<-O28 O14->O29 O18<-O29 O19<-O29
+    O15<-O30 O19->O30 O20<-O30 O21->O31 O22<-O32 O23->O33 O24->O34 O25->O35 O26->O36 O27->O37
+    O28->O38 O29<-O39 O30<-O40 O31->O41 O35->O41[1,0,0] O36<-O41 O31->O42 O32<-O42 O37->O42 O32->O43
+    O33->O43 O38<-O43 O33->O44 O34->O44 O39<-O44 O34<-O45 O35<-O45 O40->O45 O31<-O46[0,-1,0]
+    O36->O46 O37<-O46 O32<-O47[0,-1,0] O37->O47 O38->O47 O33<-O48[0,-1,0] O38->O48 O39<-O48
+    O34->O49[0,-1,0] O39->O49 O40<-O49 O35->O50[0,-1,0] O36->O50[-1,0,0] O40<-O50 O41->O51 O42->O52
+    O43->O53 O44->O54 O45<-O55 O46<-O56 O47->O57 O48<-O58 O49->O59 O50->O60 O51<-O61 O52->O61
+    O56->O61[0,1,0] O52->O62 O53<-O62 O57->O62[0,1,0] O53->O63 O54->O63 O58<-O63[0,1,0] O54->O64
+    O55->O64 O59<-O64[0,1,0] O51->O65[-1,0,0] O55<-O65 O60->O65[0,1,0] O51->O66 O56<-O66
+    O60->O66[1,0,0] O52<-O67 O56<-O67 O57->O67 O53->O68 O57<-O68 O58->O68 O54<-O69 O58<-O69 O59->O69
+    O55<-O70 O59->O70 O60<-O70 O1<-O71[0,0,-1] O2->O71[0,0,-1] O6<-O71[0,1,-1] O61->O71
+    O2<-O72[0,0,-1] O3->O72[0,0,-1] O7<-O72[0,1,-1] O62->O72 O3<-O73[0,0,-1] O4<-O73[0,0,-1]
+    O8->O73[0,1,-1] O63->O73 O4<-O74[0,0,-1] O5<-O74[0,0,-1] O9->O74[0,1,-1] O64->O74
+    O1<-O75[-1,0,-1] O5<-O75[0,0,-1] O10->O75[0,1,-1] O65->O75 O1->O76[0,0,-1] O6<-O76[0,0,-1]
+    O10<-O76[1,0,-1] O66->O76 O2<-O77[0,0,-1] O6->O77[0,0,-1] O7->O77[0,0,-1] O67<-O77
+    O3<-O78[0,0,-1] O7<-O78[0,0,-1] O8->O78[0,0,-1] O68->O78 O4->O79[0,0,-1] O8<-O79[0,0,-1]
+    O9->O79[0,0,-1] O69<-O79 O5->O80[0,0,-1] O9<-O80[0,0,-1] O10->O80[0,0,-1] O70<-O80
+1685554369 11566
