@@ -2,9 +2,10 @@
 import big { Nat }
 import ./arrangement { Arrangement, is_arrangement }
 import ./defect_range { DefectRange }
-import ./diagram { Diagram, Tally, ignore_need, paths_from }
+import ./diagram { Diagram, Tally, paths_from }
 import ./exact { is_exact }
 import ./flux_table { Row }
+import ./memory { Need, ignore_need, no_limit }
 import ./network { End, Network }
 import ./order { Order }
 import ./ordering
@@ -51,19 +52,18 @@ pub fn is_out_of_reach(network: Network, defect_allowance: DefectRange) -> Bool 
 pub data Lookups { count: Int = 0, spare_bytes: Int = 3_000_000_000 }
 
 // Counts the arrangements that keep the defect allowance. `lookups` changes no answer.
-// `on_layer` follows the progress of each sweep, as in `sweep.build`.
 pub fn Census.new(
   take network: Network,
   defect_allowance: DefectRange,
   lookups: Lookups = Lookups {},
-  on_layer: fn(Size, Size) = sweep.ignore_layer,
+  on_need: fn(Need) = ignore_need,
 ) -> Census {
   claim result.network == old network and result.defect_allowance == defect_allowance
   claim result.order == ordering.for_numbering(old network)
 
   order = ordering.for_numbering(network)
   cheapest = ordering.for_sweep(network, order, most_defects(network, defect_allowance))
-  Census.in_either_order(network, defect_allowance, order, cheapest, lookups, on_layer)
+  Census.in_either_order(network, defect_allowance, order, cheapest, lookups, on_need)
 }
 
 // Where the two orders cost much the same, one sweep in the numbering's serves for the lookups too.
@@ -74,7 +74,7 @@ fn Census.in_either_order(
   take order: Order,
   take cheapest: Order,
   lookups: Lookups,
-  on_layer: fn(Size, Size),
+  on_need: fn(Need),
 ) -> Census {
   claim result.network == old network and result.defect_allowance == defect_allowance
   claim result.order == old order
@@ -83,23 +83,19 @@ fn Census.in_either_order(
   if ordering.numbering_pays(network, order, cheapest, max_defects, lookups.count)
       and not ordering.is_far_cheaper(network, order, cheapest, max_defects) {
     var probe = Probe(network, cheapest, max_defects)
-    numbered = Census.within_memory(network, defect_allowance, order, lookups, on_layer, bytes => {
+    numbered = Census.within_memory(network, defect_allowance, order, lookups, on_need, bytes => {
       probe.reaches(bytes)
     })
 
     if take numbered is some(census) { return census }
   }
 
-  Census.with_orders(network, defect_allowance, order, cheapest, on_layer)
+  Census.with_orders(network, defect_allowance, order, cheapest, on_need)
 }
 
 // Returns a census that gives the same answers. If that pays and fits in memory, it has been swept
 // again in the numbering's order, which makes the lookups quick.
-pub fn Census.ready_for(
-  take self,
-  lookups: Lookups,
-  on_layer: fn(Size, Size) = sweep.ignore_layer,
-) -> Census {
+pub fn Census.ready_for(take self, lookups: Lookups, on_need: fn(Need) = ignore_need) -> Census {
   claim result.network == old @network and result.defect_allowance == old @defect_allowance
   claim result.order == old @order
 
@@ -111,9 +107,9 @@ pub fn Census.ready_for(
   // The diagram is dropped to make room. Building it again costs less than the slow lookups.
   counts_bytes = @diagram.bytes
   (network, defect_allowance, order, cheapest) = @without_diagram()
-  Census.within_memory(network, defect_allowance, order, lookups, on_layer, bytes => {
+  Census.within_memory(network, defect_allowance, order, lookups, on_need, bytes => {
     counts_bytes >= bytes
-  }) else Census.with_orders(network, defect_allowance, order, cheapest, sweep.ignore_layer)
+  }) else Census.with_orders(network, defect_allowance, order, cheapest)
 }
 
 fn Census.without_diagram(take self) -> (Network, DefectRange, Order, Order) {
@@ -130,7 +126,7 @@ fn Census.within_memory(
   defect_allowance: DefectRange,
   order: Order,
   lookups: Lookups,
-  on_layer: fn(Size, Size),
+  on_need: fn(Need),
   counts_need: fn(Int) -> Bool,
 ) -> Census? {
   claim if result is some(census) {
@@ -139,7 +135,7 @@ fn Census.within_memory(
       and census.order == order
   }
 
-  Census.with_orders(network, defect_allowance, order, order, on_layer, bytes => {
+  Census.with_orders(network, defect_allowance, order, order, on_need, bytes => {
     if bytes > lookups.spare_bytes and not counts_need(bytes.ceil_div(4)) { fail TooLarge {} }
   }) catch _ {
     none
@@ -151,8 +147,8 @@ fn Census.with_orders<E>(
   defect_allowance: DefectRange,
   take order: Order,
   take sweep_order: Order,
-  on_layer: fn(Size, Size),
-  on_need: fn(Int) fails E = ignore_need,
+  on_need: fn(Need) = ignore_need,
+  check_limit: fn(Int) fails E = no_limit,
 ) -> Census {
   claim if succeeds {
     result.network == old network
@@ -161,7 +157,7 @@ fn Census.with_orders<E>(
   }
 
   max_defects = most_defects(network, defect_allowance)
-  diagram = sweep.build(network, sweep_order, max_defects, on_layer, on_need)
+  diagram = sweep.build(network, sweep_order, max_defects, on_need, check_limit)
   Census { network, defect_allowance, order, sweep_order, diagram }
 }
 
@@ -187,8 +183,8 @@ pub fn Census.totals_by_defects(self) -> List<Nat> {
 }
 
 // The number of arrangements for each combination of defects and flux that some have. This takes a
-// sweep of its own, which `on_layer` follows. Its need includes the diagram that's held meanwhile.
-pub fn Census.totals_by_flux(self, on_layer: fn(Size, Size) = sweep.ignore_layer) -> List<Row> {
+// sweep of its own, whose need includes the diagram that's held meanwhile.
+pub fn Census.totals_by_flux(self, on_need: fn(Need) = ignore_need) -> List<Row> {
   claim flux_table.are_sorted(result)
   claim every row in result {
     @defect_allowance.fewest <= row.defects <= @max_defects() and row.is_right(@network)
@@ -204,7 +200,7 @@ pub fn Census.totals_by_flux(self, on_layer: fn(Size, Size) = sweep.ignore_layer
     @sweep_order,
     @first_root(),
     most_defects(@network, @defect_allowance),
-    (decided, bytes) => { on_layer(decided, @diagram.bytes + bytes) },
+    need => on_need(need.plus(@diagram.bytes)),
   )
 }
 
@@ -289,9 +285,8 @@ pub fn Census.has_number(self, number: Nat) -> Bool {
   number.compare(skipped) > 0 and number.compare(skipped.add(@total())) <= 0
 }
 
-// Returns the two directional counts of each bond, in the network's order. As it goes, it tells
-// `on_need` the least bytes that the run holds.
-pub fn Census.tallies(self, on_need: fn(Int) = ignore_need) -> List<Tally> {
+// Returns the two directional counts of each bond, in the network's order.
+pub fn Census.tallies(self, on_need: fn(Need) = ignore_need) -> List<Tally> {
   claim result.size == @network.bonds.size
   claim every tally in result { tally.first.value() + tally.second.value() == @size() }
   claim every position, tally in result {
@@ -345,7 +340,7 @@ fn Census.find_in_diagram(self, rank: Nat) -> Arrangement? {
   Arrangement { ends, defect_count: route.root }
 }
 
-fn Census.find_by_pinning(self, rank: Nat, on_need: fn(Int)) -> Arrangement? {
+fn Census.find_by_pinning(self, rank: Nat, on_need: fn(Need)) -> Arrangement? {
   claim @has_rank(result, rank.value())
 
   var left = copy rank
@@ -385,9 +380,8 @@ pub spec fn Census.is_found_by(self, answer: Arrangement?, number: Nat) -> Bool 
 }
 
 // Returns the arrangement with this number, or none if no counted one has it. They're numbered from
-// 1, counted or not, and those with fewer defects come first. A slow lookup tells `on_need` the
-// least bytes that the run will hold.
-pub fn Census.arrangement(self, number: Nat, on_need: fn(Int) = ignore_need) -> Arrangement? {
+// 1, counted or not, and those with fewer defects come first. Only a slow lookup tells of a need.
+pub fn Census.arrangement(self, number: Nat, on_need: fn(Need) = ignore_need) -> Arrangement? {
   claim @is_found_by(result, number)
 
   if not @has_number(number) { return none }

@@ -115,8 +115,8 @@ test "the totals by flux are the model's" (seed: u64, most: Defects) {
 test "the sweep for the totals by flux tells of the diagram's memory too" {
   census = census_of(shapes.torus(4))
   var layers = 0
-  _ = census.totals_by_flux((_, bytes) => {
-    expect bytes > census.diagram.bytes
+  _ = census.totals_by_flux(need => {
+    expect need.bytes > census.diagram.bytes
     layers += 1
   })
 
@@ -126,10 +126,10 @@ test "the sweep for the totals by flux tells of the diagram's memory too" {
 test "the bonds' counts and a slow lookup tell of their memory, and of the diagram's too" {
   usual = census_of(shapes.torus(4))
   backward = Order(usual.order.positions.reversed())
-  census = Census.with_orders(usual.network, up_to(0), usual.order, backward, sweep.ignore_layer)
+  census = Census.with_orders(usual.network, up_to(0), usual.order, backward)
   var by_tallies = List<Int>(), by_lookup = List<Int>()
-  _ = census.tallies(bytes => by_tallies.push(bytes))
-  _ = census.arrangement(census.total(), bytes => by_lookup.push(bytes))
+  _ = census.tallies(need => by_tallies.push(need.bytes))
+  _ = census.arrangement(census.total(), need => by_lookup.push(need.bytes))
   expect by_tallies.size == 32 and not by_lookup.is_empty()
   expect (by_tallies + by_lookup).all(bytes => bytes > census.diagram.bytes)
 }
@@ -248,8 +248,7 @@ test "the order of the sweep changes no count and no number" (seed: u64, most: D
   usual = Census(sample, defect_allowance)
   var positions = copy usual.order.positions, rng = random.new(seed)
   rng.shuffle(edit positions)
-  other =
-    Census.with_orders(sample, defect_allowance, usual.order, Order(positions), sweep.ignore_layer)
+  other = Census.with_orders(sample, defect_allowance, usual.order, Order(positions))
 
   expect other.totals_by_defects() == usual.totals_by_defects()
   expect other.tallies() == usual.tallies()
@@ -262,16 +261,16 @@ test "a long cell of ice Ih is counted without its layers growing with its lengt
   cell = network_file.parse(shapes.ice_ih([8, 1, 2]))
   lookups = Lookups { count: each(0, 1_000_000_000_000) }
   var before = 0
-  _ = Census(cell, up_to(0), lookups, (decided, bytes) => {
-    expect bytes - (if decided == 1 { 0 } else { before }) < 24 * 200_000
-    before = bytes
+  _ = Census(cell, up_to(0), lookups, need => {
+    expect need.bytes - (if need.decided == 1 { 0 } else { before }) < 24 * 200_000
+    before = need.bytes
   })
 }
 
 // The most memory that a sweep in this order says it may take.
-fn need_of(sample: Network, order: Order, defect_allowance: DefectRange) -> Int {
+fn peak_of(sample: Network, order: Order, defect_allowance: DefectRange) -> Int {
   var most = 0
-  _ = Census.with_orders(sample, defect_allowance, order, order, sweep.ignore_layer, bytes => {
+  _ = Census.with_orders(sample, defect_allowance, order, order, ignore_need, bytes => {
     most = max(most, bytes)
   })
 
@@ -311,19 +310,19 @@ test "lookups are made quick just if that fits their memory, and no answer chang
   rng.shuffle(edit positions[..rng.between(16, 32)])
   order = Order(positions)
 
-  alone = Census.with_orders(sample, defects, order, cheapest, sweep.ignore_layer)
-  need = need_of(sample, order, defects)
-  lookups = Lookups { count: 1_000_000_000_000, spare_bytes: need * spare / 100 }
+  alone = Census.with_orders(sample, defects, order, cheapest)
+  most = peak_of(sample, order, defects)
+  lookups = Lookups { count: 1_000_000_000_000, spare_bytes: most * spare / 100 }
   limit = max(lookups.spare_bytes, 4 * alone.diagram.bytes)
 
   // No sweep on the way goes past the limit either.
-  counted = Census.in_either_order(sample, defects, order, cheapest, lookups, (_, bytes) => {
-    expect bytes <= limit
+  counted = Census.in_either_order(sample, defects, order, cheapest, lookups, need => {
+    expect need.bytes <= limit
   })
 
   ready = counted.ready_for(lookups)
   expect counted.diagram.bytes <= limit and ready.diagram.bytes <= limit
-  expect ready.has_slow_lookups() == (need > limit)
+  expect ready.has_slow_lookups() == (most > limit)
   expect counted.tallies() == alone.tallies()
   expect ready.arrangement(alone.total()) == alone.arrangement(alone.total())
 }

@@ -8,6 +8,7 @@ part numbering, tally, tally_lemmas
 
 import big { Nat }
 import ./count { Count }
+import ./memory { Need, ignore_need, no_limit }
 import ./network { End }
 
 // Where a node's two arcs lead in the next layer. A position that's past the end of that layer,
@@ -74,11 +75,12 @@ fn count_layer(layers: [Layer], depth: Size, next: [Count]) -> List<Count> {
   layers[depth].map(node => count_at(next, node.first).plus(count_at(next, node.second)))
 }
 
-pub fn ignore_need(_bytes: Int) {}
-
-// As it counts each layer, it tells `on_need` how many bytes it's known to need. That can fail, to
-// stop it.
-pub fn Diagram.new<E>(take layers: List<Layer>, on_need: fn(Int) fails E = ignore_need) -> Diagram {
+// Counts the paths from each node. It checks the limit, and tells of its need, after each layer.
+pub fn Diagram.new<E>(
+  take layers: List<Layer>,
+  on_need: fn(Need) = ignore_need,
+  check_limit: fn(Int) fails E = no_limit,
+) -> Diagram {
   claim if succeeds { result.layers == old layers }
 
   var bytes = layers.sum(layer => layer.size) * node_bytes
@@ -87,7 +89,8 @@ pub fn Diagram.new<E>(take layers: List<Layer>, on_need: fn(Int) fails E = ignor
   for depth in reverse 0..layers.size {
     onward[depth] = count_layer(layers, depth, onward[depth + 1])
     bytes += onward[depth].sum(count => count.heap_bytes())
-    on_need(bytes)
+    check_limit(bytes)
+    on_need(Need { bytes })
   }
 
   Diagram { layers, onward, bytes }

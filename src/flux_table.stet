@@ -1,8 +1,9 @@
 // Counts a network's arrangements by their defects and their flux.
 import ./count { Count }
-import ./diagram { Layer, arc_bytes, ignore_need }
+import ./diagram { Layer, arc_bytes }
 import ./exact { has_candidates }
 import ./flux { Flux, FluxRule, Net, any_flux }
+import ./memory { Need }
 import ./network { Network, Shift }
 import ./order { Order }
 import ./placings { count_with_defects, count_with_flux }
@@ -53,7 +54,7 @@ pub fn rows(
   order: Order,
   min_defects: Size,
   max_defects: Size,
-  on_layer: fn(Size, Size),
+  on_need: fn(Need),
 ) -> List<Row> {
   claim are_sorted(result)
   claim every row in result {
@@ -65,9 +66,9 @@ pub fn rows(
       and are_complete(result, network, defects)
   }
 
-  layers = sweep.lay_out(network, order, max_defects, arc_bytes, on_layer, ignore_need)
+  layers = sweep.lay_out(network, order, max_defects, arc_bytes, on_need)
   shifts = order.shifts(network)
-  spreads = spread.of_roots(layers, shifts, on_layer)
+  spreads = spread.of_roots(layers, shifts, on_need)
   var found = List<Row>()
   for defects in min_defects..spreads.size {
     invariant are_sorted(found)

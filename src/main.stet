@@ -7,7 +7,7 @@ import ./census { Census, Lookups, is_out_of_reach }
 import ./defect_range { DefectRange }
 import ./examples
 import ./flux
-import ./memory_watch { MemoryWatch }
+import ./memory { MemoryWatch, Need }
 import ./network { Network }
 import ./network_file
 import ./report
@@ -58,11 +58,8 @@ fn print_totals(network: Network, defect_allowance: DefectRange, by_defects: [Na
   if total.is_zero() { print_part(report.nothing_fits(network)) }
 }
 
-fn print_example(census: Census, number: Nat, shows_flux: Bool, edit watch: MemoryWatch) {
-  bond_count = census.network.bonds.size
-  print_part(report.example(census, number, shows_flux, bytes => {
-    warn_of_memory(edit watch, bond_count, bond_count, bytes)
-  }))
+fn print_example(census: Census, number: Nat, shows_flux: Bool, on_need: fn(Need)) {
+  print_part(report.example(census, number, shows_flux, on_need))
 
   // A quick example takes less time than a flush, and the next ones soon fill the buffer.
   if census.has_slow_lookups() { _ = Stdout.flush() }
@@ -91,17 +88,9 @@ fn why_not_shown(census: Census, number: Nat) -> Text {
   why_not_counted(number, census.defect_allowance, counted)
 }
 
-fn warn_of_memory(edit watch: MemoryWatch, bond_count: Size, decided: Size, bytes: Size) {
-  if watch.check(bytes) is some(gigabytes) {
-    Log.line("ice: the first {decided} of {bond_count} bonds need over {gigabytes} GB of memory")
-  }
-}
-
-fn run(options: Options) {
-  shown = options.show.map(text => parse_number(text))
+fn answer(take network: Network, options: Options, shown: [Nat], on_need: fn(Need)) {
   wanted = options.examples else if shown.is_empty() { default_examples } else { 0 }
   lookups = Lookups { count: wanted + shown.size }
-  network = read_network(options.network)
   uses_flux = options.by_flux or network.flux is not none
   if uses_flux and not flux.can_add_shifts(network) {
     fail Refusal { message: "the shifts are too large to add up to a flux" }
@@ -116,14 +105,9 @@ fn run(options: Options) {
     return
   }
 
-  bond_count = network.bonds.size
-  var watch = MemoryWatch {}
-
   // The flux table takes the census's order, so the examples mustn't make that a wider one yet.
   early_lookups = if options.by_flux { Lookups {} } else { lookups }
-  var census = Census(network, options.defects, early_lookups, (decided, bytes) => {
-    warn_of_memory(edit watch, bond_count, decided, bytes)
-  })
+  var census = Census(network, options.defects, early_lookups, on_need)
 
   if shown.first_where(number => not census.has_number(number)) is some(number) {
     fail Refusal { message: why_not_shown(census, number) }
@@ -136,31 +120,31 @@ fn run(options: Options) {
   if options.by_flux {
     // The table takes much longer than the totals.
     _ = Stdout.flush()
-    rows = census.totals_by_flux((decided, bytes) => {
-      warn_of_memory(edit watch, bond_count, decided, bytes)
-    })
-
-    warn_of_memory(edit watch, bond_count, bond_count, rows.size * report.flux_row_bytes)
-    print_part(report.totals_by_flux(rows))
+    print_part(report.totals_by_flux(census.totals_by_flux(on_need), on_need))
   }
 
-  print_part(report.bonds(census, bytes => {
-    warn_of_memory(edit watch, bond_count, bond_count, bytes)
-  }))
+  print_part(report.bonds(census, on_need))
 
   // The examples can take much longer than the counts, which shouldn't wait for them in a pipe.
   _ = Stdout.flush()
-  census = census.ready_for(lookups, (decided, bytes) => {
-    warn_of_memory(edit watch, bond_count, decided, bytes)
-  })
+  census = census.ready_for(lookups, on_need)
 
   size = examples.count(wanted, total)
   for index in 0..size {
     number = examples.number(index, size, total, census.skipped())
-    print_example(census, number, uses_flux, edit watch)
+    print_example(census, number, uses_flux, on_need)
   }
 
-  for number in shown { print_example(census, number, uses_flux, edit watch) }
+  for number in shown { print_example(census, number, uses_flux, on_need) }
+}
+
+fn run(options: Options) {
+  shown = options.show.map(text => parse_number(text))
+  network = read_network(options.network)
+  var watch = MemoryWatch { bond_count: network.bonds.size }
+  answer(network, options, shown, need => {
+    if watch.warning(need) is some(warning) { Log.line("ice: {warning}") }
+  })
 }
 
 fn main() -> u8 {

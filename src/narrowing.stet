@@ -7,6 +7,7 @@ part narrowing_lemmas
 
 import ./diagram { Layer, Node, arc_bytes, dead_end, node_after, node_bytes }
 import ./flux { Flux, FluxRule, Net, net_after }
+import ./memory { Need }
 import ./network { End, Shift }
 import ./region { Region, around, is_in }
 
@@ -81,14 +82,20 @@ fn arc_to(goal: Goal?, edit numbered: Map<Goal, ()>) -> u32 {
 // One layer's goals can be most of a run's memory, so they're told of as it's narrowed.
 const goals_between_reports = 1 << 18
 
-// Returns a node for each goal, and the goals that they lead to. `on_goals` gets how many of those
-// there are so far.
+// A layer's next goals are held twice, as they're copied out of their Map.
+fn goals_need(count: Size, decided: Size) -> Need {
+  Need { bytes: 2 * count * goal_bytes, decided }
+}
+
+// Returns a node for each goal, and the goals that they lead to. The need that it tells of is just
+// that of those goals, so far.
 fn narrow_layer(
   layer: [Node],
   shift: Shift,
   next: [Region?],
   goals: [Goal],
-  on_goals: fn(Size),
+  decided: Size,
+  on_need: fn(Need),
 ) -> (Layer, List<Goal>) {
   claim result.0.size == goals.size and are_arcs(result.0, goals, result.1, layer, shift, next)
   claim are_within(result.1, next)
@@ -103,10 +110,10 @@ fn narrow_layer(
     first = arc_to(goal.after(layer, shift, :first, next), edit numbered)
     second = arc_to(goal.after(layer, shift, :second, next), edit numbered)
     narrowed.push(Node { first, second })
-    if (number + 1) % goals_between_reports == 0 { on_goals(numbered.size) }
+    if (number + 1) % goals_between_reports == 0 { on_need(goals_need(numbered.size, decided)) }
   }
 
-  on_goals(numbered.size)
+  on_need(goals_need(numbered.size, decided))
   (narrowed, numbered.keys())
 }
 
@@ -133,13 +140,13 @@ pub spec fn narrows(narrowed: [Layer], layers: [Layer], shifts: [Shift], rule: F
 }
 
 // Returns layers with the same roots, and just the paths whose flux the rule accepts. `shifts` has
-// that of each layer's bond. The callbacks are as in `sweep.build`.
+// that of each layer's bond.
 pub fn narrow<E>(
   take layers: List<Layer>,
   shifts: [Shift],
   rule: FluxRule,
-  on_layer: fn(Size, Size),
-  on_need: fn(Int) fails E,
+  on_need: fn(Need),
+  check_limit: fn(Int) fails E,
 ) -> List<Layer> {
   proved require shifts.size == layers.size > 0
   claim if succeeds { narrows(result, old layers, shifts, rule) }
@@ -172,14 +179,13 @@ pub fn narrow<E>(
     // A goal leads to two at most, and a Map can take three times their size as it grows.
     nodes += goals.size
     tables = (1 + 2 * 3) * goal_bytes * goals.size
-    on_need(max(old_nodes * old_node_bytes + nodes * arc_bytes + tables, nodes * node_bytes))
+    check_limit(max(old_nodes * old_node_bytes + nodes * arc_bytes + tables, nodes * node_bytes))
 
     // Each old layer is freed once it's narrowed, and so is its reach.
     next = replace(edit reaches[depth + 1], [])
-    (new_layer, next_goals) = narrow_layer(layer, shifts[depth], next, goals, reached => {
-      // The next goals are held twice, as they're copied out of their Map.
-      held = old_nodes * old_node_bytes + (goals.size + 2 * reached) * goal_bytes
-      on_layer(depth + 1, max(nodes * arc_bytes + held, nodes * node_bytes))
+    held = old_nodes * old_node_bytes + nodes * arc_bytes + goals.size * goal_bytes
+    (new_layer, next_goals) = narrow_layer(layer, shifts[depth], next, goals, depth + 1, need => {
+      on_need(Need { ..need, bytes: max(held + need.bytes, nodes * node_bytes) })
     })
 
     prove every path: Path {

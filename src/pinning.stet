@@ -7,6 +7,7 @@ import big { Nat }
 import ./arrangement { is_arrangement }
 import ./diagram { Diagram, Layer, arc_bytes, node_after, paths_choosing, paths_from }
 import ./exact { Placing, count_going_before, count_going_by, goes_by, is_exact }
+import ./memory { Need }
 import ./narrowing { Path }
 import ./network { End, Network }
 import ./order { Order }
@@ -33,8 +34,8 @@ spec fn has_pins(
 }
 
 // Of the arrangements with this many defects, returns the one that has `rank` others before it in
-// `order`. `whole` is the network's diagram, in `sweep_order`. `on_need` gets the bytes of
-// that and of each diagram that's cut from it.
+// `order`. `whole` is the network's diagram, in `sweep_order`. The need that it tells of includes
+// that, as well as the diagrams that are cut from it.
 pub fn find(
   network: Network,
   order: Order,
@@ -42,7 +43,7 @@ pub fn find(
   sweep_order: Order,
   defects: Size,
   take rank: Nat,
-  on_need: fn(Int),
+  on_need: fn(Need),
 ) -> List<End> {
   proved require order.positions.size == network.bonds.size
   proved require has_root(whole.layers, network, sweep_order, defects)
@@ -87,11 +88,12 @@ pub fn find(
     spec pinned = pinned.with_pin(position, end)
     start.push(end)
 
-    on_need(whole.bytes + (rest?.bytes else 0) + layers.sum(layer => layer.size) * arc_bytes)
+    held = whole.bytes + (rest?.bytes else 0)
+    on_need(Need { bytes: held + layers.sum(layer => layer.size) * arc_bytes })
 
     // The last diagram is dropped before the next gets its counts.
     rest = none
-    rest = Diagram(layers, bytes => on_need(whole.bytes + bytes))
+    rest = Diagram(layers, need => on_need(need.plus(whole.bytes)))
   }
 
   ends = order.depths.map(depth => start[depth])

@@ -4,9 +4,10 @@ import unicode
 import ./arrangement
 import ./bias
 import ./census { Census }
-import ./diagram { Tally, ignore_need }
+import ./diagram { Tally }
 import ./flux { Flux, FluxRule, Span }
 import ./flux_table { Row }
+import ./memory { Need, ignore_need }
 import ./network { Bond, End, Link, Network }
 
 const line_width = 100
@@ -80,9 +81,10 @@ pub fn totals(fewest: Size, by_defects: [Nat], total: Nat) -> Text {
 }
 
 // About the least that a row of the flux table takes, while the table is laid out.
-pub const flux_row_bytes = 330
+const flux_row_bytes = 330
 
-pub fn totals_by_flux(counts: [Row]) -> Text {
+pub fn totals_by_flux(counts: [Row], on_need: fn(Need)) -> Text {
+  on_need(Need { bytes: counts.size * flux_row_bytes })
   var rows: List<List<Text>> = [["defects", "flux x", "flux y", "flux z", "arrangements"]]
   for row in counts {
     Flux { x, y, z } = row.flux
@@ -121,8 +123,7 @@ fn verdict(network: Network, bond: Bond, tally: Tally) -> Text {
   "{cause} {network.bond_text(bond, arrow(end))}"
 }
 
-// `on_need` is as in `Census.tallies`.
-pub fn bonds(census: Census, on_need: fn(Int) = ignore_need) -> Text {
+pub fn bonds(census: Census, on_need: fn(Need) = ignore_need) -> Text {
   var rows: List<List<Text>> = [["bond", "near first", "near second", "bias"]]
   for position, tally in census.tallies(on_need) {
     bond = census.network.bonds[position]
@@ -138,13 +139,12 @@ pub fn bonds(census: Census, on_need: fn(Int) = ignore_need) -> Text {
   unicode.format_table(rows, [:left, :right, :right, :right])
 }
 
-// Shows the arrangement with this number, which has to be that of a counted one. `on_need` is as in
-// `Census.arrangement`.
+// Shows the arrangement with this number, which has to be that of a counted one.
 pub fn example(
   census: Census,
   number: Nat,
   shows_flux: Bool = false,
-  on_need: fn(Int) = ignore_need,
+  on_need: fn(Need) = ignore_need,
 ) -> Text {
   found = census.arrangement(number, on_need) else panic("a counted arrangement has the number")
   network = census.network

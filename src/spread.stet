@@ -3,6 +3,7 @@
 import ./count { Count }
 import ./diagram { Layer, Node, arc_bytes }
 import ./flux { Flux, FluxRule, Net }
+import ./memory { Need }
 import ./network { End, Shift }
 
 // How many of a node's paths to the finish have this flux.
@@ -147,17 +148,18 @@ fn spread_at(spreads: [Spread], at: u32) -> [Share] {
 const bytes_between_reports = 50_000_000
 
 // Works out a layer's spreads from those of the layer after it, and returns them with the bytes
-// that they take. `on_bytes` gets that number as it grows.
+// that they take. The need that it tells of is just those bytes, so far.
 fn spread_layer(
   layers: [Layer],
   shifts: [Shift],
   depth: Size,
   next: [Spread],
-  on_bytes: fn(Int),
+  on_need: fn(Need),
 ) -> (List<Spread>, Int) {
   proved require depth < layers.size and are_spreads(next, layers, shifts, depth + 1)
   claim are_spreads(result.0, layers, shifts, depth)
 
+  decided = layers.size - depth
   var spreads = List<Spread>(), bytes = 0, reported = 0
   spreads.reserve(layers[depth].size)
   for done, node in layers[depth] {
@@ -171,20 +173,19 @@ fn spread_layer(
     bytes += spread_bytes + (firsts.size + seconds.size) * share_bytes
     bytes += merged.sum(share => share.count.heap_bytes())
     if bytes - reported >= bytes_between_reports {
-      on_bytes(bytes)
+      on_need(Need { bytes, decided })
       reported = bytes
     }
 
     spreads.push(merged)
   }
 
-  on_bytes(bytes)
+  on_need(Need { bytes, decided })
   (spreads, bytes)
 }
 
-// Returns the spread of each root. `shifts` has that of each layer's bond, and `on_layer` is as in
-// `sweep.build`.
-pub fn of_roots(layers: [Layer], shifts: [Shift], on_layer: fn(Size, Size)) -> List<Spread> {
+// Returns the spread of each root. `shifts` has that of each layer's bond.
+pub fn of_roots(layers: [Layer], shifts: [Shift], on_need: fn(Need)) -> List<Spread> {
   claim are_spreads(result, layers, shifts, 0)
 
   layer_bytes = layers.sum(layer => layer.size) * arc_bytes
@@ -192,8 +193,8 @@ pub fn of_roots(layers: [Layer], shifts: [Shift], on_layer: fn(Size, Size)) -> L
   for depth in reverse 0..layers.size {
     invariant are_spreads(spreads, layers, shifts, depth)
 
-    (spreads, held) = spread_layer(layers, shifts, depth, spreads, bytes => {
-      on_layer(layers.size - depth, layer_bytes + held + bytes)
+    (spreads, held) = spread_layer(layers, shifts, depth, spreads, need => {
+      on_need(need.plus(layer_bytes + held))
     })
   }
 

@@ -9,9 +9,10 @@
 part estimate, implied_pins, probe, sweep_model, touch_lemmas, plan_lemmas, build_lemmas
 
 import ./arrangement { defect_count, is_candidate, is_defect, keeps_pins, kept_by }
-import ./diagram { Diagram, Layer, Node, arc_bytes, dead_end, ignore_need, node_after, node_bytes }
+import ./diagram { Diagram, Layer, Node, arc_bytes, dead_end, node_after, node_bytes }
 import ./exact { Placing, has_candidates, is_exact }
 import ./flux { Axis, cells_along }
+import ./memory { Need, ignore_need, no_limit }
 import ./narrowing { old_node_bytes }
 import ./network { Bond, End, Network, UpToFour }
 import ./order { Order }
@@ -339,8 +340,6 @@ fn root_states(width: Size, max_defects: Size) -> States {
   states
 }
 
-pub fn ignore_layer(_decided: Size, _bytes: Size) {}
-
 // The layers that `build` would count if there were no flux line. Each of their nodes will come to
 // take `bytes_per_node`.
 pub fn lay_out<E>(
@@ -348,8 +347,8 @@ pub fn lay_out<E>(
   order: Order,
   max_defects: Size,
   bytes_per_node: Size,
-  on_layer: fn(Size, Size),
-  on_need: fn(Int) fails E,
+  on_need: fn(Need),
+  check_limit: fn(Int) fails E = no_limit,
 ) -> List<Layer> {
   require order.positions.size == network.bonds.size, network.bonds.size > 0
   claim if succeeds { has_candidates(result, network, order, max_defects) }
@@ -374,7 +373,7 @@ pub fn lay_out<E>(
     nodes += states.size
     capacity = 2 * states.size + 1
     tables = states.bytes() + most_bytes(state_width, capacity)
-    on_need(max(nodes * arc_bytes + tables, nodes * bytes_per_node))
+    check_limit(max(nodes * arc_bytes + tables, nodes * bytes_per_node))
     var next = States(state_width, capacity)
 
     // Only node 0 counts after the last layer, so a path that still lacks a defect is left out.
@@ -388,7 +387,7 @@ pub fn lay_out<E>(
 
     layers.push(layer)
     held = nodes * arc_bytes + states.bytes() + next.bytes()
-    on_layer(depth + 1, max(held, nodes * bytes_per_node))
+    on_need(Need { bytes: max(held, nodes * bytes_per_node), decided: depth + 1 })
     states = next
   }
 
@@ -415,31 +414,26 @@ fn first_sweep_node_bytes(network: Network) -> Size {
 }
 
 // Builds the diagram whose layers decide the bonds in this order. The paths from root d are the
-// arrangements with exactly d defects.
-// After each layer is laid out, and again once it's counted, `on_layer` gets the number of bonds
-// decided, and the least bytes that they need. Before each, `on_need` gets the bytes that it may
-// take to go on, and can fail to stop the sweep.
+// arrangements with exactly d defects. It checks the limit before it lays out each layer, and tells
+// of its need afterward. It does both again as each is counted.
 pub fn build<E>(
   network: Network,
   order: Order,
   max_defects: Size,
-  on_layer: fn(Size, Size) = ignore_layer,
-  on_need: fn(Int) fails E = ignore_need,
+  on_need: fn(Need) = ignore_need,
+  check_limit: fn(Int) fails E = no_limit,
 ) -> Diagram {
   require order.positions.size == network.bonds.size, network.bonds.size > 0
   claim if succeeds { is_exact(result.layers, network, order, max_defects) }
 
   bytes_per_node = first_sweep_node_bytes(network)
-  var layers = lay_out(network, order, max_defects, bytes_per_node, on_layer, on_need)
+  var layers = lay_out(network, order, max_defects, bytes_per_node, on_need, check_limit)
   if network.flux is some(rule) {
     spec wide = layers
     shifts = order.shifts(network)
-    layers = narrowing.narrow(layers, shifts, rule, on_layer, on_need)
+    layers = narrowing.narrow(layers, shifts, rule, on_need, check_limit)
     proof exact.narrowing_is_exact(wide, layers, network, order, max_defects, shifts, rule)
   }
 
-  Diagram(layers, bytes => {
-    on_need(bytes)
-    on_layer(network.bonds.size, bytes)
-  })
+  Diagram(layers, on_need, check_limit)
 }

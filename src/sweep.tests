@@ -47,13 +47,18 @@ test "more oxygens can be open than one word holds" {
 }
 
 test "the progress is reported as each layer is laid out, and as each is counted" {
-  var reports = List<(Int, Int)>()
+  var reports = List<Need>()
   ring = network_file.parse("bond a b\nbond b c\nbond c a\nallow a 1\nallow b 1\nallow c 1")
-  _ = build(ring, Order([0, 1, 2]), 0, (decided, bytes) => reports.push((decided, bytes)))
+  _ = build(ring, Order([0, 1, 2]), 0, need => reports.push(need))
 
   // In so small a sweep, the tables of states take more than the counts will.
-  laid_out: List<(Int, Int)> = [(1, 8 + 72), (2, 3 * 8 + 112), (3, 5 * 8 + 112)]
-  expect reports == laid_out + List.filled(3, (3, 5 * 24))
+  laid_out: List<Need> = [
+    Need { bytes: 8 + 72, decided: 1 },
+    Need { bytes: 3 * 8 + 112, decided: 2 },
+    Need { bytes: 5 * 8 + 112, decided: 3 },
+  ]
+
+  expect reports == laid_out + List.filled(3, Need { bytes: 5 * 24 })
 }
 
 // Deciding all the teeth first leaves most of the spine open at once.
@@ -85,7 +90,7 @@ test "a sweep tells of all the memory that its diagram takes" (seed: u64) {
     comb,
     teeth_first(comb),
     1,
-    (_, bytes) => told.push(bytes),
+    need => told.push(need.bytes),
     bytes => { most = max(most, bytes) },
   )
   expect most >= built.bytes and told.last() == built.bytes
@@ -103,7 +108,7 @@ test "a sweep can be stopped before it takes the memory" {
     comb,
     teeth_first(comb),
     1,
-    (_, bytes) => { taken = bytes },
+    need => { taken = need.bytes },
     bytes => {
       if bytes > 100_000 { fail TooLarge {} }
     },
@@ -143,9 +148,9 @@ test "with a flux line, both sweeps tell of their memory, and a probe reaches th
     torus,
     order,
     2,
-    (decided, bytes) => {
-      if decided == 1 { taken.push(0) }
-      taken[taken.size - 1] = bytes
+    need => {
+      if need.decided == 1 { taken.push(0) }
+      taken[taken.size - 1] = need.bytes
     },
     bytes => { most = max(most, bytes) },
   )
@@ -160,8 +165,8 @@ test "a layer that's split by very many fluxes is told of while it's being built
   chain = List.filled_by(20, at => "bond {at} {at + 1} {1 << (at % 10)} 0 0\n").join("")
   order = Order(List.filled_by(20, at => at))
   var told = 0
-  _ = build(network_file.parse("{chain}flux 0 0 0"), order, 0, (decided, bytes) => {
-    if decided == 10 { told = bytes }
+  _ = build(network_file.parse("{chain}flux 0 0 0"), order, 0, need => {
+    if need.decided == 10 { told = need.bytes }
   })
 
   expect told >= (512 + 1024) * 56

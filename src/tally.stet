@@ -125,9 +125,8 @@ pub spec fn Diagram.count_choosing(self, first_root: Int, target: Int, end: End)
     - root_paths_choosing(@layers, first_root, target, end)
 }
 
-// Returns a tally for each layer, of the paths from `first_root` and the roots after it. For each,
-// it tells `on_need` the bytes that it holds.
-pub fn Diagram.tallies(self, first_root: Size, on_need: fn(Int) = ignore_need) -> List<Tally> {
+// Returns a tally for each layer, of the paths from `first_root` and the roots after it.
+pub fn Diagram.tallies(self, first_root: Size, on_need: fn(Need) = ignore_need) -> List<Tally> {
   require first_root <= @onward[0].size
   claim result.size == @layers.size
   claim every depth, tally in result {
@@ -154,7 +153,7 @@ pub fn Diagram.tallies(self, first_root: Size, on_need: fn(Int) = ignore_need) -
 
     // It holds the ways to reach two layers at once, and they can have far more digits than its own
     // counts.
-    on_need(@bytes + 2 * inward.sum(count => count_bytes + count.heap_bytes()))
+    on_need(Need { bytes: @bytes + 2 * inward.sum(count => count_bytes + count.heap_bytes()) })
   }
 
   tallies
