@@ -7,8 +7,9 @@ import ./exact { is_exact }
 import ./flux_table { Row }
 import ./memory { Need, ignore_need, no_limit }
 import ./network { End, Network }
+import ./numbering_order
 import ./order { Order }
-import ./ordering
+import ./order_costs
 import ./pinning
 import ./placings { count_allowed, count_up_to, count_near, count_with_defects, is_allowed }
 import ./ranking
@@ -59,10 +60,10 @@ pub fn Census.new(
   on_need: fn(Need) = ignore_need,
 ) -> Census {
   claim result.network == old network and result.defect_allowance == defect_allowance
-  claim result.order == ordering.for_numbering(old network)
+  claim result.order == numbering_order.of(old network)
 
-  order = ordering.for_numbering(network)
-  cheapest = ordering.for_sweep(network, order, most_defects(network, defect_allowance))
+  order = numbering_order.of(network)
+  cheapest = order_costs.cheapest_order(network, order, most_defects(network, defect_allowance))
   Census.in_either_order(network, defect_allowance, order, cheapest, lookups, on_need)
 }
 
@@ -80,8 +81,8 @@ fn Census.in_either_order(
   claim result.order == old order
 
   max_defects = most_defects(network, defect_allowance)
-  if ordering.numbering_pays(network, order, cheapest, max_defects, lookups.count)
-      and not ordering.is_far_cheaper(network, order, cheapest, max_defects) {
+  if order_costs.numbering_pays(network, order, cheapest, max_defects, lookups.count)
+      and not order_costs.is_far_cheaper(network, order, cheapest, max_defects) {
     var probe = Probe(network, cheapest, max_defects)
     numbered = Census.within_memory(network, defect_allowance, order, lookups, on_need, bytes => {
       probe.reaches(bytes)
@@ -100,7 +101,7 @@ pub fn Census.ready_for(take self, lookups: Lookups, on_need: fn(Need) = ignore_
   claim result.order == old @order
 
   max_defects = most_defects(@network, @defect_allowance)
-  if not ordering.numbering_pays(@network, @order, @sweep_order, max_defects, lookups.count) {
+  if not order_costs.numbering_pays(@network, @order, @sweep_order, max_defects, lookups.count) {
     return self
   }
 

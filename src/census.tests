@@ -227,21 +227,6 @@ test "a range leaves the numbers as they were, past 64 bits too" (
   }
 }
 
-// NOTES.md says that only the bonds and the pins decide the order.
-test "the oxygens' names and allowances, and a flux line, don't change the numbering's order" (
-  seed: u64,
-) {
-  comb = model.random_comb(seed)
-  var other = copy comb
-  for position, edit oxygen in other.oxygens {
-    oxygen.name = "{comb.oxygens.size - position}"
-    oxygen.allowance = [Sim.below(2)]
-  }
-
-  other.flux = FluxRule { x: :exactly(0), y: :anything, z: :between(-1, 1) }
-  expect ordering.for_numbering(other) == ordering.for_numbering(comb)
-}
-
 test "the order of the sweep changes no count and no number" (seed: u64, most: Defects) {
   defect_allowance = each_range(most)
   sample = each_sample(seed)

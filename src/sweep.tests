@@ -3,7 +3,7 @@ import ./count { Count }
 import ./defect_range { DefectRange }
 import ./model
 import ./network_file
-import ./ordering
+import ./numbering_order
 import ./shapes
 
 type Defects = Int where 0 <= it <= 8
@@ -190,7 +190,7 @@ test "without a flux line, no sweep has more nodes than its estimate" (
 test "an estimate follows a surface's allowances, defects and a flux line" {
   rod = shapes.ice_ih([3, 1, 2], [true, false, false])
   sample = network_file.parse("{rod}{each("", "flux * * *", "flux 0 0 0")}")
-  (order, max_defects) = (ordering.for_numbering(sample), each(0, 1, 3))
+  (order, max_defects) = (numbering_order.of(sample), each(0, 1, 3))
   nodes = node_count(sample, order, max_defects)
   expect nodes <= estimate(sample, order, max_defects) <= 2.0 * nodes
 }

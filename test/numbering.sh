@@ -2,9 +2,9 @@
 # Holds the numbers of arrangements fixed, since a user may have written them down. It runs the
 # built program, $PROGRAM, in an empty folder.
 #
-# The numbers follow `ordering.for_numbering`. So if this fails after a change to src/ordering.stet,
-# that change has renumbered every user's arrangements. numbering.txt is the output of the first
-# version that could read each network.
+# The numbers follow src/numbering_order.stet. So if this fails after a change there, that change
+# has renumbered every user's arrangements. numbering.txt is the output of earlier versions, and
+# nothing in it may be rewritten.
 set -eu
 here=$(dirname "$0")
 examples=$here/../examples

@@ -1,12 +1,17 @@
-// Searches for an order of the bonds that keeps a sweep narrow.
+// The order of the bonds that numbers the arrangements.
 //
-// A sweep's time and memory grow exponentially with the number of open oxygens, so the order
-// matters more than anything else. It can't change a count, so this is free to guess. It's a beam
-// search, in which each move *finishes* one open oxygen by deciding all the bonds that it has left.
+// NO EDIT HERE MAY CHANGE WHAT `of` RETURNS. Users have written their numbers down, and each width,
+// beam size, fingerprint and way to break a tie in this file has a say in them. test/numbering.sh
+// holds only some of them fixed. To make a sweep cheaper, give it a rival order in
+// order_costs.stet.
+//
+// The order comes from a beam search for one that keeps a sweep narrow, since a sweep's time and
+// memory grow exponentially with the number of open oxygens. Each move *finishes* one open oxygen,
+// by deciding all the bonds that it has left.
 import splitmix
+import ./leash { Leash }
 import ./network { Network }
 import ./order { Order }
-import ./sweep
 
 // For each oxygen, the oxygens that it shares free bonds with, and how many bonds that is.
 type Neighbors = List<Map<Size, Int>>
@@ -47,6 +52,7 @@ fn Standing.after(self, bonds: Int) -> Standing {
 }
 
 // What the oxygen adds to a sweep's width: 12 log2 of the number of outlooks that it can have.
+// Other widths would renumber.
 fn Standing.width(self) -> Int {
   match min(@decided, @left) {
     0 => 0
@@ -103,21 +109,6 @@ fn Draft.after(self, neighbors: Neighbors, move: Move) -> Draft {
   }
 }
 
-// Keeps a search's front together: the oxygen that it finishes can be at most `lead` bonds farther
-// from the start than the nearest open one. Left to itself, it may run a thin strip along a long
-// cell, since each step of that is narrower than going across, and end up with the whole strip
-// open.
-data Leash { lead: Size, distances: Map<Size, Int> }
-
-fn Leash.reachable(self, open: [Size]) -> List<Size> {
-  nearest = open.map(oxygen => @distance_to(oxygen)).min() else return []
-  open.filter(oxygen => @distance_to(oxygen) <= nearest + @lead)
-}
-
-fn Leash.distance_to(self, oxygen: Size) -> Int {
-  @distances.get(oxygen) else panic("an open oxygen is in the piece that's being swept")
-}
-
 // Extends the drafts in every way that the leash allows, and keeps the narrowest, with the best
 // first.
 fn next_beam(neighbors: Neighbors, beam: [Draft], beam_size: Size, leash: Leash?) -> List<Draft> {
@@ -141,7 +132,7 @@ fn next_beam(neighbors: Neighbors, beam: [Draft], beam_size: Size, leash: Leash?
   next
 }
 
-// Each move copies a draft, so a large network gets a smaller beam.
+// Each move copies a draft, so a large network gets a smaller beam. Another size would renumber.
 fn beam_size_for(oxygen_count: Size) -> Size {
   (100_000_000 / oxygen_count / oxygen_count).clamp(1, 1000)
 }
@@ -169,7 +160,8 @@ fn finishing_order(neighbors: Neighbors, lead: Size?) -> List<Size> {
   best.finished
 }
 
-fn search(network: Network, lead: Size?) -> Order {
+// With a `lead`, the search is kept on a leash. Only the rivals in order_costs.stet use one.
+pub fn search(network: Network, lead: Size?) -> Order {
   var turns = List.filled(network.oxygens.size, 0)
   for turn, oxygen in finishing_order(neighbors_in(network), lead) { turns[oxygen] = turn }
 
@@ -184,74 +176,5 @@ fn search(network: Network, lead: Size?) -> Order {
   Order(positions)
 }
 
-// The order that numbers the arrangements. It depends on the network alone, and a change to it
-// would renumber those that users have written down (test/numbering.sh).
-pub fn for_numbering(network: Network) -> Order { search(network, lead: none) }
-
-// A sweep that costs less than this takes no longer than searching for a better one.
-const negligible_cost = 4_000_000.0
-
-// What orders are ranked by. An estimate makes too much of a flux line, so this is halfway to the
-// one without it.
-fn score(network: Network, order: Order, max_defects: Size) -> F64 {
-  without_line = sweep.estimate(Network { ..network, flux: none }, order, max_defects)
-  sweep.estimate(network, order, max_defects).sqrt() * without_line.sqrt()
-}
-
-// The orders that might be cheaper than the numbering's. That knows only the user's own pins, so if
-// others follow from those, its own search is worth another try too.
-fn rivals(network: Network, max_defects: Size) -> List<Order> {
-  pinned = sweep.with_implied_pins(network, max_defects)
-  leads: List<Size?> = if pinned == network { [1, 2] } else { [none, 1, 2] }
-  leads.map(lead => search(pinned, lead))
-}
-
-// Examples cost more in any order but the numbering's, so another has to be this much cheaper.
-const least_gain = 1.2
-
-// The cheapest order to count in. This can change from one version to the next, since no answer
-// depends on it.
-pub fn for_sweep(network: Network, numbering: Order, max_defects: Size) -> Order {
-  var best = copy numbering
-  if sweep.estimate(network, numbering, max_defects) < negligible_cost { return best }
-
-  var to_beat = score(network, numbering, max_defects) / least_gain
-  for order in rivals(network, max_defects) {
-    order_score = score(network, order, max_defects)
-    if order_score < to_beat { (best, to_beat) = (order, order_score) }
-  }
-
-  best
-}
-
-// About how many sweeps in the cheapest order cost as much as one in the numbering's.
-fn cost_ratio(network: Network, numbering: Order, cheapest: Order, max_defects: Size) -> F64 {
-  sweep.estimate(network, numbering, max_defects) / sweep.estimate(network, cheapest, max_defects)
-}
-
-// Whether a sweep in the numbering's order would save time, if `lookups` arrangements are asked for
-// by number.
-pub fn numbering_pays(
-  network: Network,
-  numbering: Order,
-  cheapest: Order,
-  max_defects: Size,
-  lookups: Int,
-) -> Bool {
-  // In any other order, a lookup goes through the diagram for each free bond. That shrinks so fast
-  // that it's about a sweep for every 96, or for twice as many if a flux line slows the sweep.
-  free_bonds = sweep.with_implied_pins(network, max_defects).bonds.count(bond => bond.is_free())
-  bonds_per_sweep = if network.flux is none { 96.0 } else { 192.0 }
-  sweeps = 1.0 + F64(lookups) * F64(free_bonds) / bonds_per_sweep
-  cheapest != numbering and cost_ratio(network, numbering, cheapest, max_defects) <= sweeps
-}
-
-// Whether a sweep in the cheapest order would add little to one in the numbering's.
-pub fn is_far_cheaper(
-  network: Network,
-  numbering: Order,
-  cheapest: Order,
-  max_defects: Size,
-) -> Bool {
-  cost_ratio(network, numbering, cheapest, max_defects) > 8.0
-}
+// The order that numbers the arrangements. It depends only on the network's bonds and pins.
+pub fn of(network: Network) -> Order { search(network, lead: none) }
