@@ -279,6 +279,13 @@ fn misleading_network(has_decoy: Bool, has_tail: Bool) -> Network {
   network_file.parse(text)
 }
 
+test "lookups may take 3 GB, or four times what the counts need if that's more" {
+  for (counts, limit) in [(1, 3_000_000_000), (1_000_000_000, 4_000_000_000)] {
+    expect Lookups {}.may_take(limit, bytes => counts >= bytes)
+    expect not Lookups {}.may_take(limit + 1, bytes => counts >= bytes)
+  }
+}
+
 type Percent = Int where 0 <= it <= 200
 
 test "lookups are made quick just if that fits their memory, and no answer changes" (
