@@ -12,9 +12,9 @@ import ./network { End, Network }
 import ./numbering_order
 import ./order { Order }
 import ./order_costs
-import ./pinning
 import ./placings { count_allowed, count_up_to, count_near, count_with_defects, is_allowed }
 import ./ranking
+import ./slow_lookup
 import ./sweep { Probe }
 
 // `order` numbers the arrangements. The diagram is in `sweep_order`, which changes no answer. It
@@ -264,7 +264,7 @@ fn Census.find_in_diagram(self, rank: Nat) -> Arrangement? {
   Arrangement { ends, defect_count: route.root }
 }
 
-fn Census.find_by_pinning(self, rank: Nat, on_need: fn(Need)) -> Arrangement? {
+fn Census.find_by_restricting(self, rank: Nat, on_need: fn(Need)) -> Arrangement? {
   claim @has_rank(result, rank.value())
 
   var left = copy rank
@@ -280,7 +280,7 @@ fn Census.find_by_pinning(self, rank: Nat, on_need: fn(Need)) -> Arrangement? {
     )
     proof exact.allowance_adds_a_row(@network, defects)
     left = left.checked_sub(count.to_nat()) else {
-      ends = pinning.find(@network, @order, @diagram, @sweep_order, defects, left, on_need)
+      ends = slow_lookup.find(@network, @order, @diagram, @sweep_order, defects, left, on_need)
       proof exact.number_is_rank(@network, @order, defects, ends)
       proof ranking.allowed_come_first(@network, @order, ends, @defect_allowance.most)
       return Arrangement { ends, defect_count: defects }
@@ -311,7 +311,7 @@ pub fn Census.arrangement(self, number: Nat, on_need: fn(Need) = ignore_need) ->
   if not @has_number(number) { return none }
   rank = try number.checked_sub(Nat.from_u64(1))
   found = try if @has_slow_lookups() {
-    @find_by_pinning(rank, on_need)
+    @find_by_restricting(rank, on_need)
   } else {
     @find_in_diagram(rank)
   }

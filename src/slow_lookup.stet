@@ -2,7 +2,8 @@
 //
 // It settles the bonds one at a time, in that order. For each, it counts the arrangements that are
 // left with the hydrogen at its first end, and then cuts the diagram down to the end that the rank
-// calls for. That works whatever order the diagram is in.
+// calls for. That works whatever order the diagram is in. It adds no pins, but its proof sees each
+// cut as one, since what's left is the diagram of the network with that bond pinned.
 import big { Nat }
 import ./arrangement { is_arrangement }
 import ./diagram { Diagram, Layer, arc_bytes, node_after, paths_choosing, paths_from }
