@@ -209,7 +209,7 @@ For 1,000 of the 96-molecule cell, the try delays the first by about 20 s, and e
 The proofs start from the network as it was read from the file, and end at the numbers and
 arrangements that are handed to the printing. They compare those with a count that tries every way
 to put one hydrogen on each bond. To see what they mean, read src/arrangement.stet and src/flux.stet
-for the rules, src/placings.stet and src/ranking.stet for the counts and the numbering, and
+for the rules, src/placings.stet and src/numbering.stet for the counts and the numbering, and
 src/census.stet for the claims.
 
 An arrangement is *counted* if it keeps your pins, your defect allowance (`N` or `M..N`) and any

@@ -9,11 +9,11 @@ import ./exact { is_exact }
 import ./flux_table { Row }
 import ./memory { Need, ignore_need, no_limit }
 import ./network { End, Network }
+import ./numbering
 import ./numbering_order
 import ./order { Order }
 import ./order_costs
 import ./placings { count_allowed, count_up_to, count_near, count_with_defects, is_allowed }
-import ./ranking
 import ./slow_lookup
 import ./sweep { Probe }
 
@@ -239,7 +239,9 @@ pub fn Census.tallies(self, on_need: fn(Need) = ignore_need) -> List<Tally> {
 }
 
 // An arrangement has just one number, so different numbers can't name the same one.
-pub spec fn Census.number_of(self, ends: [End]) -> Int { ranking.number_of(@network, @order, ends) }
+pub spec fn Census.number_of(self, ends: [End]) -> Int {
+  numbering.number_of(@network, @order, ends)
+}
 
 // Whether this is the arrangement that has `rank` others before it, or none if there aren't so
 // many.
@@ -282,7 +284,7 @@ fn Census.find_by_restricting(self, rank: Nat, on_need: fn(Need)) -> Arrangement
     left = left.checked_sub(count.to_nat()) else {
       ends = slow_lookup.find(@network, @order, @diagram, @sweep_order, defects, left, on_need)
       proof exact.number_is_rank(@network, @order, defects, ends)
-      proof ranking.allowed_come_first(@network, @order, ends, @defect_allowance.most)
+      proof numbering.allowed_come_first(@network, @order, ends, @defect_allowance.most)
       return Arrangement { ends, defect_count: defects }
     }
   }
@@ -319,7 +321,7 @@ pub fn Census.arrangement(self, number: Nat, on_need: fn(Need) = ignore_need) ->
   // With too few defects, it would have one of the skipped numbers.
   spec too_few = @defect_allowance.fewest - 1
   prove if found.defect_count <= too_few { number.value() <= @skipped_size() } by {
-    ranking.allowed_come_first(@network, @order, found.ends, too_few)
+    numbering.allowed_come_first(@network, @order, found.ends, too_few)
   }
 
   // So the check below never fails. It costs little, and doesn't rest on the sweep's proof.
@@ -339,10 +341,10 @@ pub proof fn Census.lists_each_arrangement(self, ends: [End], number: Nat, answe
   claim answer is some(found) and found.ends == ends
 
   // Its number is after the skipped ones, and no later than the last that's counted.
-  ranking.others_come_later(@network, @order, ends, @defect_allowance.fewest - 1)
-  ranking.allowed_come_first(@network, @order, ends, @defect_allowance.most)
+  numbering.others_come_later(@network, @order, ends, @defect_allowance.fewest - 1)
+  numbering.allowed_come_first(@network, @order, ends, @defect_allowance.most)
   placings.range_is_a_difference(@network, @defect_allowance)
-  if answer is some(found) { ranking.numbers_differ(@network, @order, found.ends, ends) }
+  if answer is some(found) { numbering.numbers_differ(@network, @order, found.ends, ends) }
 }
 
 // A number names the same arrangement of a network, whatever the defect allowance. The orders are
@@ -358,5 +360,5 @@ pub proof fn numbers_ignore_the_allowance(
   require a.is_found_by(x, number) and b.is_found_by(y, number)
   claim x == y
 
-  ranking.numbers_differ(a.network, a.order, x.ends, y.ends)
+  numbering.numbers_differ(a.network, a.order, x.ends, y.ends)
 }

@@ -8,12 +8,12 @@ import ./diagram {
 import ./flux { Axis, FluxRule, any_flux, carried, flux_along, net_after, net_of }
 import ./narrowing { narrows }
 import ./network { End, Network, Shift }
+import ./numbering { is_earlier }
 import ./order { Order }
 import ./placings {
   count_up_to, count_near_up_to, count_with_defects, each_placing_is_listed_once, has_at_most,
   placings,
 }
-import ./ranking { is_earlier }
 import ./spread { Query }
 
 // A way to put one hydrogen on each bond, if it's as long as the network's bonds.

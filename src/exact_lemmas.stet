@@ -59,7 +59,7 @@ pub proof fn next_choice_counts(network: Network, order: Order, root: Int, start
     not (goes_before(network, order, ends, root, start)
       and goes_by(network, order, ends, root, start + [:first]))
   } by {
-    ranking.earlier_is_no_extension(order.choices(ends), start)
+    numbering.earlier_is_no_extension(order.choices(ends), start)
   }
 
   counts_add_up(
@@ -96,14 +96,14 @@ pub proof fn allowance_adds_a_row(network: Network, defects: Int) {
 // An arrangement comes after those with fewer defects, and those with as many and earlier choices.
 pub proof fn number_is_rank(network: Network, order: Order, root: Int, ends: [End]) {
   require is_arrangement(network, ends, root)
-  claim ranking.number_of(network, order, ends)
+  claim numbering.number_of(network, order, ends)
     == count_up_to(network, root - 1)
       + count_going_before(network, order, root, order.choices(ends))
       + 1
 
   counts_add_up(
     placings(network.bonds.size),
-    other => ranking.comes_before(network, order, other, ends),
+    other => numbering.comes_before(network, order, other, ends),
     other => has_at_most(network, other, root - 1),
     other => goes_before(network, order, other, root, order.choices(ends)),
   )
@@ -331,7 +331,7 @@ pub proof fn ranks_are_exact(
   claim range_list(0, root).sum(each => paths_from(layers, 0, each))
       + paths_before(layers, root, order.choices(ends))
       + 1
-    == ranking.number_of(network, order, ends)
+    == numbering.number_of(network, order, ends)
 
   root_sums_are_exact(layers, network, order, max_defects, root)
   paths_before_are_arrangements(layers, network, order, max_defects, root, order.choices(ends))
