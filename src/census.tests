@@ -142,9 +142,9 @@ test "in a large network, a row is what its flux line counts, and the rows sum t
   for edit bond in comb.bonds { bond.shift = Shift {} }
   for _ in 0..8 {
     comb.bonds[rng.below(comb.bonds.size)].shift = Shift {
-      a: rng.between(-1, 1),
-      b: rng.between(-1, 1),
-      c: rng.below(2),
+      x: rng.between(-1, 1),
+      y: rng.between(-1, 1),
+      z: rng.below(2),
     }
   }
 

@@ -5,9 +5,9 @@ pub type Axis = x | y | z
 
 pub fn cells_along(shift: Shift, axis: Axis) -> Int {
   match axis {
-    :x => shift.a
-    :y => shift.b
-    :z => shift.c
+    :x => shift.x
+    :y => shift.y
+    :z => shift.z
   }
 }
 
@@ -72,8 +72,8 @@ pub fn Flux.plus(self, shift: Shift, end: End) -> Flux {
   claim result.net() == @net().plus(shift, end)
 
   match end {
-    :first => Flux { x: @x + shift.a, y: @y + shift.b, z: @z + shift.c }
-    :second => Flux { x: @x - shift.a, y: @y - shift.b, z: @z - shift.c }
+    :first => Flux { x: @x + shift.x, y: @y + shift.y, z: @z + shift.z }
+    :second => Flux { x: @x - shift.x, y: @y - shift.y, z: @z - shift.z }
   }
 }
 

@@ -770,11 +770,11 @@ fn written_network(seed: u64) -> (Network, Text) {
   }
 
   for bond in sample.bonds {
-    forward = "O{bond.first} O{bond.second} {bond.shift.a} 0 0"
+    forward = "O{bond.first} O{bond.second} {bond.shift.x} 0 0"
     text.add("bond {forward}\n")
     if bond.pin == :first { text.add("pin {forward}\n") }
     if bond.pin == :second {
-      text.add("pin O{bond.second} O{bond.first} {-bond.shift.a} 0 0\n")
+      text.add("pin O{bond.second} O{bond.first} {-bond.shift.x} 0 0\n")
     }
   }
 
@@ -783,7 +783,7 @@ fn written_network(seed: u64) -> (Network, Text) {
 
 fn model_bond(sample: Network, position: Size, link: Str) -> Text {
   bond = sample.bonds[position]
-  "O{bond.first}{link}O{bond.second}[{bond.shift.a},0,0]"
+  "O{bond.first}{link}O{bond.second}[{bond.shift.x},0,0]"
 }
 
 fn model_bonds(sample: Network, placing: model.Placing) -> Text {

@@ -21,7 +21,7 @@ pub fn random_network(seed: u64) -> Network {
     bond_counts[first] += 1
     bond_counts[second] += 1
     pin = if rng.chance(pin_chance) { rng.choice(End.all) } else { none }
-    bonds.push(Bond { first, second, shift: Shift { a: attempt + 1 }, pin })
+    bonds.push(Bond { first, second, shift: Shift { x: attempt + 1 }, pin })
   }
 
   var oxygens = List<Oxygen>()
@@ -43,7 +43,7 @@ pub fn random_cell(seed: u64) -> Network {
   var cell = random_network(seed), rng = random.new(~seed), planted = [0, 0, 0]
   for edit bond in cell.bonds {
     cells = List.filled_by(3, _ => if rng.chance(0.5) { 0 } else { rng.between(-2, 2) })
-    bond.shift = Shift { a: cells[0], b: cells[1], c: cells[2] }
+    bond.shift = Shift { x: cells[0], y: cells[1], z: cells[2] }
     sign = if bond.pin == :first or (bond.pin is none and rng.chance(0.5)) { 1 } else { -1 }
     for axis in 0..3 { planted[axis] += sign * cells[axis] }
   }
@@ -68,9 +68,9 @@ fn flux_of(network: Network, ends: [End]) -> (Int, Int, Int) {
   var x = 0, y = 0, z = 0
   for position, bond in network.bonds {
     sign = if ends[position] is :first { 1 } else { -1 }
-    x += sign * bond.shift.a
-    y += sign * bond.shift.b
-    z += sign * bond.shift.c
+    x += sign * bond.shift.x
+    y += sign * bond.shift.y
+    z += sign * bond.shift.z
   }
 
   (x, y, z)
@@ -129,7 +129,7 @@ pub fn random_comb(seed: u64) -> Network {
       if oxygens[first].bond_count > room or oxygens[second].bond_count >= room { continue }
       oxygens[first].bond_count += 1
       oxygens[second].bond_count += 1
-      bonds.push(Bond { first, second, shift: Shift { a: bonds.size + 1 } })
+      bonds.push(Bond { first, second, shift: Shift { x: bonds.size + 1 } })
     }
   }
 

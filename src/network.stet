@@ -12,7 +12,7 @@ pub fn End.opposite(self) -> End {
 }
 
 // How many cells away an oxygen's periodic image is, along each of the cell's three axes.
-pub data Shift { a: Int = 0, b: Int = 0, c: Int = 0 }
+pub data Shift { x: Int = 0, y: Int = 0, z: Int = 0 }
 
 pub fn Shift.is_zero(self) -> Bool { self == Shift {} }
 
@@ -64,7 +64,7 @@ pub table Link | text: Str {
 
 // Writes a bond as its two oxygens with a link between them, as in a--b or a->b[1,0,-1].
 fn written(first: Str, link: Link, second: Str, shift: Shift) -> Text {
-  cells = if shift.is_zero() { "" } else { "[{shift.a},{shift.b},{shift.c}]" }
+  cells = if shift.is_zero() { "" } else { "[{shift.x},{shift.y},{shift.z}]" }
   "{first}{link.text}{second}{cells}"
 }
 

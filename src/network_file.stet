@@ -59,7 +59,7 @@ data Spelling { from: Text, to: Text, shift: Shift }
 
 // The same bond, as it's seen from its other end.
 fn Spelling.reversed(self) -> Spelling {
-  Spelling { from: @to, to: @from, shift: Shift { a: -@shift.a, b: -@shift.b, c: -@shift.c } }
+  Spelling { from: @to, to: @from, shift: Shift { x: -@shift.x, y: -@shift.y, z: -@shift.z } }
 }
 
 fn parse_cells(word: Str) -> Int {
@@ -73,7 +73,7 @@ fn parse_cells(word: Str) -> Int {
 fn parse_spelling(words: [Str]) -> Spelling {
   shift = match words {
     [_, _] => Shift {}
-    [_, _, a, b, c] => Shift { a: parse_cells(a), b: parse_cells(b), c: parse_cells(c) }
+    [_, _, x, y, z] => Shift { x: parse_cells(x), y: parse_cells(y), z: parse_cells(z) }
     else => fail Problem.malformed_bond
   }
 

@@ -6,7 +6,7 @@ test "oxygens come from the bonds, and comments and blank lines are skipped" {
   expect parsed.oxygens.map(oxygen => "{oxygen.name} {oxygen.allowance}")
     == ["a [0, 1]", "b [0, 1, 2]", "c [0, 1]"]
   expect parsed.bonds
-    == [Bond { first: 0, second: 1 }, Bond { first: 2, second: 1, shift: Shift { b: -1, c: 2 } }]
+    == [Bond { first: 0, second: 1 }, Bond { first: 2, second: 1, shift: Shift { y: -1, z: 2 } }]
 }
 
 test "bonds to different images of one oxygen are different bonds" {
