@@ -4,7 +4,7 @@
 // leave the same choices for the later ones, and has an arc for each end that the hydrogen can be
 // nearer. So a path from a node of the first layer (a *root*) through every layer is one
 // arrangement.
-part routes, tally, tally_lemmas
+part paths, routes, tally, tally_lemmas
 
 import big { Nat }
 import ./count { Count }

@@ -5,7 +5,7 @@
 // second keeps only what's within that, which drops hopeless ways early and merges many others.
 part narrowing_lemmas
 
-import ./diagram { Layer, Node, arc_bytes, dead_end, node_after, node_bytes }
+import ./diagram { Layer, Node, Path, arc_bytes, dead_end, node_bytes }
 import ./flux { Flux, FluxRule, Net, net_after }
 import ./memory { Need }
 import ./network { End, Shift }
@@ -117,17 +117,6 @@ fn narrow_layer(
   (narrowed, numbered.keys())
 }
 
-// A choice for each layer, and the root that they start from.
-pub spec data Path { root: Int, choices: List<End> }
-
-pub spec fn Path.finishes(self, layers: [Layer]) -> Bool {
-  node_after(layers, @root, @choices) == 0
-}
-
-pub spec fn Path.suits(self, layers: [Layer]) -> Bool {
-  @choices.size == layers.size and layers.first() is some(roots) and 0 <= @root < roots.size
-}
-
 // Whether `narrowed` has the same roots as `layers`, and just the paths whose flux the rule
 // accepts.
 pub spec fn narrows(narrowed: [Layer], layers: [Layer], shifts: [Shift], rule: FluxRule) -> Bool {
@@ -159,7 +148,7 @@ pub fn narrow<E>(
 
   // At the start, each root's goal is the rule itself.
   prove every path: Path {
-    if path.suits(wide) { path.is_on_course(wide, shifts, rule, narrowed, goals) }
+    if path.suits(wide) { is_on_course(path, wide, shifts, rule, narrowed, goals) }
   } by {
     path_starts_on_course(path, wide, shifts, rule, all_reaches, goals)
   }
@@ -173,7 +162,7 @@ pub fn narrow<E>(
     }
 
     invariant every path: Path {
-      if path.suits(wide) { path.is_on_course(wide, shifts, rule, narrowed, goals) }
+      if path.suits(wide) { is_on_course(path, wide, shifts, rule, narrowed, goals) }
     }
 
     // A goal leads to two at most, and a Map can take three times their size as it grows.
@@ -190,7 +179,7 @@ pub fn narrow<E>(
 
     prove every path: Path {
       if path.suits(wide) {
-        path.is_on_course(wide, shifts, rule, narrowed + [new_layer], next_goals)
+        is_on_course(path, wide, shifts, rule, narrowed + [new_layer], next_goals)
       }
     } by {
       path_stays_on_course(

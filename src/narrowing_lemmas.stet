@@ -77,19 +77,14 @@ spec fn are_arcs(
   }
 }
 
-// The node that it has come to after this many of the layers.
-pub spec fn Path.node_at(self, layers: [Layer], depth: Size) -> Int {
-  node_after(layers, @root, @choices.first_items(depth))
-}
-
-// The flux of its bonds from this layer on.
-spec fn Path.net_from(self, shifts: [Shift], depth: Size) -> Net {
-  net_after(shifts, @choices).minus(net_after(shifts, @choices.first_items(depth)))
+// The flux of the path's bonds from this layer on.
+spec fn net_from(path: Path, shifts: [Shift], depth: Size) -> Net {
+  net_after(shifts, path.choices).minus(net_after(shifts, path.choices.first_items(depth)))
 }
 
 // `narrowed` has the new layers so far, and `goals` is what they lead to.
-spec fn Path.is_on_course(
-  self,
+spec fn is_on_course(
+  path: Path,
   layers: [Layer],
   shifts: [Shift],
   rule: FluxRule,
@@ -99,22 +94,20 @@ spec fn Path.is_on_course(
   opaque
 
   depth = narrowed.size
-  at = @node_at(narrowed, depth)
-  is_accepted = rule.accepts(net_after(shifts, @choices))
+  at = path.node_at(narrowed, depth)
+  is_accepted = rule.accepts(net_after(shifts, path.choices))
   goal = goals.get(at)
-    else return (at == -1 or at == dead_end) and not (@finishes(layers) and is_accepted)
+    else return (at == -1 or at == dead_end) and not (path.finishes(layers) and is_accepted)
 
-  goal.at == @node_at(layers, depth)
-    and if @finishes(layers) { goal.rest.has(@net_from(shifts, depth)) == is_accepted }
+  goal.at == path.node_at(layers, depth)
+    and if path.finishes(layers) { goal.rest.has(net_from(path, shifts, depth)) == is_accepted }
 }
 
-proof fn path_takes_a_step(path: Path, layers: [Layer], shifts: [Shift], depth: Size) {
+proof fn step_carries_its_shift(path: Path, shifts: [Shift], depth: Size) {
   require depth < path.choices.size == shifts.size
 
   spec end = path.choices[depth]
-  claim path.node_at(layers, depth + 1)
-    == diagram.follow(layers, depth, path.node_at(layers, depth), end)
-  claim path.net_from(shifts, depth) == path.net_from(shifts, depth + 1).plus(shifts[depth], end)
+  claim net_from(path, shifts, depth) == net_from(path, shifts, depth + 1).plus(shifts[depth], end)
 }
 
 proof fn path_is_in_reach(
@@ -127,12 +120,13 @@ proof fn path_is_in_reach(
   require are_reaches(reaches, layers, shifts, 0), path.suits(layers), depth <= layers.size
   decreases layers.size - depth
   claim if path.finishes(layers) {
-    can_reach(reaches[depth], path.node_at(layers, depth), path.net_from(shifts, depth))
+    can_reach(reaches[depth], path.node_at(layers, depth), net_from(path, shifts, depth))
   }
 
   if depth == layers.size { return }
   path_is_in_reach(path, layers, shifts, reaches, depth + 1)
-  path_takes_a_step(path, layers, shifts, depth)
+  diagram.path_takes_a_step(path, layers, depth)
+  step_carries_its_shift(path, shifts, depth)
 }
 
 proof fn path_starts_on_course(
@@ -146,20 +140,10 @@ proof fn path_starts_on_course(
   require are_reaches(reaches, layers, shifts, 0), path.suits(layers)
   require goals.size == layers[0].size
   require goals[path.root].at == path.root and goals[path.root].rest == Region.of(rule)
-  claim path.is_on_course(layers, shifts, rule, [], goals)
+  claim is_on_course(path, layers, shifts, rule, [], goals)
 
   // Being in reach, its flux fits in a Flux, so the rule's region has it if the rule accepts it.
   path_is_in_reach(path, layers, shifts, reaches, 0)
-}
-
-pub proof fn later_layer_changes_no_node(layers: [Layer], layer: Layer, root: Int, choices: [End]) {
-  require choices.size <= layers.size
-  decreases choices.size
-  claim node_after(layers + [layer], root, choices) == node_after(layers, root, choices)
-
-  if choices.size > 0 {
-    later_layer_changes_no_node(layers, layer, root, choices[..choices.size - 1])
-  }
 }
 
 proof fn path_stays_on_course(
@@ -176,17 +160,18 @@ proof fn path_stays_on_course(
   spec depth = narrowed.size
 
   require are_reaches(reaches, layers, shifts, 0), path.suits(layers), depth < layers.size
-  require path.is_on_course(layers, shifts, rule, narrowed, goals), new_layer.size == goals.size
+  require is_on_course(path, layers, shifts, rule, narrowed, goals), new_layer.size == goals.size
   require are_arcs(new_layer, goals, next_goals, layers[depth], shifts[depth], reaches[depth + 1])
 
-  claim path.is_on_course(layers, shifts, rule, narrowed + [new_layer], next_goals)
+  claim is_on_course(path, layers, shifts, rule, narrowed + [new_layer], next_goals)
 
   path_is_in_reach(path, layers, shifts, reaches, depth + 1)
-  path_takes_a_step(path, layers, shifts, depth)
+  diagram.path_takes_a_step(path, layers, depth)
+  step_carries_its_shift(path, shifts, depth)
 
   // It takes the same step in the new layers, from the node that it had come to there.
-  path_takes_a_step(path, narrowed + [new_layer], shifts, depth)
-  later_layer_changes_no_node(narrowed, new_layer, path.root, path.choices[..depth])
+  diagram.path_takes_a_step(path, narrowed + [new_layer], depth)
+  diagram.later_layer_changes_no_node(narrowed, new_layer, path.root, path.choices[..depth])
 }
 
 proof fn path_ends_on_course(
@@ -198,7 +183,7 @@ proof fn path_ends_on_course(
   goals: [Goal],
 ) {
   require path.suits(layers), narrowed.size == layers.size
-  require path.is_on_course(layers, shifts, rule, narrowed, goals)
+  require is_on_course(path, layers, shifts, rule, narrowed, goals)
   require are_within(goals, [no_flux]), every number in 1..goals.size { goals[number] != goals[0] }
   claim path.finishes(narrowed)
     == (path.finishes(layers) and rule.accepts(net_after(shifts, path.choices)))

@@ -4,8 +4,7 @@
 part restricting_lemmas
 
 import ./count { Count }
-import ./diagram { Diagram, Layer, Node, are_path_counts, dead_end, paths_from }
-import ./narrowing { Path }
+import ./diagram { Diagram, Layer, Node, Path, are_path_counts, dead_end }
 import ./network { End }
 
 // The nodes of a layer that are kept. `olds` has their old positions, and `news` has each old

@@ -46,22 +46,6 @@ spec fn is_on_course(
     and (depth < layers.size or at == 0)
 }
 
-proof fn path_takes_a_step(path: Path, layers: [Layer], depth: Size) {
-  require depth < layers.size <= path.choices.size
-  claim path.node_at(layers, depth + 1)
-    == diagram.follow(layers, depth, path.node_at(layers, depth), path.choices[depth])
-}
-
-proof fn path_is_counted(path: Path, layers: [Layer], depth: Size) {
-  require depth <= layers.size == path.choices.size
-  decreases layers.size - depth
-  claim if path.finishes(layers) { paths_from(layers, depth, path.node_at(layers, depth)) > 0 }
-
-  if depth == layers.size { return }
-  path_is_counted(path, layers, depth + 1)
-  path_takes_a_step(path, layers, depth)
-}
-
 proof fn path_stays_on_course(
   path: Path,
   layers: [Layer],
@@ -88,10 +72,10 @@ proof fn path_stays_on_course(
 
   claim is_on_course(path, layers, target, end, restricted + [nodes], next)
 
-  path_is_counted(path, layers, depth + 1)
-  path_takes_a_step(path, layers, depth)
+  diagram.path_is_counted(path, layers, depth + 1)
+  diagram.path_takes_a_step(path, layers, depth)
 
   // It takes the same step in the new layers, from the node that it had come to there.
-  path_takes_a_step(path, restricted + [nodes], depth)
-  narrowing.later_layer_changes_no_node(restricted, nodes, path.root, path.choices[..depth])
+  diagram.path_takes_a_step(path, restricted + [nodes], depth)
+  diagram.later_layer_changes_no_node(restricted, nodes, path.root, path.choices[..depth])
 }

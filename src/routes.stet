@@ -4,18 +4,6 @@ part of diagram
 
 pub data Route { root: Size, ends: List<End> }
 
-// The node that these choices lead to from this root.
-pub spec fn node_after(layers: [Layer], root: Int, ends: [End]) -> Int {
-  last = ends.last() else return root
-  follow(layers, ends.size - 1, node_after(layers, root, ends[..ends.size - 1]), last)
-}
-
-pub spec fn follow(layers: [Layer], depth: Int, at: Int, end: End) -> Int {
-  layer = layers.get(depth) else return -1
-  node = layer.get(at) else return -1
-  Int(node.arc(end))
-}
-
 // The number of this root's paths that come before all those that begin with these choices.
 pub spec fn paths_before(layers: [Layer], root: Int, ends: [End]) -> Int {
   last = ends.last() else return 0

@@ -9,7 +9,6 @@ import ./arrangement { is_arrangement }
 import ./diagram { Diagram, Layer, arc_bytes, node_after, paths_choosing, paths_from }
 import ./exact { Placing, count_going_before, count_going_by, goes_by, is_exact }
 import ./memory { Need }
-import ./narrowing { Path }
 import ./network { End, Network }
 import ./order { Order }
 import ./placings { count_with_defects, placings }
