@@ -6,6 +6,7 @@ import ./flux { FluxRule }
 import ./model
 import ./network { End, Shift }
 import ./network_file
+import ./samples { Defects, FewDefects, listed_order, shuffled_order }
 import ./shapes
 
 fn up_to(most: Size) -> DefectRange { DefectRange { most } }
@@ -33,8 +34,6 @@ test "with every defect allowed, each way to place the hydrogens is counted once
   census = census_of(shapes.torus(3), 1_000_000_000_000)
   expect census.totals_by_defects().size == 10 and census.total() == Nat.from_u64(1 << 18)
 }
-
-type Defects = Int where 0 <= it <= 8
 
 // Each allowance is tried from 0, and from a lower end that may be above the number of oxygens.
 fn each_range(most: Size) -> DefectRange {
@@ -172,8 +171,6 @@ test "a larger defect allowance leaves the numbers as they were" {
   }
 }
 
-type FewDefects = Int where 0 <= it <= 3
-
 test "a large network's totals, and any bond's two counts, are the model's" (
   seed: u64,
   defect_allowance: FewDefects,
@@ -231,9 +228,7 @@ test "the order of the sweep changes no count and no number" (seed: u64, most: D
   defect_allowance = each_range(most)
   sample = each_sample(seed)
   usual = Census(sample, defect_allowance)
-  var positions = copy usual.order.positions, rng = random.new(seed)
-  rng.shuffle(edit positions)
-  other = Census.with_orders(sample, defect_allowance, usual.order, Order(positions))
+  other = Census.with_orders(sample, defect_allowance, usual.order, shuffled_order(sample, seed))
 
   expect other.totals_by_defects() == usual.totals_by_defects()
   expect other.tallies() == usual.tallies()
@@ -297,10 +292,8 @@ test "lookups are made quick just if that fits their memory, and no answer chang
 ) {
   sample = misleading_network(has_decoy, has_tail)
   defects = up_to(Int(allows_defect))
-  var positions: List<Size> = List.filled_by(sample.bonds.size, at => at), rng = random.new(seed)
-  cheapest = Order(positions)
-  rng.shuffle(edit positions[..rng.between(16, 32)])
-  order = Order(positions)
+  cheapest = listed_order(sample)
+  order = shuffled_order(sample, seed, count: 16 + Int(seed % 17))
 
   alone = Census.with_orders(sample, defects, order, cheapest)
   most = peak_of(sample, order, defects)

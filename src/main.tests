@@ -3,6 +3,7 @@ import sim
 import server/scenarios { CommandResult, run_command }
 import ./flux { FluxRule }
 import ./model
+import ./samples { FewDefects }
 import ./shapes
 
 const ring = "bond a b\nbond b c\nbond c a 1 0 0\n"
@@ -809,8 +810,6 @@ fn model_row(sample: Network, position: Size, expected: [model.Placing]) -> Text
   row
 }
 
-type Defects = Int where 0 <= it <= 3
-
 // Each allowance is tried as a plain N and as a range. This returns it with what the user types.
 fn each_allowance(most: Size) -> (DefectRange, Text) {
   if each(true, false) { return (DefectRange { most }, "{most}") }
@@ -818,7 +817,7 @@ fn each_allowance(most: Size) -> (DefectRange, Text) {
   (DefectRange { fewest, most }, "{fewest}..{most}")
 }
 
-test "the printed report agrees with the model" (seed: u64, defects: Defects) with scenarios {
+test "the printed report agrees with the model" (seed: u64, defects: FewDefects) with scenarios {
   (sample, text) = written_network(seed)
   (range, written) = each_allowance(defects)
   expected = model.arrangements(sample, range)
@@ -856,7 +855,7 @@ fn with_flux_line(take sample: Network, text: Str, low: Int, high: Int) -> (Netw
 
 test "the printed flux table and examples agree with the model" (
   seed: u64,
-  defects: Defects,
+  defects: FewDefects,
   low: i8,
   width: u8,
 ) with scenarios {

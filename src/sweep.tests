@@ -1,25 +1,20 @@
-import random
 import ./count { Count }
 import ./defect_range { DefectRange }
 import ./model
 import ./network_file
 import ./numbering_order
+import ./samples { Defects, listed_order, shuffled_order }
 import ./shapes
-
-type Defects = Int where 0 <= it <= 8
 
 fn totals(text: Str, max_defects: Size) -> List<Count> {
   parsed = network_file.parse(text)
-  copy build(parsed, Order(List.filled_by(parsed.bonds.size, at => at)), max_defects).root_counts()
+  copy build(parsed, listed_order(parsed), max_defects).root_counts()
 }
 
 test "the totals are the model's, in any order of the bonds" (seed: u64, max_defects: Defects) {
   sample = model.random_network(seed)
-  var order: List<Size> = List.filled_by(sample.bonds.size, at => at), rng = random.new(seed)
-  rng.shuffle(edit order)
-
   expected = model.arrangements(sample, DefectRange { most: max_defects })
-  counts = build(sample, Order(order), max_defects).root_counts()
+  counts = build(sample, shuffled_order(sample, seed), max_defects).root_counts()
   expect counts.size == max_defects + 1
   for defects, count in counts {
     expect count == :small(u64(expected.count(placing => placing.defects == defects)))
@@ -118,7 +113,7 @@ test "a sweep can be stopped before it takes the memory" {
 
 test "a probe reaches just the size of the diagram's nodes" (seed: u64, max_defects: Defects) {
   sample = model.random_network(seed)
-  order = Order(List.filled_by(sample.bonds.size, at => at))
+  order = listed_order(sample)
   bytes = build(sample, order, max_defects).bytes
   var probe = Probe(sample, order, max_defects)
   expect probe.reaches(1) and probe.depth == 0
@@ -129,7 +124,7 @@ test "a probe reaches just the size of the diagram's nodes" (seed: u64, max_defe
 // Square ice with this flux line, and the order that its bonds are listed in.
 fn torus_with(line: Str) -> (Network, Order) {
   torus = network_file.parse("{shapes.torus(5)}{line}")
-  (torus, Order(List.filled_by(torus.bonds.size, at => at)))
+  (torus, listed_order(torus))
 }
 
 test "a flux line that rules nothing out splits no node" {
@@ -181,9 +176,7 @@ test "without a flux line, no sweep has more nodes than its estimate" (
   max_defects: Defects,
 ) {
   sample = model.random_network(seed)
-  var positions: List<Size> = List.filled_by(sample.bonds.size, at => at), rng = random.new(seed)
-  rng.shuffle(edit positions)
-  order = Order(positions)
+  order = shuffled_order(sample, seed)
   expect node_count(sample, order, max_defects) <= estimate(sample, order, max_defects)
 }
 
@@ -199,8 +192,6 @@ test "with no defects allowed, writing out the pins that follow saves a sweep no
   seed: u64,
 ) {
   sample = model.random_network(seed)
-  var positions: List<Size> = List.filled_by(sample.bonds.size, at => at), rng = random.new(seed)
-  rng.shuffle(edit positions)
-  order = Order(positions)
+  order = shuffled_order(sample, seed)
   expect node_count(sample, order, 0) == node_count(model.written_out(sample), order, 0)
 }
