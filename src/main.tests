@@ -1,140 +1,27 @@
-// These tests run the real main on a simulated machine.
+// These tests run the real main on a simulated machine. This file has the plain counts and
+// examples, and the helpers that the main_*.tests files share.
 import sim
 import server/scenarios { CommandResult, run_command }
 import ./flux { FluxRule }
 import ./model
 import ./samples { FewDefects }
-import ./shapes
+import ./shapes { cubic_cell, ring, ring_with_tail, two_pairs }
 
-const ring = "bond a b\nbond b c\nbond c a 1 0 0\n"
-
-// It has 3 arrangements with no defects, 7 with one, 5 with two and 1 with three.
-const ring_with_tail =
-  "bond a b\nbond b c\nbond c d\nbond d a\nbond a e\npin a e\nallow b 1\nallow c 1\n"
-
-fn with_tool(scene: fn()) {
+// Runs the scene on a machine that has the files "ring" and "tailed".
+pub fn with_tool(scene: fn()) {
   scenarios.run(main, autostart: false, files: [("ring", ring), ("tailed", ring_with_tail)], scene)
 }
 
-fn refused(message: Str) -> CommandResult {
+pub fn refused(message: Str) -> CommandResult {
   CommandResult { exit_code: 2, stderr: "ice: {message}\n" }
 }
 
-test "the network comes from a file or from standard input" with scenarios {
-  with_tool(() => {
-    expect run_command("ring").stdout.starts_with(
-      "Oxygens: 3 (3 on the surface)\n  may keep 0 or 1 or 2: a b c\nBonds: 3 (1 wrapping, 0 pinned)\n"
-    )
-    expect run_command("-", input: ring) == run_command("ring")
-  })
-}
-
-test "a network that can't be read is refused, with the reason" with scenarios {
-  with_tool(() => {
-    expect run_command("x") == refused("\"x\": no such file or folder")
-    expect run_command("-", input: "") == refused("the network has no bonds")
-    expect run_command("-", input: "bond a a")
-      == refused("line 1: an oxygen can only bond to itself in another cell, so give a shift")
-    expect run_command("-", input: "bond a b\u{a0}")
-      == refused("line 1: there's a hidden character, U+00A0. Use plain spaces and newlines")
-    expect run_command("-", input: "bond a b\nbond b\u{a0}c\n")
-      == refused("line 2: there's a hidden character, U+00A0. Use plain spaces and newlines")
-    expect run_command("-", input: "bond w a\nbond w b\nbond c w\n\nbond w w 1 0 0\n")
-      == refused("line 5: w has more than four bonds")
-
-    scenarios.write_file("binary", [u8(0xff)])
-    expect run_command("binary") == refused("the network isn't UTF-8 text")
-  })
-}
-
-test "a # that touches a word is refused, on any kind of line" with scenarios {
-  (text, line) = each(
-    ("bond O1 O2#1 1 0 0\n", 1),
-    ("bond O1 O2\nbond O1 O2 1 0 0\npin O1 O2#1 1 0 0\n", 3),
-    ("bond a b\nbond b c\n\nallow b 1# one only\n", 4),
-    ("bond O1#1 O2\n", 1),
-    ("bond a b# note\n", 1),
-    ("bond a b\nnote# this\n", 2),
-  )
-  message = "a # touches a word. A name can't hold a #, and a comment needs a space before it"
-  with_tool(() => {
-    expect run_command("-", input: text) == refused("line {line}: {message}")
-  })
-}
-
-test "a # starts a comment after a space or a tab, and means nothing inside one" with scenarios {
-  text = """
-    ## from the table, where O2#1 is O2 one cell along
-    bond O1 O2 #plain
-    bond O1 O2 1 0 0\t# O1...O2#1
-      #pin O2 O1
-    pin O1 O2 1 0 0 #
-    allow O1 1 # not#2
-
-    """
-  with_tool(() => {
-    expect run_command("-", input: text) == CommandResult {
-      stdout: """
-        Oxygens: 2 (2 on the surface)
-          may keep 1: O1
-          may keep 0 or 1 or 2: O2
-        Bonds: 2 (1 wrapping, 1 pinned)
-
-        defects  arrangements
-              0             1
-          total             1
-
-        bond           near first  near second     bias
-        O1--O2                  0            1  -1.0000  forced O1<-O2
-        O1--O2[1,0,0]           1            0  +1.0000  pinned O1->O2[1,0,0]
-
-        Arrangement 1: 0 defects
-            O1<-O2 O1->O2[1,0,0]
-
-        """,
-    }
-  })
-}
-
-test "two bonds that would be written alike are refused, whatever the options" with scenarios {
-  (text, line, shared) = each(
-    ("bond a b 1 0 0\nbond b c\nbond a b[1,0,0]\n", 3, "a--b[1,0,0]"),
-    ("bond a-> b\nbond a ->b\n", 2, "a->->b"),
-    ("bond a-- b\n\nbond a ->b\n", 3, "a--->b"),
-  )
-  options = each("", " --examples 0", " --defects 9..9", " --show 1")
-  message = "this bond and an earlier one would both be written {shared}. Rename an oxygen"
-  with_tool(() => {
-    expect run_command("-{options}", input: text) == refused("line {line}: {message}")
-  })
-}
-
-test "a name can have an arrow or brackets, if no two bonds are written alike" with scenarios {
-  bonds = "bond a-> b\nbond b O[1] 1 0 0\nbond O[1] b[1,0,0]\n"
-  pins = "pin a-> b\npin b O[1] 1 0 0\npin b[1,0,0] O[1]\n"
-  with_tool(() => {
-    expect run_command("-", input: "{bonds}{pins}") == CommandResult {
-      stdout: """
-        Oxygens: 4 (4 on the surface)
-          may keep 0 or 1: a-> b[1,0,0]
-          may keep 0 or 1 or 2: b O[1]
-        Bonds: 3 (1 wrapping, 3 pinned)
-
-        defects  arrangements
-              0             1
-          total             1
-
-        bond            near first  near second     bias
-        a->--b                   1            0  +1.0000  pinned a->->b
-        b--O[1][1,0,0]           1            0  +1.0000  pinned b->O[1][1,0,0]
-        O[1]--b[1,0,0]           0            1  -1.0000  pinned O[1]<-b[1,0,0]
-
-        Arrangement 1: 0 defects
-            a->->b b->O[1][1,0,0] O[1]<-b[1,0,0]
-
-        """,
-    }
-  })
+// The numbers of the arrangements that a command shows.
+pub fn numbers_shown(arguments: Str) -> List<Text> {
+  report = run_command(arguments).stdout
+  report.lines()
+    .filter_map(line => line.strip_prefix("Arrangement "))
+    .map(rest => "{rest.cut(':').0}")
 }
 
 test "the totals are listed by number of defects" with scenarios {
@@ -225,6 +112,87 @@ test "with no arrangements, no bond is called forced" with scenarios {
   })
 }
 
+test "two held molecules that share a bond leave its hydrogen nowhere to go" with scenarios {
+  bonds = "bond v w\nbond v v1\nbond v v2\nbond v v3\nbond w w1\nbond w w2\nbond w w3\n"
+  pins = "pin v v1\npin v v2\npin w w1\npin w w2\n"
+  with_tool(() => {
+    expect run_command("-", input: "{bonds}{pins}") == CommandResult {
+      stdout: """
+        Oxygens: 8 (6 on the surface)
+          may keep 0 or 1: v1 v2 v3 w1 w2 w3
+        Bonds: 7 (0 wrapping, 4 pinned)
+
+        defects  arrangements
+              0             0
+          total             0
+
+        No arrangement fits these pins and allowances.
+
+        """,
+    }
+  })
+}
+
+test "examples are spread over all the arrangements, or chosen by number" with scenarios {
+  with_tool(() => {
+    expect numbers_shown("ring") == ["1", "4", "8"]
+    expect numbers_shown("ring --examples 0").is_empty()
+    expect numbers_shown("ring --examples 1000000000000").size == 8
+    expect numbers_shown("ring --show 8 --show 2") == ["8", "2"]
+    expect numbers_shown("ring -s 5 -e 2") == ["1", "8", "5"]
+  })
+}
+
+test "the spread examples come first, and then each --show in turn, even if it was just shown"
+    with scenarios {
+  from_windows = "\u{feff}{two_pairs.replace("\n", "\r\n")}"
+  with_tool(() => {
+    expect run_command("- -d 3 -s 3 -e 2 -s 1", input: from_windows) == CommandResult {
+      stdout: """
+        Oxygens: 4 (4 on the surface)
+          may keep 1: a c
+          may keep 0 or 1: b
+          may keep 0: d
+        Bonds: 2 (0 wrapping, 0 pinned)
+
+        defects  arrangements
+              0             1
+              1             1
+              2             1
+              3             1
+          total             4
+
+        bond  near first  near second    bias
+        a--b           2            2  0.0000
+        c--d           2            2  0.0000
+
+        Arrangement 1: 0 defects
+            a->b c->d
+
+        Arrangement 4: 3 defects (a keeps 0, c keeps 0, d keeps 1)
+            a<-b c<-d
+
+        Arrangement 3: 2 defects (c keeps 0, d keeps 1)
+            a->b c<-d
+
+        Arrangement 1: 0 defects
+            a->b c->d
+
+        """,
+    }
+  })
+}
+
+test "a number that names no arrangement is refused" with scenarios {
+  with_tool(() => {
+    expect run_command("ring --show 9") == refused("there's no arrangement 9, since the total is 8")
+    for number in ["0", "x", "1.5"] {
+      expect run_command("ring --show {number}")
+        == refused("--show takes an arrangement's number, and they start at 1")
+    }
+  })
+}
+
 test "a flux line is never broken, and can force a bond" with scenarios {
   text = "bond a b\nbond b a 1 0 0\nbond a b 0 1 0\nbond b a 0 0 1\npin a b -1 0 0\nflux -1 1 1\n"
   with_tool(() => {
@@ -259,26 +227,6 @@ test "a flux line is never broken, and can force a bond" with scenarios {
       == refused("there's no arrangement 3, since the total is 2")
   })
 }
-
-const cubic_cell = """
-  bond O1 O3
-  bond O2 O3
-  bond O1 O4 -1 -1 0
-  bond O2 O4
-  bond O3 O5
-  bond O4 O5 0 1 0
-  bond O3 O6
-  bond O4 O6 1 0 0
-  bond O1 O7 -1 0 -1
-  bond O2 O7 0 0 -1
-  bond O5 O7
-  bond O6 O7 -1 0 0
-  bond O1 O8 0 -1 -1
-  bond O2 O8 0 0 -1
-  bond O5 O8 0 -1 0
-  bond O6 O8
-
-  """
 
 test "the unpolarized arrangements of cubic ice can be chosen" with scenarios {
   text = "flux 0 0 0  # no net polarization\n{cubic_cell}"
@@ -460,34 +408,6 @@ test "shifts are refused only if flux is asked for, and they're too large to add
     expect run_command("-", input: "{too_large}flux * * *") == refusal
     expect run_command("- --by-flux", input: too_large) == refusal
     expect run_command("- --by-flux", input: "bond a b {most} 0 0\nbond b c -1 0 0\n") == refusal
-  })
-}
-
-// The numbers of the arrangements that a command shows.
-fn numbers_shown(arguments: Str) -> List<Text> {
-  report = run_command(arguments).stdout
-  report.lines()
-    .filter_map(line => line.strip_prefix("Arrangement "))
-    .map(rest => "{rest.cut(':').0}")
-}
-
-test "examples are spread over all the arrangements, or chosen by number" with scenarios {
-  with_tool(() => {
-    expect numbers_shown("ring") == ["1", "4", "8"]
-    expect numbers_shown("ring --examples 0").is_empty()
-    expect numbers_shown("ring --examples 1000000000000").size == 8
-    expect numbers_shown("ring --show 8 --show 2") == ["8", "2"]
-    expect numbers_shown("ring -s 5 -e 2") == ["1", "8", "5"]
-  })
-}
-
-test "a number that names no arrangement is refused" with scenarios {
-  with_tool(() => {
-    expect run_command("ring --show 9") == refused("there's no arrangement 9, since the total is 8")
-    for number in ["0", "x", "1.5"] {
-      expect run_command("ring --show {number}")
-        == refused("--show takes an arrangement's number, and they start at 1")
-    }
   })
 }
 
@@ -890,62 +810,6 @@ test "the printed flux table and examples agree with the model" (
   })
 }
 
-test "a damaged network is counted or refused, and never crashes" (position: u16, byte: u8?)
-    with scenarios {
-  var input = copy "bond a b # x\nbond b a 1 0 -1\nbond b b 0 1 0\npin b a\nallow a 0 2\n".bytes
-  input.extend("flux * -1..1 1\n")
-  index = Int(position) % input.size
-  if byte is some(new_byte) { input[index] = new_byte } else { input.truncate(index) }
-  with_tool(() => {
-    scenarios.write_file("damaged", input)
-    output = run_command("damaged --defects 1")
-    expect output.exit_code == if output.stdout.is_empty() { 2 } else { 0 }
-  })
-}
-
-// Two separate bonds, which have one arrangement for each number of defects from 0 to 3.
-const two_pairs = "bond a b\nbond c d\nallow a 1\nallow c 1\nallow d 0\n"
-
-test "the spread examples come first, and then each --show in turn, even if it was just shown"
-    with scenarios {
-  from_windows = "\u{feff}{two_pairs.replace("\n", "\r\n")}"
-  with_tool(() => {
-    expect run_command("- -d 3 -s 3 -e 2 -s 1", input: from_windows) == CommandResult {
-      stdout: """
-        Oxygens: 4 (4 on the surface)
-          may keep 1: a c
-          may keep 0 or 1: b
-          may keep 0: d
-        Bonds: 2 (0 wrapping, 0 pinned)
-
-        defects  arrangements
-              0             1
-              1             1
-              2             1
-              3             1
-          total             4
-
-        bond  near first  near second    bias
-        a--b           2            2  0.0000
-        c--d           2            2  0.0000
-
-        Arrangement 1: 0 defects
-            a->b c->d
-
-        Arrangement 4: 3 defects (a keeps 0, c keeps 0, d keeps 1)
-            a<-b c<-d
-
-        Arrangement 3: 2 defects (c keeps 0, d keeps 1)
-            a->b c<-d
-
-        Arrangement 1: 0 defects
-            a->b c->d
-
-        """,
-    }
-  })
-}
-
 test "a range that skips one arrangement starts at number 2" with scenarios {
   with_tool(() => {
     expect run_command("- --defects 1..2", input: two_pairs) == CommandResult {
@@ -976,26 +840,5 @@ test "a range that skips one arrangement starts at number 2" with scenarios {
 
     expect run_command("- --defects 1..2 --show 1", input: two_pairs)
       == refused("arrangement 1 isn't counted, since --defects 1..2 counts numbers 2 to 3")
-  })
-}
-
-test "two held molecules that share a bond leave its hydrogen nowhere to go" with scenarios {
-  bonds = "bond v w\nbond v v1\nbond v v2\nbond v v3\nbond w w1\nbond w w2\nbond w w3\n"
-  pins = "pin v v1\npin v v2\npin w w1\npin w w2\n"
-  with_tool(() => {
-    expect run_command("-", input: "{bonds}{pins}") == CommandResult {
-      stdout: """
-        Oxygens: 8 (6 on the surface)
-          may keep 0 or 1: v1 v2 v3 w1 w2 w3
-        Bonds: 7 (0 wrapping, 4 pinned)
-
-        defects  arrangements
-              0             0
-          total             0
-
-        No arrangement fits these pins and allowances.
-
-        """,
-    }
   })
 }

@@ -1,5 +1,36 @@
 // The texts of networks whose counts are known.
 
+// All 8 of its arrangements have no defects.
+pub const ring = "bond a b\nbond b c\nbond c a 1 0 0\n"
+
+// It has 3 arrangements with no defects, 7 with one, 5 with two and 1 with three.
+pub const ring_with_tail =
+  "bond a b\nbond b c\nbond c d\nbond d a\nbond a e\npin a e\nallow b 1\nallow c 1\n"
+
+// Two separate bonds, which have one arrangement for each number of defects from 0 to 3.
+pub const two_pairs = "bond a b\nbond c d\nallow a 1\nallow c 1\nallow d 0\n"
+
+// The cubic cell of ice Ic, which has 90 arrangements with no defects.
+pub const cubic_cell = """
+  bond O1 O3
+  bond O2 O3
+  bond O1 O4 -1 -1 0
+  bond O2 O4
+  bond O3 O5
+  bond O4 O5 0 1 0
+  bond O3 O6
+  bond O4 O6 1 0 0
+  bond O1 O7 -1 0 -1
+  bond O2 O7 0 0 -1
+  bond O5 O7
+  bond O6 O7 -1 0 0
+  bond O1 O8 0 -1 -1
+  bond O2 O8 0 0 -1
+  bond O5 O8 0 -1 0
+  bond O6 O8
+
+  """
+
 // Square ice on an n by n torus.
 pub fn torus(n: Int) -> Text {
   var text = ""
