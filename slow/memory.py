@@ -6,37 +6,24 @@ program. That takes some minutes and up to 10 GB, so run it by hand, as
 `PROGRAM=out/ice slow/memory.py [SEED]`.
 """
 import itertools
-import os
+import math
 import random
-import subprocess
 import sys
-import tempfile
 import time
 from pathlib import Path
 
 sys.path.insert(0, str(Path(__file__).resolve().parent.parent / "test"))
-from shapes import block
-from watched import ABOUT_3_GB, Run
-
-
-def peak_of(*arguments):
-    process = subprocess.Popen([os.environ["PROGRAM"], *arguments], stdout=subprocess.DEVNULL)
-    _, status, usage = os.wait4(process.pid, 0)
-    assert status == 0
-    return usage.ru_maxrss * 1024
+from shapes import block, chain
+from watched import ABOUT_3_GB, Run, finished
 
 
 def check(title, lines, options, asking):
-    with tempfile.NamedTemporaryFile("w") as file:
-        file.writelines(lines)
-        file.flush()
-        counts = peak_of(file.name, *options, "--examples", "0")
-        limit = max(ABOUT_3_GB, 4.2 * counts)
-        print(f"{title}, {len(lines)} lines, {options}, {asking[:2]}", flush=True)
-        with Run(file.name, *options, *asking, max_bytes=limit) as run:
-            run.read_until("Arrangement 1:", 900)
-        seconds = time.monotonic() - run.started
-        print(f"  {run.peak / 1e9:.2f} GB in {seconds:.0f} s; counts alone {counts / 1e9:.2f} GB")
+    counts = finished(lines, *options, "--examples", 0, max_bytes=math.inf, seconds=900).peak
+    print(f"{title}, {len(lines)} lines, {options}, {asking[:2]}", flush=True)
+    with Run(lines, *options, *asking, max_bytes=max(ABOUT_3_GB, 4.2 * counts)) as run:
+        run.read_until("Arrangement 1:", 900)
+    seconds = time.monotonic() - run.started
+    print(f"  {run.peak / 1e9:.2f} GB in {seconds:.0f} s; counts alone {counts / 1e9:.2f} GB")
 
 
 def draw_asking():
@@ -50,7 +37,7 @@ for cells, has_chain in itertools.product(SHAPES, [0, 1]):
     rng.shuffle(lines)
 
     # A chain after the block takes all of the block's counts past 64 bits.
-    lines += [f"bond c{at} c{at + 1}\n" for at in range(has_chain * rng.randint(64, 100))]
+    lines += chain(has_chain * rng.randint(64, 100))
     check(cells, lines, ["--defects", str(rng.randint(0, 2 - has_chain))], draw_asking())
 
 for cells, has_line in itertools.product(SHAPES, [0, 1]):

@@ -6,15 +6,11 @@ memory as it goes. That takes some minutes, so run it by hand, as
 `PROGRAM=out/ice slow/memory_warnings.py`.
 """
 import sys
-import tempfile
 from pathlib import Path
 
 sys.path.insert(0, str(Path(__file__).resolve().parent.parent / "test"))
-from shapes import block, chain, tube
-from watched import Run
-
-SLAB = (True, True, False)
-UNPOLARIZED = ["flux 0 0 0\n"]
+from shapes import SLAB, UNPOLARIZED, block, chain, tube
+from watched import finished
 
 for title, lines, options in [
     ("counts of hundreds of digits", tube(80), "-d 400 -e 0"),
@@ -31,11 +27,7 @@ for title, lines, options in [
     ("the flux table's rows", chain(22, lambda at: 1 << at), "--by-flux -e 0"),
 ]:
     print(title, flush=True)
-    with tempfile.NamedTemporaryFile("w") as file:
-        file.writelines(lines)
-        file.flush()
-        with Run(file.name, *options.split(), max_bytes=4e9) as run:
-            run.finish(900)
-            assert run.warnings(), f"this case only took {run.peak / 1e9:.2f} GB"
-            assert max(run.warnings()) <= 1.2 * run.peak / 1e9, "it warned of more than it took"
+    run = finished(lines, *options.split(), max_bytes=4e9, seconds=900)
+    assert run.warnings(), f"this case only took {run.peak / 1e9:.2f} GB"
+    assert max(run.warnings()) <= 1.2 * run.peak / 1e9, "it warned of more than it took"
     print(f"  {run.peak / 1e9:.2f} GB")

@@ -2,46 +2,47 @@
 """Tests flux lines and --by-flux on cells of a real size, with the built program, $PROGRAM."""
 import re
 
-from watched import EXAMPLES, Run, run_to_end, with_line
+from shapes import UNPOLARIZED, example
+from watched import finished
+
+CELL = example("ice-ih-64")
 
 # The owner's figures for the 64-molecule cell.
-TOTAL, UNPOLARIZED = 1631289944754, 103854139716
+TOTAL, WITH_NO_FLUX = 1631289944754, 103854139716
 
 
-def report_of(*arguments):
-    """Returns the parts of a report that fits in 4 GB, each as its lines."""
-    with Run(*arguments, max_bytes=4e9) as run:
-        run.read_until("Arrangement 1:")
-        output = run.output + run.process.stdout.read().decode()
-        assert run.process.wait() == 0
+def report_parts(lines, *options):
+    """Returns the parts of a report that fits in 4 GB and has examples, each as its lines."""
+    output = finished(lines, *options, max_bytes=4e9).output
+    assert "Arrangement 1:" in output
     return [part.splitlines() for part in output.split("\n\n")]
 
 
-def flux_in(example):
+def flux_in(part):
     """Adds up an example's arrows, and checks that its heading agrees."""
     flux = [0, 0, 0]
-    for arrow, shift in re.findall(r"(->|<-)\w+\[(.*?)\]", " ".join(example[1:])):
+    for arrow, shift in re.findall(r"(->|<-)\w+\[(.*?)\]", " ".join(part[1:])):
         for axis, cells in enumerate(shift.split(",")):
             flux[axis] += int(cells) if arrow == "->" else -int(cells)
-    assert example[0].endswith(", flux %d %d %d" % tuple(flux)), example[0]
+    assert part[0].endswith(", flux %d %d %d" % tuple(flux)), part[0]
     return tuple(flux)
 
 
 # Reversing every bond keeps a flux of 0 0 0, so each bond splits those arrangements evenly.
-_, totals, bonds, *shown = report_of(with_line("ice-ih-64.txt", "flux 0 0 0"))
-assert totals[-1].split() == ["total", str(UNPOLARIZED)]
-assert [row.split()[1:3] for row in bonds[1:]] == [[str(UNPOLARIZED // 2)] * 2] * 128
-assert [flux_in(example) for example in shown] == [(0, 0, 0)] * 3
+_, totals, bonds, *shown = report_parts(CELL + UNPOLARIZED)
+assert totals[-1].split() == ["total", str(WITH_NO_FLUX)]
+assert [row.split()[1:3] for row in bonds[1:]] == [[str(WITH_NO_FLUX // 2)] * 2] * 128
+assert [flux_in(part) for part in shown] == [(0, 0, 0)] * 3
 
-_, _, table, _, *shown = report_of(EXAMPLES / "ice-ih-64.txt", "--by-flux")
+_, _, table, _, *shown = report_parts(CELL, "--by-flux")
 counts = {tuple(map(int, row.split()[1:4])): int(row.split()[4]) for row in table[1:]}
 assert list(counts) == sorted(counts) and len(counts) == len(table) - 1
-assert counts[0, 0, 0] == UNPOLARIZED and sum(counts.values()) == TOTAL
-assert len(shown) == 3 and all(flux_in(example) != (0, 0, 0) for example in shown)
+assert counts[0, 0, 0] == WITH_NO_FLUX and sum(counts.values()) == TOTAL
+assert len(shown) == 3 and all(flux_in(part) != (0, 0, 0) for part in shown)
 
-_, totals, *_ = report_of(with_line("ice-ih-64.txt", "flux 3..6 * -2"))
+_, totals, *_ = report_parts(CELL + ["flux 3..6 * -2\n"])
 fitting = sum(count for (x, _, z), count in counts.items() if 3 <= x <= 6 and z == -2)
 assert totals[-1].split() == ["total", str(fitting)]
 
-refusal = run_to_end(with_line("ice-ih-48.txt", "flux 0 0 0"), "--show", "187799973")
-assert (refusal.returncode, refusal.stdout) == (2, "") and "187799972" in refusal.stderr
+refusal = finished(example("ice-ih-48") + UNPOLARIZED, "--show", 187799973, exit_code=2)
+assert refusal.output == "" and "187799972" in refusal.errors()

@@ -7,10 +7,9 @@ counts as with those pins written out, in about as little memory.
 import random
 import re
 from collections import defaultdict
-from pathlib import Path
 
 from shapes import block
-from watched import Run
+from watched import finished
 
 rng = random.Random(0)
 
@@ -56,9 +55,7 @@ def run(arrows, pins, allowances, line, options, max_bytes):
     text = "".join("bond %s %s %d %d %d\n" % arrow for arrow in arrows) + line
     text += "".join("pin %s %s %d %d %d\n" % arrow for arrow in sorted(pins))
     text += "".join(f"allow {oxygen} {kept}\n" for oxygen, (kept,) in allowances.items())
-    Path("cell").write_text(text)
-    with Run("cell", *options, max_bytes=max_bytes) as ran:
-        ran.finish(60)
+    ran = finished(text.splitlines(keepends=True), *options, max_bytes=max_bytes, seconds=60)
     assert "No arrangement" in ran.output or ran.output.count("  pinned ") == len(pins)
     return re.sub(r"\d+ pinned\)|  pinned|  forced", "", ran.output), ran.peak
 

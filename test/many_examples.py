@@ -1,16 +1,15 @@
 #!/usr/bin/env python3
 """Tests that many examples of a long cell delay no count, and stay within memory."""
-import os
-import subprocess
 import time
 
-from watched import EXAMPLES, Run
+from shapes import example
+from watched import Run, finished
 
-CELL = EXAMPLES / "ice-ih-96.txt"
+CELL = example("ice-ih-96")
 TOTAL = 1668953259766052586
 
 started = time.monotonic()
-counts = subprocess.check_output([os.environ["PROGRAM"], CELL, "--examples", "0"], text=True)
+counts = finished(CELL, "--examples", 0).output
 assert f"total  {TOTAL}\n" in counts
 
 # The counts alone take about a second, so this is a few, at this machine's speed.
@@ -20,8 +19,7 @@ with Run(CELL, "--examples", 1000) as run:
     run.read_until(counts, a_few_seconds)
     run.read_until("Arrangement 1:")
 
-refusal = subprocess.run(
-    [os.environ["PROGRAM"], CELL, "--examples", "1000", "--show", str(TOTAL + 1)],
-    text=True, capture_output=True, timeout=a_few_seconds,
+refusal = finished(
+    CELL, "--examples", 1000, "--show", TOTAL + 1, seconds=a_few_seconds, exit_code=2,
 )
-assert (refusal.returncode, refusal.stdout) == (2, "") and str(TOTAL) in refusal.stderr
+assert refusal.output == "" and str(TOTAL) in refusal.errors()

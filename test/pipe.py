@@ -2,10 +2,11 @@
 """Tests that a slow example comes through a pipe at once, and that its reader can stop the run."""
 import signal
 
-from watched import EXAMPLES, Run
+from shapes import example
+from watched import Run
 
 # Each of these examples is slow, and is too short to fill a buffer.
-with Run(EXAMPLES / "ice-ih-80.txt", "--examples", 3) as run:
+with Run(example("ice-ih-80"), "--examples", 3) as run:
     run.read_until("Arrangement 1:")
     assert run.output.count("Arrangement") == 1, "the first example waited for the second"
     assert run.output.count("->") + run.output.count("<-") == 160, "it came in part"

@@ -1,5 +1,13 @@
 """Writes the lines of networks."""
 import itertools
+from pathlib import Path
+
+EXAMPLES = Path(__file__).resolve().parent.parent / "examples"
+
+# The axes that a block wraps along, if it isn't all three.
+SLAB, ROD = (True, True, False), (True, False, False)
+
+UNPOLARIZED = ["flux 0 0 0\n"]
 
 # The bonds of the orthorhombic cell, as two of its 8 oxygens and the second one's shift.
 CELL = [
@@ -8,6 +16,11 @@ CELL = [
     (2, 5, 0, 0, -1), (2, 5, 1, 0, -1), (2, 7, 0, 1, -1), (3, 4, 0, 0, 0),
     (3, 4, 1, 0, 0), (3, 6, 0, 1, 0), (4, 5, 0, 0, 0), (6, 7, 0, 0, 0),
 ]
+
+
+def example(name):
+    """A network from examples/."""
+    return (EXAMPLES / f"{name}.txt").read_text().splitlines(keepends=True)
 
 
 def block(cells, wraps=(True, True, True)):

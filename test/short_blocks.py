@@ -5,23 +5,17 @@ It goes by memory, which follows a sweep's time, and doesn't depend on how busy 
 """
 import random
 from concurrent.futures import ThreadPoolExecutor
-from pathlib import Path
 
-from shapes import block
-from watched import Run
-
-SLAB, ROD = (True, True, False), (True, False, False)
+from shapes import ROD, SLAB, block
+from watched import finished
 
 
 def peak_of(length, wraps, line, defects, max_bytes):
     name = f"{length} cells, {wraps}, {line!r}, {defects} defects"
     lines = block((length, 1, 2), wraps)
     random.Random(name).shuffle(lines)
-    Path(name).write_text("".join(lines) + line)
     print(name, flush=True)
-    with Run(name, "--defects", defects, "--examples", 0, max_bytes=max_bytes) as run:
-        run.finish()
-    return run.peak
+    return finished(lines + [line], "--defects", defects, "--examples", 0, max_bytes=max_bytes).peak
 
 
 def check(kind):

@@ -1,4 +1,7 @@
-"""Runs the built program, $PROGRAM, and follows its output through a pipe, as a user might."""
+"""Runs the built program, $PROGRAM, and follows its output through a pipe, as a user might.
+
+Every Python script starts the program by `Run`, except recount.py, which shares nothing.
+"""
 import os
 import re
 import select
@@ -7,32 +10,25 @@ import tempfile
 import time
 from pathlib import Path
 
-EXAMPLES = Path(__file__).resolve().parent.parent / "examples"
 ABOUT_3_GB = 3.2e9
 
 
-def with_line(name, line):
-    """Writes a copy of an example with one more line, and returns its path."""
-    Path(name).write_text((EXAMPLES / name).read_text() + line + "\n")
-    return name
-
-
-def run_to_end(*arguments):
-    return subprocess.run([os.environ["PROGRAM"], *arguments], text=True, capture_output=True)
-
-
 class Run:
-    """A run that fails as soon as its peak memory is seen to pass `max_bytes`, or to be well past
-    1 GB with no warning, or past twice what its last warning said."""
+    """A run on the network that has these lines. It fails as soon as its peak memory is seen to
+    pass `max_bytes`, or to be well past 1 GB with no warning, or past twice what its last warning
+    said."""
 
-    def __init__(self, *arguments, max_bytes=ABOUT_3_GB):
+    def __init__(self, lines, *options, max_bytes=ABOUT_3_GB):
         self.output, self.peak, self.max_bytes = "", 0, max_bytes
+        self.network_file = tempfile.NamedTemporaryFile("w")
+        self.network_file.writelines(lines)
+        self.network_file.flush()
+        self.error_file = tempfile.NamedTemporaryFile()
         self.started = time.monotonic()
-        self.errors = tempfile.NamedTemporaryFile()
         self.process = subprocess.Popen(
-            [os.environ["PROGRAM"], *map(str, arguments)],
+            [os.environ["PROGRAM"], self.network_file.name, *map(str, options)],
             stdout=subprocess.PIPE,
-            stderr=self.errors,
+            stderr=self.error_file,
         )
 
     def __enter__(self):
@@ -41,12 +37,15 @@ class Run:
     def __exit__(self, *_):
         self.process.kill()
         self.process.wait()
-        print(Path(self.errors.name).read_text(), end="", flush=True)
+        print(self.errors(), end="", flush=True)
+
+    def errors(self):
+        """What it has written to standard error so far."""
+        return Path(self.error_file.name).read_text()
 
     def warnings(self):
         """The gigabytes that each warning so far has named."""
-        text = Path(self.errors.name).read_text()
-        return [int(number) for number in re.findall(r"need over (\d+) GB of memory", text)]
+        return list(map(int, re.findall(r"need over (\d+) GB of memory", self.errors())))
 
     def note_peak(self, kilobytes):
         self.peak = kilobytes * 1024
@@ -77,10 +76,18 @@ class Run:
             assert self.read_more(), f"the output ended with no {text[:30]!r}"
         self.check_memory()
 
-    def finish(self, seconds=300):
-        """Reads the rest of a report, which has to end so soon after the run's start."""
+    def finish(self, seconds=300, exit_code=0):
+        """Reads the rest of the output, which has to end so soon after the run's start."""
         while self.read_more():
             assert time.monotonic() - self.started < seconds, f"the run took {seconds:.0f} s"
-        _, self.process.returncode, usage = os.wait4(self.process.pid, 0)
-        assert self.process.returncode == 0
+        _, status, usage = os.wait4(self.process.pid, 0)
+        self.process.returncode = os.waitstatus_to_exitcode(status)
+        assert self.process.returncode == exit_code, f"it exited with {self.process.returncode}"
         self.note_peak(usage.ru_maxrss)
+
+
+def finished(lines, *options, max_bytes=ABOUT_3_GB, seconds=300, exit_code=0):
+    """Returns a `Run` that has been followed to its end."""
+    with Run(lines, *options, max_bytes=max_bytes) as run:
+        run.finish(seconds, exit_code)
+    return run
