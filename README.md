@@ -273,5 +273,5 @@ The counts are tested too, in case the proofs' rules were misstated. They're com
   and defects on the first of those, a slab of it and a tube, and with defect ranges on the last two
 
 To run it all, use `stet prove --thorough` and `stet test --thorough --scripts`, which needs Python 3
-and Linux. `PROGRAM=out/ice slow/memory.py` and `PROGRAM=out/ice slow/memory_warnings.py` measure the
+and Linux. `PROGRAM=out/ice slow/examples_fit_in_memory.py` and `PROGRAM=out/ice slow/warnings_come_in_time.py` measure the
 memory of more runs, and take some minutes each.

@@ -1,5 +1,6 @@
 #!/bin/sh
-# Runs the built program, $PROGRAM, on networks of a real size. It runs in an empty folder.
+# Checks that the built program, $PROGRAM, gives the known totals for networks of a real size. It
+# runs in an empty folder.
 set -eu
 examples=$(dirname "$0")/../examples
 

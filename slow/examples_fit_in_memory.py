@@ -3,7 +3,7 @@
 
 It draws blocks of ice Ih, defect allowances, flux lines and ways to ask, and measures the built
 program. That takes some minutes and up to 10 GB, so run it by hand, as
-`PROGRAM=out/ice slow/memory.py [SEED]`.
+`PROGRAM=out/ice slow/examples_fit_in_memory.py [SEED]`.
 """
 import itertools
 import math

@@ -3,7 +3,7 @@
 
 Each case puts its memory in another part of the run, and `Run` compares the warnings with the real
 memory as it goes. That takes some minutes, so run it by hand, as
-`PROGRAM=out/ice slow/memory_warnings.py`.
+`PROGRAM=out/ice slow/warnings_come_in_time.py`.
 """
 import sys
 from pathlib import Path
