@@ -11,10 +11,10 @@ None.
    cell. So a bond with no hydrogen or two (a Bjerrum defect) is never counted.
 3. A bond's two directional counts always sum to the total.
 4. A bond is reported as forced only when its opposite direction has a count of zero.
-5. Each counted arrangement has a number of its own. The numbers have no gaps, and start at 1, or for
-   `M..N`, after those of the arrangements with fewer than M defects. For the same file, a number
-   that I've written down goes on naming the same arrangement, whatever the defect allowance, and in
-   later versions too. That holds even where renumbering would make an example faster.
+5. Each counted arrangement has a number of its own. The numbers have no gaps, and start at 1, or
+   for `M..N`, after those of the arrangements with fewer than M defects. For the same file, a
+   number that I've written down goes on naming the same arrangement, whatever the defect allowance,
+   and in later versions too. That holds even where renumbering would make an example faster.
 6. No part of a word on a `bond`, `pin`, `allow` or `flux` line is ever dropped as a comment.
 7. Asking for examples never takes a run beyond about 3 GB, or four times what its counts need if
    that's more.

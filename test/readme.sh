@@ -19,9 +19,9 @@ cp "$top"/examples/*.txt examples
 
 block_after 'This is examples/ring.txt:' | diff - examples/ring.txt
 
-command='out/ice examples/ring.txt --defects 1 --examples 2'
-$command > report
-block_after "\`$command\` prints:" | diff - report
+block_after 'with up to one defect:' | grep -v '^stet ' | sh -e > report
+test -s report
+block_after 'The second command prints this report:' | diff - report
 
 command='out/ice examples/ring.txt --defects 1..1 --examples 2'
 $command | sed '1,/^$/d' > report
@@ -34,7 +34,7 @@ test "$(grep -c '^Arrangement .*, flux 0 0 0$' report)" = 3
 awk -v RS= 'NR == 3' report > table
 block_after 'with `flux 0 0 *`, that' | diff - table
 
-# Each of the opening commands gives a report.
-block_after 'and numbered example arrangements.' | grep -v '^stet ' > commands
+# Each of the commands after the options gives a report.
+block_after 'These commands count a cage' > commands
 sh -e commands > reports
 test "$(awk '$1 == "total" { print $2 }' reports | paste -sd ' ' -)" = '3600000 3210 1800000'
