@@ -125,7 +125,6 @@ proof fn path_is_in_reach(
 
   if depth == layers.size { return }
   path_is_in_reach(path, layers, shifts, reaches, depth + 1)
-  diagram.path_takes_a_step(path, layers, depth)
   step_carries_its_shift(path, shifts, depth)
 }
 
@@ -166,6 +165,8 @@ proof fn path_stays_on_course(
   claim is_on_course(path, layers, shifts, rule, narrowed + [new_layer], next_goals)
 
   path_is_in_reach(path, layers, shifts, reaches, depth + 1)
+
+  // It takes a step in the old layers, and that bond's shift leaves the flux that's still to come.
   diagram.path_takes_a_step(path, layers, depth)
   step_carries_its_shift(path, shifts, depth)
 

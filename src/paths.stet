@@ -42,7 +42,6 @@ pub proof fn path_is_counted(path: Path, layers: [Layer], depth: Size) {
 
   if depth == layers.size { return }
   path_is_counted(path, layers, depth + 1)
-  path_takes_a_step(path, layers, depth)
 }
 
 pub proof fn later_layer_changes_no_node(layers: [Layer], layer: Layer, root: Int, choices: [End]) {
